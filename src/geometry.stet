@@ -1,0 +1,122 @@
+// Exact geometry on a flat map. Every length is a whole number of millimetres, so nothing rounds.
+
+pub const metre = 1000
+
+// A million kilometres, which in metres still fits the aircraft's 32-bit numbers.
+pub const max_coordinate = 1_000_000_000_000
+
+pub type Coordinate = Int where -max_coordinate <= it <= max_coordinate
+
+// x runs east, and y north.
+pub data Point { x: Coordinate, y: Coordinate }
+pub data Edge { from: Point, to: Point }
+pub data Bounds { west: Coordinate, south: Coordinate, east: Coordinate, north: Coordinate }
+
+// Whether both coordinates are whole metres.
+pub fn Point.is_whole(self) -> Bool { @x % metre == 0 and @y % metre == 0 }
+
+// Returns twice the area of the triangle. That's positive if a, b, c turn left, and negative if
+// they turn right.
+pub fn turn(a: Point, b: Point, c: Point) -> i128 {
+  i128(b.x - a.x) * (c.y - a.y) - i128(b.y - a.y) * (c.x - a.x)
+}
+
+// Returns the dot product of the vectors from `origin` to a and to b.
+fn dot(origin: Point, a: Point, b: Point) -> i128 {
+  i128(a.x - origin.x) * (b.x - origin.x) + i128(a.y - origin.y) * (b.y - origin.y)
+}
+
+pub fn Bounds.around(points: [Point]) -> Bounds {
+  require points.size > 0
+  claim every point in points { result.has(point) }
+
+  var bounds = Edge { from: points[0], to: points[0] }.bounds()
+  for point in points {
+    bounds = bounds.union(Edge { from: point, to: point }.bounds())
+  }
+
+  bounds
+}
+
+pub fn Bounds.has(self, point: Point) -> Bool {
+  @west <= point.x <= @east and @south <= point.y <= @north
+}
+
+pub fn Bounds.meets(self, other: Bounds) -> Bool {
+  @west <= other.east and other.west <= @east and @south <= other.north and other.south <= @north
+}
+
+pub fn Bounds.union(self, other: Bounds) -> Bounds {
+  Bounds {
+    west: min(@west, other.west),
+    south: min(@south, other.south),
+    east: max(@east, other.east),
+    north: max(@north, other.north),
+  }
+}
+
+pub fn Edge.bounds(self) -> Bounds {
+  Bounds {
+    west: min(@from.x, @to.x),
+    south: min(@from.y, @to.y),
+    east: max(@from.x, @to.x),
+    north: max(@from.y, @to.y),
+  }
+}
+
+pub fn Edge.has(self, point: Point) -> Bool {
+  @bounds().has(point) and turn(@from, @to, point) == 0
+}
+
+// Whether the edges have any point in common.
+pub fn Edge.meets(self, other: Edge) -> Bool {
+  (@separates(other) and other.separates(self))
+    or @has(other.from)
+    or @has(other.to)
+    or other.has(@from)
+    or other.has(@to)
+}
+
+// Whether the other edge's ends are on opposite sides of this one's line.
+fn Edge.separates(self, other: Edge) -> Bool {
+  turn(@from, @to, other.from).sign() * turn(@from, @to, other.to).sign() < 0
+}
+
+// Whether two edges of one outline have more in common than the corner that joins them.
+pub fn Edge.clashes(self, other: Edge) -> Bool {
+  if @to == other.from { return doubles_back(@from, @to, other.to) }
+  if other.to == @from { return doubles_back(other.from, @from, @to) }
+  @meets(other)
+}
+
+fn doubles_back(a: Point, b: Point, c: Point) -> Bool { turn(a, b, c) == 0 and dot(b, a, c) >= 0 }
+
+// Returns 1 if the edge goes north across the ray that runs east from the point, -1 if it goes
+// south across it, and otherwise 0.
+pub fn Edge.crossing(self, point: Point) -> Int {
+  if @from.y <= point.y < @to.y and turn(@from, @to, point) > 0 { return 1 }
+  if @to.y <= point.y < @from.y and turn(@from, @to, point) < 0 { return -1 }
+  0
+}
+
+// An outline is a list of corners, whose last is joined to its first.
+pub fn edges(outline: [Point]) -> List<Edge> {
+  List.filled_by(outline.size, i => Edge { from: outline[i], to: outline[(i + 1) % outline.size] })
+}
+
+// Returns twice the area, in square millimetres. It's negative if the outline runs clockwise.
+pub fn double_area(outline: [Point]) -> i128 {
+  var total = i128(0)
+  for i in 2..outline.size { total += turn(outline[0], outline[i - 1], outline[i]) }
+  total
+}
+
+// Whether the outline winds counterclockwise around the point. One on an edge may go either way.
+pub fn surrounds(outline: [Point], point: Point) -> Bool {
+  edges(outline).sum(edge => edge.crossing(point)) > 0
+}
+
+// Whether the point is inside a counterclockwise outline, or on its edge.
+pub fn covers(outline: [Point], point: Point) -> Bool {
+  surrounds(outline, point) or edges(outline).any(edge => edge.has(point))
+}
