@@ -1,0 +1,81 @@
+// Restricted areas and approved corridors, and what it means to be restricted.
+import ./geometry { Coordinate, Point, metre }
+
+pub const minutes_per_day = 24 * 60
+
+// The file stores the size of a name, and the number of an area's windows, in one byte each.
+pub type Name = Text
+  where 1 <= it.size <= 255, "must have 1 to 255 bytes",
+    not it.chars.any(c => c.is_unsafe_to_print()), "can't have control characters"
+
+pub type Hours = List<Window> where 1 <= it.size <= 255, "must have 1 to 255 windows"
+
+pub type Outline = List<Point> where it.size >= 3
+pub type Minute = Int where 0 <= it < minutes_per_day
+pub type MinuteOrMidnight = Int where 0 <= it <= minutes_per_day
+
+// A part of every day, which includes `from` but not `until`. It may run past midnight.
+pub data Window { from: Minute, until: MinuteOrMidnight } where from != until
+
+// Both ends are included.
+pub data Heights { floor: Coordinate, ceiling: Coordinate } where floor <= ceiling
+
+// The outline runs counterclockwise.
+pub data Area { name: Name, outline: Outline, heights: Heights, hours: Hours }
+
+// Where a drone is, and when.
+pub data Fix { position: Point, height: Coordinate, minute: Minute }
+
+pub const all_day = Window { from: 0, until: minutes_per_day }
+
+pub fn Area.restricts(self, fix: Fix) -> Bool {
+  @heights.has(fix.height)
+    and is_active(@hours, fix.minute)
+    and geometry.covers(@outline, fix.position)
+}
+
+pub fn is_active(hours: [Window], minute: Minute) -> Bool {
+  hours.any(window => window.has(minute))
+}
+
+fn Window.has(self, minute: Minute) -> Bool {
+  if @from < @until { @from <= minute < @until } else { minute >= @from or minute < @until }
+}
+
+pub fn Heights.has(self, height: Coordinate) -> Bool { @floor <= height <= @ceiling }
+
+// Rounds the floor down and the ceiling up, to whole metres.
+pub fn Heights.rounded_outward(self) -> Heights {
+  claim result.floor % metre == 0 and @floor - metre < result.floor <= @floor
+  claim result.ceiling % metre == 0 and @ceiling <= result.ceiling < @ceiling + metre
+
+  Heights { floor: @floor.floor_div(metre) * metre, ceiling: @ceiling.ceil_div(metre) * metre }
+}
+
+// Reads a time from 00:00 to 24:00.
+pub fn parse_time(text: Str) -> MinuteOrMidnight? {
+  (hour_digits, some(minute_digits)) = text.cut(':') else return none
+  if hour_digits.size != 2 or minute_digits.size != 2 { return none }
+  hour = try hour_digits.parse_digits(10)
+  minute = try minute_digits.parse_digits(10)
+  if minute >= 60 { return none }
+  MinuteOrMidnight.of(hour * 60 + minute)
+}
+
+fn format_time(time: MinuteOrMidnight) -> Text {
+  "{(time / 60).zero_pad(2)}:{(time % 60).zero_pad(2)}"
+}
+
+pub Window is Shown, FromText {
+  misfit = "must be two different times, as in 22:00-06:00"
+
+  fn text(self) -> Text { "{format_time(@from)}-{format_time(@until)}" }
+
+  fn read(text: Str) -> Window? {
+    (start, some(end)) = text.cut('-') else return none
+    from = try Minute.of(try parse_time(start))
+    until = try parse_time(end)
+    if from == until { return none }
+    Window { from, until }
+  }
+}
