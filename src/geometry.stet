@@ -12,6 +12,9 @@ pub data Point { x: Coordinate, y: Coordinate }
 pub data Edge { from: Point, to: Point }
 pub data Bounds { west: Coordinate, south: Coordinate, east: Coordinate, north: Coordinate }
 
+pub Point is Ordered
+pub Edge is Ordered
+
 // Whether both coordinates are whole metres.
 pub fn Point.is_whole(self) -> Bool { @x % metre == 0 and @y % metre == 0 }
 
