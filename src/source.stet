@@ -1,0 +1,90 @@
+// Reads the source, which is the JSON file that README.md describes.
+import json { Json }
+import ./airspace { Area, Heights, Hours, Name, Outline }
+import ./bounds_tree { BoundsTree }
+import ./geometry { Bounds, Edge, Point }
+
+pub type Metres = Decimal(3) where -1_000_000_000 <= it <= 1_000_000_000
+
+pub data Source { areas: List<Area> }
+pub data Invalid { message: Text }
+
+data WrittenSource is Json { areas: List<WrittenArea> }
+
+data WrittenArea is Json {
+  name: Name,
+  outline: List<(Metres, Metres)>,
+  floor: Metres,
+  ceiling: Metres,
+  hours: Hours = [airspace.all_day],
+}
+
+pub fn parse(text: [u8]) -> Source {
+  written = json.decode_strict<WrittenSource>(text) catch e { fail Invalid { message: "{e}" } }
+  require_different("areas", written.areas.map(area => area.name))
+  Source { areas: written.areas.map(area => area.checked()) }
+}
+
+fn require_different(kind: Str, names: [Name]) {
+  var seen = Set<Text>()
+  for name in names {
+    if seen.has(name) { fail Invalid { message: "two {kind} are named \"{name}\"" } }
+    seen.add(name)
+  }
+}
+
+fn WrittenArea.checked(self) -> Area {
+  subject = "area \"{@name}\""
+  Area {
+    name: @name,
+    outline: checked_outline(subject, @outline),
+    heights: checked_heights(subject, @floor, @ceiling),
+    hours: @hours,
+  }
+}
+
+fn checked_heights(subject: Str, floor: Metres, ceiling: Metres) -> Heights {
+  if floor > ceiling {
+    fail Invalid { message: "{subject}: its floor is above its ceiling" }
+  }
+
+  Heights { floor: floor.units, ceiling: ceiling.units }
+}
+
+// Drops repeated corners, and turns the outline to run counterclockwise.
+fn checked_outline(subject: Str, written: [(Metres, Metres)]) -> Outline {
+  var corners = points(written)
+  corners.dedup()
+  if corners.size > 1 and corners.first() == corners.last() { corners.truncate(corners.size - 1) }
+  if corners.size < 3 {
+    fail Invalid { message: "{subject}: its outline needs three corners" }
+  }
+
+  if find_clash(corners) is some(edge) {
+    place = "between {describe(edge.from)} and {describe(edge.to)}"
+    fail Invalid { message: "{subject}: its outline crosses or touches itself {place}" }
+  }
+
+  if geometry.double_area(corners) < 0 { corners.reverse() }
+  corners
+}
+
+fn points(written: [(Metres, Metres)]) -> List<Point> {
+  written.map(((x, y)) => Point { x: x.units, y: y.units })
+}
+
+// Returns the first edge at which the outline crosses or touches itself.
+fn find_clash(outline: [Point]) -> Edge? {
+  edges = geometry.edges(outline)
+  tree = BoundsTree.of(edges.map(edge => some(edge.bounds())))
+  for i, edge in edges {
+    if tree.find(edge.bounds(), j => j > i and edge.clashes(edges[j])) is not none { return edge }
+  }
+
+  none
+}
+
+// Writes a point as the source does.
+pub fn describe(point: Point) -> Text { "[{format_metres(point.x)}, {format_metres(point.y)}]" }
+
+pub fn format_metres(length: Int) -> Text { Metres.units(length).text().without_trailing_zeros() }
