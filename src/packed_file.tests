@@ -1,0 +1,54 @@
+import codec
+import ./shapes { in_metres, rectangle }
+
+fn sample() -> List<Area> {
+  [
+    Area { ..shapes.area("Ü", rectangle(-1, 2, 3, 4)), hours: shapes.hours("22:00-06:00") },
+    shapes.area("Far", in_metres([(-1_000_000_000, 0), (1_000_000_000, 0), (0, 1_000_000_000)])),
+  ]
+}
+
+fn with_checksum(body: [u8]) -> List<u8> { concat([body, crc.crc32(0, body).le_bytes()]) }
+
+test "the layout, worked by hand" {
+  header = "41535031 0100"
+  index = "ffffffff 02000000 03000000 04000000 1800"
+  record = "02 c39c 00000000 64000000 01 2805 6801 04"
+  corners = "ffffffff 02000000 03000000 02000000 03000000 04000000 ffffffff 04000000"
+  body = codec.from_hex((header + index + record + corners).replace(" ", "")) else panic("it's hex")
+  expect encode(sample()[..1]) == with_checksum(body)
+}
+
+test "a file has the size that was foreseen, and reads back" {
+  areas = copy sample()[..each(0..=2)]
+  expect encode(areas).size == empty_size + areas.sum(size_of)
+  expect decode(encode(areas)).map(entry => entry.area) == areas
+}
+
+test "a flipped bit or a missing end is noticed" {
+  whole = encode(sample())
+  for at in 0..whole.size {
+    expect decode(whole[..at]) fails Unreadable(_)
+    for bit in 0..8 {
+      var bytes = copy whole
+      bytes[at] ^= u8(1 << bit)
+      expect decode(bytes) fails Unreadable(_)
+    }
+  }
+}
+
+test "even with a good checksum, only what the encoder could write is read" {
+  whole = encode(sample())
+  for at in 0..whole.size - checksum_size {
+    for byte in [u8(0), 1, 2, 5, 127, 128, 255] {
+      var body = copy whole[..whole.size - checksum_size]
+      body[at] = byte
+      entries = decode(with_checksum(body)) catch _ { continue }
+      expect encode(entries.map(entry => entry.area)) == with_checksum(body)
+    }
+  }
+}
+
+test "a clockwise outline, which would cover nothing, is refused" {
+  expect decode(encode([shapes.area("A", rectangle(0, 0, 1, 1).reversed())])) fails :damaged
+}
