@@ -62,7 +62,7 @@ pub fn parse_time(text: Str) -> MinuteOrMidnight? {
   MinuteOrMidnight.of(hour * 60 + minute)
 }
 
-fn format_time(time: MinuteOrMidnight) -> Text {
+pub fn format_time(time: MinuteOrMidnight) -> Text {
   "{(time / 60).zero_pad(2)}:{(time % 60).zero_pad(2)}"
 }
 

@@ -123,3 +123,33 @@ pub fn surrounds(outline: [Point], point: Point) -> Bool {
 pub fn covers(outline: [Point], point: Point) -> Bool {
   surrounds(outline, point) or edges(outline).any(edge => edge.has(point))
 }
+
+// An outline covers nothing outside a box that has all its corners.
+pub proof fn covers_only_within(outline: [Point], bounds: Bounds, point: Point) {
+  require every corner in outline { bounds.has(corner) }
+  claim if covers(outline, point) { bounds.has(point) }
+
+  all = edges(outline)
+  if point.x < bounds.west {
+    // Every crossing of the point's latitude is on the ray, so those going north and south pair up.
+    prove every edge in all { edge.crossing(point) == rise(edge, point) }
+    rises_add_up(all, point)
+  } else if not bounds.has(point) {
+    prove every edge in all { edge.crossing(point) == 0 }
+  }
+}
+
+// 1 if the edge goes north across the point's latitude, -1 if it goes south, and otherwise 0.
+spec fn rise(edge: Edge, point: Point) -> Int {
+  (if edge.to.y > point.y { 1 } else { 0 }) - (if edge.from.y > point.y { 1 } else { 0 })
+}
+
+proof fn rises_add_up(path: [Edge], point: Point) {
+  require every i in 1..path.size { path[i - 1].to == path[i].from }
+  claim if path.size > 0 {
+    path.sum(edge => rise(edge, point))
+      == rise(Edge { from: path[0].from, to: path[path.size - 1].to }, point)
+  }
+
+  if path.size > 1 { rises_add_up(path[..path.size - 1], point) }
+}

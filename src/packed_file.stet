@@ -1,7 +1,7 @@
 // Writes and reads the aircraft's file, whose layout is in FORMAT.md.
 import crc
 import cursor { Cursor }
-import ./airspace { Area, Heights, Hours, Minute, MinuteOrMidnight, Name, Outline, Window }
+import ./airspace { Area, Fix, Heights, Hours, Minute, MinuteOrMidnight, Name, Outline, Window }
 import ./geometry { Bounds, Coordinate, Point, metre }
 
 // A corner count is one byte, and an offset is two.
@@ -23,6 +23,21 @@ pub type Entry { bounds: Bounds, pub readonly area: Area }
 pub table Unreadable | message: Str {
   wrong_kind         | "it isn't a packed airspace file"
   damaged            | "it's damaged"
+}
+
+// Returns the areas that restrict the fix, in the file's order.
+pub fn restrictions_at(entries: [Entry], fix: Fix) -> List<Area> {
+  // Going by the index gives what testing every area would.
+  claim result == entries.filter(entry => entry.area.restricts(fix)).map(entry => entry.area)
+
+  entries.filter(entry => entry.restricts(fix)).map(entry => entry.area)
+}
+
+fn Entry.restricts(self, fix: Fix) -> Bool {
+  claim result == @area.restricts(fix)
+
+  proof geometry.covers_only_within(@area.outline, @bounds, fix.position)
+  @bounds.has(fix.position) and @area.restricts(fix)
 }
 
 // Returns the bytes that an area adds to a file, apart from its corners.
