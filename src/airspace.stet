@@ -1,4 +1,4 @@
-// Restricted areas and approved corridors, and what it means to be restricted.
+// Restricted areas, and what it means to be restricted.
 import ./geometry { Coordinate, Point, metre }
 
 pub const minutes_per_day = 24 * 60
@@ -43,6 +43,10 @@ fn Window.has(self, minute: Minute) -> Bool {
 }
 
 pub fn Heights.has(self, height: Coordinate) -> Bool { @floor <= height <= @ceiling }
+
+pub fn Heights.meets(self, other: Heights) -> Bool {
+  @floor <= other.ceiling and other.floor <= @ceiling
+}
 
 // Rounds the floor down and the ceiling up, to whole metres.
 pub fn Heights.rounded_outward(self) -> Heights {

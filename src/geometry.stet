@@ -6,6 +6,7 @@ pub const metre = 1000
 pub const max_coordinate = 1_000_000_000_000
 
 pub type Coordinate = Int where -max_coordinate <= it <= max_coordinate
+pub type Distance = Int where 0 <= it <= max_coordinate
 
 // x runs east, and y north.
 pub data Point { x: Coordinate, y: Coordinate }
@@ -58,6 +59,16 @@ pub fn Bounds.union(self, other: Bounds) -> Bounds {
   }
 }
 
+// Adds a margin on every side, as far as there are coordinates.
+pub fn Bounds.widened(self, margin: Distance) -> Bounds {
+  Bounds {
+    west: max(@west - margin, -max_coordinate),
+    south: max(@south - margin, -max_coordinate),
+    east: min(@east + margin, max_coordinate),
+    north: min(@north + margin, max_coordinate),
+  }
+}
+
 pub fn Edge.bounds(self) -> Bounds {
   Bounds {
     west: min(@from.x, @to.x),
@@ -83,6 +94,27 @@ pub fn Edge.meets(self, other: Edge) -> Bool {
 // Whether the other edge's ends are on opposite sides of this one's line.
 fn Edge.separates(self, other: Edge) -> Bool {
   turn(@from, @to, other.from).sign() * turn(@from, @to, other.to).sign() < 0
+}
+
+// Whether the other edge touches a band of this width, with round ends, that's centred on this one.
+pub fn Edge.band_meets(self, width: Distance, other: Edge) -> Bool {
+  @meets(other)
+    or @band_has(width, other.from)
+    or @band_has(width, other.to)
+    or other.band_has(width, @from)
+    or other.band_has(width, @to)
+}
+
+fn Edge.band_has(self, width: Distance, point: Point) -> Bool {
+  limit = i128(width) * width
+  if dot(@from, @to, point) <= 0 { return 4 * dot(point, @from, @from) <= limit }
+  if dot(@to, @from, point) <= 0 { return 4 * dot(point, @to, @to) <= limit }
+
+  // This is the square of twice the distance. Rounding it up can't take it past a whole number.
+  offset = 2 * turn(@from, @to, point)
+  square = offset.mul_div(offset, dot(@from, @to, @to), :ceiling)
+    else panic("the edge has a length, and the square of a distance fits")
+  square <= limit
 }
 
 // Whether two edges of one outline have more in common than the corner that joins them.

@@ -1,5 +1,6 @@
 // Shapes that the tests of several modules share.
 import ./airspace { Area, Heights, Hours, Window }
+import ./corridors { Corridor }
 import ./geometry { Point, metre }
 
 // Returns the point at these coordinates, in metres.
@@ -23,4 +24,15 @@ pub fn hours(windows: Str) -> Hours {
 // Returns an area that's active all day, from the ground to 100 m.
 pub fn area(name: Str, take outline: List<Point>) -> Area {
   Area { name, outline, heights: heights(0, 100), hours: [airspace.all_day] }
+}
+
+// Returns a corridor with the same heights and hours as `area` gives.
+pub fn corridor(name: Str, route: [(Int, Int)], width: Int) -> Corridor {
+  Corridor {
+    name,
+    route: in_metres(route),
+    width: width * metre,
+    heights: heights(0, 100),
+    hours: [airspace.all_day],
+  }
 }

@@ -2,14 +2,16 @@
 import json { Json }
 import ./airspace { Area, Heights, Hours, Name, Outline }
 import ./bounds_tree { BoundsTree }
-import ./geometry { Bounds, Edge, Point }
+import ./corridors { Corridor, Route }
+import ./geometry { Edge, Point }
 
 pub type Metres = Decimal(3) where -1_000_000_000 <= it <= 1_000_000_000
 
-pub data Source { areas: List<Area> }
+pub data Source { areas: List<Area>, corridors: List<Corridor> }
 pub data Invalid { message: Text }
 
-data WrittenSource is Json { areas: List<WrittenArea> }
+// Corridors have no default, so that leaving them out can't leave them unprotected.
+data WrittenSource is Json { areas: List<WrittenArea>, corridors: List<WrittenCorridor> }
 
 data WrittenArea is Json {
   name: Name,
@@ -19,10 +21,23 @@ data WrittenArea is Json {
   hours: Hours = [airspace.all_day],
 }
 
+data WrittenCorridor is Json {
+  name: Name,
+  route: List<(Metres, Metres)>,
+  width: Metres,
+  floor: Metres,
+  ceiling: Metres,
+  hours: Hours = [airspace.all_day],
+}
+
 pub fn parse(text: [u8]) -> Source {
   written = json.decode_strict<WrittenSource>(text) catch e { fail Invalid { message: "{e}" } }
   require_different("areas", written.areas.map(area => area.name))
-  Source { areas: written.areas.map(area => area.checked()) }
+  require_different("corridors", written.corridors.map(corridor => corridor.name))
+  Source {
+    areas: written.areas.map(area => area.checked()),
+    corridors: written.corridors.map(corridor => corridor.checked()),
+  }
 }
 
 fn require_different(kind: Str, names: [Name]) {
@@ -38,6 +53,20 @@ fn WrittenArea.checked(self) -> Area {
   Area {
     name: @name,
     outline: checked_outline(subject, @outline),
+    heights: checked_heights(subject, @floor, @ceiling),
+    hours: @hours,
+  }
+}
+
+fn WrittenCorridor.checked(self) -> Corridor {
+  subject = "corridor \"{@name}\""
+  route = Route.of(points(@route))
+    else fail Invalid { message: "{subject}: its route needs two points" }
+  if @width < 0 { fail Invalid { message: "{subject}: its width is negative" } }
+  Corridor {
+    name: @name,
+    route,
+    width: @width.units,
     heights: checked_heights(subject, @floor, @ceiling),
     hours: @hours,
   }

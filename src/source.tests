@@ -2,7 +2,9 @@ import ./shapes { rectangle }
 
 const square = `"outline": [[0, 0], [9, 0], [9, 9], [0, 9]]`
 
-fn with_area(fields: Str) -> Text { `{"areas": [{` + fields + `}]}` }
+fn with_area(fields: Str) -> Text { `{"corridors": [], "areas": [{` + fields + `}]}` }
+
+fn with_corridor(fields: Str) -> Text { `{"areas": [], "corridors": [{` + fields + `}]}` }
 
 fn with_outline(corners: Str) -> Text {
   with_area(`"name": "A", "floor": 0, "ceiling": 100, "outline": ` + corners)
@@ -67,4 +69,14 @@ test "other mistakes are named" {
     == `"areas[0]": line 1: hour isn't allowed here. Did you mean hours?`
   expect refusal(with_area(plain.replace(`"A"`, `"A\nB"`)))
     == `"areas[0].name": can't have control characters`
+}
+
+test "a corridor is read and checked" {
+  plain = `"name": "C", "route": [[0, 0], [9, 9]], "width": 4, "floor": 0, "ceiling": 100`
+  expect parse(with_corridor(plain)).corridors == [shapes.corridor("C", [(0, 0), (9, 9)], 4)]
+  expect refusal(with_corridor(plain.replace(", [9, 9]", "")))
+    == `corridor "C": its route needs two points`
+  expect refusal(with_corridor(plain.replace("4", "-4"))) == `corridor "C": its width is negative`
+  expect refusal(with_corridor(plain + "}, \{" + plain)) == `two corridors are named "C"`
+  expect refusal(`{"areas": []}`).contains("corridors")
 }

@@ -1,0 +1,56 @@
+import ./shapes { area, corridor, hours, rectangle }
+
+test "a corridor reaches exactly half its width" {
+  square = area("A", rectangle(0, 0, 100, 100))
+
+  // Each of these routes comes within 5 m: beside an edge, end on, round a corner and past a
+  // corner.
+  near = corridor(
+    "C",
+    each<List<(Int, Int)>>(
+      [(-5, -50), (-5, 500)],
+      [(50, 900), (50, 105)],
+      [(103, 104), (200, 200)],
+      [(900, 900), (63, 134), (143, 74)],
+    ),
+    10,
+  )
+
+  expect near.touches(square)
+  expect not Corridor { ..near, width: 9_999 }.touches(square)
+}
+
+test "a corridor touches an area that it's inside, crosses or swallows" {
+  square = area("A", rectangle(0, 0, 100, 100))
+  expect corridor("C", [(40, 40), (60, 60)], 2).touches(square)
+  expect corridor("C", [(-40, 40), (160, 60)], 0).touches(square)
+  expect corridor("C", [(-900, -9), (900, -9)], 1000).touches(square)
+}
+
+test "a corridor may pass over an area" {
+  square = area("A", rectangle(0, 0, 100, 100))
+  across = corridor("C", [(-40, 40), (160, 60)], 2)
+  expect Corridor { ..across, heights: Heights { floor: 100_000, ceiling: 200_000 } }.touches(
+    square
+  )
+  expect not Corridor { ..across, heights: Heights { floor: 100_001, ceiling: 200_000 } }.touches(
+    square
+  )
+}
+
+test "the longest and widest corridor is exact too" {
+  far = 1_000_000_000
+  wide = corridor("C", [(-far, -far), (far, -far)], far)
+  expect wide.touches(area("A", rectangle(0, -far / 2, 1, far)))
+  expect not wide.touches(area("A", rectangle(0, 1 - far / 2, 1, far)))
+}
+
+test "a corridor isn't closed by an area that's active only while it was closed already" {
+  road = Corridor { ..corridor("C", [(0, 0), (100, 0)], 2), hours: hours("06:00-18:00") }
+  market = Area { ..area("Market", rectangle(0, 0, 9, 9)), hours: hours("08:00-10:00") }
+  school = area("School", rectangle(50, 0, 59, 9))
+  harmless = Area { ..school, hours: hours(each("09:00-10:00", "18:00-06:00")) }
+  harmful = Area { ..school, hours: hours(each("09:00-10:01", "18:00-06:01")) }
+  expect road.stays_open([market], [market, harmless])
+  expect not road.stays_open([market], [market, harmful])
+}
