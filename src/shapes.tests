@@ -1,4 +1,5 @@
 // Shapes that the tests of several modules share.
+import random
 import ./airspace { Area, Heights, Hours, Window }
 import ./corridors { Corridor }
 import ./geometry { Point, metre }
@@ -34,5 +35,68 @@ pub fn corridor(name: Str, route: [(Int, Int)], width: Int) -> Corridor {
     width: width * metre,
     heights: heights(0, 100),
     hours: [airspace.all_day],
+  }
+}
+
+// The random shapes below lie within `reach` millimetres of the origin, along each axis.
+pub fn random_point(edit rng: random.Rng, reach: Int) -> Point {
+  Point { x: rng.below(2 * reach + 1) - reach, y: rng.below(2 * reach + 1) - reach }
+}
+
+// Grows an outline by putting random corners into random edges, which makes spikes, slits and bays.
+// Its coordinates are multiples of `step`, so a large step gives it corners that are in line.
+pub fn random_outline(edit rng: random.Rng, reach: Int, step: Int, tries: Int) -> List<Point> {
+  var outline =
+    [Point { x: 0, y: 0 }, Point { x: step, y: 0 }, Point { x: 0, y: step }].map(point => point)
+  for _ in 0..tries {
+    point = random_point(edit rng, reach / step)
+    var longer = copy outline
+    longer.insert(rng.below(outline.size), Point { x: point.x * step, y: point.y * step })
+    if is_simple(longer) { outline = longer }
+  }
+
+  if geometry.double_area(outline) < 0 { outline.reverse() }
+  outline
+}
+
+pub fn random_area(edit rng: random.Rng, name: Str, reach: Int) -> Area {
+  step = max(reach / [8, 64, 100_000][rng.below(3)], 1)
+  centre = random_point(edit rng, reach / 2)
+  outline = random_outline(edit rng, reach / 2, step, rng.below(60))
+  Area {
+    name,
+    outline: outline.map(point => Point { x: centre.x + point.x, y: centre.y + point.y }),
+    heights: random_heights(edit rng),
+    hours: random_hours(edit rng),
+  }
+}
+
+pub fn random_corridor(edit rng: random.Rng, name: Str, reach: Int) -> Corridor {
+  centre = random_point(edit rng, reach * 3 / 4)
+  route = List.filled_by(2 + rng.below(3), _ => random_point(edit rng, reach / 4))
+  Corridor {
+    name,
+    route: route.map(point => Point { x: centre.x + point.x, y: centre.y + point.y }),
+    width: rng.below(reach / 20 + 1),
+    heights: random_heights(edit rng),
+    hours: random_hours(edit rng),
+  }
+}
+
+fn random_heights(edit rng: random.Rng) -> Heights {
+  floor = 500 * rng.below(6)
+  Heights { floor, ceiling: floor + 500 * rng.below(12) }
+}
+
+fn random_hours(edit rng: random.Rng) -> Hours {
+  choices = ["00:00-24:00", "06:00-12:00", "08:00-09:00 12:00-18:00", "18:00-06:01"]
+  hours(choices[rng.below(choices.size)])
+}
+
+// Whether the outline has no repeated corner, and never crosses or touches itself.
+pub fn is_simple(outline: [Point]) -> Bool {
+  edges = geometry.edges(outline)
+  Set.of(outline).size == outline.size and every i in 0..edges.size {
+    every j in 0..i { not edges[i].clashes(edges[j]) }
   }
 }
