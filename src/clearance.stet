@@ -3,6 +3,7 @@ import ./airspace { Area, Heights, Hours, Name, is_active, minutes_per_day }
 import ./bounds_tree { BoundsTree }
 import ./corridors { Corridor }
 import ./geometry { Bounds, Edge, Point }
+import ./growth { Triangle }
 
 pub type Clearance {
   corridors: List<Corridor>,
@@ -48,6 +49,16 @@ pub fn Clearance.closed_by(self, outline: [Point], heights: Heights, hours: Hour
       @open_minutes[corridor][minute] and is_active(hours, minute)
     })
     .map(corridor => @corridors[corridor].name)
+}
+
+// The same, for ground that's added to an area.
+pub fn Clearance.closed_by_adding(self, triangles: [Triangle], area: Area) -> Set<Name> {
+  var names = Set<Name>()
+  for triangle in triangles {
+    names.extend(@closed_by([triangle.a, triangle.b, triangle.c], area.heights, area.hours))
+  }
+
+  names
 }
 
 // Returns the corridors that the source closes for some or all of their hours.

@@ -9,6 +9,10 @@ pub fn at(x: Int, y: Int) -> Point { Point { x: x * metre, y: y * metre } }
 
 pub fn in_metres(corners: [(Int, Int)]) -> List<Point> { corners.map(((x, y)) => at(x, y)) }
 
+pub fn in_millimetres(corners: [(Int, Int)]) -> List<Point> {
+  corners.map(((x, y)) => Point { x, y })
+}
+
 pub fn rectangle(west: Int, south: Int, east: Int, north: Int) -> List<Point> {
   [at(west, south), at(east, south), at(east, north), at(west, north)]
 }
