@@ -78,6 +78,12 @@ pub fn Edge.bounds(self) -> Bounds {
   }
 }
 
+// Returns the cross product of the edges' directions, which is positive if the other heads further
+// left.
+pub fn Edge.bend_to(self, other: Edge) -> i128 {
+  turn(@from, @to, other.to) - turn(@from, @to, other.from)
+}
+
 pub fn Edge.has(self, point: Point) -> Bool {
   @bounds().has(point) and turn(@from, @to, point) == 0
 }

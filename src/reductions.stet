@@ -1,0 +1,69 @@
+// The ways to give an outline one corner fewer, by enlarging it.
+import ./geometry { Edge, Point, turn }
+import ./grid { Vector }
+import ./ring { Change, Ring, Slot }
+
+// A reduction replaces up to this many corners.
+pub const max_replaced = 3
+
+// Returns the reductions whose first replaced corner is the one given, cheapest first.
+pub fn starting_at(ring: Ring, slot: Slot) -> List<Change> {
+  // The outline runs from a through u, v and w to b.
+  a = ring.point(ring.previous(slot))
+  Edge { from: u, to: v } = ring.edge(slot)
+  Edge { from: w, to: b } = ring.edge(ring.next(ring.next(slot)))
+
+  // Each proposal has a point fewer than the corners that it replaces.
+  var proposals = List<List<Point>>()
+  if turn(a, u, v) <= 0 {
+    // Fill the notch at u. Or narrow a bay's flat end to a point, which may spare a corridor in it.
+    proposals.push([])
+    if turn(u, v, w) < 0 {
+      middle = Vector.of(u).moved(Vector.along(Edge { from: u, to: v }), 0.5)
+      for point in grid.cell_corners(middle) { proposals.push([point]) }
+    }
+  } else if turn(u, v, w) > 0 {
+    incoming = Edge { from: a, to: u }
+    for point in meeting_points(incoming, Edge { from: v, to: w }) { proposals.push([point]) }
+    if turn(v, w, b) > 0 {
+      proposals.append(edges_through(v, incoming, Edge { from: w, to: b }))
+    }
+  }
+
+  proposals
+    .filter_map(points => ring.change(slot, points.size + 1, points))
+    .sorted_by(change => change.cost)
+}
+
+// Does away with the edge between two others, by extending them until they meet.
+fn meeting_points(incoming: Edge, outgoing: Edge) -> List<Point> {
+  bend = incoming.bend_to(outgoing)
+  if bend <= 0 { return [] }
+  times = F64(turn(outgoing.from, outgoing.to, incoming.to)) / F64(bend)
+  grid.outside_both(incoming, outgoing, Vector.of(incoming.to).moved(Vector.along(incoming), times))
+}
+
+// Two edges that spread apart never meet, so this extends them to the ends of a new edge through
+// the corner between them. That's the only way to make a triangle of a rectangle. The new edge adds
+// the least area if the corner is at its middle.
+fn edges_through(corner: Point, incoming: Edge, outgoing: Edge) -> List<List<Point>> {
+  bend = incoming.bend_to(outgoing)
+  if bend >= 0 { return [] }
+
+  // The new edge starts twice as far from the outgoing line as the corner is.
+  rise =
+    turn(outgoing.from, outgoing.to, incoming.to) - 2 * turn(outgoing.from, outgoing.to, corner)
+  start = Vector.of(incoming.to).moved(Vector.along(incoming), F64(rise) / F64(bend))
+  end = Vector.of(corner).moved(Vector.of(corner).moved(start, -1.0), 1.0)
+  from = start.rounded_down(1) else return []
+  to = end.rounded_down(1) else return []
+
+  var edges = List<List<Point>>()
+  for first in grid.outside_both(incoming, Edge { from, to }, start) {
+    for second in grid.outside_both(Edge { from, to }, outgoing, end) {
+      edges.push([first, second])
+    }
+  }
+
+  edges
+}

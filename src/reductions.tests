@@ -1,0 +1,30 @@
+import ./shapes { at, in_metres, rectangle }
+
+// Returns the cheapest reduction's new points, and the square metres that it adds.
+fn cheapest(outline: [Point], slot: Slot) -> (List<Point>, Int)? {
+  change = try starting_at(Ring.of(outline), slot).first()
+  (change.points, Int(change.cost / 2_000_000))
+}
+
+test "a notch is filled, and a corner that's in line goes for nothing" {
+  outline = in_metres([(0, 0), (5, 0), (10, 0), (10, 10), (5, 8), (0, 10)])
+  expect cheapest(outline, 4) == ([], 10)
+  expect cheapest(outline, 1) == ([], 0)
+}
+
+test "a cut corner is made whole" {
+  expect cheapest(in_metres([(0, 0), (10, 0), (10, 6), (6, 10), (0, 10)]), 2) == ([at(10, 10)], 8)
+}
+
+test "a rectangle becomes a triangle of twice the area" {
+  expect cheapest(rectangle(0, 0, 30, 10), 1) == ([at(60, 0), at(0, 20)], 300)
+}
+
+test "a bay can be narrowed to a point" {
+  bay = in_metres([(0, 0), (30, 0), (30, 30), (20, 30), (20, 10), (10, 10), (10, 30), (0, 30)])
+  expect starting_at(Ring.of(bay), 4).any(change => change.points == [at(15, 10)])
+}
+
+test "a triangle stays as it is" {
+  expect cheapest(in_metres([(0, 0), (9, 0), (0, 9)]), each(0..3)) is none
+}
