@@ -1,0 +1,88 @@
+// Takes corners off one area, always by the allowed reduction that adds the least ground.
+import ./airspace { Area, Name }
+import ./clearance { Clearance }
+import ./reductions
+import ./ring { Change, Ring, Slot }
+
+pub type Simplifier {
+  area: Area,  // for its heights and hours
+  pub readonly ring: Ring,
+  offers: Heap<Offer> = Heap(),
+  versions: List<Int>,  // for each slot, the version of its offer that's up to date
+  waiting: Map<Slot, List<Slot>> = Map(),  // for an edge, the corners whose reductions it stopped
+}
+
+// The cheapest of a corner's reductions that hasn't been ruled out. `rank` is its place among them.
+data Offer { cost: i128, slot: Slot, version: Int, rank: Size }
+
+fn goes_first(a: Offer, b: Offer) -> Bool { (a.cost, a.slot) < (b.cost, b.slot) }
+
+pub fn Simplifier.new(take area: Area, take ring: Ring) -> Simplifier {
+  var simplifier = Simplifier { area, versions: List.filled(ring.slot_count(), 0), ring }
+  for slot in simplifier.ring.slots() { simplifier.renew_offer(slot) }
+  simplifier
+}
+
+// Returns the cheapest reduction that keeps the outline simple and closes no corridor.
+pub fn Simplifier.next_change(edit self, clearance: Clearance) -> Change? {
+  loop {
+    offer = copy try @offers.peek()
+    if not @ring.has(offer.slot) or offer.version != @versions[offer.slot] {
+      @offers.pop(goes_first)
+      continue
+    }
+
+    changes = reductions.starting_at(@ring, offer.slot)
+    change = changes[offer.rank]
+    if clearance.closed_by_adding(change.triangles, @area).is_empty() {
+      edge = @ring.find_obstacle(change) else return change
+      @waiting.get_or_insert(edge, []).push(offer.slot)
+    }
+
+    @offers.pop(goes_first)
+    if changes.get(offer.rank + 1) is some(dearer) {
+      @offers.push(Offer { ..offer, cost: dearer.cost, rank: offer.rank + 1 }, goes_first)
+    }
+  }
+}
+
+// Makes the change that `next_change` has just returned.
+pub fn Simplifier.apply(edit self, change: Change) {
+  var affected = Set<Slot>()
+  for edge in @ring.replaced_edges(change) {
+    if @waiting.swap_remove(edge) is some(slots) { affected.extend(slots) }
+  }
+
+  @ring.apply(change)
+
+  // A corner's reductions depend on the one before it, and on the few that follow.
+  var slot = change.start
+  for _ in 1..reductions.max_replaced { slot = @ring.previous(slot) }
+  for _ in 0..=reductions.max_replaced + change.points.size {
+    affected.add(slot)
+    slot = @ring.next(slot)
+  }
+
+  for corner in affected {
+    if @ring.has(corner) { @renew_offer(corner) }
+  }
+}
+
+fn Simplifier.renew_offer(edit self, slot: Slot) {
+  @versions[slot] += 1
+  changes = reductions.starting_at(@ring, slot)
+  cheapest = changes.first() else return
+  @offers.push(Offer { cost: cheapest.cost, slot, version: @versions[slot], rank: 0 }, goes_first)
+}
+
+// Returns the corridors that rule out any of the reductions that are left.
+pub fn Simplifier.corridors_in_the_way(self, clearance: Clearance) -> List<Name> {
+  var names = Set<Name>()
+  for slot in @ring.slots() {
+    for change in reductions.starting_at(@ring, slot) {
+      names.add_all(clearance.closed_by_adding(change.triangles, @area))
+    }
+  }
+
+  names.keys().sorted()
+}

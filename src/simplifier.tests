@@ -1,0 +1,59 @@
+import random
+import ./growth
+import ./rounding
+import ./shapes { corridor, in_metres, is_simple, random_area, random_corridor }
+import ./geometry
+
+// The plain way: try every reduction of every corner, and judge it by the outline that it leaves.
+fn least_cost(ring: Ring, area: Area, clearance: Clearance) -> i128? {
+  var costs = List<i128>()
+  for slot in ring.slots() {
+    for change in reductions.starting_at(ring, slot) {
+      var changed = copy ring
+      changed.apply(change)
+      outline = changed.outline()
+      if is_simple(outline) and clearance.closed_by(outline, area.heights, area.hours).is_empty() {
+        costs.push(geometry.double_area(outline) - geometry.double_area(ring.outline()))
+        break
+      }
+    }
+  }
+
+  costs.min()
+}
+
+test "each change is the cheapest that's allowed" (seed: u32) {
+  var rng = random.new(seed)
+  reach = [20_000, 1_000_000][rng.below(2)]
+  area = random_area(edit rng, "A", reach)
+  clearance = Clearance.of(List.filled_by(6, i => random_corridor(edit rng, "C{i}", reach)), [area])
+  var simplifier = Simplifier(area, rounding.round_outward(area, clearance) catch _ { return })
+  loop {
+    next = simplifier.next_change(clearance)
+    expect next?.cost == least_cost(simplifier.ring, area, clearance)
+    simplifier.apply(next else break)
+  }
+}
+
+test "with no corridor near, any outline becomes a triangle" (seed: u32) {
+  var rng = random.new(seed)
+  area = random_area(edit rng, "A", each(500, 3_000, 20_000, 100_000_000))
+  clearance = Clearance.of([], [area])
+  var simplifier = Simplifier(area, rounding.round_outward(area, clearance))
+  loop {
+    simplifier.apply(simplifier.next_change(clearance) else break)
+  }
+
+  expect simplifier.ring.size == 3
+  expect growth.is_grown_by(area.outline, simplifier.ring.added, simplifier.ring.outline())
+}
+
+test "a dearer notch is filled if a corridor is in the cheap one" {
+  area = shapes.area("A", in_metres([(0, 0), (50, 20), (100, 0), (100, 100), (50, 90), (0, 100)]))
+  open_sky = Clearance.of([], [area])
+  busy = Clearance.of([corridor("C", [(50, 95), (50, 200)], 2)], [area])
+  var free = Simplifier(area, Ring.of(area.outline)), hemmed_in = copy free
+  expect free.next_change(open_sky)?.cost == 500 * 2_000_000
+  expect hemmed_in.next_change(busy)?.cost == 1000 * 2_000_000
+  expect hemmed_in.corridors_in_the_way(busy) == ["C"]
+}
