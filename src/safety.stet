@@ -1,0 +1,72 @@
+// The last check of a file before it's written. It reads the bytes as the aircraft would, and takes
+// nothing on trust from the search that made them.
+import ./airspace { Area, Fix, is_active, minutes_per_day }
+import ./corridors { Corridor, is_open }
+import ./geometry
+import ./growth { Triangle }
+import ./packed_file
+import ./source { Source }
+
+pub type CornerLimit = Int where 3 <= it <= packed_file.max_corners
+pub type ByteLimit = Int where packed_file.empty_size <= it <= packed_file.max_bytes
+
+pub data Limits {
+  max_corners: CornerLimit = packed_file.max_corners,  // for each area
+  max_bytes: ByteLimit = packed_file.max_bytes,
+}
+
+// Whatever is restricted inside the source's outline is restricted by the packed area.
+spec fn still_restricts(original: Area, packed: Area) -> Bool {
+  every fix: Fix {
+    is_inside = geometry.surrounds(original.outline, fix.position)
+    if is_inside and original.restricts(fix) { packed.restricts(fix) }
+  }
+}
+
+pub spec fn is_safe(source: Source, limits: Limits, packed: [Area]) -> Bool {
+  packed.size == source.areas.size
+    and every i in 0..packed.size {
+      packed[i].name == source.areas[i].name
+        and packed[i].outline.size <= limits.max_corners
+        and still_restricts(source.areas[i], packed[i])
+    }
+    and every corridor in source.corridors {
+      every minute in 0..minutes_per_day {
+        if is_open(corridor, source.areas, minute) { is_open(corridor, packed, minute) }
+      }
+    }
+}
+
+// Returns none if the file is refused.
+pub fn read_back(bytes: [u8]) -> List<Area>? {
+  entries = packed_file.decode(bytes) catch _ { return none }
+  entries.map(entry => entry.area)
+}
+
+// `added` has, for each area, the triangles that it's said to have grown by.
+pub fn passes(source: Source, limits: Limits, bytes: [u8], added: [List<Triangle>]) -> Bool {
+  require added.size == source.areas.size
+  claim if result { bytes.size <= limits.max_bytes }
+  claim if result {
+    read_back(bytes) is some(packed) and is_safe(source, limits, packed)
+  }
+
+  packed = read_back(bytes) else return false
+  bytes.size <= limits.max_bytes
+    and packed.size == source.areas.size
+    and packed.all(area => area.outline.size <= limits.max_corners)
+    and every i in 0..packed.size { is_enlarged(source.areas[i], added[i], packed[i]) }
+    and source.corridors.all(corridor => corridor.stays_open(source.areas, packed))
+}
+
+fn is_enlarged(original: Area, added: [Triangle], packed: Area) -> Bool {
+  claim if result {
+    packed.name == original.name and still_restricts(original, packed)
+  }
+
+  packed.name == original.name
+    and packed.hours == original.hours
+    and packed.heights.floor <= original.heights.floor
+    and packed.heights.ceiling >= original.heights.ceiling
+    and growth.is_grown_by(original.outline, added, packed.outline)
+}

@@ -1,0 +1,30 @@
+import ./shapes { at, corridor, heights, hours, in_metres, rectangle }
+
+const square = shapes.area("A", rectangle(0, 0, 4, 4))
+const house = shapes.area("A", in_metres([(0, 0), (4, 0), (4, 4), (2, 6), (0, 4)]))
+const roof: List<Triangle> = [Triangle { a: at(4, 4), b: at(2, 6), c: at(0, 4) }]
+
+// Checks a file of these areas, whose source is the square.
+fn accepts(packed: [Area], limits: Limits = Limits {}, all: [Corridor] = []) -> Bool {
+  passes(Source { areas: [square], corridors: all }, limits, packed_file.encode(packed), [roof])
+}
+
+test "a file that just meets the limits and just misses a corridor passes" {
+  expect accepts([house], Limits { max_corners: 5, max_bytes: 84 }, [
+    corridor("C", [(-9, 8), (9, 8)], 3),
+  ])
+}
+
+test "a file that breaks a limit or closes a corridor doesn't" {
+  expect not accepts([house], Limits { max_corners: 4 })
+  expect not accepts([house], Limits { max_bytes: 83 })
+  expect not accepts([house], all: [corridor("C", [(-9, 8), (9, 8)], 4)])
+}
+
+test "nor does one that has lost any of a restriction" {
+  expect not accepts([])
+  expect not accepts([Area { ..house, name: "B" }])
+  expect not accepts([Area { ..house, heights: each(heights(1, 100), heights(0, 99)) }])
+  expect not accepts([Area { ..house, hours: hours("00:00-23:59") }])
+  expect not accepts([Area { ..house, outline: house.outline[1..] }])
+}
