@@ -5,7 +5,7 @@ import ./reductions
 import ./ring { Change, Ring, Slot }
 
 pub type Simplifier {
-  area: Area,  // for its heights and hours
+  pub readonly area: Area,  // as it was before its outline became the ring
   pub readonly ring: Ring,
   offers: Heap<Offer> = Heap(),
   versions: List<Int>,  // for each slot, the version of its offer that's up to date
