@@ -2,14 +2,32 @@
 import cli
 import io
 import system
-import ./airspace { Area, Fix, Minute }
+import ./airspace { Fix, Minute }
 import ./geometry { Point }
 import ./packed_file
+import ./packer
+import ./report
+import ./safety { ByteLimit, CornerLimit, Limits }
 import ./source { Metres }
+
+// The only thing that's ever written is a file that `packer.pack` has made and checked.
+claim before io.save(_, bytes) {
+  any packer.pack(_, _) returned packed { packed.bytes == bytes }
+}
+
+claim never uses files except [files.read, io.save]
 
 // Fits restricted areas into a delivery drone's memory.
 type Command =
+  | pack(Pack)    // simplify a source's areas, and write the aircraft's file
   | query(Query)  // list the restrictions that cover a position, height and time
+
+data Pack {
+  source: cli.File,                                    // areas and corridors, as JSON
+  out: cli.File,                                       // the file to write
+  max_corners: CornerLimit = packed_file.max_corners,  // for each area
+  max_bytes: ByteLimit = packed_file.max_bytes,        // for the whole file
+}
 
 data Query {
   file: cli.File,  // a packed file
@@ -20,6 +38,7 @@ data Query {
 }
 
 Command is cli.Cli
+Pack is cli.Cli { source as "SOURCE", out as "-o --out FILE" }
 
 Query is cli.Cli {
   file as "FILE", east as "EAST", north as "NORTH", height as "HEIGHT", time as "TIME"
@@ -38,7 +57,24 @@ ClockTime is Shown, FromText {
 }
 
 // The ways that a run can fail. Each one holds the message for the user.
-type Failure = bad_input(Text) | write_failed(Text)
+type Failure = no_fit(Text) | bad_input(Text) | write_failed(Text)
+
+fn pack(options: Pack) {
+  text = io.read(options.source.path()) catch e { fail Failure.bad_input(e.unquoted()) }
+  is_same = io.is_same_file(options.source.path(), options.out.path()) catch e {
+    fail Failure.write_failed(e.unquoted())
+  }
+
+  if is_same { fail Failure.bad_input("--out would overwrite the source") }
+  input = source.parse(text) catch e {
+    fail Failure.bad_input("{options.source.text()}: {e.message}")
+  }
+
+  limits = Limits { max_corners: options.max_corners, max_bytes: options.max_bytes }
+  packed = packer.pack(input, limits) catch why { fail Failure.no_fit(report.refusal(limits, why)) }
+  io.save(options.out.path(), packed.bytes) catch e { fail Failure.write_failed(e.unquoted()) }
+  print(report.summary(input, limits, packed))
+}
 
 fn query(options: Query) {
   bytes = io.read(options.file.path()) catch e { fail Failure.bad_input(e.unquoted()) }
@@ -48,15 +84,7 @@ fn query(options: Query) {
 
   position = Point { x: options.east.units, y: options.north.units }
   fix = Fix { position, height: options.height.units, minute: options.time.minute }
-  areas = packed_file.restrictions_at(entries, fix)
-  print(if areas.is_empty() { "no restrictions\n" } else { areas.map(describe).join("") })
-}
-
-fn describe(area: Area) -> Text {
-  floor = source.format_metres(area.heights.floor)
-  ceiling = source.format_metres(area.heights.ceiling)
-  hours = area.hours.map(window => "{window}").join(" ")
-  "{area.name}: {floor} to {ceiling} m, {hours}\n"
+  print(report.restrictions(packed_file.restrictions_at(entries, fix)))
 }
 
 fn print(text: Str) {
@@ -67,6 +95,7 @@ fn print(text: Str) {
 
 fn run(command: Command) {
   match command {
+    :pack(options) => pack(options)
     :query(options) => query(options)
   }
 }
@@ -80,6 +109,10 @@ fn main() -> u8 {
   command = cli.read<Command>("airpack") catch e { return cli.report(e) }
   run(command) catch failure {
     return match failure {
+      :no_fit(lines) => {
+        io.print_error("airpack: {lines.trim_end()}")
+        1
+      }
       :bad_input(message) => report_error(2, message)
       :write_failed(message) => report_error(3, message)
     }

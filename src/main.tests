@@ -1,8 +1,30 @@
 // These tests run the real main on a simulated machine.
-import server/scenarios { CommandResult, run_command, write_file }
+import server/scenarios {
+  CommandResult, check_all_or_nothing, check_concurrent, read_file, run_command, write_file,
+}
+import ./airspace { Area }
 import ./shapes { in_metres, rectangle }
 
-fn with_tool(scene: fn()) { scenarios.run(main, autostart: false, scene) }
+// The camp has a corridor in its bay, and the market closes another for part of the day.
+const district = """
+  \{
+    "areas": [
+      \{"name": "Camp", "floor": 0, "ceiling": 99.5,
+        "outline": [[0, 0], [50, 10], [100, 0], [100, 100], [50, 60], [0, 100]]},
+      \{"name": "Market", "floor": 0, "ceiling": 50, "hours": ["06:00-09:00"],
+        "outline": [[200.5, 0], [210, 0], [210, 10]]}
+    ],
+    "corridors": [
+      \{"name": "Clinic", "route": [[50, 70], [50, 500]], "width": 4, "floor": 0, "ceiling": 120},
+      \{"name": "East", "route": [[208, 2], [209, 2]], "width": 1, "floor": 0, "ceiling": 120,
+        "hours": ["05:00-07:00"]}
+    ]
+  }
+  """
+
+fn with_tool(scene: fn()) {
+  scenarios.run(main, autostart: false, files: [("district", district)], scene)
+}
 
 fn refused(message: Str) -> CommandResult {
   CommandResult { exit_code: 2, stderr: "airpack: {message}\n" }
@@ -42,5 +64,92 @@ test "a query that can't be answered is refused" with scenarios {
     expect run_command("query gone 0 0 0 12:00") == refused("gone: no such file or folder")
     expect run_command("query air 0 0 0 24:00").exit_code == 2
     expect run_command("query air 0.0001 0 0 12:00").exit_code == 2
+  })
+}
+
+test "a source is packed, and then answers queries" with scenarios {
+  with_tool(() => {
+    expect run_command("pack district -o air --max-corners 5") == CommandResult {
+      stdout: """
+        Camp: 6 to 5 corners, 500 m² added
+        Market: 3 to 3 corners, 3 m² added
+        warning: the source already closes corridor "East" for some or all of its hours
+        packed 2 areas in 150 of 65535 bytes, 503 m² added
+
+        """,
+    }
+
+    expect run_command("query air 50 5 100 12:00").stdout == "Camp: 0 to 100 m, 00:00-24:00\n"
+    expect run_command("query air 50 70 100 12:00").stdout == "no restrictions\n"
+  })
+}
+
+test "what doesn't fit is named, and the old file is left alone" with scenarios {
+  with_tool(() => {
+    write_file("air", "old")
+    expect run_command("pack district -o air --max-corners 3") == CommandResult {
+      exit_code: 1,
+      stderr: """
+        airpack: nothing was written: these areas don't fit in 3 whole corners with every corridor kept open
+          Camp: going below 4 corners would close corridor "Clinic"
+
+        """,
+    }
+
+    expect run_command("pack district -o air --max-bytes 141") == CommandResult {
+      exit_code: 1,
+      stderr: """
+        airpack: nothing was written: the file won't go below 142 bytes, and the limit is 141
+          Camp: going below 4 corners would close corridor "Clinic"
+
+        """,
+    }
+
+    expect run_command("pack district -o new --max-bytes 100") == CommandResult {
+      exit_code: 1,
+      stderr: """
+        airpack: nothing was written: the file won't go below 134 bytes, and the limit is 100
+          Market: there's no room for its 63 bytes, even with every area a triangle
+
+        """,
+    }
+
+    expect read_file("air") == "old" and read_file("new") is none
+  })
+}
+
+test "a bad source, limit or output is refused" with scenarios {
+  with_tool(() => {
+    write_file("bad", district.replace("99.5", "-1"))
+    expect run_command("pack bad -o air")
+      == refused(`bad: area "Camp": its floor is above its ceiling`)
+    expect run_command("pack district -o ./district") == refused("--out would overwrite the source")
+    expect run_command("pack district -o air --max-corners 2").exit_code == 2
+    expect run_command("pack district -o air --max-bytes 65536").exit_code == 2
+    expect run_command("pack district -o gone/air").exit_code == 3
+    expect read_file("air") is none and read_file("district") == district
+  })
+}
+
+test "whatever fails, the file is the old one or the new one" with scenarios {
+  with_tool(() => {
+    write_file("air", two_areas())
+    check_all_or_nothing("pack district -o air", reads: ["query air 5 5 0 07:00"])
+  })
+}
+
+table Concurrent | arguments: Str {
+  exact          | "pack district -o air"
+  rough          | "pack district -o air --max-corners 5"
+  lookup         | "query air 50 5 0 07:00"
+}
+
+test "two commands at once act as if one ran after the other" (
+  first: Concurrent,
+  second: Concurrent,
+) with scenarios {
+  with_tool(() => {
+    write_file("air", two_areas())
+    check_concurrent(first.arguments, second.arguments)
   })
 }
