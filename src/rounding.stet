@@ -13,20 +13,26 @@ data Obstacles { corridors: Set<Name> = Set(), edge: Slot? = none }
 pub fn round_outward(area: Area, clearance: Clearance) -> Ring {
   var ring = Ring.of(area.outline)
   slots = ring.slots()
+  double_area = geometry.double_area(area.outline)
 
   // A corner that's hemmed in often comes free once the others are done, so it waits for them.
   for slot in slots { _ = round_corner(edit ring, slot, area, clearance) }
 
+  // What's left is at a gap that's too narrow for whole metres, so the bay behind it has to go. A
+  // corner may have such a gap on each side.
   for slot in slots {
-    var obstacles = round_corner(edit ring, slot, area, clearance) else continue
-    edge = obstacles.edge else fail WouldClose { corridors: obstacles.corridors.keys() }
-
-    // The corner is at a gap that's too narrow for whole metres, so the bay behind it has to go.
-    is_ahead = is_bay_ahead(ring, slot, edge)
+    var facing: Slot? = none, is_ahead = false
     loop {
-      fill_nearest_notch(edit ring, slot, is_ahead, area, clearance, edit obstacles)
-      obstacles = round_corner(edit ring, slot, area, clearance) else break
-      if obstacles.edge is none { fail WouldClose { corridors: obstacles.corridors.keys() } }
+      var obstacles = round_corner(edit ring, slot, area, clearance) else break
+      edge = obstacles.edge else fail WouldClose { corridors: obstacles.corridors.keys() }
+      if facing != edge { is_ahead = is_bay_ahead(ring, slot, edge, double_area) }
+      facing = edge
+
+      // If the bay has nothing left to fill, something else hems the corner in, on either side.
+      bay_end = if is_ahead { ring.next(edge) } else { edge }
+      change = nearest_fill(ring, slot, bay_end, is_ahead, area, clearance, edit obstacles)
+        else cheaper_fill(ring, slot, area, clearance, edit obstacles)
+      ring.apply(change)
     }
   }
 
@@ -37,19 +43,20 @@ pub fn round_outward(area: Area, clearance: Clearance) -> Ring {
 fn round_corner(edit ring: Ring, slot: Slot, area: Area, clearance: Clearance) -> Obstacles? {
   if not ring.has(slot) or ring.point(slot).is_whole() { return none }
   var obstacles = Obstacles {}
-  if apply_cheapest(edit ring, moves(ring, slot), area, clearance, edit obstacles) { return none }
-  if apply_cheapest(edit ring, splits(ring, slot), area, clearance, edit obstacles) { return none }
-  obstacles
+  change = cheapest_allowed(ring, moves(ring, slot), area, clearance, edit obstacles)
+    else cheapest_allowed(ring, splits(ring, slot), area, clearance, edit obstacles)
+    else return obstacles
+  ring.apply(change)
+  none
 }
 
-// Returns false if none of the changes is allowed.
-fn apply_cheapest(
-  edit ring: Ring,
+fn cheapest_allowed(
+  ring: Ring,
   take changes: List<Change>,
   area: Area,
   clearance: Clearance,
   edit obstacles: Obstacles,
-) -> Bool {
+) -> Change? {
   for change in changes.sorted_by(each_change => each_change.cost) {
     closed = clearance.closed_by_adding(change.triangles, area)
     if not closed.is_empty() {
@@ -57,12 +64,11 @@ fn apply_cheapest(
     } else if ring.find_obstacle(change) is some(edge) {
       obstacles.edge = obstacles.edge else edge
     } else {
-      ring.apply(change)
-      return true
+      return change
     }
   }
 
-  false
+  none
 }
 
 // Returns the ways to move the corner to one whole point, or to drop it.
@@ -96,35 +102,51 @@ fn fill(ring: Ring, slot: Slot) -> List<Change> {
   if ring.change(slot, 1, []) is some(change) { [change] } else { [] }
 }
 
-// Two stretches of the outline join a corner to an edge that faces it, and the one that runs
-// clockwise is the bay between them. Only the shorter one has to be measured.
-fn is_bay_ahead(ring: Ring, slot: Slot, edge: Slot) -> Bool {
+// Two stretches of the outline join a corner to an edge that faces it. One goes around most of the
+// area, and the other is the bay between them. Only the shorter one has to be measured.
+fn is_bay_ahead(ring: Ring, slot: Slot, edge: Slot, double_area: i128) -> Bool {
   var ahead: List<Point> = [ring.point(slot)], behind: List<Point> = [ring.point(slot)]
   var front = slot, back = slot
   loop {
     front = ring.next(front)
     ahead.push(ring.point(front))
-    if front == edge { return geometry.double_area(ahead) <= 0 }
+    if front == edge { return geometry.double_area(ahead) < double_area / 2 }
     back = ring.previous(back)
     behind.push(ring.point(back))
-    if back == ring.next(edge) { return geometry.double_area(behind) < 0 }
+    if back == ring.next(edge) { return -geometry.double_area(behind) >= double_area / 2 }
   }
 }
 
 // An outline that isn't convex has a notch that can be filled, unless corridors are in the way.
-fn fill_nearest_notch(
-  edit ring: Ring,
+fn cheaper_fill(
+  ring: Ring,
+  slot: Slot,
+  area: Area,
+  clearance: Clearance,
+  edit obstacles: Obstacles,
+) -> Change {
+  [true, false]
+      .filter_map(
+        is_ahead => nearest_fill(ring, slot, slot, is_ahead, area, clearance, edit obstacles)
+      )
+      .min_by(change => change.cost)
+    else fail WouldClose { corridors: obstacles.corridors.keys() }
+}
+
+// Walks along the outline as far as `last`, to the first notch that may be filled.
+fn nearest_fill(
+  ring: Ring,
   from: Slot,
+  last: Slot,
   is_ahead: Bool,
   area: Area,
   clearance: Clearance,
   edit obstacles: Obstacles,
-) {
+) -> Change? {
   var slot = from
-  for _ in 1..ring.size {
+  loop {
     slot = if is_ahead { ring.next(slot) } else { ring.previous(slot) }
-    if apply_cheapest(edit ring, fill(ring, slot), area, clearance, edit obstacles) { return }
+    change = cheapest_allowed(ring, fill(ring, slot), area, clearance, edit obstacles)
+    if change is not none or slot == last { return change }
   }
-
-  fail WouldClose { corridors: obstacles.corridors.keys() }
 }

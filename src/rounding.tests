@@ -68,3 +68,11 @@ test "any outline can be rounded, if no corridor is near" (seed: u32) {
   expect ring.outline().all(corner => corner.is_whole()) and is_simple(ring.outline())
   expect growth.is_grown_by(area.outline, ring.added, ring.outline())
 }
+
+// Judging a bay by its direction alone once sent the filling around the whole outline.
+test "a ragged edge is smoothed, and the large notch beside it stays" (seed: u32) {
+  var rng = random.new(seed)
+  var outline = List.filled_by(300, i => Point { x: 60 * i, y: rng.below(4000) })
+  outline.extend(in_metres([(100, 2), (100, 100), (50, 50), (-100, 100), (-100, 2)]))
+  expect not geometry.covers(rounded(outline), shapes.at(50, 60))
+}
