@@ -61,6 +61,21 @@ pub fn Clearance.closed_by_adding(self, triangles: [Triangle], area: Area) -> Se
   names
 }
 
+pub fn Clearance.allows_adding(self, triangles: [Triangle], area: Area) -> Bool {
+  triangles.all(triangle => @closed_by_adding([triangle], area).is_empty())
+}
+
+// Returns the legs near the triangle, of the corridors that adding it would close.
+pub fn Clearance.legs_in_the_way(self, triangle: Triangle, area: Area) -> List<Edge> {
+  closed = @closed_by_adding([triangle], area)
+  var edges = List<Edge>()
+  @leg_tree.for_each(Bounds.around([triangle.a, triangle.b, triangle.c]), i => {
+    if closed.has(@corridors[@legs[i].corridor].name) { edges.push(@legs[i].edge) }
+  })
+
+  edges
+}
+
 // Returns the corridors that the source closes for some or all of their hours.
 pub fn Clearance.already_closed(self) -> List<Name> {
   var names = List<Name>()
@@ -92,9 +107,8 @@ fn Clearance.touched_by(self, outline: [Point], heights: Heights) -> List<Size> 
     @leg_tree.for_each(edge.bounds(), i => {
       leg = @legs[i]
       corridor = @corridors[leg.corridor]
-      if corridor.heights.meets(heights) and leg.edge.band_meets(corridor.width, edge) {
-        touched.add(leg.corridor)
-      }
+      if touched.has(leg.corridor) or not corridor.heights.meets(heights) { return }
+      if leg.edge.band_meets(corridor.width, edge) { touched.add(leg.corridor) }
     })
   }
 

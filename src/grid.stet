@@ -15,7 +15,16 @@ pub fn Vector.moved(self, direction: Vector, times: F64) -> Vector {
   Vector { x: @x + direction.x * times, y: @y + direction.y * times }
 }
 
-fn Vector.length(self) -> F64 { (@x * @x + @y * @y).sqrt() }
+pub fn Vector.length(self) -> F64 { (@x * @x + @y * @y).sqrt() }
+
+// Returns the shortest way from the point to the edge.
+pub fn way_to(edge: Edge, point: Point) -> Vector {
+  along = Vector.along(edge)
+  to_start = Vector.along(Edge { from: point, to: edge.from })
+  if edge.from == edge.to { return to_start }
+  times = -(to_start.x * along.x + to_start.y * along.y) / (along.length() * along.length())
+  to_start.moved(along, times.clamp(0.0, 1.0))
+}
 
 // Returns the direction at a right angle to the edge, on its right, with a length of 1.
 fn outward(edge: Edge) -> Vector {

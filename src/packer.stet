@@ -81,7 +81,10 @@ fn fit_corner_limit(original: Area, limits: Limits, clearance: Clearance) -> Sim
   ring = rounding.round_outward(area, clearance) catch e { fail Reason.outline_closes(e.corridors) }
   var draft = Simplifier(area, ring)
   while draft.ring.size > limits.max_corners {
-    draft.apply(draft.next_change(clearance) else fail why_stuck(draft, clearance))
+    change = draft.next_change(clearance)
+      else draft.force_change(clearance)
+      else fail why_stuck(draft, clearance)
+    draft.apply(change)
   }
 
   draft
@@ -101,7 +104,16 @@ fn fit_byte_limit(edit drafts: List<Simplifier>, limits: Limits, clearance: Clea
     }
   }
 
+  // Once there are no bids, the areas are forced in turn, each for as long as that works.
+  var forced = 0
   while size > limits.max_bytes {
+    while bids.is_empty() and forced < drafts.size {
+      match drafts[forced].force_change(clearance) {
+        some(change) => bids.push(Bid { draft: forced, change }, is_cheaper)
+        none => forced += 1
+      }
+    }
+
     bid = bids.pop(is_cheaper) else fail Refusal.too_large(size, stuck_areas(drafts, clearance))
     drafts[bid.draft].apply(bid.change)
     size -= corner_size

@@ -1,3 +1,4 @@
+import math { tau }
 import random
 import ./airspace { Fix, Heights }
 import ./corridors { Corridor }
@@ -124,4 +125,19 @@ fn points_on_edges(outline: [Point]) -> List<Point> {
   }
 
   points
+}
+
+test "a round area fits in a square of corridors, at any angle" {
+  angle = 0.2 * F64(each(0..8))
+  circle = area("A", List.filled_by(100, i => polar(1000.0, tau * F64(i) / 100.0)))
+  route = List.filled_by(5, i => polar(1600.0, angle + tau * F64(i) / 4.0))
+  source = Source { areas: [circle], corridors: [Corridor { ..ring_road(), route }] }
+  expect corner_counts(source, each(Limits { max_corners: 4 }, Limits { max_bytes: 76 })) == [4]
+}
+
+fn polar(metres: F64, angle: F64) -> Point {
+  Point {
+    x: (1000.0 * metres * angle.cos()).round().to_int() else panic("it's in range"),
+    y: (1000.0 * metres * angle.sin()).round().to_int() else panic("it's in range"),
+  }
 }

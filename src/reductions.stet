@@ -1,5 +1,5 @@
 // The ways to give an outline one corner fewer, by enlarging it.
-import ./geometry { Edge, Point, turn }
+import ./geometry { Edge, Point, metre, turn }
 import ./grid { Vector }
 import ./ring { Change, Ring, Slot }
 
@@ -35,7 +35,28 @@ pub fn starting_at(ring: Ring, slot: Slot) -> List<Change> {
     .sorted_by(change => change.cost)
 }
 
-// Does away with the edge between two others, by extending them until they meet.
+// Returns the ways to swing one of a corner's edges outward, until it lies squarely across the
+// given direction. That saves no corner. But if a corridor is that way, the edge then runs beside
+// it, and later reductions can extend the edge without reaching it.
+pub fn squaring_up(ring: Ring, slot: Slot, direction: Vector) -> List<Change> {
+  corner = ring.point(slot)
+  before = ring.previous(slot)
+  after = ring.next(slot)
+
+  // A kilometre is long enough to keep the line's direction when its ends are rounded.
+  across = Vector { x: -direction.y, y: direction.x }
+  times = F64(1000 * metre) / direction.length()
+  from = Vector.of(corner).moved(across, -times).rounded_down(1) else return []
+  to = Vector.of(corner).moved(across, times).rounded_down(1) else return []
+
+  behind = meeting_points(ring.edge(ring.previous(before)), Edge { from: corner, to })
+    .filter_map(point => ring.change(before, 1, [point]))
+  ahead = meeting_points(Edge { from, to: corner }, ring.edge(after))
+    .filter_map(point => ring.change(after, 1, [point]))
+  (behind + ahead).sorted_by(change => change.cost)
+}
+
+// Returns points near where the two edges would meet, if they were extended.
 fn meeting_points(incoming: Edge, outgoing: Edge) -> List<Point> {
   bend = incoming.bend_to(outgoing)
   if bend <= 0 { return [] }

@@ -1,6 +1,7 @@
 // Takes corners off one area, always by the allowed reduction that adds the least ground.
 import ./airspace { Area, Name }
 import ./clearance { Clearance }
+import ./grid
 import ./reductions
 import ./ring { Change, Ring, Slot }
 
@@ -10,6 +11,7 @@ pub type Simplifier {
   offers: Heap<Offer> = Heap(),
   versions: List<Int>,  // for each slot, the version of its offer that's up to date
   waiting: Map<Slot, List<Slot>> = Map(),  // for an edge, the corners whose reductions it stopped
+  cursor: Slot,  // a corner beside the latest change
 }
 
 // The cheapest of a corner's reductions that hasn't been ruled out. `rank` is its place among them.
@@ -18,7 +20,13 @@ data Offer { cost: i128, slot: Slot, version: Int, rank: Size }
 fn goes_first(a: Offer, b: Offer) -> Bool { (a.cost, a.slot) < (b.cost, b.slot) }
 
 pub fn Simplifier.new(take area: Area, take ring: Ring) -> Simplifier {
-  var simplifier = Simplifier { area, versions: List.filled(ring.slot_count(), 0), ring }
+  var simplifier = Simplifier {
+    area,
+    versions: List.filled(ring.slot_count(), 0),
+    cursor: ring.slots()[0],
+    ring,
+  }
+
   for slot in simplifier.ring.slots() { simplifier.renew_offer(slot) }
   simplifier
 }
@@ -34,7 +42,7 @@ pub fn Simplifier.next_change(edit self, clearance: Clearance) -> Change? {
 
     changes = reductions.starting_at(@ring, offer.slot)
     change = changes[offer.rank]
-    if clearance.closed_by_adding(change.triangles, @area).is_empty() {
+    if clearance.allows_adding(change.triangles, @area) {
       edge = @ring.find_obstacle(change) else return change
       @waiting.get_or_insert(edge, []).push(offer.slot)
     }
@@ -46,7 +54,37 @@ pub fn Simplifier.next_change(edit self, clearance: Clearance) -> Change? {
   }
 }
 
-// Makes the change that `next_change` has just returned.
+// This is the last resort when `next_change` finds nothing. It goes twice around the outline,
+// squaring it up with the corridors, and stops as soon as that allows a reduction.
+pub fn Simplifier.force_change(edit self, clearance: Clearance) -> Change? {
+  var slot = @cursor
+  for _ in 0..2 * @ring.size {
+    if @squaring_up(slot, clearance) is some(change) {
+      @apply(change)
+      if @next_change(clearance) is some(reduction) { return reduction }
+    }
+
+    slot = @ring.next(slot)
+  }
+
+  none
+}
+
+// Squares a corner up with the nearest corridor that stops a reduction there.
+fn Simplifier.squaring_up(self, slot: Slot, clearance: Clearance) -> Change? {
+  direction = try [@ring.previous(slot), slot]
+    .filter_map(first => reductions.starting_at(@ring, first).first())
+    .flat_map(change => change.triangles)
+    .flat_map(triangle => clearance.legs_in_the_way(triangle, @area))
+    .map(leg => grid.way_to(leg, @ring.point(slot)))
+    .min_by(way => way.length())
+
+  reductions.squaring_up(@ring, slot, direction).first_where(change => {
+    clearance.allows_adding(change.triangles, @area) and @ring.find_obstacle(change) is none
+  })
+}
+
+// Makes the change that `next_change` or `force_change` has just returned.
 pub fn Simplifier.apply(edit self, change: Change) {
   var affected = Set<Slot>()
   for edge in @ring.replaced_edges(change) {
@@ -54,6 +92,7 @@ pub fn Simplifier.apply(edit self, change: Change) {
   }
 
   @ring.apply(change)
+  @cursor = change.end
 
   // A corner's reductions depend on the one before it, and on the few that follow.
   var slot = change.start
