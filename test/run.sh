@@ -23,3 +23,25 @@ expect_text err 'no such file or folder'
 
 expect_exit 0 "$PROGRAM" --help
 expect_text out usage
+
+cat > source.json <<'END'
+{
+  "areas": [{"name": "Camp", "floor": 0, "ceiling": 100,
+             "outline": [[0, 0], [100, 0], [100, 100], [50, 60], [0, 100]]}],
+  "corridors": [{"name": "Clinic", "route": [[50, 70], [50, 500]], "width": 4,
+                 "floor": 0, "ceiling": 120}]
+}
+END
+
+expect_exit 1 "$PROGRAM" pack source.json --out air.bin --max-corners 3
+expect_text err 'Camp: going below 4 corners would close corridor "Clinic"'
+test ! -e air.bin
+
+expect_exit 0 "$PROGRAM" pack source.json --out air.bin --max-corners 4
+expect_exit 0 "$PROGRAM" query air.bin 50 60 100 12:00
+expect_text out 'Camp: 0 to 100 m, 00:00-24:00'
+
+# A link is another way to name the source.
+ln -s source.json link.json
+expect_exit 2 "$PROGRAM" pack source.json --out link.json
+expect_text err 'would overwrite the source'
