@@ -141,3 +141,12 @@ fn polar(metres: F64, angle: F64) -> Point {
     y: (1000.0 * metres * angle.sin()).round().to_int() else panic("it's in range"),
   }
 }
+
+test "an area as large as the map is packed, but can't grow" {
+  far = 1_000_000_000
+  source = Source { areas: [area("All", rectangle(-far, -far, far, far))], corridors: [] }
+  expect pack(source, Limits {}).areas == source.areas
+  expect pack(source, Limits { max_corners: 3 }) fails Refusal.unfit_areas([
+    Trouble { area: "All", reason: :stuck(4, []) },
+  ])
+}
