@@ -18,6 +18,21 @@
 2. A corridor that's open in the source at some time is open in the file at that time.
 3. The file never has more corners or bytes than the aircraft allows.
 4. If that can't all be done, nothing is written, and I'm told which areas are the trouble.
-5. No outline is simplified more than the limits need, and a cheaper change goes before a dearer one.
+5. Simplifying stops as soon as the limits are met, and a corner that costs less area to remove goes
+   before one that costs more.
 6. A query names exactly the restrictions in the file that cover the position, height and time, and a
    damaged file is refused, and never read as open sky.
+
+## Other rules
+- An area may grow over a corridor at other heights, or in hours when the corridor isn't open.
+- Touching counts. An area whose ceiling is a corridor's floor closes it.
+- Rounding may drop or add corners. It fills a bay whose mouth is too narrow for whole metres.
+- Areas are never merged or left out, and may overlap. Their hours are stored exactly.
+- Before it gives up on an area, `pack` enlarges it so that its edges run beside the corridors.
+- Areas that break the corner limit, or that can't be rounded, are all named in one run. The byte
+  limit is tried after that, and names the areas that won't become triangles.
+- If even triangles wouldn't fit, `pack` says so first, and names the fewest areas that would have to
+  go, those with the most bytes first.
+- A source with an unknown field, or with no `corridors` list, is refused. Repeated corners are dropped.
+- `pack` replaces an existing file, but never the source.
+- A query answers from the packed file, so it reports the enlarged areas, in the source's order.
