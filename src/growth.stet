@@ -60,6 +60,8 @@ fn all_cancel(list: [Edge]) -> Bool {
       and winding(sorted_backward, point) == winding(unsorted_backward, point)
   } by {
     permutation_sum(sorted_forward, list, edge => edge.crossing(point))
+
+    // Sorting changes neither sum, so if the lists match, the winding is its own negative.
     permutation_sum(sorted_backward, unsorted_backward, edge => edge.crossing(point))
   }
 
