@@ -59,6 +59,8 @@ test "a query that can't be answered is refused" with scenarios {
     write_file("air", two_areas())
     write_file("cut", two_areas()[..50])
     write_file("text", "hello")
+    write_file("looped", packed_file.encode([shapes.area("A", shapes.looped)]))
+    expect run_command("query looped 115 100 0 12:00") == refused("looped: it's damaged")
     expect run_command("query cut 0 0 0 12:00") == refused("cut: it's damaged")
     expect run_command("query text 0 0 0 12:00") == refused("text: it isn't a packed airspace file")
     expect run_command("query gone 0 0 0 12:00") == refused("gone: no such file or folder")

@@ -3,6 +3,7 @@ import crc
 import cursor { Cursor }
 import ./airspace { Area, Fix, Heights, Hours, Minute, MinuteOrMidnight, Name, Outline, Window }
 import ./geometry { Bounds, Coordinate, Point, metre }
+import ./outlines
 
 // A corner count is one byte, and an offset is two.
 pub const max_corners = 255
@@ -142,6 +143,7 @@ fn read_area(edit input: Cursor) -> Area {
   corner_count = input.u8()
   corners = List.filled_by(corner_count, _ => read_point(edit input))
   outline = Outline.of(corners) else fail Unreadable.damaged
+  if outlines.find_clash(outline) is not none { fail Unreadable.damaged }
   if geometry.double_area(outline) <= 0 { fail Unreadable.damaged }
   Area { name, outline, heights: Heights { floor, ceiling }, hours }
 }

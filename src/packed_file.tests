@@ -52,3 +52,17 @@ test "even with a good checksum, only what the encoder could write is read" {
 test "a clockwise outline, which would cover nothing, is refused" {
   expect decode(encode([shapes.area("A", rectangle(0, 0, 1, 1).reversed())])) fails :damaged
 }
+
+test "an outline that crosses or touches itself is refused" {
+  outline = each(
+    shapes.looped,
+    in_metres([(0, 0), (9, 0), (9, 9), (5, 0), (0, 9)]),          // a corner is on an edge
+    in_metres([(0, 0), (5, 5), (9, 0), (9, 9), (5, 5), (0, 9)]),  // it's pinched
+    in_metres([(0, 0), (20, 0), (9, 0), (0, 9)]),                 // an edge doubles back
+    in_metres([(0, 0), (9, 0), (9, 0), (0, 9)]),                  // a corner is repeated
+    rectangle(0, 0, 9, 9) + rectangle(0, 0, 9, 9),                // it goes around twice
+  )
+
+  expect geometry.double_area(outline) > 0
+  expect decode(encode([shapes.area("A", outline)])) fails :damaged
+}

@@ -28,3 +28,17 @@ test "nor does one that has lost any of a restriction" {
   expect not accepts([Area { ..house, hours: hours("00:00-23:59") }])
   expect not accepts([Area { ..house, outline: house.outline[1..] }])
 }
+
+test "nor does one that has only grown, but now touches itself" {
+  // A horn grows from the east side, and its tip rests on the roof's ridge.
+  horned = in_metres([(0, 0), (4, 0), (9, 6), (2, 6), (6, 5), (4, 4), (2, 6), (0, 4)])
+  horn: List<Triangle> = [
+    Triangle { a: at(4, 0), b: at(6, 5), c: at(4, 4) },
+    Triangle { a: at(4, 0), b: at(9, 6), c: at(6, 5) },
+    Triangle { a: at(9, 6), b: at(2, 6), c: at(6, 5) },
+  ]
+
+  expect growth.is_grown_by(square.outline, roof + horn, horned)
+  bytes = packed_file.encode([shapes.area("A", horned)])
+  expect not passes(Source { areas: [square], corridors: [] }, Limits {}, bytes, [roof + horn])
+}

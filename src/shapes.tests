@@ -17,6 +17,9 @@ pub fn rectangle(west: Int, south: Int, east: Int, north: Int) -> List<Point> {
   [at(west, south), at(east, south), at(east, north), at(west, north)]
 }
 
+// This crosses itself. Its area is positive, but it runs clockwise around (115, 100).
+pub const looped = in_metres([(0, 0), (120, 120), (120, 80), (0, 200)])
+
 pub fn heights(floor: Int, ceiling: Int) -> Heights {
   Heights { floor: floor * metre, ceiling: ceiling * metre }
 }

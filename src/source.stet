@@ -1,9 +1,9 @@
 // Reads the source, which is the JSON file that README.md describes.
 import json { Json }
 import ./airspace { Area, Heights, Hours, Name, Outline }
-import ./bounds_tree { BoundsTree }
 import ./corridors { Corridor, Route }
-import ./geometry { Edge, Point }
+import ./geometry { Point }
+import ./outlines
 
 pub type Metres = Decimal(3) where -1_000_000_000 <= it <= 1_000_000_000
 
@@ -89,7 +89,7 @@ fn checked_outline(subject: Str, written: [(Metres, Metres)]) -> Outline {
     fail Invalid { message: "{subject}: its outline needs three corners" }
   }
 
-  if find_clash(corners) is some(edge) {
+  if outlines.find_clash(corners) is some(edge) {
     place = "between {describe(edge.from)} and {describe(edge.to)}"
     fail Invalid { message: "{subject}: its outline crosses or touches itself {place}" }
   }
@@ -100,17 +100,6 @@ fn checked_outline(subject: Str, written: [(Metres, Metres)]) -> Outline {
 
 fn points(written: [(Metres, Metres)]) -> List<Point> {
   written.map(((x, y)) => Point { x: x.units, y: y.units })
-}
-
-// Returns the first edge at which the outline crosses or touches itself.
-fn find_clash(outline: [Point]) -> Edge? {
-  edges = geometry.edges(outline)
-  tree = BoundsTree.of(edges.map(edge => some(edge.bounds())))
-  for i, edge in edges {
-    if tree.find(edge.bounds(), j => j > i and edge.clashes(edges[j])) is not none { return edge }
-  }
-
-  none
 }
 
 // Writes a point as the source does.
