@@ -10,9 +10,17 @@ import ./report
 import ./safety { ByteLimit, CornerLimit, Limits }
 import ./source { Metres }
 
-// The only thing that's ever written is a file that `packer.pack` has made and checked.
-claim before io.save(_, bytes) {
-  any packer.pack(_, _) returned packed { packed.bytes == bytes }
+// The only thing that's ever written is the --out of `pack`. What's written there is safe for all
+// that its SOURCE holds, and within the limits that the command line gave.
+claim before io.save(path, bytes) {
+  any cli.read<Command>(_, _, _, _, _) returned :pack(options) {
+    path == options.out.path() and any io.read(from, _) returned text {
+      from == options.source.path() and any source.parse(parsed) returned input {
+        limits = Limits { max_corners: options.max_corners, max_bytes: options.max_bytes }
+        parsed == text and safety.is_safe_file(input, limits, bytes)
+      }
+    }
+  }
 }
 
 claim never uses files except [files.read, io.save]

@@ -4,7 +4,7 @@ import ./clearance { Clearance }
 import ./packed_file { corner_size, empty_size, overhead }
 import ./ring { Change }
 import ./rounding
-import ./safety { Limits, is_safe, read_back }
+import ./safety { Limits, is_safe_file }
 import ./simplifier { Simplifier }
 import ./source { Source }
 
@@ -27,10 +27,7 @@ pub type Reason =
   | no_room(bytes: Int)
 
 pub fn pack(source: Source, limits: Limits) -> Packed {
-  claim if succeeds { result.bytes.size <= limits.max_bytes }
-  claim if succeeds {
-    read_back(result.bytes) is some(areas) and is_safe(source, limits, areas)
-  }
+  claim if succeeds { is_safe_file(source, limits, result.bytes) }
 
   require_room_for_triangles(source.areas, limits)
   clearance = Clearance.of(source.corridors, source.areas)

@@ -90,7 +90,7 @@ test "a random source is packed safely, or refused because of a corridor" (seed:
     return
   }
 
-  expect read_back(packed.bytes) == packed.areas
+  expect safety.read_back(packed.bytes) == packed.areas
   for i, original in source.areas {
     expect shapes.is_simple(packed.areas[i].outline)
     for point in points_on_edges(original.outline) {

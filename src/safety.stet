@@ -23,7 +23,7 @@ spec fn still_restricts(original: Area, packed: Area) -> Bool {
   }
 }
 
-pub spec fn is_safe(source: Source, limits: Limits, packed: [Area]) -> Bool {
+spec fn is_safe(source: Source, limits: Limits, packed: [Area]) -> Bool {
   packed.size == source.areas.size
     and every i in 0..packed.size {
       packed[i].name == source.areas[i].name
@@ -37,6 +37,12 @@ pub spec fn is_safe(source: Source, limits: Limits, packed: [Area]) -> Bool {
     }
 }
 
+pub spec fn is_safe_file(source: Source, limits: Limits, bytes: [u8]) -> Bool {
+  bytes.size <= limits.max_bytes
+    and read_back(bytes) is some(packed)
+    and is_safe(source, limits, packed)
+}
+
 // Returns none if the file is refused.
 pub fn read_back(bytes: [u8]) -> List<Area>? {
   entries = packed_file.decode(bytes) catch _ { return none }
@@ -46,10 +52,7 @@ pub fn read_back(bytes: [u8]) -> List<Area>? {
 // `added` has, for each area, the triangles that it's said to have grown by.
 pub fn passes(source: Source, limits: Limits, bytes: [u8], added: [List<Triangle>]) -> Bool {
   require added.size == source.areas.size
-  claim if result { bytes.size <= limits.max_bytes }
-  claim if result {
-    read_back(bytes) is some(packed) and is_safe(source, limits, packed)
-  }
+  claim if result { is_safe_file(source, limits, bytes) }
 
   packed = read_back(bytes) else return false
   bytes.size <= limits.max_bytes

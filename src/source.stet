@@ -31,6 +31,11 @@ data WrittenCorridor is Json {
 }
 
 pub fn parse(text: [u8]) -> Source {
+  // No area or corridor is left out or changed. What becomes of an outline is only tested.
+  claim if succeeds {
+    json.decode_strict<WrittenSource>(text) returns written and written.is_read_as(result)
+  }
+
   written = json.decode_strict<WrittenSource>(text) catch e { fail Invalid { message: "{e}" } }
   require_different("areas", written.areas.map(area => area.name))
   require_different("corridors", written.corridors.map(corridor => corridor.name))
@@ -38,6 +43,29 @@ pub fn parse(text: [u8]) -> Source {
     areas: written.areas.map(area => area.checked()),
     corridors: written.corridors.map(corridor => corridor.checked()),
   }
+}
+
+spec fn WrittenSource.is_read_as(self, source: Source) -> Bool {
+  source.areas.size == @areas.size
+    and source.corridors.size == @corridors.size
+    and every i, area in @areas { area.is_read_as(source.areas[i]) }
+    and every i, corridor in @corridors { corridor.is_read_as(source.corridors[i]) }
+}
+
+spec fn WrittenArea.is_read_as(self, area: Area) -> Bool {
+  area.name == @name
+    and area.heights.floor == @floor.units
+    and area.heights.ceiling == @ceiling.units
+    and area.hours == @hours
+}
+
+spec fn WrittenCorridor.is_read_as(self, corridor: Corridor) -> Bool {
+  corridor.name == @name
+    and corridor.route == @route.map(((x, y)) => Point { x: x.units, y: y.units })
+    and corridor.width == @width.units
+    and corridor.heights.floor == @floor.units
+    and corridor.heights.ceiling == @ceiling.units
+    and corridor.hours == @hours
 }
 
 fn require_different(kind: Str, names: [Name]) {
@@ -49,6 +77,8 @@ fn require_different(kind: Str, names: [Name]) {
 }
 
 fn WrittenArea.checked(self) -> Area {
+  claim if succeeds { @is_read_as(result) }
+
   subject = "area \"{@name}\""
   Area {
     name: @name,
@@ -59,6 +89,8 @@ fn WrittenArea.checked(self) -> Area {
 }
 
 fn WrittenCorridor.checked(self) -> Corridor {
+  claim if succeeds { @is_read_as(result) }
+
   subject = "corridor \"{@name}\""
   route = Route.of(points(@route))
     else fail Invalid { message: "{subject}: its route needs two points" }
