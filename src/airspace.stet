@@ -39,12 +39,23 @@ pub fn is_active(hours: [Window], minute: Minute) -> Bool {
 }
 
 fn Window.has(self, minute: Minute) -> Bool {
+  // Counting on from the window's start, the minute comes before its end does.
+  claim result
+    == ((minute - @from).floor_mod(minutes_per_day)
+      <= (@until - 1 - @from).floor_mod(minutes_per_day))
+
   if @from < @until { @from <= minute < @until } else { minute >= @from or minute < @until }
 }
 
 pub fn Heights.has(self, height: Coordinate) -> Bool { @floor <= height <= @ceiling }
 
 pub fn Heights.meets(self, other: Heights) -> Bool {
+  claim result == any height: Coordinate { @has(height) and other.has(height) }
+
+  prove if @floor <= other.ceiling and other.floor <= @ceiling {
+    @has(max(@floor, other.floor)) and other.has(max(@floor, other.floor))
+  }
+
   @floor <= other.ceiling and other.floor <= @ceiling
 }
 

@@ -85,6 +85,21 @@ fn pack(options: Pack) {
 }
 
 fn query(options: Query) {
+  // Nothing is printed unless FILE reads as a packed file, and then just what restricts the
+  // position, height and time that were asked about.
+  claim before io.write_stdout(text) {
+    any io.read(from, _) returned bytes {
+      position = Point { x: options.east.units, y: options.north.units }
+      asked = Fix { position, height: options.height.units, minute: options.time.minute }
+      from == options.file.path()
+        and packed_file.decode(bytes) returns entries
+        and text
+          == report.restrictions(
+            entries.filter(entry => entry.area.restricts(asked)).map(entry => entry.area)
+          ).bytes
+    }
+  }
+
   bytes = io.read(options.file.path()) catch e { fail Failure.bad_input(e.unquoted()) }
   entries = packed_file.decode(bytes) catch e {
     fail Failure.bad_input("{options.file.text()}: {e.message}")

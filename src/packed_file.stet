@@ -95,6 +95,11 @@ fn put_metres(edit bytes: List<u8>, length: Coordinate) {
 }
 
 pub fn decode(bytes: [u8]) -> List<Entry> {
+  claim if succeeds {
+    end = bytes.size - checksum_size
+    bytes.size >= empty_size and bytes.le32(end) == crc.crc32(0, bytes[..end])
+  }
+
   if not bytes.starts_with(magic) { fail Unreadable.wrong_kind }
   if bytes.size < empty_size { fail Unreadable.damaged }
   body = bytes[..bytes.size - checksum_size]
