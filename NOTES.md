@@ -28,7 +28,8 @@
 - Touching counts. An area whose ceiling is a corridor's floor closes it.
 - Rounding may drop or add corners. It fills a bay whose mouth is too narrow for whole metres.
 - Areas are never merged or left out, and may overlap. Their hours are stored exactly.
-- Before it gives up on an area, `pack` enlarges it so that its edges run beside the corridors.
+- Before it gives up on an area, `pack` enlarges it so that its edges run beside the corridors. That
+  counts toward the cost of the corner that it frees, and isn't kept unless that corner goes.
 - Areas that break the corner limit, or that can't be rounded, are all named in one run. The byte
   limit is tried after that, and names the areas that won't become triangles.
 - If even triangles wouldn't fit, `pack` says so first, and names the fewest areas that would have to

@@ -2,10 +2,9 @@
 import ./airspace { Area, Name }
 import ./clearance { Clearance }
 import ./packed_file { corner_size, empty_size, overhead }
-import ./ring { Change }
 import ./rounding
 import ./safety { Limits, is_safe_file }
-import ./simplifier { Simplifier }
+import ./simplifier { Quote, Simplifier }
 import ./source { Source }
 
 pub data Packed {
@@ -26,14 +25,35 @@ pub type Reason =
   | stuck(corners: Int, corridors: List<Name>)
   | no_room(bytes: Int)
 
+pub fn Refusal.troubles(self) -> [Trouble] {
+  match self {
+    :unfit_areas(troubles) | :too_large(_, troubles) => troubles
+  }
+}
+
+spec fn names_some(troubles: [Trouble], areas: [Area]) -> Bool {
+  troubles.size > 0 and every trouble in troubles {
+    any area in areas { area.name == trouble.area }
+  }
+}
+
 pub fn pack(source: Source, limits: Limits) -> Packed {
   claim if succeeds { is_safe_file(source, limits, result.bytes) }
+
+  // A refusal always names some of the source's areas, and nothing else.
+  claim if fails refusal { names_some(refusal.troubles(), source.areas) }
 
   require_room_for_triangles(source.areas, limits)
   clearance = Clearance.of(source.corridors, source.areas)
 
   var drafts = List<Simplifier>(), troubles = List<Trouble>()
-  for area in source.areas {
+  for i, area in source.areas {
+    invariant if troubles.is_empty() {
+      drafts.size == i and every j in 0..i { is_draft_of(drafts[j], source.areas[j]) }
+    }
+
+    invariant troubles.is_empty() or names_some(troubles, source.areas)
+
     drafts.push(fit_corner_limit(area, limits, clearance) catch reason {
       troubles.push(Trouble { area: area.name, reason })
       continue
@@ -42,10 +62,12 @@ pub fn pack(source: Source, limits: Limits) -> Packed {
 
   if not troubles.is_empty() { fail Refusal.unfit_areas(troubles) }
   fit_byte_limit(edit drafts, limits, clearance)
+  size = file_size(drafts)
+  if size > limits.max_bytes { fail Refusal.too_large(size, stuck_areas(drafts, clearance)) }
 
-  areas = drafts.map(draft => Area { ..draft.area, outline: draft.ring.outline() })
+  areas = drafts.map(draft => Area { ..draft.area, outline: draft.outline() })
   bytes = packed_file.encode(areas)
-  if not safety.passes(source, limits, bytes, drafts.map(draft => draft.ring.added)) {
+  if not safety.passes(source, limits, bytes, drafts.map(draft => copy draft.added())) {
     panic("the packed file failed its last check")
   }
 
@@ -54,6 +76,9 @@ pub fn pack(source: Source, limits: Limits) -> Packed {
 
 // If even triangles wouldn't fit, this names the fewest areas that would have to go.
 fn require_room_for_triangles(areas: [Area], limits: Limits) {
+  claim fails == (empty_size + areas.sum(triangle_size) > limits.max_bytes)
+  claim if fails refusal { names_some(refusal.troubles(), areas) }
+
   least = empty_size + areas.sum(triangle_size)
   if least <= limits.max_bytes { return }
 
@@ -71,6 +96,8 @@ fn triangle_size(area: Area) -> Int { overhead(area) + 3 * corner_size }
 
 // Rounds an area, and simplifies it until it has few enough corners.
 fn fit_corner_limit(original: Area, limits: Limits, clearance: Clearance) -> Simplifier {
+  claim if succeeds { is_draft_of(result, original) }
+
   area = Area { ..original, heights: original.heights.rounded_outward() }
   closed = clearance.closed_by(area.outline, area.heights, area.hours)
   if not closed.is_empty() { fail Reason.heights_close(closed) }
@@ -87,44 +114,49 @@ fn fit_corner_limit(original: Area, limits: Limits, clearance: Clearance) -> Sim
   draft
 }
 
-data Bid { draft: Size, change: Change }
+spec fn is_draft_of(draft: Simplifier, original: Area) -> Bool {
+  draft.area.name == original.name and draft.area.hours == original.hours
+}
 
-fn is_cheaper(a: Bid, b: Bid) -> Bool { (a.change.cost, a.draft) < (b.change.cost, b.draft) }
+fn file_size(drafts: [Simplifier]) -> Int {
+  empty_size + drafts.sum(draft => overhead(draft.area) + corner_size * draft.ring.size)
+}
 
-// Every change saves one corner's bytes, so this takes the cheapest of any area's each time.
+data Bid { draft: Size, quote: Quote }
+
+fn is_cheaper(a: Bid, b: Bid) -> Bool { (a.quote.cost, a.draft) < (b.quote.cost, b.draft) }
+
+// Every quote saves one corner's bytes, so this takes the cheapest of any area's each time, until
+// the file fits or there are none left.
 fn fit_byte_limit(edit drafts: List<Simplifier>, limits: Limits, clearance: Clearance) {
-  var size = empty_size + drafts.sum(draft => overhead(draft.area) + corner_size * draft.ring.size)
+  claim drafts.size == old drafts.size
+  claim every i in 0..drafts.size { drafts[i].area == (old drafts)[i].area }
+
+  var size = file_size(drafts)
+  if size <= limits.max_bytes { return }
+
   var bids = Heap<Bid>()
   for draft in 0..drafts.size {
-    if drafts[draft].next_change(clearance) is some(change) {
-      bids.push(Bid { draft, change }, is_cheaper)
-    }
+    if drafts[draft].quote(clearance) is some(quote) { bids.push(Bid { draft, quote }, is_cheaper) }
   }
 
-  // Once there are no bids, the areas are forced in turn, each for as long as that works.
-  var forced = 0
   while size > limits.max_bytes {
-    while bids.is_empty() and forced < drafts.size {
-      match drafts[forced].force_change(clearance) {
-        some(change) => bids.push(Bid { draft: forced, change }, is_cheaper)
-        none => forced += 1
-      }
-    }
-
-    bid = bids.pop(is_cheaper) else fail Refusal.too_large(size, stuck_areas(drafts, clearance))
-    drafts[bid.draft].apply(bid.change)
+    bid = bids.pop(is_cheaper) else return
+    drafts[bid.draft].accept(bid.quote)
     size -= corner_size
-    if drafts[bid.draft].next_change(clearance) is some(change) {
-      bids.push(Bid { draft: bid.draft, change }, is_cheaper)
+    if drafts[bid.draft].quote(clearance) is some(quote) {
+      bids.push(Bid { draft: bid.draft, quote }, is_cheaper)
     }
   }
 }
 
 fn stuck_areas(drafts: [Simplifier], clearance: Clearance) -> List<Trouble> {
-  drafts.filter_map(draft => {
-    if draft.ring.size == 3 { return none }
-    Trouble { area: draft.area.name, reason: why_stuck(draft, clearance) }
-  })
+  claim result.map(trouble => trouble.area)
+    == drafts.filter(draft => draft.ring.size > 3).map(draft => draft.area.name)
+
+  drafts
+    .filter(draft => draft.ring.size > 3)
+    .map(draft => Trouble { area: draft.area.name, reason: why_stuck(draft, clearance) })
 }
 
 fn why_stuck(draft: Simplifier, clearance: Clearance) -> Reason {

@@ -3,7 +3,7 @@ import random
 import ./airspace { Fix, Heights }
 import ./corridors { Corridor }
 import ./geometry { Point }
-import ./shapes { area, corridor, in_metres, in_millimetres, rectangle }
+import ./shapes { area, corridor, in_metres, in_millimetres, polar, rectangle }
 
 fn notched(name: Str, depth: Int) -> Area {
   area(name, in_metres([(0, 0), (100, 0), (100, 100), (50, 100 - depth), (0, 100)]))
@@ -25,6 +25,70 @@ test "bytes are saved where that adds the least, and only as many as needed" {
   expect corner_counts(source, Limits { max_bytes: 223 }) == [5, 4, 4]
   expect corner_counts(source, Limits { max_bytes: 184 }) == [3, 3, 3]
   expect corner_counts(source, Limits { max_corners: 4 }) == [4, 4, 4]
+}
+
+// Returns what an area looks like with `most` corners, then with one fewer, and so on for as long
+// as it fits. The byte limit has no part in this.
+fn stages(original: Area, most: Int, clearance: Clearance) -> List<Area> {
+  var all = List<Area>(), max_corners = most
+  while max_corners >= 3 {
+    draft = fit_corner_limit(original, Limits { max_corners }, clearance) catch _ { break }
+    all.push(Area { ..draft.area, outline: draft.ring.outline() })
+    max_corners = draft.ring.size - 1
+  }
+
+  all
+}
+
+// Rule 5, done the plain way: measure every area's next stage, and take the one that adds the
+// least.
+fn check_every_byte_limit(source: Source, max_corners: Int) {
+  clearance = Clearance.of(source.corridors, source.areas)
+  var left = source.areas.map(original => stages(original, max_corners, clearance))
+  if left.any(each_area => each_area.is_empty()) { return }
+
+  loop {
+    expected = left.map(each_area => each_area[0])
+    size = packed_file.encode(expected).size
+    for max_bytes in [size, size + corner_size - 1] {
+      expect pack(source, Limits { max_corners, max_bytes }).areas == expected
+    }
+
+    var costs = List<(i128, Int)>()
+    for i, each_area in left {
+      [now, next, ..] = each_area else continue
+      costs.push((geometry.double_area(next.outline) - geometry.double_area(now.outline), i))
+    }
+
+    (_, cheapest) = costs.min() else {
+      expect pack(source, Limits { max_corners, max_bytes: size - 1 }) fails Refusal.too_large(
+        size, _,
+      )
+      return
+    }
+
+    left[cheapest].remove(0)
+  }
+}
+
+test "each byte limit takes the cheapest changes, and no more than it needs" (seed: u32) {
+  var rng = random.new(seed)
+  check_every_byte_limit(shapes.random_source(edit rng), 4 + rng.below(4))
+}
+
+test "so it does among areas that corridors hem in" (seed: u32) {
+  var rng = random.new(seed)
+  check_every_byte_limit(shapes.random_boxed_source(edit rng), 8)
+}
+
+// The first area was once squared up with its corridor, in vain, and kept the added ground.
+test "an area that keeps all its corners isn't enlarged" {
+  keeps = area("Keeps", in_metres([(10, 0), (100, 20), (20, 100), (0, 60)]))
+  loses = area("Loses", in_metres([(1020, 10), (1080, 0), (1100, 70), (1030, 100), (1000, 70)]))
+  road = corridor("West", [(-5, -5), (105, -5), (105, 105), (-5, 105), (-5, -5)], 2)
+  roads = [road, Corridor { ..road, name: "East", route: shapes.moved_east(road.route, 1000) }]
+  packed = pack(Source { areas: [keeps, loses], corridors: roads }, Limits { max_bytes: 150 })
+  expect packed.areas[0] == keeps and packed.areas[1].outline.size == 4
 }
 
 test "an empty source makes an empty file" {
@@ -74,12 +138,7 @@ test "an area may grow over a corridor at another height, or in other hours" {
 // edges, and that the outlines are simple.
 test "a random source is packed safely, or refused because of a corridor" (seed: u32) {
   var rng = random.new(seed)
-  reach = [5_000, 50_000, 10_000_000][rng.below(3)]
-  source = Source {
-    areas: List.filled_by(3, i => shapes.random_area(edit rng, "A{i}", reach)),
-    corridors: List.filled_by(rng.below(4), i => shapes.random_corridor(edit rng, "C{i}", reach)),
-  }
-
+  source = shapes.random_source(edit rng)
   limits = Limits { max_corners: 3 + rng.below(30), max_bytes: 200 + rng.below(500) }
   packed = pack(source, limits) catch refusal {
     troubles = match refusal {
@@ -133,13 +192,6 @@ test "a round area fits in a square of corridors, at any angle" {
   route = List.filled_by(5, i => polar(1600.0, angle + tau * F64(i) / 4.0))
   source = Source { areas: [circle], corridors: [Corridor { ..ring_road(), route }] }
   expect corner_counts(source, each(Limits { max_corners: 4 }, Limits { max_bytes: 76 })) == [4]
-}
-
-fn polar(metres: F64, angle: F64) -> Point {
-  Point {
-    x: (1000.0 * metres * angle.cos()).round().to_int() else panic("it's in range"),
-    y: (1000.0 * metres * angle.sin()).round().to_int() else panic("it's in range"),
-  }
 }
 
 test "an area as large as the map is packed, but can't grow" {

@@ -1,8 +1,10 @@
 // Shapes that the tests of several modules share.
+import math { tau }
 import random
 import ./airspace { Area, Heights, Hours, Window }
 import ./corridors { Corridor }
 import ./geometry { Point, metre }
+import ./source { Source }
 
 // Returns the point at these coordinates, in metres.
 pub fn at(x: Int, y: Int) -> Point { Point { x: x * metre, y: y * metre } }
@@ -15,6 +17,17 @@ pub fn in_millimetres(corners: [(Int, Int)]) -> List<Point> {
 
 pub fn rectangle(west: Int, south: Int, east: Int, north: Int) -> List<Point> {
   [at(west, south), at(east, south), at(east, north), at(west, north)]
+}
+
+pub fn polar(metres: F64, angle: F64) -> Point {
+  Point {
+    x: (1000.0 * metres * angle.cos()).round().to_int() else panic("it's in range"),
+    y: (1000.0 * metres * angle.sin()).round().to_int() else panic("it's in range"),
+  }
+}
+
+pub fn moved_east(points: [Point], metres: Int) -> List<Point> {
+  points.map(point => Point { ..point, x: point.x + metres * metre })
 }
 
 // This crosses itself. Its area is positive, but it runs clockwise around (115, 100).
@@ -88,6 +101,39 @@ pub fn random_corridor(edit rng: random.Rng, name: Str, reach: Int) -> Corridor 
     heights: random_heights(edit rng),
     hours: random_hours(edit rng),
   }
+}
+
+// Returns areas that overlap each other and the corridors, as chance has it.
+pub fn random_source(edit rng: random.Rng) -> Source {
+  reach = [5_000, 50_000, 10_000_000][rng.below(3)]
+  Source {
+    areas: List.filled_by(3, i => random_area(edit rng, "A{i}", reach)),
+    corridors: List.filled_by(rng.below(4), i => random_corridor(edit rng, "C{i}", reach)),
+  }
+}
+
+// Returns round areas, most of them inside a corridor with four or five straight sides. Such an
+// area often has to be squared up before it can lose a corner.
+pub fn random_boxed_source(edit rng: random.Rng) -> Source {
+  var source = Source { areas: [], corridors: [] }
+  for i in 0..3 {
+    radius = 100.0 + 900.0 * rng.float()
+    outline = regular_outline(7 + rng.below(6), radius, tau * rng.float())
+    source.areas.push(area("A{i}", moved_east(outline, 10_000 * i)))
+    if rng.below(4) == 0 { continue }
+
+    sides = 4 + rng.below(2)
+    spare = radius * (0.03 + 0.2 * rng.float())
+    box = regular_outline(sides, (radius + spare) / (tau / F64(2 * sides)).cos(), tau * rng.float())
+    route = moved_east(box + [box[0]], 10_000 * i)
+    source.corridors.push(Corridor { ..corridor("C{i}", [(0, 0), (1, 0)], 2), route })
+  }
+
+  source
+}
+
+fn regular_outline(corners: Int, radius: F64, angle: F64) -> List<Point> {
+  List.filled_by(corners, i => polar(radius, angle + tau * F64(i) / F64(corners)))
 }
 
 fn random_heights(edit rng: random.Rng) -> Heights {

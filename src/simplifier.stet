@@ -1,7 +1,9 @@
 // Takes corners off one area, always by the allowed reduction that adds the least ground.
 import ./airspace { Area, Name }
 import ./clearance { Clearance }
+import ./geometry { Point }
 import ./grid
+import ./growth { Triangle }
 import ./reductions
 import ./ring { Change, Ring, Slot }
 
@@ -12,7 +14,14 @@ pub type Simplifier {
   versions: List<Int>,  // for each slot, the version of its offer that's up to date
   waiting: Map<Slot, List<Slot>> = Map(),  // for an edge, the corners whose reductions it stopped
   cursor: Slot,  // a corner beside the latest change
+  checkpoint: Checkpoint? = none,  // set while the ring is squared up for a quote
 }
+
+// The ring as it was, and how many triangles it had grown by.
+data Checkpoint { outline: List<Point>, added_count: Size }
+
+// The next reduction. Its cost includes any squaring up that it needed.
+pub data Quote { change: Change, cost: i128 }
 
 // The cheapest of a corner's reductions that hasn't been ruled out. `rank` is its place among them.
 data Offer { cost: i128, slot: Slot, version: Int, rank: Size }
@@ -68,6 +77,31 @@ pub fn Simplifier.force_change(edit self, clearance: Clearance) -> Change? {
   }
 
   none
+}
+
+// Says what losing one more corner would cost. `outline` and `added` stay as they are unless the
+// quote is accepted, so no area is squared up for a corner that it then keeps.
+pub fn Simplifier.quote(edit self, clearance: Clearance) -> Quote? {
+  require @checkpoint is none
+
+  if @next_change(clearance) is some(change) { return Quote { change, cost: change.cost } }
+  added_count = @ring.added.size
+  @checkpoint = Checkpoint { outline: @ring.outline(), added_count }
+  change = try @force_change(clearance)
+  squaring_cost = @ring.added[added_count..].sum(triangle => triangle.double_area())
+  Quote { change, cost: squaring_cost + change.cost }
+}
+
+pub fn Simplifier.accept(edit self, quote: Quote) {
+  @apply(quote.change)
+  @checkpoint = none
+}
+
+pub fn Simplifier.outline(self) -> List<Point> { @checkpoint?.outline else @ring.outline() }
+
+// Returns the triangles that the area has grown by.
+pub fn Simplifier.added(self) -> [Triangle] {
+  @ring.added[..@checkpoint?.added_count else @ring.added.size]
 }
 
 // Squares a corner up with the nearest corridor that stops a reduction there.
