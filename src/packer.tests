@@ -141,10 +141,7 @@ test "a random source is packed safely, or refused because of a corridor" (seed:
   source = shapes.random_source(edit rng)
   limits = Limits { max_corners: 3 + rng.below(30), max_bytes: 200 + rng.below(500) }
   packed = pack(source, limits) catch refusal {
-    troubles = match refusal {
-      :unfit_areas(some_areas) | :too_large(_, some_areas) => some_areas
-    }
-
+    troubles = refusal.troubles()
     expect not troubles.is_empty() and troubles.all(trouble => blames_a_corridor(trouble.reason))
     return
   }
