@@ -1,4 +1,6 @@
 // Exact geometry on a flat map. Every length is a whole number of millimetres, so nothing rounds.
+import ./plane { Place, Segment, is_on }
+import ./proofs/segments
 
 pub const metre = 1000
 
@@ -90,6 +92,9 @@ pub fn Edge.has(self, point: Point) -> Bool {
 
 // Whether the edges have any point in common.
 pub fn Edge.meets(self, other: Edge) -> Bool {
+  claim result == any place: Place { is_on(self, place) and is_on(other, place) }
+
+  proof segments.edges_meet(self, other)
   (@separates(other) and other.separates(self))
     or @has(other.from)
     or @has(other.to)
@@ -99,6 +104,8 @@ pub fn Edge.meets(self, other: Edge) -> Bool {
 
 // Whether the other edge's ends are on opposite sides of this one's line.
 fn Edge.separates(self, other: Edge) -> Bool {
+  claim result == segments.separates(Segment.of(self, 1), Segment.of(other, 1))
+
   turn(@from, @to, other.from).sign() * turn(@from, @to, other.to).sign() < 0
 }
 

@@ -1,0 +1,238 @@
+// Facts about one or two segments. The prover multiplies out and follows signs, so most proofs here
+// just give it the right identity.
+import /src/geometry { Edge }
+import /src/plane { Place, Segment, Spot, is_between, is_on }
+
+pub spec fn times(spot: Spot, factor: Int) -> Spot {
+  Spot { x: spot.x * factor, y: spot.y * factor }
+}
+
+pub spec fn magnified(segment: Segment, factor: Int) -> Segment {
+  Segment { from: times(segment.from, factor), to: times(segment.to, factor) }
+}
+
+// The weighted mean of two spots, on a map that's magnified by the sum of the weights.
+pub spec fn mix(a: Spot, weight_a: Int, b: Spot, weight_b: Int) -> Spot {
+  Spot { x: a.x * weight_a + b.x * weight_b, y: a.y * weight_a + b.y * weight_b }
+}
+
+pub spec fn sign(n: Int) -> Int {
+  if n > 0 { 1 } else if n < 0 { -1 } else { 0 }
+}
+
+pub spec fn size_of(n: Int) -> Int {
+  if n < 0 { -n } else { n }
+}
+
+pub proof fn product_sign(a: Int, b: Int) {
+  claim sign(a * b) == if a > 0 { sign(b) } else if a < 0 { -sign(b) } else { 0 }
+}
+
+pub proof fn keeps_order(a: Int, b: Int, factor: Int) {
+  require factor > 0
+  claim sign(a * factor - b * factor) == sign(a - b)
+}
+
+pub proof fn rescaled(edge: Edge, scale: Int, factor: Int) {
+  claim magnified(Segment.of(edge, scale), factor) == Segment.of(edge, scale * factor)
+}
+
+pub proof fn magnifying_keeps_sides(segment: Segment, spot: Spot, factor: Int) {
+  require factor > 0
+
+  spec large = magnified(segment, factor)
+  claim sign(large.side(times(spot, factor))) == sign(segment.side(spot))
+  claim large.has(times(spot, factor)) == segment.has(spot)
+
+  prove large.side(times(spot, factor)) == factor * factor * segment.side(spot)
+  product_sign(factor * factor, segment.side(spot))
+  keeps_order(segment.from.x, spot.x, factor)
+  keeps_order(segment.from.y, spot.y, factor)
+  keeps_order(segment.to.x, spot.x, factor)
+  keeps_order(segment.to.y, spot.y, factor)
+}
+
+// A segment has everything between two of its spots.
+pub proof fn has_mix(segment: Segment, a: Spot, weight_a: Int, b: Spot, weight_b: Int) {
+  require segment.has(a), segment.has(b), weight_a >= 0, weight_b >= 0
+
+  spec total = weight_a + weight_b
+  claim magnified(segment, total).has(mix(a, weight_a, b, weight_b))
+
+  prove magnified(segment, total).side(mix(a, weight_a, b, weight_b))
+    == total * (weight_a * segment.side(a) + weight_b * segment.side(b))
+  mix_is_between(segment.from.x, segment.to.x, a.x, weight_a, b.x, weight_b)
+  mix_is_between(segment.from.y, segment.to.y, a.y, weight_a, b.y, weight_b)
+}
+
+proof fn mix_is_between(from: Int, to: Int, a: Int, weight_a: Int, b: Int, weight_b: Int) {
+  require is_between(from, a, to), is_between(from, b, to), weight_a >= 0, weight_b >= 0
+
+  spec total = weight_a + weight_b
+  claim is_between(from * total, a * weight_a + b * weight_b, to * total)
+
+  mul_monotonic(min(from, to), a, weight_a)
+  mul_monotonic(min(from, to), b, weight_b)
+  mul_monotonic(a, max(from, to), weight_a)
+  mul_monotonic(b, max(from, to), weight_b)
+  cases from <= to
+}
+
+// Returns the weights that mix a segment's ends into one of its spots.
+pub spec fn weights(segment: Segment, spot: Spot) -> (Int, Int) {
+  opaque
+
+  require segment.has(spot)
+  claim result.0 >= 0 and result.1 >= 0 and result.0 + result.1 > 0
+  claim times(spot, result.0 + result.1) == mix(segment.from, result.0, segment.to, result.1)
+  claim spot == segment.to or result.0 > 0
+  claim spot == segment.from or result.1 > 0
+
+  Segment { from, to } = segment
+  if from.x < to.x { return (to.x - spot.x, spot.x - from.x) }
+  if from.x > to.x { return (spot.x - to.x, from.x - spot.x) }
+  if from.y < to.y { return (to.y - spot.y, spot.y - from.y) }
+  if from.y > to.y { return (spot.y - to.y, from.y - spot.y) }
+  (1, 1)
+}
+
+// A spot of a segment lies on the side of a line that the segment's ends allow.
+pub proof fn side_is_between(segment: Segment, spot: Spot, line: Segment) {
+  require segment.has(spot)
+
+  spec first = line.side(segment.from)
+  spec last = line.side(segment.to)
+  spec middle = line.side(spot)
+  claim is_between(first, middle, last)
+  claim if first != last and middle == first { spot == segment.from }
+  claim if first != last and middle == last { spot == segment.to }
+
+  (s, t) = weights(segment, spot)
+  prove s * (middle - first) == t * (last - middle) by { side_of_mix(segment, spot, s, t, line) }
+  product_sign(s, middle - first)
+  product_sign(t, last - middle)
+}
+
+proof fn side_of_mix(segment: Segment, spot: Spot, s: Int, t: Int, line: Segment) {
+  require times(spot, s + t) == mix(segment.from, s, segment.to, t)
+  claim s * (line.side(spot) - line.side(segment.from))
+    == t * (line.side(segment.to) - line.side(spot))
+
+  prove s * (line.side(spot) - line.side(segment.from))
+      - t * (line.side(segment.to) - line.side(spot))
+    == (line.to.x - line.from.x) * (spot.y * (s + t) - segment.from.y * s - segment.to.y * t)
+      - (line.to.y - line.from.y) * (spot.x * (s + t) - segment.from.x * s - segment.to.x * t)
+}
+
+pub proof fn has_its_parts(segment: Segment, part: Segment, spot: Spot) {
+  require segment.has(part.from), segment.has(part.to), part.has(spot)
+  claim segment.has(spot)
+
+  side_is_between(part, spot, segment)
+}
+
+pub spec fn separates(line: Segment, other: Segment) -> Bool {
+  (line.side(other.from) < 0 and line.side(other.to) > 0)
+    or (line.side(other.from) > 0 and line.side(other.to) < 0)
+}
+
+// The usual test. The next lemmas show that it's true just when the segments share a spot.
+pub spec fn meet(a: Segment, b: Segment) -> Bool {
+  (separates(a, b) and separates(b, a))
+    or a.has(b.from)
+    or a.has(b.to)
+    or b.has(a.from)
+    or b.has(a.to)
+}
+
+pub proof fn meet_if_shared(a: Segment, b: Segment, spot: Spot) {
+  require a.has(spot), b.has(spot)
+  claim meet(a, b)
+
+  side_is_between(a, spot, b)
+  side_is_between(b, spot, a)
+  prove a.side(b.from) - a.side(b.to) == b.side(a.to) - b.side(a.from)
+  if a.side(b.from) == a.side(b.to) {
+    // All four ends are in line.
+    prove b.side(a.from) == 0 and b.side(a.to) == 0 and a.side(b.from) == 0 and a.side(b.to) == 0
+    has_by_one_axis(a, b.from)
+    has_by_one_axis(a, b.to)
+    has_by_one_axis(b, a.from)
+    has_by_one_axis(b, a.to)
+  }
+}
+
+// On a segment's line, one coordinate settles whether a spot is between its ends.
+proof fn has_by_one_axis(segment: Segment, spot: Spot) {
+  require segment.side(spot) == 0
+
+  spec from = segment.from
+  spec to = segment.to
+  claim if from.x != to.x and is_between(from.x, spot.x, to.x) { segment.has(spot) }
+  claim if from.x == to.x and from.y != to.y { spot.x == from.x }
+
+  prove (to.x - from.x) * (spot.y - to.y) == (to.y - from.y) * (spot.x - to.x)
+  product_sign(to.x - from.x, spot.y - from.y)
+  product_sign(to.y - from.y, spot.x - from.x)
+  product_sign(to.x - from.x, spot.y - to.y)
+  product_sign(to.y - from.y, spot.x - to.x)
+}
+
+// Returns a spot that the segments share, and how much they have to be magnified for it.
+pub spec fn meeting(a: Segment, b: Segment) -> Place {
+  opaque
+
+  require meet(a, b)
+  claim magnified(a, result.scale).has(result.spot) and magnified(b, result.scale).has(result.spot)
+
+  if a.has(b.from) { return Place { spot: b.from, scale: 1 } }
+  if a.has(b.to) { return Place { spot: b.to, scale: 1 } }
+  if b.has(a.from) { return Place { spot: a.from, scale: 1 } }
+  if b.has(a.to) { return Place { spot: a.to, scale: 1 } }
+  s = size_of(a.side(b.to))
+  t = size_of(a.side(b.from))
+  u = size_of(b.side(a.to))
+  v = size_of(b.side(a.from))
+  proof lines_cross(a, b)
+  proof has_mix(b, b.from, s, b.to, t)
+  proof has_mix(a, a.from, u, a.to, v)
+  prove s + t == u + v and mix(b.from, s, b.to, t) == mix(a.from, u, a.to, v) by {
+    cases a.side(b.to) > 0
+  }
+
+  Place { spot: mix(b.from, s, b.to, t), scale: s + t }
+}
+
+// Where two lines cross can be worked out along either of them.
+pub proof fn lines_cross(a: Segment, b: Segment) {
+  claim a.side(b.to) - a.side(b.from) == b.side(a.from) - b.side(a.to)
+  claim mix(b.from, a.side(b.to), b.to, -a.side(b.from))
+    == mix(a.from, -b.side(a.to), a.to, b.side(a.from))
+}
+
+pub proof fn magnifying_keeps_meeting(a: Segment, b: Segment, factor: Int) {
+  require factor > 0
+  claim meet(magnified(a, factor), magnified(b, factor)) == meet(a, b)
+
+  magnifying_keeps_sides(a, b.from, factor)
+  magnifying_keeps_sides(a, b.to, factor)
+  magnifying_keeps_sides(b, a.from, factor)
+  magnifying_keeps_sides(b, a.to, factor)
+}
+
+pub proof fn edges_meet(a: Edge, b: Edge) {
+  claim meet(Segment.of(a, 1), Segment.of(b, 1))
+    == any place: Place { is_on(a, place) and is_on(b, place) }
+
+  if meet(Segment.of(a, 1), Segment.of(b, 1)) {
+    shared = meeting(Segment.of(a, 1), Segment.of(b, 1))
+    prove is_on(a, shared) and is_on(b, shared)
+  }
+
+  prove every place: Place {
+    if is_on(a, place) and is_on(b, place) { meet(Segment.of(a, 1), Segment.of(b, 1)) }
+  } by {
+    meet_if_shared(Segment.of(a, place.scale), Segment.of(b, place.scale), place.spot)
+    magnifying_keeps_meeting(Segment.of(a, 1), Segment.of(b, 1), place.scale)
+  }
+}
