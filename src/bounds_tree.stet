@@ -4,29 +4,69 @@ import ./geometry { Bounds }
 
 // A binary tree in a list. Node n holds the bounds of nodes 2n and 2n + 1, and the items come last.
 pub type BoundsTree { nodes: List<Bounds?>, item_count: Size }
+  claim @nodes.size == 2 * @item_count
+  claim every node in 2..@nodes.size { holds(@nodes[node / 2], @nodes[node]) }
+
+pub spec fn BoundsTree.items(self) -> [Bounds?] { @nodes[@item_count..] }
 
 // An item that's none is never found.
 pub fn BoundsTree.of(items: [Bounds?]) -> BoundsTree {
-  var tree = BoundsTree { nodes: List.filled(items.size, none), item_count: items.size }
-  tree.nodes.extend(items)
-  for node in reverse 1..max(items.size, 1) { tree.refresh(node) }
-  tree
+  claim result.items() == items
+
+  var nodes: List<Bounds?> = List.filled(items.size, none)
+  nodes.extend(items)
+  for parent in reverse 1..max(items.size, 1) {
+    invariant nodes.size == 2 * items.size and nodes[items.size..] == items
+    invariant every node in 2 * parent..nodes.size { holds(nodes[node / 2], nodes[node]) }
+
+    refresh(edit nodes, parent)
+  }
+
+  BoundsTree { nodes, item_count: items.size }
 }
 
 pub fn BoundsTree.set(edit self, item: Int, bounds: Bounds?) {
+  require item >= 0
+
   var node = @item_count + item
   @nodes[node] = bounds
   while node > 1 {
+    invariant @nodes.size == 2 * @item_count and node < @nodes.size
+    invariant every other in 2..@nodes.size {
+      other == node or holds(@nodes[other / 2], @nodes[other])
+    }
+
     node /= 2
-    @refresh(node)
+    refresh(edit @nodes, node)
   }
 }
 
 // Returns an item that meets the bounds and passes the test.
 pub fn BoundsTree.find(self, bounds: Bounds, is_wanted: fn(Int) -> Bool) -> Int? {
+  claim if result is none {
+    every item, held in @items() { not (reaches(held, bounds) and is_wanted(item)) }
+  }
+
   if @item_count == 0 { return none }
   var node = 1
+  prove every leaf in 1..@nodes.size { is_under(leaf, 1) }
   loop {
+    invariant 1 <= node < @nodes.size
+    invariant every leaf in @item_count..@nodes.size {
+      if reaches(@nodes[leaf], bounds) and is_wanted(leaf - @item_count) {
+        is_under(leaf, node) or is_after(leaf, node)
+      }
+    }
+
+    prove every leaf in @item_count..@nodes.size {
+      if is_under(leaf, node) {
+        holds(@nodes[node], @nodes[leaf])
+          and (leaf == node or is_under(leaf, 2 * node) or is_under(leaf, 2 * node + 1))
+      }
+    } by {
+      @holds_all_under(leaf, node)
+    }
+
     if @nodes[node] is some(held) and held.meets(bounds) {
       if node < @item_count {
         node *= 2
@@ -37,7 +77,15 @@ pub fn BoundsTree.find(self, bounds: Bounds, is_wanted: fn(Int) -> Bool) -> Int?
     }
 
     // Climb out of the subtrees that are finished, and go on to the next.
-    while node % 2 == 1 { node /= 2 }
+    while node % 2 == 1 {
+      invariant 0 <= node < @nodes.size
+      invariant every leaf in @item_count..@nodes.size {
+        if reaches(@nodes[leaf], bounds) and is_wanted(leaf - @item_count) { is_after(leaf, node) }
+      }
+
+      node /= 2
+    }
+
     if node == 0 { return none }
     node += 1
   }
@@ -51,8 +99,36 @@ pub fn BoundsTree.for_each(self, bounds: Bounds, visit: fn(Int)) {
   })
 }
 
-fn BoundsTree.refresh(edit self, node: Int) {
-  left = @nodes[2 * node]
-  right = @nodes[2 * node + 1]
-  @nodes[node] = if left is some(a) and right is some(b) { a.union(b) } else { left else right }
+fn refresh(edit nodes: List<Bounds?>, node: Int) {
+  left = nodes[2 * node]
+  right = nodes[2 * node + 1]
+  nodes[node] = if left is some(a) and right is some(b) { a.union(b) } else { left else right }
+}
+
+pub spec fn reaches(item: Bounds?, bounds: Bounds) -> Bool {
+  item is some(held) and held.meets(bounds)
+}
+
+spec fn holds(outer: Bounds?, inner: Bounds?) -> Bool {
+  if inner is some(small) { outer is some(large) and large.union(small) == large } else { true }
+}
+
+// Whether the leaf is in the node's subtree.
+spec fn is_under(leaf: Int, node: Int) -> Bool {
+  claim if result { leaf >= node }
+
+  leaf == node or (leaf > node and leaf > 1 and is_under(leaf / 2, node))
+}
+
+// Whether the search comes to the leaf after it has finished the node's subtree.
+spec fn is_after(leaf: Int, node: Int) -> Bool {
+  node > 1 and ((node % 2 == 0 and is_under(leaf, node + 1)) or is_after(leaf, node / 2))
+}
+
+proof fn BoundsTree.holds_all_under(self, leaf: Int, node: Int) {
+  require 1 <= node, leaf < @nodes.size, is_under(leaf, node)
+  claim holds(@nodes[node], @nodes[leaf])
+  claim leaf == node or is_under(leaf, 2 * node) or is_under(leaf, 2 * node + 1)
+
+  if leaf != node { @holds_all_under(leaf / 2, node) }
 }
