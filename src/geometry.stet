@@ -132,6 +132,13 @@ fn Edge.band_has(self, width: Distance, point: Point) -> Bool {
 
 // Whether two edges of one outline have more in common than the corner that joins them.
 pub fn Edge.clashes(self, other: Edge) -> Bool {
+  claim if result { @bounds().meets(other.bounds()) }
+
+  proof segments.edges_meet(self, other)
+  proof if @meets(other) {
+    segments.boxes_meet(Segment.of(self, 1), Segment.of(other, 1))
+  }
+
   if @to == other.from { return doubles_back(@from, @to, other.to) }
   if other.to == @from { return doubles_back(other.from, @from, @to) }
   @meets(other)
@@ -149,6 +156,9 @@ pub fn Edge.crossing(self, point: Point) -> Int {
 
 // An outline is a list of corners, whose last is joined to its first.
 pub fn edges(outline: [Point]) -> List<Edge> {
+  claim result.size == outline.size
+  claim every i in 0..outline.size { result[i] == plane.edge_of(outline, i) }
+
   List.filled_by(outline.size, i => Edge { from: outline[i], to: outline[(i + 1) % outline.size] })
 }
 

@@ -1,14 +1,23 @@
 // Whether an outline has one clear inside. The source's reader and the file's both ask.
 import ./bounds_tree { BoundsTree }
 import ./geometry { Edge, Point }
+import ./plane { is_simple }
+import ./proofs/clashes
 
 // Returns the first edge at which the outline crosses or touches itself.
 pub fn find_clash(outline: [Point]) -> Edge? {
+  claim if result is none and outline.size >= 3 { is_simple(outline) }
+
   edges = geometry.edges(outline)
   tree = BoundsTree.of(edges.map(edge => some(edge.bounds())))
   for i, edge in edges {
+    invariant every j in 0..edges.size {
+      every done in 0..min(i, j) { not edges[done].clashes(edges[j]) }
+    }
+
     if tree.find(edge.bounds(), j => j > i and edge.clashes(edges[j])) is not none { return edge }
   }
 
+  proof if outline.size >= 3 { clashes.simple_without_clashes(outline) }
   none
 }

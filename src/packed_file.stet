@@ -4,6 +4,7 @@ import cursor { Cursor }
 import ./airspace { Area, Fix, Heights, Hours, Minute, MinuteOrMidnight, Name, Outline, Window }
 import ./geometry { Bounds, Coordinate, Point, metre }
 import ./outlines
+import ./plane { is_simple }
 
 // A corner count is one byte, and an offset is two.
 pub const max_corners = 255
@@ -20,6 +21,7 @@ pub const corner_size = 8
 // An area, and the box that the index gives for it.
 pub type Entry { bounds: Bounds, pub readonly area: Area }
   claim every corner in @area.outline { @bounds.has(corner) }
+  claim is_simple(@area.outline)
 
 pub table Unreadable | message: Str {
   wrong_kind         | "it isn't a packed airspace file"
@@ -134,6 +136,8 @@ fn read_entries(body: [u8]) -> List<Entry> {
 }
 
 fn read_area(edit input: Cursor) -> Area {
+  claim if succeeds { is_simple(result.outline) }
+
   name_size = input.u8()
   text = input.bytes(name_size).utf8() else fail Unreadable.damaged
   name = Name.of(text) else fail Unreadable.damaged

@@ -33,3 +33,36 @@ pub spec fn Segment.has(self, spot: Spot) -> Bool {
 pub spec fn is_on(edge: Edge, place: Place) -> Bool {
   Segment.of(edge, place.scale).has(place.spot)
 }
+
+// The number of the corner after this one. An outline's last corner is joined to its first.
+pub spec fn after(outline: [Point], corner: Int) -> Int {
+  if corner + 1 < outline.size { corner + 1 } else { 0 }
+}
+
+pub spec fn edge_of(outline: [Point], corner: Int) -> Edge {
+  require 0 <= corner < outline.size
+
+  Edge { from: outline[corner], to: outline[after(outline, corner)] }
+}
+
+// The outline never crosses or touches itself: all that two of its edges may share is the corner
+// at which one follows the other.
+pub spec fn is_simple(outline: [Point]) -> Bool {
+  opaque
+
+  outline.size >= 3 and every i in 0..outline.size {
+    outline[i] != outline[after(outline, i)] and every j in 0..outline.size {
+      every place: Place {
+        if i != j and is_on(edge_of(outline, i), place) and is_on(edge_of(outline, j), place) {
+          is_joint(outline, i, j, place) or is_joint(outline, j, i, place)
+        }
+      }
+    }
+  }
+}
+
+pub spec fn is_joint(outline: [Point], first: Int, second: Int, place: Place) -> Bool {
+  require 0 <= second < outline.size
+
+  second == after(outline, first) and place.spot == Spot.of(outline[second], place.scale)
+}

@@ -5,6 +5,7 @@ import ./corridors { Corridor, is_open }
 import ./geometry
 import ./growth { Triangle }
 import ./packed_file
+import ./plane
 import ./source { Source }
 
 pub type CornerLimit = Int where 3 <= it <= packed_file.max_corners
@@ -28,6 +29,7 @@ spec fn is_safe(source: Source, limits: Limits, packed: [Area]) -> Bool {
     and every i in 0..packed.size {
       packed[i].name == source.areas[i].name
         and packed[i].outline.size <= limits.max_corners
+        and plane.is_simple(packed[i].outline)
         and still_restricts(source.areas[i], packed[i])
     }
     and every corridor in source.corridors {
@@ -45,6 +47,10 @@ pub spec fn is_safe_file(source: Source, limits: Limits, bytes: [u8]) -> Bool {
 
 // Returns none if the file is refused.
 pub fn read_back(bytes: [u8]) -> List<Area>? {
+  claim if result is some(areas) {
+    every area in areas { plane.is_simple(area.outline) }
+  }
+
   entries = packed_file.decode(bytes) catch _ { return none }
   entries.map(entry => entry.area)
 }

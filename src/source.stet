@@ -4,6 +4,8 @@ import ./airspace { Area, Heights, Hours, Name, Outline }
 import ./corridors { Corridor, Route }
 import ./geometry { Point }
 import ./outlines
+import ./plane { is_simple }
+import ./proofs/clashes
 
 pub type Metres = Decimal(3) where -1_000_000_000 <= it <= 1_000_000_000
 
@@ -36,6 +38,8 @@ pub fn parse(text: [u8]) -> Source {
     json.decode_strict<WrittenSource>(text) returns written and written.is_read_as(result)
   }
 
+  claim if succeeds { has_simple_outlines(result.areas) }
+
   written = json.decode_strict<WrittenSource>(text) catch e { fail Invalid { message: "{e}" } }
   require_different("areas", written.areas.map(area => area.name))
   require_different("corridors", written.corridors.map(corridor => corridor.name))
@@ -43,6 +47,10 @@ pub fn parse(text: [u8]) -> Source {
     areas: written.areas.map(area => area.checked()),
     corridors: written.corridors.map(corridor => corridor.checked()),
   }
+}
+
+pub spec fn has_simple_outlines(areas: [Area]) -> Bool {
+  every area in areas { is_simple(area.outline) }
 }
 
 spec fn WrittenSource.is_read_as(self, source: Source) -> Bool {
@@ -77,7 +85,7 @@ fn require_different(kind: Str, names: [Name]) {
 }
 
 fn WrittenArea.checked(self) -> Area {
-  claim if succeeds { @is_read_as(result) }
+  claim if succeeds { @is_read_as(result) and is_simple(result.outline) }
 
   subject = "area \"{@name}\""
   Area {
@@ -114,6 +122,8 @@ fn checked_heights(subject: Str, floor: Metres, ceiling: Metres) -> Heights {
 
 // Drops repeated corners, and turns the outline to run counterclockwise.
 fn checked_outline(subject: Str, written: [(Metres, Metres)]) -> Outline {
+  claim if succeeds { is_simple(result) }
+
   var corners = points(written)
   corners.dedup()
   if corners.size > 1 and corners.first() == corners.last() { corners.truncate(corners.size - 1) }
@@ -126,6 +136,7 @@ fn checked_outline(subject: Str, written: [(Metres, Metres)]) -> Outline {
     fail Invalid { message: "{subject}: its outline crosses or touches itself {place}" }
   }
 
+  proof clashes.simple_backward(corners, corners.reversed())
   if geometry.double_area(corners) < 0 { corners.reverse() }
   corners
 }

@@ -16,6 +16,10 @@ pub spec fn mix(a: Spot, weight_a: Int, b: Spot, weight_b: Int) -> Spot {
   Spot { x: a.x * weight_a + b.x * weight_b, y: a.y * weight_a + b.y * weight_b }
 }
 
+pub spec fn dot(origin: Spot, a: Spot, b: Spot) -> Int {
+  (a.x - origin.x) * (b.x - origin.x) + (a.y - origin.y) * (b.y - origin.y)
+}
+
 pub spec fn sign(n: Int) -> Int {
   if n > 0 { 1 } else if n < 0 { -1 } else { 0 }
 }
@@ -201,6 +205,30 @@ pub spec fn meeting(a: Segment, b: Segment) -> Place {
   }
 
   Place { spot: mix(b.from, s, b.to, t), scale: s + t }
+}
+
+pub proof fn boxes_meet(a: Segment, b: Segment) {
+  require meet(a, b)
+  claim max(a.from.x, a.to.x) >= min(b.from.x, b.to.x)
+    and max(b.from.x, b.to.x) >= min(a.from.x, a.to.x)
+  claim max(a.from.y, a.to.y) >= min(b.from.y, b.to.y)
+    and max(b.from.y, b.to.y) >= min(a.from.y, a.to.y)
+
+  shared = meeting(a, b)
+  ranges_meet(a.from.x, a.to.x, b.from.x, b.to.x, shared.spot.x, shared.scale)
+  ranges_meet(a.from.y, a.to.y, b.from.y, b.to.y, shared.spot.y, shared.scale)
+}
+
+proof fn ranges_meet(a: Int, b: Int, c: Int, d: Int, value: Int, scale: Int) {
+  require scale > 0,
+    is_between(a * scale, value, b * scale),
+    is_between(c * scale, value, d * scale)
+  claim max(a, b) >= min(c, d) and max(c, d) >= min(a, b)
+
+  keeps_order(a, c, scale)
+  keeps_order(a, d, scale)
+  keeps_order(b, c, scale)
+  keeps_order(b, d, scale)
 }
 
 // Where two lines cross can be worked out along either of them.
