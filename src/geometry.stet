@@ -1,6 +1,7 @@
 // Exact geometry on a flat map. Every length is a whole number of millimetres, so nothing rounds.
 import ./plane { Place, Segment, is_on }
 import ./proofs/segments
+import ./proofs/windings
 
 pub const metre = 1000
 
@@ -87,6 +88,8 @@ pub fn Edge.bend_to(self, other: Edge) -> i128 {
 }
 
 pub fn Edge.has(self, point: Point) -> Bool {
+  claim result == is_on(self, Place.of(point))
+
   @bounds().has(point) and turn(@from, @to, point) == 0
 }
 
@@ -149,6 +152,8 @@ fn doubles_back(a: Point, b: Point, c: Point) -> Bool { turn(a, b, c) == 0 and d
 // Returns 1 if the edge goes north across the ray that runs east from the point, -1 if it goes
 // south across it, and otherwise 0.
 pub fn Edge.crossing(self, point: Point) -> Int {
+  claim result == Segment.of(self, 1).crossing(plane.Spot.of(point, 1))
+
   if @from.y <= point.y < @to.y and turn(@from, @to, point) > 0 { return 1 }
   if @to.y <= point.y < @from.y and turn(@from, @to, point) < 0 { return -1 }
   0
@@ -156,8 +161,7 @@ pub fn Edge.crossing(self, point: Point) -> Int {
 
 // An outline is a list of corners, whose last is joined to its first.
 pub fn edges(outline: [Point]) -> List<Edge> {
-  claim result.size == outline.size
-  claim every i in 0..outline.size { result[i] == plane.edge_of(outline, i) }
+  claim result == plane.edges_of(outline)
 
   List.filled_by(outline.size, i => Edge { from: outline[i], to: outline[(i + 1) % outline.size] })
 }
@@ -171,11 +175,17 @@ pub fn double_area(outline: [Point]) -> i128 {
 
 // Whether the outline winds counterclockwise around the point. One on an edge may go either way.
 pub fn surrounds(outline: [Point], point: Point) -> Bool {
+  claim result == (plane.winding(plane.edges_of(outline), Place.of(point)) > 0)
+
   edges(outline).sum(edge => edge.crossing(point)) > 0
 }
 
 // Whether the point is inside a counterclockwise outline, or on its edge.
 pub fn covers(outline: [Point], point: Point) -> Bool {
+  claim result
+    == (plane.winding(plane.edges_of(outline), Place.of(point)) > 0
+      or plane.is_on_outline(outline, Place.of(point)))
+
   surrounds(outline, point) or edges(outline).any(edge => edge.has(point))
 }
 
@@ -184,27 +194,19 @@ pub proof fn covers_only_within(outline: [Point], bounds: Bounds, point: Point) 
   require every corner in outline { bounds.has(corner) }
   claim if covers(outline, point) { bounds.has(point) }
 
-  all = edges(outline)
-  if point.x < bounds.west {
-    // Every crossing of the point's latitude is on the ray, so those going north and south pair up.
-    prove every edge in all { edge.crossing(point) == rise(edge, point) }
-    rises_add_up(all, point)
+  all = plane.edges_of(outline)
+  spot = plane.Spot.of(point, 1)
+  if point.x < bounds.west and outline.size > 0 {
+    prove every edge in all {
+      Segment.of(edge, 1).crossing(spot) == windings.rise(Segment.of(edge, 1), spot)
+    } by {
+      windings.crossing_from_aside(Segment.of(edge, 1), spot)
+    }
+
+    windings.rises_add_up(all, Place.of(point))
   } else if not bounds.has(point) {
-    prove every edge in all { edge.crossing(point) == 0 }
+    prove every edge in all { Segment.of(edge, 1).crossing(spot) == 0 } by {
+      windings.crossing_from_aside(Segment.of(edge, 1), spot)
+    }
   }
-}
-
-// 1 if the edge goes north across the point's latitude, -1 if it goes south, and otherwise 0.
-spec fn rise(edge: Edge, point: Point) -> Int {
-  (if edge.to.y > point.y { 1 } else { 0 }) - (if edge.from.y > point.y { 1 } else { 0 })
-}
-
-proof fn rises_add_up(path: [Edge], point: Point) {
-  require every i in 1..path.size { path[i - 1].to == path[i].from }
-  claim if path.size > 0 {
-    path.sum(edge => rise(edge, point))
-      == rise(Edge { from: path[0].from, to: path[path.size - 1].to }, point)
-  }
-
-  if path.size > 1 { rises_add_up(path[..path.size - 1], point) }
 }

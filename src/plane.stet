@@ -11,6 +11,8 @@ pub spec data Segment { from: Spot, to: Spot }
 // A position that's `spot / scale` millimetres from the origin.
 pub spec data Place { spot: Spot, scale: Int } where scale > 0
 
+pub spec fn Place.of(point: Point) -> Place { Place { spot: Spot.of(point, 1), scale: 1 } }
+
 pub spec fn Spot.of(point: Point, scale: Int) -> Spot {
   Spot { x: point.x * scale, y: point.y * scale }
 }
@@ -65,4 +67,37 @@ pub spec fn is_joint(outline: [Point], first: Int, second: Int, place: Place) ->
   require 0 <= second < outline.size
 
   second == after(outline, first) and place.spot == Spot.of(outline[second], place.scale)
+}
+
+pub spec fn edges_of(outline: [Point]) -> [Edge] {
+  opaque
+
+  claim result.size == outline.size
+  claim every i in 0..outline.size { result[i] == edge_of(outline, i) }
+
+  if outline.size == 0 { return [] }
+  range_list(0, outline.size).map(i => edge_of(outline, i.clamp(0, outline.size - 1)))
+}
+
+// 1 if the segment goes north across the ray that runs east from the spot, -1 if it goes south
+// across it, and otherwise 0. A tie is settled as if the spot were a little to the east, and by
+// much less to the north.
+pub spec fn Segment.crossing(self, spot: Spot) -> Int {
+  if @from.y <= spot.y < @to.y and @side(spot) > 0 { return 1 }
+  if @to.y <= spot.y < @from.y and @side(spot) < 0 { return -1 }
+  0
+}
+
+// How many times the edges go counterclockwise around the place.
+pub spec fn winding(edges: [Edge], place: Place) -> Int {
+  edges.sum(edge => Segment.of(edge, place.scale).crossing(place.spot))
+}
+
+pub spec fn is_on_outline(outline: [Point], place: Place) -> Bool {
+  any i in 0..outline.size { is_on(edge_of(outline, i), place) }
+}
+
+// Whether the place is on the outline or inside it, whichever way the outline runs.
+pub spec fn is_within(outline: [Point], place: Place) -> Bool {
+  is_on_outline(outline, place) or winding(edges_of(outline), place) != 0
 }

@@ -182,6 +182,26 @@ proof fn has_by_one_axis(segment: Segment, spot: Spot) {
   product_sign(to.y - from.y, spot.x - to.x)
 }
 
+// A segment that reaches across a line has the spot where the two lines cross.
+pub proof fn has_where_line_crosses(segment: Segment, spot: Spot, line: Segment) {
+  spec first = line.side(segment.from)
+  spec last = line.side(segment.to)
+
+  require segment.side(spot) == 0, line.side(spot) == 0, first != last, is_between(first, 0, last)
+
+  claim segment.has(spot)
+
+  Segment { from, to } = segment
+  prove first * (to.x - spot.x) - last * (from.x - spot.x)
+    == line.side(spot) * (to.x - from.x) - segment.side(spot) * (line.to.x - line.from.x)
+  prove first * (to.y - spot.y) - last * (from.y - spot.y)
+    == line.side(spot) * (to.y - from.y) - segment.side(spot) * (line.to.y - line.from.y)
+  product_sign(first, to.x - spot.x)
+  product_sign(last, from.x - spot.x)
+  product_sign(first, to.y - spot.y)
+  product_sign(last, from.y - spot.y)
+}
+
 // Returns a spot that the segments share, and how much they have to be magnified for it.
 pub spec fn meeting(a: Segment, b: Segment) -> Place {
   opaque
