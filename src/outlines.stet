@@ -1,6 +1,6 @@
-// Whether an outline has one clear inside. The source's reader and the file's both ask.
+// Whether an outline has one clear inside, and which way it runs around that.
 import ./bounds_tree { BoundsTree }
-import ./geometry { Edge, Point }
+import ./geometry { Edge, Point, turn }
 import ./plane { is_simple }
 import ./proofs/clashes
 
@@ -20,4 +20,18 @@ pub fn find_clash(outline: [Point]) -> Edge? {
 
   proof if outline.size >= 3 { clashes.simple_without_clashes(outline) }
   none
+}
+
+// The outline has to be simple. Then it runs the way that it turns at its top.
+pub fn runs_counterclockwise(outline: [Point]) -> Bool {
+  claim if result and is_simple(outline) { plane.is_proper(outline) }
+
+  top = outline.find_min_by(corner => (-corner.y, corner.x)) else return false
+  previous = outline[(top - 1).floor_mod(outline.size)]
+  next = outline[(top + 1) % outline.size]
+  prove plane.is_top(outline, top)
+  prove previous == outline[plane.before(outline, top)]
+    and next == outline[plane.after(outline, top)]
+  proof unfold plane.is_proper(outline)
+  turn(previous, outline[top], next) > 0
 }

@@ -4,7 +4,7 @@ import cursor { Cursor }
 import ./airspace { Area, Fix, Heights, Hours, Minute, MinuteOrMidnight, Name, Outline, Window }
 import ./geometry { Bounds, Coordinate, Point, metre }
 import ./outlines
-import ./plane { is_simple }
+import ./plane { is_proper }
 
 // A corner count is one byte, and an offset is two.
 pub const max_corners = 255
@@ -21,7 +21,7 @@ pub const corner_size = 8
 // An area, and the box that the index gives for it.
 pub type Entry { bounds: Bounds, pub readonly area: Area }
   claim every corner in @area.outline { @bounds.has(corner) }
-  claim is_simple(@area.outline)
+  claim is_proper(@area.outline)
 
 pub table Unreadable | message: Str {
   wrong_kind         | "it isn't a packed airspace file"
@@ -136,7 +136,7 @@ fn read_entries(body: [u8]) -> List<Entry> {
 }
 
 fn read_area(edit input: Cursor) -> Area {
-  claim if succeeds { is_simple(result.outline) }
+  claim if succeeds { is_proper(result.outline) }
 
   name_size = input.u8()
   text = input.bytes(name_size).utf8() else fail Unreadable.damaged
@@ -153,7 +153,7 @@ fn read_area(edit input: Cursor) -> Area {
   corners = List.filled_by(corner_count, _ => read_point(edit input))
   outline = Outline.of(corners) else fail Unreadable.damaged
   if outlines.find_clash(outline) is not none { fail Unreadable.damaged }
-  if geometry.double_area(outline) <= 0 { fail Unreadable.damaged }
+  if not outlines.runs_counterclockwise(outline) { fail Unreadable.damaged }
   Area { name, outline, heights: Heights { floor, ceiling }, hours }
 }
 

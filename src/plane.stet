@@ -101,3 +101,32 @@ pub spec fn is_on_outline(outline: [Point], place: Place) -> Bool {
 pub spec fn is_within(outline: [Point], place: Place) -> Bool {
   is_on_outline(outline, place) or winding(edges_of(outline), place) != 0
 }
+
+pub spec fn before(outline: [Point], corner: Int) -> Int {
+  if corner > 0 { corner - 1 } else { outline.size - 1 }
+}
+
+// Whether the corner is the furthest north, and the furthest west of any that tie.
+pub spec fn is_top(outline: [Point], corner: Int) -> Bool {
+  require 0 <= corner < outline.size
+
+  top = outline[corner]
+  every other in outline { other.y < top.y or (other.y == top.y and other.x >= top.x) }
+}
+
+// A simple outline runs counterclockwise if it turns left at its top.
+pub spec fn is_counterclockwise(outline: [Point]) -> Bool {
+  any i in 0..outline.size {
+    is_top(outline, i)
+      and Segment.of(edge_of(outline, before(outline, i)), 1)
+          .side(Spot.of(outline[after(outline, i)], 1))
+        > 0
+  }
+}
+
+// What FORMAT.md promises the aircraft of every outline.
+pub spec fn is_proper(outline: [Point]) -> Bool {
+  opaque
+
+  is_simple(outline) and is_counterclockwise(outline)
+}

@@ -29,7 +29,7 @@ spec fn is_safe(source: Source, limits: Limits, packed: [Area]) -> Bool {
     and every i in 0..packed.size {
       packed[i].name == source.areas[i].name
         and packed[i].outline.size <= limits.max_corners
-        and plane.is_simple(packed[i].outline)
+        and plane.is_proper(packed[i].outline)
         and still_restricts(source.areas[i], packed[i])
     }
     and every corridor in source.corridors {
@@ -48,7 +48,7 @@ pub spec fn is_safe_file(source: Source, limits: Limits, bytes: [u8]) -> Bool {
 // Returns none if the file is refused.
 pub fn read_back(bytes: [u8]) -> List<Area>? {
   claim if result is some(areas) {
-    every area in areas { plane.is_simple(area.outline) }
+    every area in areas { plane.is_proper(area.outline) }
   }
 
   entries = packed_file.decode(bytes) catch _ { return none }

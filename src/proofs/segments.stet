@@ -28,9 +28,12 @@ pub spec fn size_of(n: Int) -> Int {
   if n < 0 { -n } else { n }
 }
 
-pub proof fn product_sign(a: Int, b: Int) {
-  claim sign(a * b) == if a > 0 { sign(b) } else if a < 0 { -sign(b) } else { 0 }
+// The sign of a product, which the prover can follow without multiplying.
+pub spec fn sign_of(a: Int, b: Int) -> Int {
+  if a > 0 { sign(b) } else if a < 0 { -sign(b) } else { 0 }
 }
+
+pub proof fn product_sign(a: Int, b: Int) { claim sign(a * b) == sign_of(a, b) }
 
 pub proof fn keeps_order(a: Int, b: Int, factor: Int) {
   require factor > 0
@@ -167,7 +170,7 @@ pub proof fn meet_if_shared(a: Segment, b: Segment, spot: Spot) {
 }
 
 // On a segment's line, one coordinate settles whether a spot is between its ends.
-proof fn has_by_one_axis(segment: Segment, spot: Spot) {
+pub proof fn has_by_one_axis(segment: Segment, spot: Spot) {
   require segment.side(spot) == 0
 
   spec from = segment.from

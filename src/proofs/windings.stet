@@ -4,7 +4,7 @@ import /src/geometry { Edge, Point }
 import /src/plane { Place, Segment, Spot, edge_of, edges_of, is_on, winding }
 import ./segments {
   keeps_order, lines_cross, magnified, magnifying_keeps_sides, meet, product_sign, rescaled, sign,
-  times,
+  sign_of, times,
 }
 
 // Whether a spot on the segment's line counts as being to its left, by the rule for ties.
@@ -83,10 +83,6 @@ proof fn side_signs(a: Segment, b: Segment) {
     product_sign(b.to.x - b.from.x, a.to.y - b.from.y)
     product_sign(b.to.x - b.from.x, a.to.y - a.from.y)
   }
-}
-
-spec fn sign_of(a: Int, b: Int) -> Int {
-  if a > 0 { sign(b) } else if a < 0 { -sign(b) } else { 0 }
 }
 
 // Whether a number with the first sign can be the sum of two with the others.
