@@ -1,5 +1,7 @@
 // Restricted areas, and what it means to be restricted.
 import ./geometry { Coordinate, Point, metre }
+import ./plane { Place, is_proper, is_within }
+import ./proofs/inside
 
 pub const minutes_per_day = 24 * 60
 
@@ -28,7 +30,20 @@ pub data Fix { position: Point, height: Coordinate, minute: Minute }
 
 pub const all_day = Window { from: 0, until: minutes_per_day }
 
+// What the claims mean by "restricted". It covers the outline itself, and doesn't depend on which
+// way that runs.
+pub spec fn Area.is_restricted(self, place: Place, height: Coordinate, minute: Minute) -> Bool {
+  @heights.floor <= height <= @heights.ceiling
+    and is_active(@hours, minute)
+    and is_within(@outline, place)
+}
+
 pub fn Area.restricts(self, fix: Fix) -> Bool {
+  claim if is_proper(@outline) {
+    result == @is_restricted(Place.of(fix.position), fix.height, fix.minute)
+  }
+
+  proof if is_proper(@outline) { inside.winds_once_or_not(@outline, Place.of(fix.position)) }
   @heights.has(fix.height)
     and is_active(@hours, fix.minute)
     and geometry.covers(@outline, fix.position)

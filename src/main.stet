@@ -93,10 +93,7 @@ fn query(options: Query) {
       asked = Fix { position, height: options.height.units, minute: options.time.minute }
       from == options.file.path()
         and packed_file.decode(bytes) returns entries
-        and text
-          == report.restrictions(
-            entries.filter(entry => entry.area.restricts(asked)).map(entry => entry.area)
-          ).bytes
+        and text == report.restrictions(packed_file.restricting(entries, asked)).bytes
     }
   }
 

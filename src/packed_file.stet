@@ -4,7 +4,8 @@ import cursor { Cursor }
 import ./airspace { Area, Fix, Heights, Hours, Minute, MinuteOrMidnight, Name, Outline, Window }
 import ./geometry { Bounds, Coordinate, Point, metre }
 import ./outlines
-import ./plane { is_proper }
+import ./plane { Place, is_proper }
+import ./proofs/inside
 
 // A corner count is one byte, and an offset is two.
 pub const max_corners = 255
@@ -28,18 +29,24 @@ pub table Unreadable | message: Str {
   damaged            | "it's damaged"
 }
 
-// Returns the areas that restrict the fix, in the file's order.
+// What a query has to find: every area that restricts the fix, in the file's order.
+pub spec fn restricting(entries: [Entry], fix: Fix) -> [Area] {
+  entries
+    .filter(entry => entry.area.is_restricted(Place.of(fix.position), fix.height, fix.minute))
+    .map(entry => entry.area)
+}
+
 pub fn restrictions_at(entries: [Entry], fix: Fix) -> List<Area> {
-  // Going by the index gives what testing every area would.
-  claim result == entries.filter(entry => entry.area.restricts(fix)).map(entry => entry.area)
+  claim result == restricting(entries, fix)
 
   entries.filter(entry => entry.restricts(fix)).map(entry => entry.area)
 }
 
 fn Entry.restricts(self, fix: Fix) -> Bool {
-  claim result == @area.restricts(fix)
+  claim result == @area.is_restricted(Place.of(fix.position), fix.height, fix.minute)
 
   proof geometry.covers_only_within(@area.outline, @bounds, fix.position)
+  proof inside.winds_once_or_not(@area.outline, Place.of(fix.position))
   @bounds.has(fix.position) and @area.restricts(fix)
 }
 
