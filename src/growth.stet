@@ -1,10 +1,14 @@
-// Shows that one outline surrounds all that another does.
+// Shows that one outline winds around every place at least as often as another.
 //
 // Every change to an outline adds triangles to it. Given those triangles, the check here needs no
 // geometry: the old outline's edges and the triangles' edges have to cancel out, leaving only the
 // new outline's. Then the new outline winds around each point as often as the old one and the
 // triangles do together, and a counterclockwise triangle never takes anything away.
-import ./geometry { Edge, Point, edges, surrounds, turn }
+import ./geometry { Edge, Point, edges, turn }
+import ./plane { Place, Segment, Spot, winding }
+import ./proofs/enlarging { winds_no_less }
+import ./proofs/segments
+import ./proofs/windings
 
 pub data Triangle { a: Point, b: Point, c: Point }
 
@@ -13,11 +17,7 @@ pub fn Triangle.double_area(self) -> i128 { turn(@a, @b, @c) }
 
 // Whether `after` is `before` with exactly these triangles added.
 pub fn is_grown_by(before: [Point], added: [Triangle], after: [Point]) -> Bool {
-  claim if result {
-    every point: Point {
-      if surrounds(before, point) { surrounds(after, point) }
-    }
-  }
+  claim if result { winds_no_less(before, after) }
 
   if added.any(triangle => triangle.double_area() < 0) { return false }
   all_cancel(edges(before) + sides(added) + reversed(edges(after)))
@@ -26,15 +26,15 @@ pub fn is_grown_by(before: [Point], added: [Triangle], after: [Point]) -> Bool {
 // Returns the triangles' edges.
 fn sides(triangles: [Triangle]) -> List<Edge> {
   require every triangle in triangles { triangle.double_area() >= 0 }
-  claim every point: Point { winding(result, point) >= 0 }
+  claim every place: Place { winding(result, place) >= 0 }
 
   var all = List<Edge>()
   for triangle in triangles {
-    invariant every point: Point { winding(all, point) >= 0 }
+    invariant every place: Place { winding(all, place) >= 0 }
 
     Triangle { a, b, c } = triangle
-    prove every point: Point { triangle_winding(a, b, c, point) >= 0 } by {
-      never_winds_backward(a, b, c, point)
+    prove every place: Place { triangle_winding(a, b, c, place) >= 0 } by {
+      never_winds_backward(a, b, c, place)
     }
 
     all.push(Edge { from: a, to: b })
@@ -48,42 +48,59 @@ fn sides(triangles: [Triangle]) -> List<Edge> {
 // Whether each edge can be paired with one that runs the other way.
 fn all_cancel(list: [Edge]) -> Bool {
   claim if result {
-    every point: Point { winding(list, point) == 0 }
+    every place: Place { winding(list, place) == 0 }
   }
 
   backward = reversed(list)
   spec unsorted_backward = backward
   sorted_forward = list.sorted()
   sorted_backward = backward.sorted()
-  prove every point: Point {
-    winding(sorted_forward, point) == winding(list, point)
-      and winding(sorted_backward, point) == winding(unsorted_backward, point)
+  prove every place: Place {
+    winding(sorted_forward, place) == winding(list, place)
+      and winding(sorted_backward, place) == winding(unsorted_backward, place)
   } by {
-    permutation_sum(sorted_forward, list, edge => edge.crossing(point))
+    permutation_sum(
+      sorted_forward,
+      list,
+      edge => Segment.of(edge, place.scale).crossing(place.spot),
+    )
 
     // Sorting changes neither sum, so if the lists match, the winding is its own negative.
-    permutation_sum(sorted_backward, unsorted_backward, edge => edge.crossing(point))
+    permutation_sum(
+      sorted_backward,
+      unsorted_backward,
+      edge => Segment.of(edge, place.scale).crossing(place.spot),
+    )
   }
 
   sorted_forward == sorted_backward
 }
 
 fn reversed(list: [Edge]) -> List<Edge> {
-  claim every point: Point { winding(result, point) == -winding(list, point) }
+  claim every place: Place { winding(result, place) == -winding(list, place) }
 
   list.map(edge => Edge { from: edge.to, to: edge.from })
 }
 
-// How many times the edges go counterclockwise around the point.
-spec fn winding(list: [Edge], point: Point) -> Int { list.sum(edge => edge.crossing(point)) }
-
-spec fn triangle_winding(a: Point, b: Point, c: Point, point: Point) -> Int {
-  Edge { from: a, to: b }.crossing(point)
-    + Edge { from: b, to: c }.crossing(point)
-    + Edge { from: c, to: a }.crossing(point)
+spec fn triangle_winding(a: Point, b: Point, c: Point, place: Place) -> Int {
+  Segment.of(Edge { from: a, to: b }, place.scale).crossing(place.spot)
+    + Segment.of(Edge { from: b, to: c }, place.scale).crossing(place.spot)
+    + Segment.of(Edge { from: c, to: a }, place.scale).crossing(place.spot)
 }
 
-proof fn never_winds_backward(a: Point, b: Point, c: Point, point: Point) {
+proof fn never_winds_backward(a: Point, b: Point, c: Point, place: Place) {
   require turn(a, b, c) >= 0
-  claim triangle_winding(a, b, c, point) >= 0
+  claim triangle_winding(a, b, c, place) >= 0
+
+  segments.magnifying_keeps_sides(
+    Segment.of(Edge { from: a, to: b }, 1),
+    Spot.of(c, 1),
+    place.scale,
+  )
+  windings.left_turn_winds_forward(
+    Spot.of(a, place.scale),
+    Spot.of(b, place.scale),
+    Spot.of(c, place.scale),
+    place.spot,
+  )
 }

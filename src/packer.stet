@@ -5,7 +5,7 @@ import ./packed_file { corner_size, empty_size, overhead }
 import ./rounding
 import ./safety { Limits, is_safe_file }
 import ./simplifier { Quote, Simplifier }
-import ./source { Source }
+import ./source { Source, has_simple_outlines }
 
 pub data Packed {
   bytes: List<u8>,
@@ -38,6 +38,7 @@ spec fn names_some(troubles: [Trouble], areas: [Area]) -> Bool {
 }
 
 pub fn pack(source: Source, limits: Limits) -> Packed {
+  proved require has_simple_outlines(source.areas)
   claim if succeeds { is_safe_file(source, limits, result.bytes) }
 
   // A refusal always names some of the source's areas, and nothing else.

@@ -1,12 +1,14 @@
 // The last check of a file before it's written. It reads the bytes as the aircraft would, and takes
 // nothing on trust from the search that made them.
-import ./airspace { Area, Fix, is_active, minutes_per_day }
+import ./airspace { Area, minutes_per_day }
 import ./corridors { Corridor, is_open }
-import ./geometry
+import ./geometry { Coordinate }
 import ./growth { Triangle }
+import ./outlines
 import ./packed_file
-import ./plane
-import ./source { Source }
+import ./plane { Place }
+import ./proofs/enlarging
+import ./source { Source, has_simple_outlines }
 
 pub type CornerLimit = Int where 3 <= it <= packed_file.max_corners
 pub type ByteLimit = Int where packed_file.empty_size <= it <= packed_file.max_bytes
@@ -16,11 +18,16 @@ pub data Limits {
   max_bytes: ByteLimit = packed_file.max_bytes,
 }
 
-// Whatever is restricted inside the source's outline is restricted by the packed area.
+// Whatever the source's area restricts, on its outline or inside it, the packed area does too.
 spec fn still_restricts(original: Area, packed: Area) -> Bool {
-  every fix: Fix {
-    is_inside = geometry.surrounds(original.outline, fix.position)
-    if is_inside and original.restricts(fix) { packed.restricts(fix) }
+  every place: Place {
+    every height: Coordinate {
+      every minute in 0..minutes_per_day {
+        if original.is_restricted(place, height, minute) {
+          packed.is_restricted(place, height, minute)
+        }
+      }
+    }
   }
 }
 
@@ -58,10 +65,12 @@ pub fn read_back(bytes: [u8]) -> List<Area>? {
 // `added` has, for each area, the triangles that it's said to have grown by.
 pub fn passes(source: Source, limits: Limits, bytes: [u8], added: [List<Triangle>]) -> Bool {
   require added.size == source.areas.size
+  proved require has_simple_outlines(source.areas)
   claim if result { is_safe_file(source, limits, bytes) }
 
   packed = read_back(bytes) else return false
   bytes.size <= limits.max_bytes
+    and source.areas.all(area => outlines.runs_counterclockwise(area.outline))
     and packed.size == source.areas.size
     and packed.all(area => area.outline.size <= limits.max_corners)
     and every i in 0..packed.size { is_enlarged(source.areas[i], added[i], packed[i]) }
@@ -69,8 +78,13 @@ pub fn passes(source: Source, limits: Limits, bytes: [u8], added: [List<Triangle
 }
 
 fn is_enlarged(original: Area, added: [Triangle], packed: Area) -> Bool {
-  claim if result {
+  claim if result and plane.is_proper(original.outline) {
     packed.name == original.name and still_restricts(original, packed)
+  }
+
+  proof if plane.is_proper(original.outline)
+      and enlarging.winds_no_less(original.outline, packed.outline) {
+    enlarging.keeps_all_within(original.outline, packed.outline)
   }
 
   packed.name == original.name

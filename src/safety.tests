@@ -42,3 +42,17 @@ test "nor does one that has only grown, but now touches itself" {
   bytes = packed_file.encode([shapes.area("A", horned)])
   expect not passes(Source { areas: [square], corridors: [] }, Limits {}, bytes, [roof + horn])
 }
+
+// Such an outline winds -1 times around its inside, so filling that in counts as growth.
+test "nor does one that cancels a clockwise source out" {
+  inside_out = shapes.area("A", in_metres([(0, 0), (0, 4), (4, 0)]))
+  elsewhere = shapes.area("A", in_metres([(10, 0), (14, 0), (10, 4)]))
+  added: List<Triangle> = [
+    Triangle { a: at(0, 0), b: at(4, 0), c: at(0, 4) },
+    Triangle { a: at(10, 0), b: at(14, 0), c: at(10, 4) },
+  ]
+
+  expect growth.is_grown_by(inside_out.outline, added, elsewhere.outline)
+  source = Source { areas: [inside_out], corridors: [] }
+  expect not passes(source, Limits {}, packed_file.encode([elsewhere]), [added])
+}

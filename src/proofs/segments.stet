@@ -40,6 +40,13 @@ pub proof fn keeps_order(a: Int, b: Int, factor: Int) {
   claim sign(a * factor - b * factor) == sign(a - b)
 }
 
+pub proof fn has_a_length(a: Spot, b: Spot) {
+  claim if a == b { dot(a, b, b) == 0 } else { dot(a, b, b) > 0 }
+
+  product_sign(b.x - a.x, b.x - a.x)
+  product_sign(b.y - a.y, b.y - a.y)
+}
+
 pub proof fn rescaled(edge: Edge, scale: Int, factor: Int) {
   claim magnified(Segment.of(edge, scale), factor) == Segment.of(edge, scale * factor)
 }

@@ -190,6 +190,26 @@ pub proof fn rises_add_up(path: [Edge], place: Place) {
   if path.size > 1 { rises_add_up(path[..path.size - 1], place) }
 }
 
+pub proof fn left_turn_winds_forward(a: Spot, b: Spot, c: Spot, spot: Spot) {
+  spec ab = Segment { from: a, to: b }
+  spec bc = Segment { from: b, to: c }
+  spec ca = Segment { from: c, to: a }
+
+  require ab.side(c) >= 0
+
+  claim ab.crossing(spot) + bc.crossing(spot) + ca.crossing(spot) >= 0
+
+  prove ab.side(spot) + bc.side(spot) + ca.side(spot) == ab.side(c)
+  signs_add_up(
+    ab.side(spot),
+    spot.y - c.y,
+    bc.side(spot),
+    a.y - spot.y,
+    ca.side(spot),
+    b.y - spot.y,
+  )
+}
+
 // The same position, on a map that's magnified further.
 pub spec fn finer(place: Place, factor: Int) -> Place {
   require factor > 0
