@@ -1,5 +1,6 @@
 // Exact geometry on a flat map. Every length is a whole number of millimetres, so nothing rounds.
 import ./plane { Place, Segment, is_on }
+import ./proofs/bands
 import ./proofs/segments
 import ./proofs/windings
 
@@ -114,6 +115,10 @@ fn Edge.separates(self, other: Edge) -> Bool {
 
 // Whether the other edge touches a band of this width, with round ends, that's centred on this one.
 pub fn Edge.band_meets(self, width: Distance, other: Edge) -> Bool {
+  claim result == any place: Place { is_on(other, place) and plane.is_in_band(self, width, place) }
+
+  proof bands.band_meets_what_it_reaches(self, width, other)
+  proof segments.edges_meet(self, other)
   @meets(other)
     or @band_has(width, other.from)
     or @band_has(width, other.to)
@@ -122,6 +127,8 @@ pub fn Edge.band_meets(self, width: Distance, other: Edge) -> Bool {
 }
 
 fn Edge.band_has(self, width: Distance, point: Point) -> Bool {
+  claim result == bands.band_has(Segment.of(self, 1), width, plane.Spot.of(point, 1))
+
   limit = i128(width) * width
   if dot(@from, @to, point) <= 0 { return 4 * dot(point, @from, @from) <= limit }
   if dot(@to, @from, point) <= 0 { return 4 * dot(point, @to, @to) <= limit }
@@ -130,6 +137,7 @@ fn Edge.band_has(self, width: Distance, point: Point) -> Bool {
   offset = 2 * turn(@from, @to, point)
   square = offset.mul_div(offset, dot(@from, @to, @to), :ceiling)
     else panic("the edge has a length, and the square of a distance fits")
+  proof bands.rounding_up_is_exact(turn(@from, @to, point), dot(@from, @to, @to), square, width)
   square <= limit
 }
 

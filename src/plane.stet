@@ -130,3 +130,19 @@ pub spec fn is_proper(outline: [Point]) -> Bool {
 
   is_simple(outline) and is_counterclockwise(outline)
 }
+
+pub spec fn square_distance(a: Spot, b: Spot) -> Int {
+  (b.x - a.x) * (b.x - a.x) + (b.y - a.y) * (b.y - a.y)
+}
+
+// Whether the spots are at most half the width apart.
+pub spec fn is_near(a: Spot, b: Spot, width: Int) -> Bool {
+  4 * square_distance(a, b) <= width * width
+}
+
+// Whether the place is within half the width of some spot on the edge.
+pub spec fn is_in_band(edge: Edge, width: Int, place: Place) -> Bool {
+  any spot: Spot {
+    Segment.of(edge, place.scale).has(spot) and is_near(spot, place.spot, width * place.scale)
+  }
+}
