@@ -1,6 +1,12 @@
 // Approved flight corridors, and what it means for one to be open.
-import ./airspace { Area, Heights, Hours, Minute, Name, is_active, minutes_per_day }
-import ./geometry { Bounds, Distance, Edge, Point }
+import ./airspace {
+  Area, Heights, Hours, Minute, Name, has_proper_outlines, is_active, minutes_per_day,
+}
+import ./geometry { Bounds, Coordinate, Distance, Edge, Point }
+import ./plane { Place, edge_of, is_proper, leg_of, share_ground }
+import ./proofs/bands
+import ./proofs/inside
+import ./proofs/routes
 
 pub type Route = List<Point> where it.size >= 2
 
@@ -8,18 +14,62 @@ pub type Route = List<Point> where it.size >= 2
 pub data Corridor { name: Name, route: Route, width: Distance, heights: Heights, hours: Hours }
 
 pub fn Corridor.legs(self) -> List<Edge> {
+  claim result.size == @route.size - 1
+  claim every i, leg in result { leg == leg_of(@route, i) }
+
   List.filled_by(@route.size - 1, i => Edge { from: @route[i], to: @route[i + 1] })
 }
 
 // Whether the corridor and the area share a position and a height, whatever their hours.
+pub spec fn Corridor.overlaps(self, area: Area) -> Bool {
+  share_ground(@route, @width, area.outline) and any height: Coordinate {
+    @heights.floor <= height <= @heights.ceiling
+      and area.heights.floor <= height <= area.heights.ceiling
+  }
+}
+
+pub spec fn is_open(corridor: Corridor, areas: [Area], minute: Minute) -> Bool {
+  is_active(corridor.hours, minute) and every area in areas {
+    not (corridor.overlaps(area) and is_active(area.hours, minute))
+  }
+}
+
 pub fn Corridor.touches(self, area: Area) -> Bool {
-  if not @heights.meets(area.heights) { return false }
-  surroundings = Bounds.around(area.outline).widened(@width)
+  claim if is_proper(area.outline) { result == @overlaps(area) }
+
+  proof routes.when_ground_is_shared(@route, @width, area.outline)
+  proof if is_proper(area.outline) { inside.winds_once_or_not(area.outline, Place.of(@route[0])) }
+  @heights.meets(area.heights) and @starts_in_or_reaches(area.outline)
+}
+
+fn Corridor.starts_in_or_reaches(self, outline: [Point]) -> Bool {
+  require outline.size > 0
+  claim result
+    == (plane.winding(plane.edges_of(outline), Place.of(@route[0])) > 0
+      or routes.reaches_outline(@route, @width, outline))
+
+  // The boxes only save time, since they rule out nothing that the band would meet.
+  spec box = Bounds.around(outline)
+  prove every i in 0..@route.size - 1 {
+    every j in 0..outline.size {
+      leg = leg_of(@route, i)
+      edge = edge_of(outline, j)
+      if bands.reaches(leg, @width, edge) {
+        edge.bounds().meets(leg.bounds().widened(@width))
+          and leg.bounds().meets(box.widened(@width))
+      }
+    }
+  } by {
+    routes.boxes_are_near(leg_of(@route, i), @width, edge_of(outline, j))
+  }
+
+  proof geometry.covers_only_within(outline, box, @route[0])
+  surroundings = Bounds.around(outline).widened(@width)
   if not surroundings.meets(Bounds.around(@route)) { return false }
 
   // A route that keeps clear of the edges is all inside or all outside.
-  if geometry.surrounds(area.outline, @route[0]) { return true }
-  edges = geometry.edges(area.outline)
+  if geometry.surrounds(outline, @route[0]) { return true }
+  edges = geometry.edges(outline)
   @legs().any(leg => {
     reach = leg.bounds().widened(@width)
     leg.bounds().meets(surroundings)
@@ -27,14 +77,9 @@ pub fn Corridor.touches(self, area: Area) -> Bool {
   })
 }
 
-pub spec fn is_open(corridor: Corridor, areas: [Area], minute: Minute) -> Bool {
-  is_active(corridor.hours, minute) and every area in areas {
-    not (corridor.touches(area) and is_active(area.hours, minute))
-  }
-}
-
 // Whether the corridor is open among the areas `after` whenever it's open among those `before`.
 pub fn Corridor.stays_open(self, before: [Area], after: [Area]) -> Bool {
+  proved require has_proper_outlines(before), has_proper_outlines(after)
   claim result == every minute in 0..minutes_per_day {
     if is_open(self, before, minute) { is_open(self, after, minute) }
   }
@@ -49,9 +94,10 @@ pub fn Corridor.stays_open(self, before: [Area], after: [Area]) -> Bool {
 
 // Says for each minute of the day whether an active area touches the corridor.
 fn Corridor.closed_minutes(self, areas: [Area]) -> List<Bool> {
+  proved require has_proper_outlines(areas)
   claim result.size == minutes_per_day
   claim every minute in 0..minutes_per_day {
-    result[minute] == any area in areas { @touches(area) and is_active(area.hours, minute) }
+    result[minute] == any area in areas { @overlaps(area) and is_active(area.hours, minute) }
   }
 
   touching = areas.filter(area => @touches(area))

@@ -146,3 +146,19 @@ pub spec fn is_in_band(edge: Edge, width: Int, place: Place) -> Bool {
     Segment.of(edge, place.scale).has(spot) and is_near(spot, place.spot, width * place.scale)
   }
 }
+
+pub spec fn leg_of(route: [Point], i: Int) -> Edge {
+  require 0 <= i < route.size - 1
+
+  Edge { from: route[i], to: route[i + 1] }
+}
+
+// Whether some place within the outline is at most half the width from the route.
+pub spec fn share_ground(route: [Point], width: Int, outline: [Point]) -> Bool {
+  opaque
+
+  any place: Place {
+    is_within(outline, place)
+      and any i in 0..route.size - 1 { is_in_band(leg_of(route, i), width, place) }
+  }
+}

@@ -395,7 +395,7 @@ pub spec fn reaches(leg: Edge, width: Int, edge: Edge) -> Bool {
   any place: Place { is_on(edge, place) and is_in_band(leg, width, place) }
 }
 
-proof fn reaches_by(leg: Edge, width: Int, edge: Edge, on: Spot, place: Place) {
+pub proof fn reaches_by(leg: Edge, width: Int, edge: Edge, on: Spot, place: Place) {
   require Segment.of(leg, place.scale).has(on),
     is_on(edge, place),
     is_near(on, place.spot, width * place.scale)
