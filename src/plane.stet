@@ -41,6 +41,10 @@ pub spec fn after(outline: [Point], corner: Int) -> Int {
   if corner + 1 < outline.size { corner + 1 } else { 0 }
 }
 
+pub spec fn before(outline: [Point], corner: Int) -> Int {
+  if corner > 0 { corner - 1 } else { outline.size - 1 }
+}
+
 pub spec fn edge_of(outline: [Point], corner: Int) -> Edge {
   require 0 <= corner < outline.size
 
@@ -102,8 +106,8 @@ pub spec fn is_within(outline: [Point], place: Place) -> Bool {
   is_on_outline(outline, place) or winding(edges_of(outline), place) != 0
 }
 
-pub spec fn before(outline: [Point], corner: Int) -> Int {
-  if corner > 0 { corner - 1 } else { outline.size - 1 }
+pub spec fn enclose_the_same(a: [Point], b: [Point]) -> Bool {
+  every place: Place { is_within(a, place) == is_within(b, place) }
 }
 
 // Whether the corner is the furthest north, and the furthest west of any that tie.
@@ -117,10 +121,8 @@ pub spec fn is_top(outline: [Point], corner: Int) -> Bool {
 // A simple outline runs counterclockwise if it turns left at its top.
 pub spec fn is_counterclockwise(outline: [Point]) -> Bool {
   any i in 0..outline.size {
-    is_top(outline, i)
-      and Segment.of(edge_of(outline, before(outline, i)), 1)
-          .side(Spot.of(outline[after(outline, i)], 1))
-        > 0
+    incoming = Segment.of(edge_of(outline, before(outline, i)), 1)
+    is_top(outline, i) and incoming.side(Spot.of(outline[after(outline, i)], 1)) > 0
   }
 }
 

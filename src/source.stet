@@ -4,8 +4,9 @@ import ./airspace { Area, Heights, Hours, Name, Outline }
 import ./corridors { Corridor, Route }
 import ./geometry { Point }
 import ./outlines
-import ./plane { is_simple }
+import ./plane { enclose_the_same, is_simple }
 import ./proofs/clashes
+import ./proofs/tidying
 
 pub type Metres = Decimal(3) where -1_000_000_000 <= it <= 1_000_000_000
 
@@ -33,7 +34,7 @@ data WrittenCorridor is Json {
 }
 
 pub fn parse(text: [u8]) -> Source {
-  // No area or corridor is left out or changed. What becomes of an outline is only tested.
+  // No area or corridor is left out or changed.
   claim if succeeds {
     json.decode_strict<WrittenSource>(text) returns written and written.is_read_as(result)
   }
@@ -62,6 +63,7 @@ spec fn WrittenSource.is_read_as(self, source: Source) -> Bool {
 
 spec fn WrittenArea.is_read_as(self, area: Area) -> Bool {
   area.name == @name
+    and enclose_the_same(written_points(@outline), area.outline)
     and area.heights.floor == @floor.units
     and area.heights.ceiling == @ceiling.units
     and area.hours == @hours
@@ -69,11 +71,15 @@ spec fn WrittenArea.is_read_as(self, area: Area) -> Bool {
 
 spec fn WrittenCorridor.is_read_as(self, corridor: Corridor) -> Bool {
   corridor.name == @name
-    and corridor.route == @route.map(((x, y)) => Point { x: x.units, y: y.units })
+    and corridor.route == written_points(@route)
     and corridor.width == @width.units
     and corridor.heights.floor == @floor.units
     and corridor.heights.ceiling == @ceiling.units
     and corridor.hours == @hours
+}
+
+spec fn written_points(pairs: [(Metres, Metres)]) -> [Point] {
+  pairs.map(((x, y)) => Point { x: x.units, y: y.units })
 }
 
 fn require_different(kind: Str, names: [Name]) {
@@ -122,11 +128,19 @@ fn checked_heights(subject: Str, floor: Metres, ceiling: Metres) -> Heights {
 
 // Drops repeated corners, and turns the outline to run counterclockwise.
 fn checked_outline(subject: Str, written: [(Metres, Metres)]) -> Outline {
-  claim if succeeds { is_simple(result) }
+  claim if succeeds {
+    is_simple(result) and enclose_the_same(written_points(written), result)
+  }
 
   var corners = points(written)
+  prove corners == written_points(written)
+  proof tidying.without_repeats(corners)
   corners.dedup()
-  if corners.size > 1 and corners.first() == corners.last() { corners.truncate(corners.size - 1) }
+  if corners.size > 1 and corners.first() == corners.last() {
+    proof tidying.without_closing_corner(corners)
+    corners.truncate(corners.size - 1)
+  }
+
   if corners.size < 3 {
     fail Invalid { message: "{subject}: its outline needs three corners" }
   }
@@ -137,6 +151,7 @@ fn checked_outline(subject: Str, written: [(Metres, Metres)]) -> Outline {
   }
 
   proof clashes.simple_backward(corners, corners.reversed())
+  proof tidying.turned_around(corners)
   if geometry.double_area(corners) < 0 { corners.reverse() }
   corners
 }
