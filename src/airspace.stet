@@ -71,10 +71,6 @@ pub fn Heights.has(self, height: Coordinate) -> Bool { @floor <= height <= @ceil
 pub fn Heights.meets(self, other: Heights) -> Bool {
   claim result == any height: Coordinate { @has(height) and other.has(height) }
 
-  prove if @floor <= other.ceiling and other.floor <= @ceiling {
-    @has(max(@floor, other.floor)) and other.has(max(@floor, other.floor))
-  }
-
   @floor <= other.ceiling and other.floor <= @ceiling
 }
 

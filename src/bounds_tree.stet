@@ -15,13 +15,7 @@ pub fn BoundsTree.of(items: [Bounds?]) -> BoundsTree {
 
   var nodes: List<Bounds?> = List.filled(items.size, none)
   nodes.extend(items)
-  for parent in reverse 1..max(items.size, 1) {
-    invariant nodes.size == 2 * items.size and nodes[items.size..] == items
-    invariant every node in 2 * parent..nodes.size { holds(nodes[node / 2], nodes[node]) }
-
-    refresh(edit nodes, parent)
-  }
-
+  for parent in reverse 1..max(items.size, 1) { refresh(edit nodes, parent) }
   BoundsTree { nodes, item_count: items.size }
 }
 
@@ -31,7 +25,6 @@ pub fn BoundsTree.set(edit self, item: Int, bounds: Bounds?) {
   var node = @item_count + item
   @nodes[node] = bounds
   while node > 1 {
-    invariant @nodes.size == 2 * @item_count and node < @nodes.size
     invariant every other in 2..@nodes.size {
       other == node or holds(@nodes[other / 2], @nodes[other])
     }
@@ -51,7 +44,6 @@ pub fn BoundsTree.find(self, bounds: Bounds, is_wanted: fn(Int) -> Bool) -> Int?
   var node = 1
   prove every leaf in 1..@nodes.size { is_under(leaf, 1) }
   loop {
-    invariant 1 <= node < @nodes.size
     invariant every leaf in @item_count..@nodes.size {
       if reaches(@nodes[leaf], bounds) and is_wanted(leaf - @item_count) {
         is_under(leaf, node) or is_after(leaf, node)
@@ -78,7 +70,6 @@ pub fn BoundsTree.find(self, bounds: Bounds, is_wanted: fn(Int) -> Bool) -> Int?
 
     // Climb out of the subtrees that are finished, and go on to the next.
     while node % 2 == 1 {
-      invariant 0 <= node < @nodes.size
       invariant every leaf in @item_count..@nodes.size {
         if reaches(@nodes[leaf], bounds) and is_wanted(leaf - @item_count) { is_after(leaf, node) }
       }

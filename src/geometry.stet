@@ -145,7 +145,6 @@ fn Edge.band_has(self, width: Distance, point: Point) -> Bool {
 pub fn Edge.clashes(self, other: Edge) -> Bool {
   claim if result { @bounds().meets(other.bounds()) }
 
-  proof segments.edges_meet(self, other)
   proof if @meets(other) {
     segments.boxes_meet(Segment.of(self, 1), Segment.of(other, 1))
   }

@@ -7,7 +7,6 @@
 import ./geometry { Edge, Point, edges, turn }
 import ./plane { Place, Segment, Spot, winding }
 import ./proofs/enlarging { winds_no_less }
-import ./proofs/segments
 import ./proofs/windings
 
 pub data Triangle { a: Point, b: Point, c: Point }
@@ -30,8 +29,6 @@ fn sides(triangles: [Triangle]) -> List<Edge> {
 
   var all = List<Edge>()
   for triangle in triangles {
-    invariant every place: Place { winding(all, place) >= 0 }
-
     Triangle { a, b, c } = triangle
     prove every place: Place { triangle_winding(a, b, c, place) >= 0 } by {
       never_winds_backward(a, b, c, place)
@@ -59,13 +56,12 @@ fn all_cancel(list: [Edge]) -> Bool {
     winding(sorted_forward, place) == winding(list, place)
       and winding(sorted_backward, place) == winding(unsorted_backward, place)
   } by {
+    // Sorting changes neither sum, so if the lists match, the winding is its own negative.
     permutation_sum(
       sorted_forward,
       list,
       edge => Segment.of(edge, place.scale).crossing(place.spot),
     )
-
-    // Sorting changes neither sum, so if the lists match, the winding is its own negative.
     permutation_sum(
       sorted_backward,
       unsorted_backward,
@@ -92,11 +88,6 @@ proof fn never_winds_backward(a: Point, b: Point, c: Point, place: Place) {
   require turn(a, b, c) >= 0
   claim triangle_winding(a, b, c, place) >= 0
 
-  segments.magnifying_keeps_sides(
-    Segment.of(Edge { from: a, to: b }, 1),
-    Spot.of(c, 1),
-    place.scale,
-  )
   windings.left_turn_winds_forward(
     Spot.of(a, place.scale),
     Spot.of(b, place.scale),

@@ -29,9 +29,5 @@ pub fn runs_counterclockwise(outline: [Point]) -> Bool {
   top = outline.find_min_by(corner => (-corner.y, corner.x)) else return false
   previous = outline[(top - 1).floor_mod(outline.size)]
   next = outline[(top + 1) % outline.size]
-  prove plane.is_top(outline, top)
-  prove previous == outline[plane.before(outline, top)]
-    and next == outline[plane.after(outline, top)]
-  proof unfold plane.is_proper(outline)
   turn(previous, outline[top], next) > 0
 }

@@ -1,7 +1,7 @@
 // The last check of a file before it's written. It reads the bytes as the aircraft would, and takes
 // nothing on trust from the search that made them.
 import ./airspace { Area, minutes_per_day }
-import ./corridors { Corridor, is_open }
+import ./corridors { is_open }
 import ./geometry { Coordinate }
 import ./growth { Triangle }
 import ./outlines

@@ -133,7 +133,6 @@ fn checked_outline(subject: Str, written: [(Metres, Metres)]) -> Outline {
   }
 
   var corners = points(written)
-  prove corners == written_points(written)
   proof tidying.without_repeats(corners)
   corners.dedup()
   if corners.size > 1 and corners.first() == corners.last() {

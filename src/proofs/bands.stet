@@ -3,9 +3,8 @@
 import /src/geometry { Edge }
 import /src/plane { Place, Segment, Spot, is_between, is_in_band, is_near, is_on, square_distance }
 import ./segments {
-  dot, has_a_length, has_mix, has_where_line_crosses, keeps_order, magnified,
-  magnifying_keeps_meeting, meet, meet_if_shared, meeting, mix, product_sign, separates,
-  side_is_between, sign, size_of, times, weights,
+  dot, has_mix, has_where_line_crosses, keeps_order, magnified, magnifying_keeps_meeting, meet,
+  meet_if_shared, meeting, mix, separates, side_is_between, size_of, times,
 }
 
 // The usual test, which measures to an end of the segment or else square on to it.
@@ -27,10 +26,6 @@ pub proof fn rounding_up_is_exact(side: Int, square_length: Int, rounded: Int, w
   require square_length > 0,
     (rounded - 1) * square_length < 4 * side * side <= rounded * square_length
   claim fits_across(side, square_length, width) == (rounded <= width * width)
-
-  keeps_order(rounded, width * width, square_length)
-  keeps_order(rounded - 1, width * width, square_length)
-  unfold fits_across(side, square_length, width)
 }
 
 pub spec fn band_meets(a: Segment, width: Int, b: Segment) -> Bool {
@@ -70,11 +65,8 @@ proof fn foot_is_near(segment: Segment, width: Int, spot: Spot) {
 
   claim is_near(mix(segment.from, s, segment.to, t), times(spot, s + t), width * (s + t))
 
-  prove s + t == dot(segment.from, segment.to, segment.to)
   foot = mix(segment.from, s, segment.to, t)
   Segment { from, to } = segment
-  prove spot.x * (s + t) - foot.x == segment.side(spot) * (from.y - to.y)
-  prove spot.y * (s + t) - foot.y == segment.side(spot) * (to.x - from.x)
   square_on(
     foot,
     times(spot, s + t),
@@ -90,10 +82,6 @@ proof fn square_on(foot: Spot, spot: Spot, side: Int, x: Int, y: Int, length: In
   require spot.x - foot.x == side * x, spot.y - foot.y == side * y, length == x * x + y * y
   require length > 0, 4 * side * side <= width * width * length
   claim is_near(foot, spot, width * length)
-
-  prove square_distance(foot, spot) == side * side * length
-
-  mul_monotonic(4 * side * side, width * width * length, length)
 }
 
 // No spot of a segment is nearer than the end that the other spot lies beyond.
@@ -103,13 +91,7 @@ proof fn end_is_nearest(segment: Segment, on: Spot, spot: Spot) {
 
   Segment { from, to } = segment
   across = Segment { from, to: Spot { x: from.x + spot.y - from.y, y: from.y - spot.x + from.x } }
-  prove across.side(from) == 0
-    and across.side(to) == dot(from, to, spot)
-    and across.side(on) == dot(from, on, spot)
   side_is_between(segment, on, across)
-  prove square_distance(on, spot)
-    == square_distance(from, spot) + dot(from, on, on) - 2 * dot(from, on, spot)
-  has_a_length(from, on)
 }
 
 proof fn foot_is_nearest(segment: Segment, width: Int, on: Spot, spot: Spot) {
@@ -122,25 +104,13 @@ proof fn foot_is_nearest(segment: Segment, width: Int, on: Spot, spot: Spot) {
   across = segment.side(spot) - segment.side(on)
   along = dot(from, to, spot) - dot(from, to, on)
   prove across * across + along * along == square_distance(on, spot) * length
-  has_a_length(from, to)
-  scaled_bound(segment.side(spot), across, along, square_distance(on, spot), length, width * width)
-}
-
-proof fn scaled_bound(side: Int, across: Int, along: Int, distance: Int, length: Int, limit: Int) {
-  require side == across,
-    across * across + along * along == distance * length,
-    length >= 0,
-    4 * distance <= limit
-  claim 4 * side * side <= limit * length
-
-  product_sign(along, along)
-  mul_monotonic(4 * distance, limit, length)
 }
 
 proof fn band_has_if_near(segment: Segment, width: Int, on: Spot, spot: Spot) {
   require segment.has(on), is_near(on, spot, width)
   claim band_has(segment, width, spot)
 
+  // The spot lies beyond one end, beyond the other, or beside the segment.
   if dot(segment.from, segment.to, spot) <= 0 {
     end_is_nearest(segment, on, spot)
   } else if dot(segment.to, segment.from, spot) <= 0 {
@@ -153,8 +123,6 @@ proof fn band_has_if_near(segment: Segment, width: Int, on: Spot, spot: Spot) {
 pub proof fn magnifying_keeps_nearness(a: Spot, b: Spot, width: Int, factor: Int) {
   require factor > 0
   claim is_near(times(a, factor), times(b, factor), width * factor) == is_near(a, b, width)
-
-  keeps_order(4 * square_distance(a, b), width * width, factor * factor)
 }
 
 proof fn magnifying_keeps_band(segment: Segment, width: Int, spot: Spot, factor: Int) {
@@ -169,8 +137,6 @@ proof fn magnifying_keeps_band(segment: Segment, width: Int, spot: Spot, factor:
   square = factor * factor
   prove dot(large.from, large.to, times(spot, factor)) == dot(from, to, spot) * square
   prove dot(large.to, large.from, times(spot, factor)) == dot(to, from, spot) * square
-  prove dot(large.from, large.to, large.to) == dot(from, to, to) * square
-  prove large.side(times(spot, factor)) == segment.side(spot) * square
   keeps_order(dot(from, to, spot), 0, square)
   keeps_order(dot(to, from, spot), 0, square)
   same_ratio(
@@ -195,10 +161,6 @@ proof fn same_ratio(
     large_side == side * (factor * factor),
     large_length == length * (factor * factor)
   claim fits_across(large_side, large_length, width * factor) == fits_across(side, length, width)
-
-  keeps_order(4 * side * side, width * width * length, factor * factor * factor * factor)
-  unfold fits_across(side, length, width)
-  unfold fits_across(large_side, large_length, width * factor)
 }
 
 // The spot is near a mix of two spots of the segment, if the way there is no longer than `way`.
@@ -221,7 +183,6 @@ proof fn band_has_if_short(
   claim band_has(segment, width, spot)
 
   on = mix(a, s, b, t)
-  has_mix(segment, a, s, b, t)
   no_longer(spot.x * (s + t) - on.x, whole, way.x, part, s + t)
   no_longer(spot.y * (s + t) - on.y, whole, way.y, part, s + t)
   magnifying_keeps_nearness(Spot { x: 0, y: 0 }, way, width, s + t)
@@ -233,17 +194,7 @@ proof fn no_longer(length: Int, whole: Int, way: Int, part: Int, factor: Int) {
   require whole > 0, length * whole == way * part, size_of(part) <= whole * factor
   claim length * length <= way * factor * way * factor
 
-  smaller_square(part, whole * factor)
-  product_sign(way, way)
   mul_monotonic(part * part, whole * factor * whole * factor, way * way)
-  prove (length * whole) * (length * whole) == (way * part) * (way * part)
-  keeps_order(length * length, way * factor * way * factor, whole * whole)
-}
-
-pub proof fn smaller_square(a: Int, b: Int) {
-  claim (a * a <= b * b) == (size_of(a) <= size_of(b))
-
-  product_sign(b - a, b + a)
 }
 
 // `a` has `on`, which is near `spot` of `b`. Follow `b` from there to its end that's no further
@@ -256,10 +207,6 @@ proof fn slides_to_an_end(a: Segment, width: Int, b: Segment, on: Spot, spot: Sp
 
   link = Segment { from: on, to: spot }
   way = Spot { x: spot.x - on.x, y: spot.y - on.y }
-  whole = link.side(a.from) - link.side(a.to)
-  prove whole == a.side(spot) - a.side(on)
-  prove link.side(on) == 0 and link.side(spot) == 0
-  prove a.has(a.from) and a.has(a.to) and is_near(Spot { x: 0, y: 0 }, way, width)
   side_is_between(a, on, link)
   if link.side(end) > link.side(a.from) {
     passes_an_end(a, width, b, link, end, a.from)
@@ -268,8 +215,6 @@ proof fn slides_to_an_end(a: Segment, width: Int, b: Segment, on: Spot, spot: Sp
   } else {
     s = link.side(end) - link.side(a.to)
     t = link.side(a.from) - link.side(end)
-    prove end.x * (s + t) - mix(a.from, s, a.to, t).x == way.x * a.side(end)
-    prove end.y * (s + t) - mix(a.from, s, a.to, t).y == way.y * a.side(end)
     band_has_if_short(a, width, a.from, s, a.to, t, end, way, a.side(end), 1)
   }
 }
@@ -287,8 +232,6 @@ proof fn passes_an_end(a: Segment, width: Int, b: Segment, link: Segment, end: S
   u = link.side(end) - link.side(corner)
   v = link.side(corner)
   rise = u * (a.side(link.to) - a.side(corner)) + v * (a.side(end) - a.side(corner))
-  prove (corner.x * (u + v) - mix(link.to, u, end, v).x) * whole == way.x * rise
-  prove (corner.y * (u + v) - mix(link.to, u, end, v).y) * whole == way.y * rise
   s = size_of(u)
   t = size_of(v)
   part = if u > 0 { rise } else { -rise }
@@ -306,10 +249,6 @@ proof fn passes_an_end(a: Segment, width: Int, b: Segment, link: Segment, end: S
 proof fn weighted_size(u: Int, a: Int, v: Int, b: Int, limit: Int) {
   require size_of(a) <= limit, size_of(b) <= limit
   claim size_of(u * a + v * b) <= limit * (size_of(u) + size_of(v))
-
-  mul_monotonic(size_of(a), limit, size_of(u))
-  mul_monotonic(size_of(b), limit, size_of(v))
-  cases u < 0, v < 0, a < 0, b < 0
 }
 
 // A spot that's in line with a segment is on it, or is nearest to an end.
@@ -329,7 +268,6 @@ proof fn in_line(a: Segment, width: Int, b: Segment, on: Spot, spot: Spot) {
       to: Spot { x: spot.x + to.y - from.y, y: spot.y - to.x + from.x },
     }
 
-    prove across.side(from) == -dot(from, to, spot) and across.side(to) == dot(to, from, spot)
     has_where_line_crosses(a, spot, across)
     meet_if_shared(a, b, spot)
   }
@@ -341,7 +279,6 @@ proof fn when_on_one_side(a: Segment, width: Int, b: Segment, on: Spot, spot: Sp
 
   side_is_between(b, spot, a)
   end = if size_of(a.side(b.from)) <= size_of(a.side(b.to)) { b.from } else { b.to }
-  prove b.has(b.from) and b.has(b.to) and size_of(a.side(end)) <= size_of(a.side(spot))
   if a.side(spot) == 0 {
     in_line(a, width, b, on, spot)
   } else if a.side(spot) > 0 {
@@ -349,8 +286,6 @@ proof fn when_on_one_side(a: Segment, width: Int, b: Segment, on: Spot, spot: Sp
   } else {
     backward = Segment { from: a.to, to: a.from }
     same_band_backward(a, width, end)
-    same_band_backward(a, width, on)
-    same_band_backward(a, width, spot)
     slides_to_an_end(backward, width, b, on, spot, end)
   }
 }
@@ -359,12 +294,6 @@ proof fn same_band_backward(segment: Segment, width: Int, spot: Spot) {
   spec backward = Segment { from: segment.to, to: segment.from }
   claim backward.side(spot) == -segment.side(spot)
   claim band_has(backward, width, spot) == band_has(segment, width, spot)
-
-  Segment { from, to } = segment
-  prove dot(from, to, spot) + dot(to, from, spot) == dot(from, to, to)
-  prove dot(from, to, to) == dot(to, from, from)
-  prove backward.side(spot) * backward.side(spot) == segment.side(spot) * segment.side(spot)
-  has_a_length(from, to)
 }
 
 proof fn band_meets_if_near(a: Segment, width: Int, b: Segment, on: Spot, spot: Spot, factor: Int) {
@@ -377,6 +306,7 @@ proof fn band_meets_if_near(a: Segment, width: Int, b: Segment, on: Spot, spot: 
   large_a = magnified(a, factor)
   large_b = magnified(b, factor)
   prove band_meets(large_a, width * factor, large_b) by {
+    // Unless they cross, one of them keeps to one side of the other's line.
     if not separates(large_a, large_b) {
       when_on_one_side(large_a, width * factor, large_b, on, spot)
     } else if not separates(large_b, large_a) {
@@ -400,8 +330,6 @@ pub proof fn reaches_by(leg: Edge, width: Int, edge: Edge, on: Spot, place: Plac
     is_on(edge, place),
     is_near(on, place.spot, width * place.scale)
   claim reaches(leg, width, edge)
-
-  prove is_in_band(leg, width, place)
 }
 
 proof fn reaches_at_an_end(a: Edge, width: Int, b: Edge, end: Spot) {
@@ -412,6 +340,8 @@ proof fn reaches_at_an_end(a: Edge, width: Int, b: Edge, end: Spot) {
   found = nearest(Segment.of(a, 1), width, end)
   other = Place { spot: times(end, found.scale), scale: found.scale }
   prove is_on(a, found) and is_on(b, other)
+
+  // The same two spots serve in both directions.
   reaches_by(a, width, b, found.spot, other)
   reaches_by(b, width, a, other.spot, found)
 }
@@ -434,10 +364,10 @@ pub proof fn band_meets_what_it_reaches(leg: Edge, width: Int, edge: Edge) {
   }
 
   if meet(a, b) {
-    product_sign(width * meeting(a, b).scale, width * meeting(a, b).scale)
     reaches_by(leg, width, edge, meeting(a, b).spot, meeting(a, b))
   }
 
+  // Any of the four ends may be the near one.
   if band_has(a, width, b.from) { reaches_at_an_end(leg, width, edge, b.from) }
   if band_has(a, width, b.to) { reaches_at_an_end(leg, width, edge, b.to) }
   if band_has(b, width, a.from) { reaches_at_an_end(edge, width, leg, a.from) }

@@ -18,10 +18,6 @@ pub proof fn simple_without_clashes(outline: [Point]) {
   require outline.size >= 3, has_no_clash(outline)
   claim is_simple(outline)
 
-  prove every i in 0..outline.size { outline[i] != outline[after(outline, i)] } by {
-    has_length(outline, i)
-  }
-
   prove every i in 0..outline.size {
     every j in 0..outline.size {
       every place: Place {
@@ -33,16 +29,11 @@ pub proof fn simple_without_clashes(outline: [Point]) {
   } by {
     share_only_a_joint(outline, min(i, j), max(i, j), place)
   }
-
-  unfold is_simple(outline)
 }
 
 proof fn has_length(outline: [Point], i: Int) {
   require outline.size >= 3, has_no_clash(outline), 0 <= i < outline.size
   claim outline[i] != outline[after(outline, i)]
-
-  j = after(outline, i)
-  prove not edge_of(outline, min(i, j)).clashes(edge_of(outline, max(i, j)))
 }
 
 proof fn corners_differ(outline: [Point], i: Int, j: Int) {
@@ -91,7 +82,6 @@ proof fn share_only_their_corner(first: Edge, second: Edge, place: Place) {
     product_sign(a.from.y - b.from.y, b.to.y - b.from.y)
     product_sign(a.to.x - a.from.x, b.to.y - b.from.y)
     product_sign(a.to.y - a.from.y, b.to.x - b.from.x)
-    product_sign(a.to.x - a.from.x, place.spot.y - b.from.y)
     prove a.side(b.to)
       == (a.to.x - a.from.x) * (b.to.y - b.from.y) - (a.to.y - a.from.y) * (b.to.x - b.from.x)
     prove dot(b.from, a.from, b.to) >= 0
@@ -112,21 +102,11 @@ pub proof fn only_joints_are_shared(outline: [Point], i: Int, j: Int, place: Pla
   claim if i != j and is_on(edge_of(outline, i), place) and is_on(edge_of(outline, j), place) {
     is_joint(outline, i, j, place) or is_joint(outline, j, i, place)
   }
-
-  unfold is_simple(outline)
 }
 
 pub proof fn simple_backward(outline: [Point], backward: [Point]) {
   require is_simple(outline), backward == outline.reversed()
   claim is_simple(backward)
-
-  prove outline.size >= 3 by { unfold is_simple(outline) }
-  prove every i in 0..backward.size { backward[i] != backward[after(backward, i)] } by {
-    only_joints_are_shared(outline, mirrored(outline, i), 0, Place {
-      spot: Spot { x: 0, y: 0 },
-      scale: 1,
-    })
-  }
 
   prove every i in 0..backward.size {
     every j in 0..backward.size {
@@ -138,11 +118,8 @@ pub proof fn simple_backward(outline: [Point], backward: [Point]) {
     }
   } by {
     same_edge_backward(outline, backward, i, place)
-    same_edge_backward(outline, backward, j, place)
     only_joints_are_shared(outline, mirrored(outline, i), mirrored(outline, j), place)
   }
-
-  unfold is_simple(backward)
 }
 
 // The number that an edge has when the outline runs the other way.

@@ -12,12 +12,12 @@ import ./clashes { only_joints_are_shared }
 import ./inside { winds_once_or_not }
 import ./left_side { has_length, is_inner, once_left_of_edge }
 import ./segments {
-  boxes_meet, dot, has_mix, keeps_order, magnified, magnifying_keeps_sides, meet, product_sign,
-  rescaled, side_is_between, size_of, times,
+  boxes_meet, dot, keeps_order, magnified, magnifying_keeps_sides, meet, product_sign, rescaled,
+  side_is_between, size_of, times,
 }
 import ./windings {
-  finer, finer_edge, finer_winding, moving_freely, moving_over, one_if, passes_only_what_it_meets,
-  passing, ties_go_left,
+  finer_winding, moving_freely, moving_over, one_if, passes_only_what_it_meets, passing,
+  ties_go_left,
 }
 
 pub spec fn winds_no_less(smaller: [Point], larger: [Point]) -> Bool {
@@ -69,10 +69,12 @@ proof fn step_keeps_clear(segment: Segment, spot: Spot, way: Spot, factor: Int) 
   move = step(spot, way, factor)
   if segment.side(spot) != 0 {
     step_stays_on_its_side(segment, spot, way, factor)
+
+    // Both of the segment's ends are on its line, so the step has neither.
     if move.has(large.from) { side_is_between(move, large.from, large) }
     if move.has(large.to) { side_is_between(move, large.to, large) }
-    prove large.side(large.from) == 0 and large.side(large.to) == 0
   } else if meet(large, move) {
+    // The spot is in line, but outside the segment's box, and the step is too short to get there.
     boxes_meet(large, move)
     keeps_a_lead(spot.x, segment.from.x, factor)
     keeps_a_lead(spot.x, segment.to.x, factor)
@@ -90,8 +92,6 @@ proof fn step_stays_on_its_side(segment: Segment, spot: Spot, way: Spot, factor:
 
   magnifying_keeps_sides(segment, spot, factor)
   prove last == factor * (segment.side(spot) * factor + drift(segment, way))
-  keeps_a_lead(segment.side(spot), 0, factor)
-  product_sign(factor, segment.side(spot) * factor + drift(segment, way))
 }
 
 // A short step from a place that's off an outline stays off it, and keeps the winding.
@@ -107,8 +107,6 @@ proof fn step_changes_nothing(outline: [Point], place: Place, way: Spot, factor:
   prove every i in 0..outline.size {
     not meet(Segment.of(edge_of(outline, i), end.scale), move)
   } by {
-    prove edges_of(outline)[i] == edge_of(outline, i)
-    rescaled(edge_of(outline, i), place.scale, factor)
     step_keeps_clear(Segment.of(edge_of(outline, i), place.scale), place.spot, way, factor)
   }
 
@@ -135,9 +133,6 @@ proof fn passes_to_the_left(segment: Segment, spot: Spot, factor: Int) {
   product_sign(factor, length)
   keeps_order(segment.from.x, spot.x, factor)
   keeps_order(segment.from.y, spot.y, factor)
-  keeps_order(segment.to.x, spot.x, factor)
-  keeps_order(segment.to.y, spot.y, factor)
-  prove move.side(move.from) == 0
   side_is_between(large, move.from, move)
 }
 
@@ -152,22 +147,18 @@ proof fn steps_inside(outline: [Point], i: Int, place: Place, factor: Int) {
   spec move = step(place.spot, leftward(edge), factor)
   claim winding(edges_of(outline), Place { spot: move.to, scale: place.scale * factor }) == 1
 
-  unfold is_proper(outline)
   prove every j in 0..outline.size {
     if j != i {
       passing(Segment.of(edge_of(outline, j), place.scale * factor), move) == 0
     }
   } by {
     other = edge_of(outline, j)
-    prove edges_of(outline)[j] == other
     only_joints_are_shared(outline, i, j, place)
-    rescaled(other, place.scale, factor)
     step_keeps_clear(Segment.of(other, place.scale), place.spot, leftward(edge), factor)
     passes_only_what_it_meets(Segment.of(other, place.scale * factor), move)
   }
 
   moving_over(outline, place.scale * factor, move, i)
-  rescaled(edge_of(outline, i), place.scale, factor)
   passes_to_the_left(edge, place.spot, factor)
   left_side.magnifying_keeps_ties(edge, factor)
   finer_winding(edges_of(outline), place, factor)
@@ -200,11 +191,6 @@ proof fn steps_off_the_end(segment: Segment, start: Spot, goal: Spot, factor: In
 
   spec end = step(start, Spot { x: goal.x - start.x, y: goal.y - start.y }, factor).to
   claim is_inner(magnified(segment, factor), end)
-
-  prove segment.has(segment.from) and segment.has(segment.to)
-  has_mix(segment, start, factor - 1, goal, 1)
-  keeps_order(start.x, goal.x, factor - 1)
-  keeps_order(start.y, goal.y, factor - 1)
 }
 
 proof fn keeps_edge(smaller: [Point], larger: [Point], i: Int, place: Place) {
@@ -213,13 +199,14 @@ proof fn keeps_edge(smaller: [Point], larger: [Point], i: Int, place: Place) {
   claim winding(edges_of(larger), place) > 0
 
   edge = Segment.of(edge_of(smaller, i), place.scale)
+
+  // From a corner, first take a short step along the edge.
   if is_inner(edge, place.spot) {
     keeps_inner_place(smaller, larger, i, place)
   } else {
     goal = if place.spot == edge.from { edge.to } else { edge.from }
     way = Spot { x: goal.x - place.spot.x, y: goal.y - place.spot.y }
     factor = factor_for_all(edges_of(larger), place.scale, way)
-    unfold is_proper(smaller)
     has_length(smaller, i, place.scale)
     steps_off_the_end(edge, place.spot, goal, factor)
     rescaled(edge_of(smaller, i), place.scale, factor)

@@ -4,8 +4,8 @@
 // From any place, go due west to the nearest edge. That leaves the winding as it was, and on an
 // edge it's known to be 0 or 1.
 import /src/geometry { Edge, Point }
-import /src/plane { Place, Segment, Spot, edge_of, edges_of, is_on, is_proper, winding }
-import ./left_side { has_length, once_left_of_edge }
+import /src/plane { Place, Segment, Spot, edges_of, is_proper, winding }
+import ./left_side { once_left_of_edge }
 import ./segments {
   has_where_line_crosses, keeps_order, magnified, product_sign, rescaled, size_of,
 }
@@ -67,10 +67,6 @@ spec fn nearest_west(edges: [Edge], scale: Int, spot: Spot) -> Int {
 proof fn ratios_in_order(a: Int, per_a: Int, b: Int, per_b: Int, c: Int, per_c: Int) {
   require per_a > 0, per_b > 0, per_c > 0, a * per_b <= b * per_a, b * per_c <= c * per_b
   claim a * per_c <= c * per_a
-
-  mul_monotonic(a * per_b, b * per_a, per_c)
-  mul_monotonic(b * per_c, c * per_b, per_a)
-  keeps_order(a * per_c, c * per_a, per_b)
 }
 
 // Where the way west ends, on a map that's magnified by the segment's height.
@@ -89,12 +85,8 @@ proof fn lands_on_it(nearest: Segment, spot: Spot) {
   claim magnified(nearest, height(nearest)).has(landing(nearest, spot))
 
   end = landing(nearest, spot)
-  side_of_landing(nearest, nearest, spot)
-  prove magnified(nearest, height(nearest)).side(end) == 0 by {
-    cases nearest.to.y > nearest.from.y
-  }
+  prove magnified(nearest, height(nearest)).side(end) == 0
 
-  keeps_order(nearest.from.y, spot.y, height(nearest))
   keeps_order(nearest.to.y, spot.y, height(nearest))
   latitude = Segment { from: end, to: Spot { x: end.x + 1, y: end.y } }
   has_where_line_crosses(magnified(nearest, height(nearest)), end, latitude)
@@ -118,7 +110,6 @@ pub proof fn winds_once_or_not(outline: [Point], place: Place) {
   require is_proper(outline)
   claim 0 <= winding(edges_of(outline), place) <= 1
 
-  unfold is_proper(outline)
   edges = edges_of(outline)
   Place { spot, scale } = place
   i = nearest_west(edges, scale, spot)
@@ -128,7 +119,6 @@ pub proof fn winds_once_or_not(outline: [Point], place: Place) {
     nearest = Segment.of(edges[i], scale)
     end = Place { spot: landing(nearest, spot), scale: scale * height(nearest) }
     lands_on_it(nearest, spot)
-    rescaled(edges[i], scale, height(nearest))
     once_left_of_edge(outline, i, end)
     prove every edge in edges {
       Segment.of(edge, end.scale).crossing(end.spot) == Segment.of(edge, scale).crossing(spot)
@@ -136,7 +126,5 @@ pub proof fn winds_once_or_not(outline: [Point], place: Place) {
       rescaled(edge, scale, height(nearest))
       landing_keeps_crossing(nearest, Segment.of(edge, scale), spot)
     }
-
-    prove winding(edges, end) == winding(edges, place)
   }
 }

@@ -9,8 +9,8 @@ import /src/plane {
 }
 import ./clashes { only_joints_are_shared }
 import ./segments {
-  has_by_one_axis, has_its_parts, keeps_order, magnified, magnifying_keeps_sides, meet, meeting,
-  mix, product_sign, rescaled, side_is_between, sign_of,
+  has_its_parts, magnified, magnifying_keeps_sides, meet, meeting, mix, rescaled, side_is_between,
+  sign_of,
 }
 import ./windings {
   finer_winding, moving_over, one_if, passes_only_what_it_meets, passing, ties_go_left,
@@ -69,10 +69,6 @@ pub proof fn has_length(outline: [Point], i: Int, scale: Int) {
 
   spec edge = edge_of(outline, i)
   claim outline.size >= 3 and Spot.of(edge.from, scale) != Spot.of(edge.to, scale)
-
-  only_joints_are_shared(outline, i, i, Place.of(edge.from))
-  keeps_order(edge.from.x, edge.to.x, scale)
-  keeps_order(edge.from.y, edge.to.y, scale)
 }
 
 // Two edges that are in line at a corner head the same way.
@@ -80,10 +76,6 @@ proof fn straight_on(incoming: Segment, outgoing: Segment) {
   require is_corner(incoming, outgoing), incoming.side(outgoing.to) == 0
   claim ties_go_left(incoming) == ties_go_left(outgoing)
 
-  prove outgoing.side(incoming.from) == 0
-
-  has_by_one_axis(incoming, outgoing.to)
-  has_by_one_axis(outgoing, incoming.from)
   same_slope(incoming, outgoing)
 }
 
@@ -91,11 +83,6 @@ proof fn same_slope(a: Segment, b: Segment) {
   require a.side(b.from) == a.side(b.to)
   claim sign_of(a.to.x - a.from.x, b.to.y - b.from.y)
     == sign_of(a.to.y - a.from.y, b.to.x - b.from.x)
-
-  prove (a.to.x - a.from.x) * (b.to.y - b.from.y) == (a.to.y - a.from.y) * (b.to.x - b.from.x)
-
-  product_sign(a.to.x - a.from.x, b.to.y - b.from.y)
-  product_sign(a.to.y - a.from.y, b.to.x - b.from.x)
 }
 
 // A part of a segment, from one of its ends, heads straight toward the other.
@@ -103,9 +90,6 @@ proof fn heads_along(segment: Segment, spot: Spot) {
   require is_inner(segment, spot)
   claim ties_go_left(Segment { from: segment.from, to: spot }) == ties_go_left(segment)
   claim ties_go_left(Segment { from: segment.to, to: spot }) != ties_go_left(segment)
-
-  same_slope(segment, Segment { from: segment.from, to: spot })
-  same_slope(segment, Segment { from: segment.to, to: spot })
 }
 
 proof fn leaving_a_corner(incoming: Segment, outgoing: Segment, spot: Spot) {
@@ -118,8 +102,6 @@ proof fn leaving_a_corner(incoming: Segment, outgoing: Segment, spot: Spot) {
 
   heads_along(outgoing, spot)
   side_is_between(outgoing, spot, incoming)
-  prove move.side(incoming.from) == incoming.side(spot) and move.side(incoming.to) == 0
-  prove incoming.side(move.from) == 0 and outgoing.side(move.from) == 0
   if incoming.side(outgoing.to) == 0 { straight_on(incoming, outgoing) }
 }
 
@@ -133,9 +115,6 @@ proof fn backing_out_of_a_corner(incoming: Segment, outgoing: Segment, spot: Spo
 
   heads_along(incoming, spot)
   side_is_between(incoming, spot, outgoing)
-  prove outgoing.side(incoming.from) == incoming.side(outgoing.to)
-  prove move.side(outgoing.to) == -outgoing.side(spot) and move.side(outgoing.from) == 0
-  prove incoming.side(move.from) == 0 and outgoing.side(move.from) == 0
   if incoming.side(outgoing.to) == 0 { straight_on(incoming, outgoing) }
 }
 
@@ -180,7 +159,6 @@ proof fn same_as_first_corner(outline: [Point], i: Int, place: Place) {
   move = Segment { from: edge.from, to: place.spot }
   simple_corner(outline, i, place.scale)
   leaving_a_corner(Segment.of(edge_of(outline, neighbour), place.scale), edge, place.spot)
-  prove edge.has(edge.from) and not move.has(edge.to)
   prove every j in 0..outline.size {
     if j != i and j != neighbour {
       passing(Segment.of(edge_of(outline, j), place.scale), move) == 0
@@ -203,10 +181,8 @@ proof fn same_as_last_corner(outline: [Point], i: Int, place: Place) {
 
   neighbour = after(outline, i)
   move = Segment { from: edge.to, to: place.spot }
-  prove before(outline, neighbour) == i
   simple_corner(outline, neighbour, place.scale)
   backing_out_of_a_corner(edge, Segment.of(edge_of(outline, neighbour), place.scale), place.spot)
-  prove edge.has(edge.to) and not move.has(edge.from)
   prove every j in 0..outline.size {
     if j != i and j != neighbour {
       passing(Segment.of(edge_of(outline, j), place.scale), move) == 0
@@ -233,9 +209,6 @@ proof fn any_scale_will_do(outline: [Point], i: Int, scale: Int) {
 pub proof fn magnifying_keeps_ties(segment: Segment, factor: Int) {
   require factor > 0
   claim ties_go_left(magnified(segment, factor)) == ties_go_left(segment)
-
-  keeps_order(segment.from.x, segment.to.x, factor)
-  keeps_order(segment.from.y, segment.to.y, factor)
 }
 
 proof fn same_all_around(outline: [Point], i: Int) {
@@ -245,7 +218,6 @@ proof fn same_all_around(outline: [Point], i: Int) {
   if i > 0 {
     edge = Segment.of(edge_of(outline, i - 1), 1)
     middle = Place { spot: mix(edge.from, 1, edge.to, 1), scale: 2 }
-    has_length(outline, i - 1, 1)
     same_as_first_corner(outline, i - 1, middle)
     same_as_last_corner(outline, i - 1, middle)
     any_scale_will_do(outline, i - 1, 2)
@@ -258,7 +230,6 @@ proof fn once_left_of_corner(outline: [Point], i: Int, scale: Int) {
   require is_proper(outline), 0 <= i < outline.size, scale > 0
   claim left_of_corner(outline, i, scale) == 1
 
-  unfold is_proper(outline)
   any_scale_will_do(outline, i, scale)
   same_all_around(outline, i)
   prove every top in 0..outline.size {
@@ -270,13 +241,11 @@ proof fn once_left_of_corner(outline: [Point], i: Int, scale: Int) {
     }
   } by {
     same_all_around(outline, top)
-    has_length(outline, before(outline, top), 1)
     prove every edge in edges_of(outline) {
       Segment.of(edge, 1).crossing(Spot.of(outline[top], 1)) == 0
     }
 
     prove winding(edges_of(outline), Place.of(outline[top])) == 0
-    prove not ties_go_left(Segment.of(edge_of(outline, before(outline, top)), 1))
   }
 }
 
@@ -287,7 +256,6 @@ pub proof fn once_left_of_edge(outline: [Point], i: Int, place: Place) {
     left_of_edge(outline, i, place) == 1
   }
 
-  unfold is_proper(outline)
   once_left_of_corner(outline, i, place.scale)
   once_left_of_corner(outline, after(outline, i), place.scale)
   if is_inner(Segment.of(edge_of(outline, i), place.scale), place.spot) {

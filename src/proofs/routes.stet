@@ -2,12 +2,11 @@
 import /src/geometry { Edge, Point }
 import /src/plane {
   Place, Segment, Spot, edge_of, edges_of, is_between, is_in_band, is_near, is_on, is_within,
-  leg_of, share_ground, square_distance, winding,
+  leg_of, share_ground, winding,
 }
-import ./bands { magnifying_keeps_nearness, reaches, reaches_by, smaller_square }
+import ./bands { magnifying_keeps_nearness, reaches, reaches_by }
 import ./segments {
-  has_its_parts, keeps_order, magnified, magnifying_keeps_sides, meet, meeting, product_sign,
-  rescaled, size_of, times,
+  has_its_parts, magnified, magnifying_keeps_sides, meet, meeting, rescaled, size_of,
 }
 import ./windings { finer_winding, moving_freely }
 
@@ -28,7 +27,6 @@ proof fn blocks_the_way_out(leg: Edge, width: Int, edge: Edge, scale: Int, move:
   Place { spot, scale: factor } = meeting(Segment.of(edge, scale), move)
   large = magnified(move, factor)
   rescaled(edge, scale, factor)
-  rescaled(leg, scale, factor)
   magnifying_keeps_sides(Segment.of(leg, scale), move.from, factor)
   magnifying_keeps_nearness(move.from, move.to, width * scale, factor)
   nearer_on_the_way(large, spot, width * scale * factor)
@@ -38,9 +36,6 @@ proof fn blocks_the_way_out(leg: Edge, width: Int, edge: Edge, scale: Int, move:
 proof fn nearer_on_the_way(move: Segment, spot: Spot, width: Int) {
   require move.has(spot), is_near(move.from, move.to, width)
   claim is_near(move.from, spot, width)
-
-  smaller_square(spot.x - move.from.x, move.to.x - move.from.x)
-  smaller_square(spot.y - move.from.y, move.to.y - move.from.y)
 }
 
 proof fn blocks_the_way_along(leg: Edge, width: Int, edge: Edge, scale: Int, move: Segment) {
@@ -49,12 +44,10 @@ proof fn blocks_the_way_along(leg: Edge, width: Int, edge: Edge, scale: Int, mov
   claim reaches(leg, width, edge)
 
   Place { spot, scale: factor } = meeting(Segment.of(edge, scale), move)
-  rescaled(edge, scale, factor)
   rescaled(leg, scale, factor)
   magnifying_keeps_sides(Segment.of(leg, scale), move.from, factor)
   magnifying_keeps_sides(Segment.of(leg, scale), move.to, factor)
   has_its_parts(Segment.of(leg, scale * factor), magnified(move, factor), spot)
-  near_itself(spot, width * (scale * factor))
   reaches_by(leg, width, edge, spot, Place { spot, scale: scale * factor })
 }
 
@@ -70,7 +63,6 @@ proof fn same_winding_in_band(leg: Edge, width: Int, outline: [Point], on: Spot,
   scale = place.scale
   along = Segment { from: Spot.of(leg.from, scale), to: on }
   out = Segment { from: on, to: place.spot }
-  prove Segment.of(leg, scale).has(along.from)
   prove every j in 0..outline.size { not meet(Segment.of(edge_of(outline, j), scale), along) } by {
     blocks_the_way_along(leg, width, edge_of(outline, j), scale, along)
   }
@@ -91,7 +83,6 @@ proof fn same_winding_on_route(route: [Point], width: Int, outline: [Point], i: 
 
   if i > 0 {
     end = Place.of(route[i])
-    near_itself(end.spot, width)
     same_winding_in_band(leg_of(route, i - 1), width, outline, end.spot, end)
     same_winding_on_route(route, width, outline, i - 1)
   }
@@ -103,8 +94,6 @@ proof fn starts_inside(route: [Point], width: Int, outline: [Point], i: Int, pla
   claim winding(edges_of(outline), Place.of(route[0])) != 0
 
   leg = leg_of(route, i)
-  prove every j in 0..outline.size { not reaches(leg, width, edge_of(outline, j)) }
-  prove winding(edges_of(outline), place) != 0
   same_winding_on_route(route, width, outline, i)
   prove every on: Spot {
     if Segment.of(leg, place.scale).has(on) and is_near(on, place.spot, width * place.scale) {
@@ -126,8 +115,6 @@ pub proof fn when_ground_is_shared(route: [Point], width: Int, outline: [Point])
   if is_start_inside {
     start = Place.of(route[0])
     near_itself(start.spot, width)
-    prove Segment.of(leg_of(route, 0), 1).has(start.spot)
-    prove is_within(outline, start) and is_in_band(leg_of(route, 0), width, start)
   } else if not reaches_outline(route, width, outline) {
     prove every place: Place {
       every i in 0..route.size - 1 {
@@ -173,11 +160,6 @@ pub spec fn ranges_are_near(a: Int, b: Int, width: Int, c: Int, d: Int) -> Bool 
 proof fn near_on_each_axis(a: Spot, b: Spot, width: Int) {
   require is_near(a, b, width), width >= 0
   claim size_of(b.x - a.x) <= width and size_of(b.y - a.y) <= width
-
-  product_sign(b.x - a.x, b.x - a.x)
-  product_sign(b.y - a.y, b.y - a.y)
-  smaller_square(b.x - a.x, width)
-  smaller_square(b.y - a.y, width)
 }
 
 proof fn near_in_ranges(
@@ -193,10 +175,4 @@ proof fn near_in_ranges(
   require scale > 0, size_of(second - first) <= width * scale
   require is_between(a * scale, first, b * scale), is_between(c * scale, second, d * scale)
   claim ranges_are_near(a, b, width, c, d)
-
-  keeps_order(max(a, b) + width, min(c, d), scale)
-  keeps_order(max(c, d) + width, min(a, b), scale)
-  keeps_order(a, b, scale)
-  keeps_order(c, d, scale)
-  cases a < b, c < d
 }

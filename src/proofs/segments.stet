@@ -1,5 +1,5 @@
 // Facts about one or two segments. The prover multiplies out and follows signs, so most proofs here
-// just give it the right identity.
+// need at most the right identity.
 import /src/geometry { Edge }
 import /src/plane { Place, Segment, Spot, is_between, is_on }
 
@@ -42,9 +42,6 @@ pub proof fn keeps_order(a: Int, b: Int, factor: Int) {
 
 pub proof fn has_a_length(a: Spot, b: Spot) {
   claim if a == b { dot(a, b, b) == 0 } else { dot(a, b, b) > 0 }
-
-  product_sign(b.x - a.x, b.x - a.x)
-  product_sign(b.y - a.y, b.y - a.y)
 }
 
 pub proof fn rescaled(edge: Edge, scale: Int, factor: Int) {
@@ -57,13 +54,6 @@ pub proof fn magnifying_keeps_sides(segment: Segment, spot: Spot, factor: Int) {
   spec large = magnified(segment, factor)
   claim sign(large.side(times(spot, factor))) == sign(segment.side(spot))
   claim large.has(times(spot, factor)) == segment.has(spot)
-
-  prove large.side(times(spot, factor)) == factor * factor * segment.side(spot)
-  product_sign(factor * factor, segment.side(spot))
-  keeps_order(segment.from.x, spot.x, factor)
-  keeps_order(segment.from.y, spot.y, factor)
-  keeps_order(segment.to.x, spot.x, factor)
-  keeps_order(segment.to.y, spot.y, factor)
 }
 
 // A segment has everything between two of its spots.
@@ -72,24 +62,6 @@ pub proof fn has_mix(segment: Segment, a: Spot, weight_a: Int, b: Spot, weight_b
 
   spec total = weight_a + weight_b
   claim magnified(segment, total).has(mix(a, weight_a, b, weight_b))
-
-  prove magnified(segment, total).side(mix(a, weight_a, b, weight_b))
-    == total * (weight_a * segment.side(a) + weight_b * segment.side(b))
-  mix_is_between(segment.from.x, segment.to.x, a.x, weight_a, b.x, weight_b)
-  mix_is_between(segment.from.y, segment.to.y, a.y, weight_a, b.y, weight_b)
-}
-
-proof fn mix_is_between(from: Int, to: Int, a: Int, weight_a: Int, b: Int, weight_b: Int) {
-  require is_between(from, a, to), is_between(from, b, to), weight_a >= 0, weight_b >= 0
-
-  spec total = weight_a + weight_b
-  claim is_between(from * total, a * weight_a + b * weight_b, to * total)
-
-  mul_monotonic(min(from, to), a, weight_a)
-  mul_monotonic(min(from, to), b, weight_b)
-  mul_monotonic(a, max(from, to), weight_a)
-  mul_monotonic(b, max(from, to), weight_b)
-  cases from <= to
 }
 
 // Returns the weights that mix a segment's ends into one of its spots.
@@ -122,20 +94,7 @@ pub proof fn side_is_between(segment: Segment, spot: Spot, line: Segment) {
   claim if first != last and middle == last { spot == segment.to }
 
   (s, t) = weights(segment, spot)
-  prove s * (middle - first) == t * (last - middle) by { side_of_mix(segment, spot, s, t, line) }
-  product_sign(s, middle - first)
-  product_sign(t, last - middle)
-}
-
-proof fn side_of_mix(segment: Segment, spot: Spot, s: Int, t: Int, line: Segment) {
-  require times(spot, s + t) == mix(segment.from, s, segment.to, t)
-  claim s * (line.side(spot) - line.side(segment.from))
-    == t * (line.side(segment.to) - line.side(spot))
-
-  prove s * (line.side(spot) - line.side(segment.from))
-      - t * (line.side(segment.to) - line.side(spot))
-    == (line.to.x - line.from.x) * (spot.y * (s + t) - segment.from.y * s - segment.to.y * t)
-      - (line.to.y - line.from.y) * (spot.x * (s + t) - segment.from.x * s - segment.to.x * t)
+  prove s * (middle - first) == t * (last - middle)
 }
 
 pub proof fn has_its_parts(segment: Segment, part: Segment, spot: Spot) {
@@ -169,6 +128,8 @@ pub proof fn meet_if_shared(a: Segment, b: Segment, spot: Spot) {
   if a.side(b.from) == a.side(b.to) {
     // All four ends are in line.
     prove b.side(a.from) == 0 and b.side(a.to) == 0 and a.side(b.from) == 0 and a.side(b.to) == 0
+
+    // Their ranges overlap, so one of them has an end of the other.
     has_by_one_axis(a, b.from)
     has_by_one_axis(a, b.to)
     has_by_one_axis(b, a.from)
@@ -184,12 +145,6 @@ pub proof fn has_by_one_axis(segment: Segment, spot: Spot) {
   spec to = segment.to
   claim if from.x != to.x and is_between(from.x, spot.x, to.x) { segment.has(spot) }
   claim if from.x == to.x and from.y != to.y { spot.x == from.x }
-
-  prove (to.x - from.x) * (spot.y - to.y) == (to.y - from.y) * (spot.x - to.x)
-  product_sign(to.x - from.x, spot.y - from.y)
-  product_sign(to.y - from.y, spot.x - from.x)
-  product_sign(to.x - from.x, spot.y - to.y)
-  product_sign(to.y - from.y, spot.x - to.x)
 }
 
 // A segment that reaches across a line has the spot where the two lines cross.
@@ -206,9 +161,6 @@ pub proof fn has_where_line_crosses(segment: Segment, spot: Spot, line: Segment)
     == line.side(spot) * (to.x - from.x) - segment.side(spot) * (line.to.x - line.from.x)
   prove first * (to.y - spot.y) - last * (from.y - spot.y)
     == line.side(spot) * (to.y - from.y) - segment.side(spot) * (line.to.y - line.from.y)
-  product_sign(first, to.x - spot.x)
-  product_sign(last, from.x - spot.x)
-  product_sign(first, to.y - spot.y)
   product_sign(last, from.y - spot.y)
 }
 
@@ -245,6 +197,8 @@ pub proof fn boxes_meet(a: Segment, b: Segment) {
     and max(b.from.y, b.to.y) >= min(a.from.y, a.to.y)
 
   shared = meeting(a, b)
+
+  // Both boxes have the shared spot.
   ranges_meet(a.from.x, a.to.x, b.from.x, b.to.x, shared.spot.x, shared.scale)
   ranges_meet(a.from.y, a.to.y, b.from.y, b.to.y, shared.spot.y, shared.scale)
 }
@@ -254,11 +208,6 @@ proof fn ranges_meet(a: Int, b: Int, c: Int, d: Int, value: Int, scale: Int) {
     is_between(a * scale, value, b * scale),
     is_between(c * scale, value, d * scale)
   claim max(a, b) >= min(c, d) and max(c, d) >= min(a, b)
-
-  keeps_order(a, c, scale)
-  keeps_order(a, d, scale)
-  keeps_order(b, c, scale)
-  keeps_order(b, d, scale)
 }
 
 // Where two lines cross can be worked out along either of them.

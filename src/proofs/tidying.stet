@@ -36,10 +36,7 @@ proof fn trail_so_far(outline: [Point], count: Int, place: Place) {
     == (is_on(Edge { from: outline[0], to: outline[0] }, place)
       or any i in 0..count { is_on(edge_of(outline, i), place) })
 
-  if count > 0 {
-    trail_so_far(outline, count - 1, place)
-    prove edges_of(outline)[count - 1] == Edge { from: outline[count - 1], to: outline[count] }
-  }
+  if count > 0 { trail_so_far(outline, count - 1, place) }
 }
 
 proof fn as_a_trail(outline: [Point], place: Place) {
@@ -52,8 +49,6 @@ proof fn as_a_trail(outline: [Point], place: Place) {
     == (is_on_trail(outline, place) or is_on(Edge { from: last, to: outline[0] }, place))
 
   trail_so_far(outline, outline.size - 1, place)
-  either_way(outline[0], last, place)
-  prove edge_of(outline, outline.size - 1) == Edge { from: last, to: outline[0] }
 }
 
 proof fn trail_without_repeats(trail: [Point], place: Place) {
@@ -64,10 +59,7 @@ proof fn trail_without_repeats(trail: [Point], place: Place) {
   claim trail_winding(kept, place) == trail_winding(trail, place)
   claim is_on_trail(kept, place) == is_on_trail(trail, place)
 
-  if trail.size > 1 {
-    trail_without_repeats(trail[..trail.size - 1], place)
-    has_its_end(trail[..trail.size - 1], place)
-  }
+  if trail.size > 1 { trail_without_repeats(trail[..trail.size - 1], place) }
 }
 
 proof fn has_its_end(trail: [Point], place: Place) {
@@ -75,8 +67,6 @@ proof fn has_its_end(trail: [Point], place: Place) {
 
   spec end = trail[trail.size - 1]
   claim if is_on(Edge { from: end, to: end }, place) { is_on_trail(trail, place) }
-
-  either_way(end, trail[max(trail.size - 2, 0)], place)
 }
 
 pub proof fn without_repeats(outline: [Point]) {
@@ -102,7 +92,6 @@ pub proof fn without_closing_corner(outline: [Point]) {
   prove every place: Place { is_within(outline, place) == is_within(shorter, place) } by {
     as_a_trail(outline, place)
     as_a_trail(shorter, place)
-    has_its_end(outline, place)
   }
 }
 
@@ -118,8 +107,6 @@ proof fn trail_backward(trail: [Point], count: Int, place: Place) {
   if count > 1 {
     trail_backward(trail, count - 1, place)
     either_way(trail[trail.size - count], trail[trail.size - count + 1], place)
-  } else {
-    has_its_end(trail, place)
   }
 }
 
@@ -132,7 +119,6 @@ pub proof fn turned_around(outline: [Point]) {
   } by {
     trail_backward(outline, outline.size, place)
     has_its_end(outline.reversed(), place)
-    either_way(outline[0], outline[outline.size - 1], place)
     as_a_trail(outline, place)
     as_a_trail(outline.reversed(), place)
   }

@@ -3,8 +3,7 @@
 import /src/geometry { Edge, Point }
 import /src/plane { Place, Segment, Spot, edge_of, edges_of, is_on, winding }
 import ./segments {
-  keeps_order, lines_cross, magnified, magnifying_keeps_sides, meet, product_sign, rescaled, sign,
-  sign_of, times,
+  magnified, magnifying_keeps_sides, meet, product_sign, rescaled, sign, sign_of, times,
 }
 
 // Whether a spot on the segment's line counts as being to its left, by the rule for ties.
@@ -46,7 +45,6 @@ proof fn crossing_changes(edge: Segment, move: Segment) {
 
   side_signs(edge, move)
   side_signs(move, edge)
-  cases sign(edge.to.y - edge.from.y), sign(move.to.y - move.from.y)
 }
 
 // What the four ends' latitudes allow of the sides that they lie on.
@@ -78,11 +76,7 @@ proof fn side_signs(a: Segment, b: Segment) {
     b.from.y - a.to.y,
   )
   signs_add_up(a.side(b.to), rise, b.side(a.to), a.from.y - b.to.y, b.side(a.from), b.to.y - a.to.y)
-  if rise == 0 {
-    product_sign(b.to.x - b.from.x, a.from.y - b.from.y)
-    product_sign(b.to.x - b.from.x, a.to.y - b.from.y)
-    product_sign(b.to.x - b.from.x, a.to.y - a.from.y)
-  }
+  if rise == 0 { product_sign(b.to.x - b.from.x, a.from.y - b.from.y) }
 }
 
 // Whether a number with the first sign can be the sum of two with the others.
@@ -93,10 +87,6 @@ spec fn can_add_up(total: Int, a: Int, b: Int) -> Bool {
 proof fn signs_add_up(a: Int, b: Int, c: Int, d: Int, e: Int, f: Int) {
   require a * b == c * d + e * f
   claim can_add_up(sign_of(a, b), sign_of(c, d), sign_of(e, f))
-
-  product_sign(a, b)
-  product_sign(c, d)
-  product_sign(e, f)
 }
 
 pub proof fn passes_only_what_it_meets(edge: Segment, move: Segment) {
@@ -104,7 +94,6 @@ pub proof fn passes_only_what_it_meets(edge: Segment, move: Segment) {
   claim passing(edge, move) == 0
 
   if passing(edge, move) != 0 {
-    lines_cross(edge, move)
     if edge.side(move.from) == 0 { segments.has_where_line_crosses(edge, move.from, move) }
     if edge.side(move.to) == 0 { segments.has_where_line_crosses(edge, move.to, move) }
     if move.side(edge.from) == 0 { segments.has_where_line_crosses(move, edge.from, edge) }
@@ -166,12 +155,6 @@ pub proof fn crossing_from_aside(segment: Segment, spot: Spot) {
   }
 
   claim if spot.x > max(segment.from.x, segment.to.x) { segment.crossing(spot) == 0 }
-
-  Segment { from, to } = segment
-  prove segment.side(spot)
-    == (to.x - spot.x) * (spot.y - from.y) + (from.x - spot.x) * (to.y - spot.y)
-  product_sign(to.x - spot.x, spot.y - from.y)
-  product_sign(from.x - spot.x, to.y - spot.y)
 }
 
 // From the west of all the edges, those that go north and those that go south pair up.
@@ -199,7 +182,6 @@ pub proof fn left_turn_winds_forward(a: Spot, b: Spot, c: Spot, spot: Spot) {
 
   claim ab.crossing(spot) + bc.crossing(spot) + ca.crossing(spot) >= 0
 
-  prove ab.side(spot) + bc.side(spot) + ca.side(spot) == ab.side(c)
   signs_add_up(
     ab.side(spot),
     spot.y - c.y,
@@ -228,8 +210,6 @@ pub proof fn finer_edge(edge: Edge, place: Place, factor: Int) {
   segment = Segment.of(edge, place.scale)
   rescaled(edge, place.scale, factor)
   magnifying_keeps_sides(segment, place.spot, factor)
-  keeps_order(segment.from.y, place.spot.y, factor)
-  keeps_order(segment.to.y, place.spot.y, factor)
 }
 
 pub proof fn finer_winding(edges: [Edge], place: Place, factor: Int) {
