@@ -134,8 +134,9 @@ test "an area may grow over a corridor at another height, or in other hours" {
   expect corner_counts(source, Limits { max_corners: 3 }) == [3]
 }
 
-// `pack` panics if its last check fails. This adds what that check leaves out: the source's own
-// edges, and that the outlines are simple.
+// `pack` panics if its last check fails, so this shows that the search satisfies it. It also judges
+// the outlines, and the source's own edges, without that check. refusals.tests has more on
+// refusals.
 test "a random source is packed safely, or refused because of a corridor" (seed: u32) {
   var rng = random.new(seed)
   source = shapes.random_source(edit rng)

@@ -1,3 +1,4 @@
+import ./corridors { Corridor }
 import ./shapes { at, corridor, heights, hours, in_metres, rectangle }
 
 const square = shapes.area("A", rectangle(0, 0, 4, 4))
@@ -5,7 +6,7 @@ const house = shapes.area("A", in_metres([(0, 0), (4, 0), (4, 4), (2, 6), (0, 4)
 const roof: List<Triangle> = [Triangle { a: at(4, 4), b: at(2, 6), c: at(0, 4) }]
 
 // Checks a file of these areas, whose source is the square.
-fn accepts(packed: [Area], limits: Limits = Limits {}, all: [corridors.Corridor] = []) -> Bool {
+fn accepts(packed: [Area], limits: Limits = Limits {}, all: [Corridor] = []) -> Bool {
   passes(Source { areas: [square], corridors: all }, limits, packed_file.encode(packed), [roof])
 }
 

@@ -68,6 +68,19 @@ def crosses(a, b, c, d):
     return side(a, b, c) * side(a, b, d) < 0 and side(c, d, a) * side(c, d, b) < 0
 
 
+def is_proper(outline):
+    """It runs counterclockwise, no edges cross, and a corner is on no edge but its own two."""
+    def has(a, b, p):
+        return side(a, b, p) == 0 and min(a, b) <= p <= max(a, b)
+
+    pairs = list(edges(outline))
+    return (
+        sum(side(outline[0], a, b) for a, b in pairs) > 0
+        and not any(crosses(a, b, c, d) for a, b in pairs for c, d in pairs)
+        and all(sum(has(a, b, p) for a, b in pairs) == 2 for p in outline)
+    )
+
+
 def run(*arguments):
     return subprocess.run([PROGRAM, *arguments], check=True, capture_output=True, text=True).stdout
 
@@ -103,6 +116,7 @@ def check(outlines, corridor_rows, sample_size):
     assert [name for name, _ in packed] == [area["name"] for area in source["areas"]]
 
     for original, (name, outline) in zip(outlines, packed):
+        assert is_proper(outline), f"{name} is tangled or runs clockwise"
         for a, b in random.sample(list(edges(original)), min(sample_size, len(original))):
             assert covers(outline, a), f"{name} has lost {a}"
             assert not any(crosses(a, b, c, d) for c, d in edges(outline)), f"{name} is cut at {a}"
