@@ -22,6 +22,8 @@
    before one that costs more.
 6. A query names exactly the restrictions in the file that cover the position, height and time, and a
    damaged file is refused, and never read as open sky.
+7. Every outline in the file runs counterclockwise, and never crosses or touches itself. A file with
+   any other counts as damaged, even if its checksum is good.
 
 ## Other rules
 - An area may grow over a corridor at other heights, or in hours when the corridor isn't open.

@@ -39,20 +39,37 @@ grid such as UTM, one datum for heights, and one time zone, in the source and in
 
 ## How sure it is
 **Checked on every run.** Before it writes, `pack` reads its own bytes back and checks them against
-the source. It's proved that nothing is written unless that check passes, and that passing means:
-- Whatever an area restricts inside its outline in the source, at any height and minute, it restricts
-  in the file. Positions exactly on the source's outline are only tested.
-- A corridor that's open in some minute in the source is open then in the file. The geometry that says
-  whether an area touches a corridor is only tested.
-- The file is within both limits.
+the source. If that ever failed, it would panic. It's proved that nothing is written, except to
+`--out` and after that check has passed for the whole of `SOURCE` and the limits that you gave. And
+it's proved that passing means:
+- Whatever an area restricts in the source, on its outline or inside it, at any height and minute, it
+  restricts in the file. It makes no difference which way the source's outline runs.
+- A corridor that's open in some minute in the source is open then in the file. Open means that no
+  active area restricts any position within half its width of its route, at any of its heights.
+- The file is within both limits, and each outline in it runs counterclockwise and never crosses or
+  touches itself.
 
-**Proved.** A query that goes by the index finds just what testing every area would. Heights round
-outward, by less than a metre.
+**Proved.**
+- `query` only answers from a file whose checksum matches, and whose outlines are as above. It then
+  finds just the areas in it that restrict the position, height and time that you gave.
+- When `pack` finds that a source doesn't fit, it blames at least one of the source's areas.
+- Heights round outward, by less than a metre.
 
-**Only tested.** Reading the source and the options, the file's layout, refusing a damaged file, the
-tests for whether a position is in an outline and a time in a window, that outlines never cross
-themselves, that each change is the cheapest on offer, the messages, and that a crash leaves the old
-file or the new one.
+**Where the proofs stop.** They say what's within an outline or a corridor in terms of
+[src/plane.stet](src/plane.stet), which uses none of the program's geometry, and covers every
+fraction of a millimetre. src/proofs/ has the lemmas. The proofs begin with the values that the JSON
+and the options were read as, and end with the bytes as this program's own reader sees them. They
+don't say that a run succeeds, or that it never panics.
+
+**Only tested.**
+- Reading JSON, options and times, the wording of answers and messages, and the exit codes.
+- That the layout is FORMAT.md's, by hand and by a separate reader in Python. That a good file is
+  accepted, and that damage breaks its checksum.
+- That each change is the cheapest on offer in any area, and that no more are made than the limits
+  need. Random sources are compared with a plain model, at every size of file.
+- Which areas and corridors a refusal names, and that a source which should fit does. The tests have
+  sources with known culprits, and a record of how small 232 random ones have been made.
+- That the source is never overwritten, and that a crash leaves the old file or the new one.
 
 **Not promised.** The search goes one change at a time. So the total added area may not be the least
 possible, and a source may be refused though some outline would fit, mostly when corridors hem an
