@@ -68,7 +68,7 @@ don't say that a run succeeds, or that it never panics.
 - That each change is the cheapest on offer in any area, and that no more are made than the limits
   need. Random sources are compared with a plain model, at every size of file.
 - Which areas and corridors a refusal names, and that a source which should fit does. The tests have
-  sources with known culprits, and a record of how small 232 random ones have been made.
+  sources with known culprits, and a record of how small some 200 random ones have been made.
 - That the source is never overwritten, and that a crash leaves the old file or the new one.
 
 **Not promised.** The search goes one change at a time. So the total added area may not be the least
