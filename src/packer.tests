@@ -81,6 +81,12 @@ test "so it does among areas that corridors hem in" (seed: u32) {
   check_every_byte_limit(shapes.random_boxed_source(edit rng), 8)
 }
 
+// In each of these, an area only becomes a triangle by starting over.
+test "so it does when the cheapest changes lead to a dead end" {
+  var rng = random.new(each(68, 71, 81, 155))
+  check_every_byte_limit(shapes.random_source(edit rng), 5)
+}
+
 // The first area was once squared up with its corridor, in vain, and kept the added ground.
 test "an area that keeps all its corners isn't enlarged" {
   keeps = area("Keeps", in_metres([(10, 0), (100, 20), (20, 100), (0, 60)]))

@@ -6,12 +6,17 @@ import ./ring { Change, Ring, Slot }
 // A reduction replaces up to this many corners.
 pub const max_replaced = 3
 
+// Whether a notch may be filled in part. That adds less, but tends to leave longer spikes.
+pub type Filling = in_part | whole
+
 // Returns the reductions whose first replaced corner is the one given, cheapest first.
-pub fn starting_at(ring: Ring, slot: Slot) -> List<Change> {
+pub fn starting_at(ring: Ring, slot: Slot, filling: Filling = :in_part) -> List<Change> {
   // The outline runs from a through u, v and w to b.
   a = ring.point(ring.previous(slot))
   Edge { from: u, to: v } = ring.edge(slot)
   Edge { from: w, to: b } = ring.edge(ring.next(ring.next(slot)))
+  incoming = Edge { from: a, to: u }
+  outgoing = Edge { from: v, to: w }
 
   // Each proposal has a point fewer than the corners that it replaces.
   var proposals = List<List<Point>>()
@@ -23,11 +28,15 @@ pub fn starting_at(ring: Ring, slot: Slot) -> List<Change> {
       for point in grid.cell_corners(middle) { proposals.push([point]) }
     }
   } else if turn(u, v, w) > 0 {
-    incoming = Edge { from: a, to: u }
-    for point in meeting_points(incoming, Edge { from: v, to: w }) { proposals.push([point]) }
+    for point in meeting_points(incoming, outgoing) { proposals.push([point]) }
     if turn(v, w, b) > 0 {
       proposals.append(edges_through(v, incoming, Edge { from: w, to: b }))
     }
+  }
+
+  // At a step, one edge can be extended until it runs into the other.
+  if filling is :in_part and (runs_into(outgoing, a, u) or runs_into(incoming, w, v)) {
+    for point in crossing_points(incoming, outgoing) { proposals.push([point]) }
   }
 
   proposals
@@ -58,8 +67,19 @@ pub fn squaring_up(ring: Ring, slot: Slot, direction: Vector) -> List<Change> {
 
 // Returns points near where the two edges would meet, if they were extended.
 fn meeting_points(incoming: Edge, outgoing: Edge) -> List<Point> {
+  if incoming.bend_to(outgoing) > 0 { crossing_points(incoming, outgoing) } else { [] }
+}
+
+// Whether the edge's line passes between the points, with the first on its outer side.
+fn runs_into(edge: Edge, outer: Point, inner: Point) -> Bool {
+  turn(edge.from, edge.to, outer) < 0 and turn(edge.from, edge.to, inner) > 0
+}
+
+// Returns points near where the edges' lines cross, on the outer side of both.
+fn crossing_points(incoming: Edge, outgoing: Edge) -> List<Point> {
+  require incoming.bend_to(outgoing) != 0
+
   bend = incoming.bend_to(outgoing)
-  if bend <= 0 { return [] }
   times = F64(turn(outgoing.from, outgoing.to, incoming.to)) / F64(bend)
   grid.outside_both(incoming, outgoing, Vector.of(incoming.to).moved(Vector.along(incoming), times))
 }

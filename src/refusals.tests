@@ -191,8 +191,8 @@ test "a source that needs no change is packed as it is, wherever the corridors r
 // record of how well it does. For each seed, a digit says how many corners the source needs beyond
 // three for each area, and a dash that it can't be rounded. Lower a digit if the search improves.
 const scattered_record =
-  "00001000010---01200000000000000000000---0-000000001010000-0010000001001000000000"
-    + "000000-0100010-00000000001001121010011-0-0000000400000000002000000-000100000000-"
+  "00001000010---01200000000000000000000---0-000000000010000-0010000001000000000000"
+    + "000000-0100010-00000000001001111010001-0-0000000400000000002000000-000100000000-"
 
 const boxed_record = "354325364603245333235523512366363341345441504335266234544153262335333361"
 

@@ -4,23 +4,25 @@ import ./clearance { Clearance }
 import ./geometry { Point }
 import ./grid
 import ./growth { Triangle }
-import ./reductions
+import ./reductions { Filling }
 import ./ring { Change, Ring, Slot }
+import ./rounding
 
 pub type Simplifier {
   pub readonly area: Area,  // as it was before its outline became the ring
   pub readonly ring: Ring,
+  filling: Filling,
   offers: Heap<Offer> = Heap(),
   versions: List<Int>,  // for each slot, the version of its offer that's up to date
   waiting: Map<Slot, List<Slot>> = Map(),  // for an edge, the corners whose reductions it stopped
   cursor: Slot,  // a corner beside the latest change
-  checkpoint: Checkpoint? = none,  // set while the ring is squared up for a quote
+  checkpoint: Checkpoint? = none,  // set while the ring has been changed for a quote
 }
 
-// The ring as it was, and how many triangles it had grown by.
-data Checkpoint { outline: List<Point>, added_count: Size }
+// The ring as it was, and the triangles that it had grown by.
+data Checkpoint { outline: List<Point>, added: List<Triangle> }
 
-// The next reduction. Its cost includes any squaring up that it needed.
+// The next reduction. Its cost includes any squaring up or starting over that it needed.
 pub data Quote { change: Change, cost: i128 }
 
 // The cheapest of a corner's reductions that hasn't been ruled out. `rank` is its place among them.
@@ -28,9 +30,10 @@ data Offer { cost: i128, slot: Slot, version: Int, rank: Size }
 
 fn goes_first(a: Offer, b: Offer) -> Bool { (a.cost, a.slot) < (b.cost, b.slot) }
 
-pub fn Simplifier.new(take area: Area, take ring: Ring) -> Simplifier {
+pub fn Simplifier.new(take area: Area, take ring: Ring, filling: Filling = :in_part) -> Simplifier {
   var simplifier = Simplifier {
     area,
+    filling,
     versions: List.filled(ring.slot_count(), 0),
     cursor: ring.slots()[0],
     ring,
@@ -49,7 +52,7 @@ pub fn Simplifier.next_change(edit self, clearance: Clearance) -> Change? {
       continue
     }
 
-    changes = reductions.starting_at(@ring, offer.slot)
+    changes = @reductions_at(offer.slot)
     change = changes[offer.rank]
     if clearance.allows_adding(change.triangles, @area) {
       edge = @ring.find_obstacle(change) else return change
@@ -63,9 +66,19 @@ pub fn Simplifier.next_change(edit self, clearance: Clearance) -> Change? {
   }
 }
 
-// This is the last resort when `next_change` finds nothing. It goes twice around the outline,
-// squaring it up with the corridors, and stops as soon as that allows a reduction.
+fn Simplifier.reductions_at(self, slot: Slot) -> List<Change> {
+  reductions.starting_at(@ring, slot, @filling)
+}
+
+// This is the last resort when `next_change` finds nothing. It may change the ring, but not its
+// number of corners.
 pub fn Simplifier.force_change(edit self, clearance: Clearance) -> Change? {
+  @square_up(clearance) else @start_over(clearance)
+}
+
+// Goes twice around the outline, squaring it up with the corridors, and stops as soon as that
+// allows a reduction.
+fn Simplifier.square_up(edit self, clearance: Clearance) -> Change? {
   var slot = @cursor
   for _ in 0..2 * @ring.size {
     if @squaring_up(slot, clearance) is some(change) {
@@ -79,17 +92,37 @@ pub fn Simplifier.force_change(edit self, clearance: Clearance) -> Change? {
   none
 }
 
+// Cheap changes can lead to a dead end. So this simplifies the area afresh, filling only whole
+// notches, and takes that outline if it can lose the corner that this one can't.
+fn Simplifier.start_over(edit self, clearance: Clearance) -> Change? {
+  claim @area == old @area
+
+  if @filling is :whole { return none }
+  ring = rounding.round_outward(@area, clearance) catch _ { panic("it was rounded before") }
+  var fresh = Simplifier(@area, ring, :whole)
+  loop {
+    change = try (fresh.next_change(clearance) else fresh.square_up(clearance))
+    if fresh.ring.size == @ring.size {
+      self = Simplifier { ..fresh, area: @area, checkpoint: @checkpoint }
+      return change
+    }
+
+    fresh.apply(change)
+  }
+}
+
 // Says what losing one more corner would cost. `outline` and `added` stay as they are unless the
 // quote is accepted, so no area is squared up for a corner that it then keeps.
 pub fn Simplifier.quote(edit self, clearance: Clearance) -> Quote? {
   require @checkpoint is none
 
   if @next_change(clearance) is some(change) { return Quote { change, cost: change.cost } }
-  added_count = @ring.added.size
-  @checkpoint = Checkpoint { outline: @ring.outline(), added_count }
+  if @ring.size == 3 { return none }
+  outline = @ring.outline()
+  area_before = geometry.double_area(outline)
+  @checkpoint = Checkpoint { outline, added: @ring.added }
   change = try @force_change(clearance)
-  squaring_cost = @ring.added[added_count..].sum(triangle => triangle.double_area())
-  Quote { change, cost: squaring_cost + change.cost }
+  Quote { change, cost: geometry.double_area(@ring.outline()) - area_before + change.cost }
 }
 
 pub fn Simplifier.accept(edit self, quote: Quote) {
@@ -101,13 +134,13 @@ pub fn Simplifier.outline(self) -> List<Point> { @checkpoint?.outline else @ring
 
 // Returns the triangles that the area has grown by.
 pub fn Simplifier.added(self) -> [Triangle] {
-  @ring.added[..@checkpoint?.added_count else @ring.added.size]
+  if @checkpoint is some(checkpoint) { checkpoint.added } else { @ring.added }
 }
 
 // Squares a corner up with the nearest corridor that stops a reduction there.
 fn Simplifier.squaring_up(self, slot: Slot, clearance: Clearance) -> Change? {
   direction = try [@ring.previous(slot), slot]
-    .filter_map(first => reductions.starting_at(@ring, first).first())
+    .filter_map(first => @reductions_at(first).first())
     .flat_map(change => change.triangles)
     .flat_map(triangle => clearance.legs_in_the_way(triangle, @area))
     .map(leg => grid.way_to(leg, @ring.point(slot)))
@@ -143,7 +176,7 @@ pub fn Simplifier.apply(edit self, change: Change) {
 
 fn Simplifier.renew_offer(edit self, slot: Slot) {
   @versions[slot] += 1
-  changes = reductions.starting_at(@ring, slot)
+  changes = @reductions_at(slot)
   cheapest = changes.first() else return
   @offers.push(Offer { cost: cheapest.cost, slot, version: @versions[slot], rank: 0 }, goes_first)
 }
@@ -152,7 +185,7 @@ fn Simplifier.renew_offer(edit self, slot: Slot) {
 pub fn Simplifier.corridors_in_the_way(self, clearance: Clearance) -> List<Name> {
   var names = Set<Name>()
   for slot in @ring.slots() {
-    for change in reductions.starting_at(@ring, slot) {
+    for change in @reductions_at(slot) {
       names.add_all(clearance.closed_by_adding(change.triangles, @area))
     }
   }
