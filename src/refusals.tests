@@ -187,6 +187,17 @@ test "a source that needs no change is packed as it is, wherever the corridors r
   expect pack(Source { areas, corridors }, limits).areas == areas
 }
 
+// The triangle (0, 0), (300, 0), (0, 150) holds the square, and misses both.
+test "a square between two corridors becomes a triangle" {
+  corridors = [
+    corridor("South", [(-9000, -5), (9000, -5)], 2),
+    corridor("North", [(-9000, 160), (9000, 160)], 2),
+  ]
+
+  source = Source { areas: [area("A", rectangle(0, 0, 100, 100))], corridors }
+  expect pack(source, each(Limits { max_corners: 3 }, Limits { max_bytes: 68 })) succeeds
+}
+
 // The search may refuse a source that could fit, so no rule says that these have to. This is a
 // record of how well it does. For each seed, a digit says how many corners the source needs beyond
 // three for each area, and a dash that it can't be rounded. Lower a digit if the search improves.
