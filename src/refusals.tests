@@ -198,6 +198,37 @@ test "a square between two corridors becomes a triangle" {
   expect pack(source, each(Limits { max_corners: 3 }, Limits { max_bytes: 68 })) succeeds
 }
 
+// A known triangle holds the area, and corridors run beside its base and past its apex.
+test "a parallelogram fits between corridors, in at most twice the area that's needed" (seed: u32) {
+  var rng = random.new(seed)
+  along = shapes.at(20 + rng.below(30), rng.below(21) - 10)
+  across = shapes.at(rng.below(21) - 10, 20 + rng.below(30))
+  length = 5 + rng.below(50)
+  height = 10 + rng.below(50)
+
+  // The apex is at least a tenth higher than the area. One of these units is 13 m or more.
+  apex = height + height.ceil_div(10) + rng.below(height)
+  sign = [1, -1][rng.below(2)]
+  outline = [(0, 0), (length, 0), (length, height), (0, height)]
+  roads = [-1, apex + 1].map(y => Corridor {
+    ..corridor("C{y}", [(0, 0), (1, 0)], 2),
+    route: skewed([(-9000, y), (9000, y)], along, across, sign),
+  })
+
+  source = Source { areas: [area("A", skewed(outline, along, across, sign))], corridors: roads }
+  found = pack(source, Limits { max_corners: 3 }).areas[0].outline
+  base = (length * apex).ceil_div(apex - height)
+  known = skewed([(0, 0), (base, 0), (0, apex)], along, across, sign)
+  expect geometry.double_area(found) <= 2 * geometry.double_area(known)
+}
+
+fn skewed(points: [(Int, Int)], along: Point, across: Point, sign: Int) -> List<Point> {
+  points.map(((x, y)) => Point {
+    x: sign * (x * along.x + y * across.x),
+    y: sign * (x * along.y + y * across.y),
+  })
+}
+
 // The search may refuse a source that could fit, so no rule says that these have to. This is a
 // record of how well it does. For each seed, a digit says how many corners the source needs beyond
 // three for each area, and a dash that it can't be rounded. Lower a digit if the search improves.
