@@ -32,6 +32,7 @@
 - Areas are never merged or left out, and may overlap. Their hours are stored exactly.
 - Before it gives up on an area, `pack` enlarges it so that its edges run beside the corridors. That
   counts toward the cost of the corner that it frees, and isn't kept unless that corner goes.
+  To go from four corners to three, it makes a long, low triangle instead, if that adds less.
 - If that doesn't free one, `pack` starts the area over, filling notches only whole and never in
   part. It takes that outline only if it gets to fewer corners, at the cost of the difference in area.
 - Areas that break the corner limit, or that can't be rounded, are all named in one run. The byte

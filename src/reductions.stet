@@ -30,7 +30,7 @@ pub fn starting_at(ring: Ring, slot: Slot, filling: Filling = :in_part) -> List<
   } else if turn(u, v, w) > 0 {
     for point in meeting_points(incoming, outgoing) { proposals.push([point]) }
     if turn(v, w, b) > 0 {
-      proposals.append(edges_through(v, incoming, Edge { from: w, to: b }))
+      proposals.append(edges_through(v, 1.0, incoming, Edge { from: w, to: b }))
     }
   }
 
@@ -42,6 +42,24 @@ pub fn starting_at(ring: Ring, slot: Slot, filling: Filling = :in_part) -> List<
   proposals
     .filter_map(points => ring.change(slot, points.size + 1, points))
     .sorted_by(change => change.cost)
+}
+
+// Returns dearer ways to make a triangle of four corners, cheapest first. These triangles are long
+// and low, so they may fit between corridors.
+pub fn long_triangles(ring: Ring) -> List<Change> {
+  if ring.size != 4 { return [] }
+  var changes = List<Change>()
+  for slot in ring.slots() {
+    incoming = ring.edge(ring.previous(slot))
+    corner = ring.point(ring.next(slot))
+    outgoing = ring.edge(ring.next(ring.next(slot)))
+    for slant in [2.0, 4.0, 8.0, 16.0, 0.5, 0.25, 0.125, 0.0625] {
+      edges = edges_through(corner, slant, incoming, outgoing)
+      changes.append(edges.filter_map(points => ring.change(slot, 3, points)))
+    }
+  }
+
+  changes.sorted_by(change => change.cost)
 }
 
 // Returns the ways to swing one of a corner's edges outward, until it lies squarely across the
@@ -85,17 +103,17 @@ fn crossing_points(incoming: Edge, outgoing: Edge) -> List<Point> {
 }
 
 // Two edges that spread apart never meet, so this extends them to the ends of a new edge through
-// the corner between them. That's the only way to make a triangle of a rectangle. The new edge adds
-// the least area if the corner is at its middle.
-fn edges_through(corner: Point, incoming: Edge, outgoing: Edge) -> List<List<Point>> {
+// the corner between them. That's the only way to make a triangle of a rectangle. The new edge is
+// `slant` times as long before the corner as after it, and adds the least area if that's 1.
+fn edges_through(corner: Point, slant: F64, incoming: Edge, outgoing: Edge) -> List<List<Point>> {
   bend = incoming.bend_to(outgoing)
   if bend >= 0 { return [] }
 
-  // The new edge starts twice as far from the outgoing line as the corner is.
-  rise =
-    turn(outgoing.from, outgoing.to, incoming.to) - 2 * turn(outgoing.from, outgoing.to, corner)
-  start = Vector.of(incoming.to).moved(Vector.along(incoming), F64(rise) / F64(bend))
-  end = Vector.of(corner).moved(Vector.of(corner).moved(start, -1.0), 1.0)
+  // The new edge starts `1 + slant` times as far from the outgoing line as the corner is.
+  rise = F64(turn(outgoing.from, outgoing.to, incoming.to))
+    - (1.0 + slant) * F64(turn(outgoing.from, outgoing.to, corner))
+  start = Vector.of(incoming.to).moved(Vector.along(incoming), rise / F64(bend))
+  end = Vector.of(corner).moved(Vector.of(corner).moved(start, -1.0), 1.0 / slant)
   from = start.rounded_down(1) else return []
   to = end.rounded_down(1) else return []
 

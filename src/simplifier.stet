@@ -18,6 +18,7 @@ pub type Simplifier {
   cursor: Slot,  // a corner beside the latest change
   checkpoint: Checkpoint? = none,  // set while the ring has been changed for a quote
 }
+  claim every method { @area == old @area }
 
 // The ring as it was, and the triangles that it had grown by.
 data Checkpoint { outline: List<Point>, added: List<Triangle> }
@@ -73,7 +74,27 @@ fn Simplifier.reductions_at(self, slot: Slot) -> List<Change> {
 // This is the last resort when `next_change` finds nothing. It may change the ring, but not its
 // number of corners.
 pub fn Simplifier.force_change(edit self, clearance: Clearance) -> Change? {
-  @square_up(clearance) else @start_over(clearance)
+  @get_past_corridors(clearance) else @start_over(clearance)
+}
+
+// Squares the outline up or makes a long triangle of it, whichever adds less.
+fn Simplifier.get_past_corridors(edit self, clearance: Clearance) -> Change? {
+  long =
+    @first_allowed(reductions.long_triangles(@ring), clearance) else return @square_up(clearance)
+  var squared = copy self
+  change = squared.square_up(clearance) else return long
+  if squared.area_after(change) > @area_after(long) { return long }
+  @take_over(squared)
+  change
+}
+
+fn Simplifier.area_after(self, change: Change) -> i128 {
+  geometry.double_area(@ring.outline()) + change.cost
+}
+
+// Carries on from where another search of the same area has got to.
+fn Simplifier.take_over(edit self, take other: Simplifier) {
+  self = Simplifier { ..other, area: @area, checkpoint: @checkpoint }
 }
 
 // Goes twice around the outline, squaring it up with the corridors, and stops as soon as that
@@ -95,15 +116,13 @@ fn Simplifier.square_up(edit self, clearance: Clearance) -> Change? {
 // Cheap changes can lead to a dead end. So this simplifies the area afresh, filling only whole
 // notches, and takes that outline if it can lose the corner that this one can't.
 fn Simplifier.start_over(edit self, clearance: Clearance) -> Change? {
-  claim @area == old @area
-
   if @filling is :whole { return none }
   ring = rounding.round_outward(@area, clearance) catch _ { panic("it was rounded before") }
   var fresh = Simplifier(@area, ring, :whole)
   loop {
-    change = try (fresh.next_change(clearance) else fresh.square_up(clearance))
+    change = try (fresh.next_change(clearance) else fresh.get_past_corridors(clearance))
     if fresh.ring.size == @ring.size {
-      self = Simplifier { ..fresh, area: @area, checkpoint: @checkpoint }
+      @take_over(fresh)
       return change
     }
 
@@ -122,7 +141,7 @@ pub fn Simplifier.quote(edit self, clearance: Clearance) -> Quote? {
   area_before = geometry.double_area(outline)
   @checkpoint = Checkpoint { outline, added: @ring.added }
   change = try @force_change(clearance)
-  Quote { change, cost: geometry.double_area(@ring.outline()) - area_before + change.cost }
+  Quote { change, cost: @area_after(change) - area_before }
 }
 
 pub fn Simplifier.accept(edit self, quote: Quote) {
@@ -146,7 +165,11 @@ fn Simplifier.squaring_up(self, slot: Slot, clearance: Clearance) -> Change? {
     .map(leg => grid.way_to(leg, @ring.point(slot)))
     .min_by(way => way.length())
 
-  reductions.squaring_up(@ring, slot, direction).first_where(change => {
+  @first_allowed(reductions.squaring_up(@ring, slot, direction), clearance)
+}
+
+fn Simplifier.first_allowed(self, changes: [Change], clearance: Clearance) -> Change? {
+  changes.first_where(change => {
     clearance.allows_adding(change.triangles, @area) and @ring.find_obstacle(change) is none
   })
 }
