@@ -45,3 +45,7 @@ expect_text out 'Camp: 0 to 100 m, 00:00-24:00'
 ln -s source.json link.json
 expect_exit 2 "$PROGRAM" pack source.json --out link.json
 expect_text err 'would overwrite the source'
+
+# Standard output can be the --out, and then has nothing but the file.
+"$PROGRAM" pack source.json --out /dev/stdout --max-corners 4 2> err | cat > piped.bin
+cmp air.bin piped.bin
