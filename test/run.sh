@@ -46,6 +46,23 @@ ln -s source.json link.json
 expect_exit 2 "$PROGRAM" pack source.json --out link.json
 expect_text err 'would overwrite the source'
 
-# Standard output can be the --out, and then has nothing but the file.
-"$PROGRAM" pack source.json --out /dev/stdout --max-corners 4 2> err | cat > piped.bin
+# However --out is named, and wherever the output goes, success leaves just the file's bytes there.
+pack_to() {
+  "$PROGRAM" pack source.json --out "$1" --max-corners 4 || echo "--out $1 failed" > failure
+}
+
+for name in /dev/stdout /dev/fd/1; do
+  pack_to $name 2> err | cat > piped.bin
+  pack_to $name 2> err > redirected.bin
+  cmp air.bin piped.bin
+  cmp air.bin redirected.bin
+  expect_text err 'packed 1 area'
+done
+
+pack_to same.bin 2> err > same.bin
+cmp air.bin same.bin
+pack_to /dev/stderr 2>&1 > out | cat > piped.bin
 cmp air.bin piped.bin
+expect_text out 'packed 1 area'
+pack_to /dev/null 2> err > /dev/null
+test ! -e failure || { cat failure; exit 1; }
