@@ -41,4 +41,5 @@
   go, those with the most bytes first.
 - A source with an unknown field, or with no `corridors` list, is refused. Repeated corners are dropped.
 - `pack` replaces an existing file, but never the source.
+- If `--out` is standard output, the summary goes to standard error.
 - A query answers from the packed file, so it reports the enlarged areas, in the source's order.

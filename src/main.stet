@@ -80,8 +80,15 @@ fn pack(options: Pack) {
 
   limits = Limits { max_corners: options.max_corners, max_bytes: options.max_bytes }
   packed = packer.pack(input, limits) catch why { fail Failure.no_fit(report.refusal(limits, why)) }
+  is_printed = io.is_same_file(options.out.path(), "/dev/stdout") catch e {
+    fail Failure.write_failed(e.unquoted())
+  }
+
   io.save(options.out.path(), packed.bytes) catch e { fail Failure.write_failed(e.unquoted()) }
-  print(report.summary(input, limits, packed))
+
+  // The summary mustn't end up in the file.
+  summary = report.summary(input, limits, packed)
+  if is_printed { io.print_error(summary.trim_end()) } else { print(summary) }
 }
 
 fn query(options: Query) {
