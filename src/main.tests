@@ -69,6 +69,13 @@ test "a query that can't be answered is refused" with scenarios {
   })
 }
 
+test "a query doesn't read on past the size of any packed file" with scenarios {
+  with_tool(() => {
+    write_file("huge", List.filled(65_536, u8(0)))
+    expect run_command("query huge 0 0 0 12:00") == refused("huge: it's too large")
+  })
+}
+
 test "a source is packed, and then answers queries" with scenarios {
   with_tool(() => {
     expect run_command("pack district -o air --max-corners 5") == CommandResult {

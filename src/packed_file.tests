@@ -66,3 +66,18 @@ test "an outline that crosses or touches itself is refused" {
   expect geometry.double_area(outline) > 0
   expect decode(encode([shapes.area("A", outline)])) fails :damaged
 }
+
+// The last record's offset fits in its two bytes, so only the size gives such a file away.
+test "a file that's larger than the format allows is refused" {
+  last = shapes.area("Z", in_metres(List.filled_by(max_corners, i => (i, i * i))))
+  triangle = shapes.area("A", in_metres([(0, 0), (9, 0), (0, 9)]))
+  areas = List.filled(1093, triangle) + [last]
+  whole = encode(areas)
+
+  // Give the last area a name that's 254 bytes longer.
+  record = whole.size - checksum_size - (size_of(last) - index_entry_size)
+  rest = whole[record + 2..whole.size - checksum_size]
+  longer = with_checksum(concat([whole[..record], [255], "Z".repeat(255), rest]))
+  expect longer.size > 65_535
+  expect decode(longer) fails :damaged
+}
