@@ -106,7 +106,7 @@ fn put_metres(edit bytes: List<u8>, length: Coordinate) {
 pub fn decode(bytes: [u8]) -> List<Entry> {
   claim if succeeds {
     end = bytes.size - checksum_size
-    bytes.size >= empty_size and bytes.le32(end) == crc.crc32(0, bytes[..end])
+    empty_size <= bytes.size <= max_bytes and bytes.le32(end) == crc.crc32(0, bytes[..end])
   }
 
   if not bytes.starts_with(magic) { fail Unreadable.wrong_kind }
