@@ -107,7 +107,10 @@ fn query(options: Query) {
   // No file is read further than a packed one could go.
   claim before io.read(_, most) { most <= packed_file.max_bytes }
 
-  bytes = io.read(options.file.path()) catch e { fail Failure.bad_input(e.unquoted()) }
+  bytes = io.read(options.file.path(), packed_file.max_bytes) catch e {
+    fail Failure.bad_input(e.unquoted())
+  }
+
   entries = packed_file.decode(bytes) catch e {
     fail Failure.bad_input("{options.file.text()}: {e.message}")
   }

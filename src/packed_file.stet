@@ -110,7 +110,7 @@ pub fn decode(bytes: [u8]) -> List<Entry> {
   }
 
   if not bytes.starts_with(magic) { fail Unreadable.wrong_kind }
-  if bytes.size < empty_size { fail Unreadable.damaged }
+  if bytes.size < empty_size or bytes.size > max_bytes { fail Unreadable.damaged }
   body = bytes[..bytes.size - checksum_size]
   if bytes.le32(body.size) != crc.crc32(0, body) { fail Unreadable.damaged }
   read_entries(body) catch _ { fail Unreadable.damaged }
