@@ -38,7 +38,7 @@ pub spec fn has_proper_outlines(areas: [Area]) -> Bool {
 // way that runs.
 pub spec fn Area.is_restricted(self, place: Place, height: Coordinate, minute: Minute) -> Bool {
   @heights.floor <= height <= @heights.ceiling
-    and is_active(@hours, minute)
+    and is_during(@hours, minute)
     and is_within(@outline, place)
 }
 
@@ -53,16 +53,22 @@ pub fn Area.restricts(self, fix: Fix) -> Bool {
     and geometry.covers(@outline, fix.position)
 }
 
+// What the claims mean by "active": counting on from some window's start, the minute comes before
+// that window's end does.
+pub spec fn is_during(hours: [Window], minute: Minute) -> Bool {
+  any window in hours {
+    (minute - window.from).floor_mod(minutes_per_day)
+      <= (window.until - 1 - window.from).floor_mod(minutes_per_day)
+  }
+}
+
 pub fn is_active(hours: [Window], minute: Minute) -> Bool {
+  claim result == is_during(hours, minute)
+
   hours.any(window => window.has(minute))
 }
 
 fn Window.has(self, minute: Minute) -> Bool {
-  // Counting on from the window's start, the minute comes before its end does.
-  claim result
-    == ((minute - @from).floor_mod(minutes_per_day)
-      <= (@until - 1 - @from).floor_mod(minutes_per_day))
-
   if @from < @until { @from <= minute < @until } else { minute >= @from or minute < @until }
 }
 

@@ -1,6 +1,6 @@
 // Approved flight corridors, and what it means for one to be open.
 import ./airspace {
-  Area, Heights, Hours, Minute, Name, has_proper_outlines, is_active, minutes_per_day,
+  Area, Heights, Hours, Minute, Name, has_proper_outlines, is_active, is_during, minutes_per_day,
 }
 import ./geometry { Bounds, Coordinate, Distance, Edge, Point }
 import ./plane { Place, edge_of, is_proper, leg_of, share_ground }
@@ -29,8 +29,8 @@ pub spec fn Corridor.overlaps(self, area: Area) -> Bool {
 }
 
 pub spec fn is_open(corridor: Corridor, areas: [Area], minute: Minute) -> Bool {
-  is_active(corridor.hours, minute) and every area in areas {
-    not (corridor.overlaps(area) and is_active(area.hours, minute))
+  is_during(corridor.hours, minute) and every area in areas {
+    not (corridor.overlaps(area) and is_during(area.hours, minute))
   }
 }
 
@@ -97,7 +97,7 @@ fn Corridor.closed_minutes(self, areas: [Area]) -> List<Bool> {
   proved require has_proper_outlines(areas)
   claim result.size == minutes_per_day
   claim every minute in 0..minutes_per_day {
-    result[minute] == any area in areas { @overlaps(area) and is_active(area.hours, minute) }
+    result[minute] == any area in areas { @overlaps(area) and is_during(area.hours, minute) }
   }
 
   touching = areas.filter(area => @touches(area))
