@@ -46,14 +46,15 @@ it's proved that passing means:
   restricts in the file. It makes no difference which way the source's outline runs.
 - A corridor that's open in some minute in the source is open then in the file. Open means that no
   active area restricts any position within half its width of its route, at any of its heights.
+- Each area keeps its hours, and its floor and ceiling move by less than a metre.
 - The file is within both limits, and each outline in it runs counterclockwise and never crosses or
   touches itself.
 
 **Proved.**
-- `query` only answers from a file whose checksum matches, and whose outlines are as above. It then
-  finds just the areas in it that restrict the position, height and time that you gave.
+- `query` only answers from a file that's within the format's size, whose checksum matches, and
+  whose outlines are as above. It then finds just the areas in it that restrict the position, height
+  and time that you gave.
 - When `pack` finds that a source doesn't fit, it blames at least one of the source's areas.
-- Heights round outward, by less than a metre.
 
 **Where the proofs stop.** They say what's within an outline or a corridor in terms of
 [src/plane.stet](src/plane.stet), which uses none of the program's geometry, and covers every

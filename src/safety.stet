@@ -2,7 +2,7 @@
 // nothing on trust from the search that made them.
 import ./airspace { Area, minutes_per_day }
 import ./corridors { is_open }
-import ./geometry { Coordinate }
+import ./geometry { Coordinate, metre }
 import ./growth { Triangle }
 import ./outlines
 import ./packed_file
@@ -31,6 +31,13 @@ spec fn still_restricts(original: Area, packed: Area) -> Bool {
   }
 }
 
+// Only the outline is simplified. The hours are the source's, and the heights are just rounded.
+spec fn keeps_heights_and_hours(original: Area, packed: Area) -> Bool {
+  packed.hours == original.hours
+    and (packed.heights.floor - original.heights.floor).abs() < metre
+    and (packed.heights.ceiling - original.heights.ceiling).abs() < metre
+}
+
 spec fn is_safe(source: Source, limits: Limits, packed: [Area]) -> Bool {
   packed.size == source.areas.size
     and every i in 0..packed.size {
@@ -38,6 +45,7 @@ spec fn is_safe(source: Source, limits: Limits, packed: [Area]) -> Bool {
         and packed[i].outline.size <= limits.max_corners
         and plane.is_proper(packed[i].outline)
         and still_restricts(source.areas[i], packed[i])
+        and keeps_heights_and_hours(source.areas[i], packed[i])
     }
     and every corridor in source.corridors {
       every minute in 0..minutes_per_day {
@@ -79,7 +87,9 @@ pub fn passes(source: Source, limits: Limits, bytes: [u8], added: [List<Triangle
 
 fn is_enlarged(original: Area, added: [Triangle], packed: Area) -> Bool {
   claim if result and plane.is_proper(original.outline) {
-    packed.name == original.name and still_restricts(original, packed)
+    packed.name == original.name
+      and still_restricts(original, packed)
+      and keeps_heights_and_hours(original, packed)
   }
 
   proof if plane.is_proper(original.outline)
@@ -89,7 +99,6 @@ fn is_enlarged(original: Area, added: [Triangle], packed: Area) -> Bool {
 
   packed.name == original.name
     and packed.hours == original.hours
-    and packed.heights.floor <= original.heights.floor
-    and packed.heights.ceiling >= original.heights.ceiling
+    and packed.heights == original.heights.rounded_outward()
     and growth.is_grown_by(original.outline, added, packed.outline)
 }

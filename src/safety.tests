@@ -30,6 +30,10 @@ test "nor does one that has lost any of a restriction" {
   expect not accepts([Area { ..house, outline: house.outline[1..] }])
 }
 
+test "nor does one whose heights have grown by a whole metre" {
+  expect not accepts([Area { ..house, heights: each(heights(-1, 100), heights(0, 101)) }])
+}
+
 test "nor does one that has only grown, but now touches itself" {
   // A horn grows from the east side, and its tip rests on the roof's ridge.
   horned = in_metres([(0, 0), (4, 0), (9, 6), (2, 6), (6, 5), (4, 4), (2, 6), (0, 4)])
