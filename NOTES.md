@@ -3,11 +3,20 @@
 ## Open questions
 - **When is a corridor closed?** The spec doesn't say. Here it's closed in any minute in which an
   active area touches any part of it, even if a drone could still squeeze past. So a corridor that
-  the source already touches is closed for those hours, and during them nothing keeps an outline
-  from growing further into it. `pack` lists such corridors, so that somebody sees them.
+  the source already touches is closed for those hours, and during them **any area may grow right
+  across it, anywhere on its route**. One corner on the very edge of a 200 m corridor lets another
+  area, 50 km away, cover its whole width. `pack` lists such corridors in a warning, and exits with 0.
+  If you'd call that corridor open, `pack` could keep its centre line clear, or refuse the source.
 - **Is "the least area" meant for each change, or for the whole file?** Here each change is the
-  cheapest one on offer. That isn't always the best file, and `pack` may refuse a source that a
-  cleverer search could fit.
+  cheapest one on offer, which isn't always the best file. A circle gains 20 to 40% more than it has
+  to at 4 to 16 corners, and an area that corridors hem in may gain many times more. The alternative
+  is a slower search over whole outlines.
+- **Must `pack` find every fit?** Here it may refuse a source that could fit. In trials that allowed
+  no corner to spare, with a corridor beside every side, it refused 3 in 4 at half a metre's
+  clearance, 1 in 25 at 5 m, and none at 50 m. A cleverer search would refuse fewer.
+- **May an area grow without limit?** Here it may, if no corridor closes. A triangle that's squeezed
+  between two corridors can be thousands of times the area's size, which only the summary shows.
+  The alternative is a limit on growth, past which `pack` refuses.
 - **What are the coordinates?** Here they're metres on a flat map grid such as UTM, to the
   millimetre in the source and whole in the aircraft. Degrees have to be projected first.
 - **How many corners and bytes does the aircraft allow?** The format invented here holds 255 corners

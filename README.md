@@ -67,7 +67,9 @@ don't say that a run succeeds, or that it never panics.
 - That the layout is FORMAT.md's, by hand and by a separate reader in Python. That a good file is
   accepted, and that damage breaks its checksum.
 - That each change is the cheapest on offer in any area, and that no more are made than the limits
-  need. Random sources are compared with a plain model, at every size of file.
+  need. Random sources are compared with a plain model, at every size of file. That model chooses
+  from the program's own changes, so another tries every point of a coarse grid in place of two
+  corners.
 - Which areas and corridors a refusal names, and that a source which should fit does. The tests have
   sources with known culprits, and a record of how small some 200 random ones have been made.
 - That the source is never overwritten, and that a crash leaves the old file or the new one.
@@ -76,4 +78,7 @@ don't say that a run succeeds, or that it never panics.
 possible, and a source may be refused though some outline would fit, mostly when corridors hem an
 area in and it gets only a few corners.
 
-A source with a million corners takes 10 to 20 seconds, and up to 1.3 GB of memory.
+A source with a million corners takes 10 to 20 seconds, and up to 1.7 GB of memory, if its edges and
+its corridors' legs are short. Long ones that crowd together take far longer: a star with 64,000
+corners takes 30 seconds, which grows with their square, and 900 areas among 400 long, straight
+corridors take 10.

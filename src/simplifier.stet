@@ -131,7 +131,7 @@ fn Simplifier.start_over(edit self, clearance: Clearance) -> Change? {
 }
 
 // Says what losing one more corner would cost. `outline` and `added` stay as they are unless the
-// quote is accepted, so no area is squared up for a corner that it then keeps.
+// quote is accepted, so no area is changed for a corner that it then keeps.
 pub fn Simplifier.quote(edit self, clearance: Clearance) -> Quote? {
   require @checkpoint is none
 
