@@ -127,6 +127,58 @@ test "what doesn't fit is named, and the old file is left alone" with scenarios 
   })
 }
 
+// South starts in the camp's southern notch, which adds less to fill than the northern one.
+const camp = `"name": "Camp", "floor": 0, "ceiling": 300,`
+  + ` "outline": [[0, 0], [500, 100], [1000, 0], [1000, 1000], [500, 850], [0, 1000]]`
+
+const south = `"name": "South", "floor": 100, "ceiling": 200,`
+  + ` "route": [[500, 20], [500, -6000]], "width": 100`
+
+// One side of the quarry is on South's edge, and the town's ceiling is South's floor.
+const quarry = `"name": "Quarry", "floor": 0, "ceiling": 300,`
+  + ` "outline": [[550, -4200], [750, -4200], [750, -4000], [550, -4000]]`
+
+const town = `"name": "Town", "floor": 0, "ceiling": 100,`
+  + ` "outline": [[300, -3200], [700, -3200], [500, -3000]]`
+
+// Packs areas and corridors that are given by their fields.
+fn pack_fields(areas: [Text], corridors: [Text], max_corners: Int) -> CommandResult {
+  write_file("source", "\{\"areas\": [{objects(areas)}], \"corridors\": [{objects(corridors)}]}")
+  run_command("pack source --out air --max-corners {max_corners}")
+}
+
+fn objects(all: [Text]) -> Text { all.map(fields => "\{{fields}}").join(", ") }
+
+test "an area that touches a corridor doesn't let another grow over it" with scenarios {
+  other = each(quarry, town)
+  with_tool(() => {
+    expect pack_fields([camp, other], [south], 5).exit_code == 0
+    expect run_command("query air 500 20 150 12:00").stdout == "no restrictions\n"
+  })
+}
+
+test "nor may it grow over the corridor itself" with scenarios {
+  with_tool(() => {
+    expect pack_fields([camp], [south.replace(`"width": 100`, `"width": 240`)], 5).exit_code == 0
+    expect run_command("query air 500 20 150 12:00").stdout == "no restrictions\n"
+  })
+}
+
+test "an area that can't keep clear is refused, though another is on the route" with scenarios {
+  with_tool(() => {
+    expect pack_fields([camp, town], [south], 3) == CommandResult {
+      exit_code: 1,
+      stderr: """
+        airpack: nothing was written: these areas don't fit in 3 whole corners with every corridor kept open
+          Camp: going below 4 corners would close corridor "South"
+
+        """,
+    }
+
+    expect read_file("air") is none
+  })
+}
+
 test "a bad source, limit or output is refused" with scenarios {
   with_tool(() => {
     write_file("bad", district.replace("99.5", "-1"))
