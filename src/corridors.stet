@@ -34,6 +34,28 @@ pub spec fn is_open(corridor: Corridor, areas: [Area], minute: Minute) -> Bool {
   }
 }
 
+pub spec fn Corridor.is_ever_active_with(self, area: Area) -> Bool {
+  any minute in 0..minutes_per_day { is_during(@hours, minute) and is_during(area.hours, minute) }
+}
+
+// Whether some place within the area is at most half of this width from the route, on the map. With
+// a width of 0, that place is on the route.
+spec fn Corridor.has_within(self, width: Int, area: Area) -> Bool {
+  share_ground(@route, width, area.outline)
+}
+
+// A packed area is only in the corridor if the source's was. It's then only on the route if the
+// source's was, and it's at most 2 m nearer to the route.
+pub spec fn Corridor.is_spared(self, original: Area, packed: Area) -> Bool {
+  if @is_ever_active_with(original) and @overlaps(packed) {
+    @overlaps(original)
+      and (@has_within(0, original) or not @has_within(0, packed))
+      and every width in 0..=@width {
+        if @has_within(width, packed) { @has_within(width + 2 * 2000, original) }
+      }
+  }
+}
+
 pub fn Corridor.touches(self, area: Area) -> Bool {
   claim if is_proper(area.outline) { result == @overlaps(area) }
 

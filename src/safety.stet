@@ -48,6 +48,9 @@ spec fn is_safe(source: Source, limits: Limits, packed: [Area]) -> Bool {
         and keeps_heights_and_hours(source.areas[i], packed[i])
     }
     and every corridor in source.corridors {
+      every i in 0..packed.size { corridor.is_spared(source.areas[i], packed[i]) }
+    }
+    and every corridor in source.corridors {
       every minute in 0..minutes_per_day {
         if is_open(corridor, source.areas, minute) { is_open(corridor, packed, minute) }
       }

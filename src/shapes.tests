@@ -112,6 +112,18 @@ pub fn random_source(edit rng: random.Rng) -> Source {
   }
 }
 
+// Returns a source whose corridors are so wide that areas often reach into them.
+pub fn random_grazed_source(edit rng: random.Rng) -> Source {
+  reach = [10_000, 50_000, 1_000_000][rng.below(3)]
+  Source {
+    areas: List.filled_by(3, i => random_area(edit rng, "A{i}", reach)),
+    corridors: List.filled_by(3, i => Corridor {
+      ..random_corridor(edit rng, "C{i}", reach),
+      width: rng.below(reach),
+    }),
+  }
+}
+
 // Returns round areas, most of them inside a corridor with four or five straight sides. Such an
 // area often has to be squared up before it can lose a corner.
 pub fn random_boxed_source(edit rng: random.Rng) -> Source {
