@@ -99,6 +99,41 @@ fn Corridor.starts_in_or_reaches(self, outline: [Point]) -> Bool {
   })
 }
 
+// Returns the least width at which the corridor would still touch an area that it touches. That's
+// twice their distance on the map, rounded up, so it's 0 just if the area is on the route.
+pub fn Corridor.narrowest_band(self, area: Area) -> Distance {
+  claim if is_proper(area.outline) and @overlaps(area) {
+    result <= @width and every width in 0..=@width { @has_within(width, area) == (width >= result) }
+  }
+
+  if geometry.surrounds(area.outline, @route[0]) { return 0 }
+  surroundings = Bounds.around(area.outline).widened(@width)
+  edges = geometry.edges(area.outline)
+  var narrowest = @width
+  for leg in @legs() {
+    if narrowest > 0 and leg.bounds().meets(surroundings) {
+      narrowest = narrowest_band_to(edges, leg, narrowest)
+    }
+  }
+
+  narrowest
+}
+
+fn narrowest_band_to(edges: [Edge], leg: Edge, limit: Distance) -> Distance {
+  claim result <= limit
+  claim every width in 0..limit {
+    (width >= result) == any edge in edges { bands.reaches(leg, width, edge) }
+  }
+
+  reach = leg.bounds().widened(limit)
+  var narrowest = limit
+  for edge in edges {
+    if edge.bounds().meets(reach) { narrowest = leg.narrowest_band(edge, narrowest) }
+  }
+
+  narrowest
+}
+
 // Whether the corridor is open among the areas `after` whenever it's open among those `before`.
 pub fn Corridor.stays_open(self, before: [Area], after: [Area]) -> Bool {
   proved require has_proper_outlines(before), has_proper_outlines(after)

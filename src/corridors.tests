@@ -18,6 +18,7 @@ test "a corridor reaches exactly half its width" {
 
   expect near.touches(square)
   expect not Corridor { ..near, width: 9_999 }.touches(square)
+  expect Corridor { ..near, width: each(10_000, 10_001, 900_000) }.narrowest_band(square) == 10_000
 }
 
 test "a corridor touches an area that it's inside, crosses or swallows" {
@@ -25,6 +26,17 @@ test "a corridor touches an area that it's inside, crosses or swallows" {
   expect corridor("C", [(40, 40), (60, 60)], 2).touches(square)
   expect corridor("C", [(-40, 40), (160, 60)], 0).touches(square)
   expect corridor("C", [(-900, -9), (900, -9)], 1000).touches(square)
+}
+
+test "the narrowest band is rounded up, and only has no width if the area is on the route" {
+  square = area("A", rectangle(0, 0, 100, 100))
+  expect corridor("C", [(101, 101), (200, 200)], 9).narrowest_band(square) == 2829
+  expect corridor("C", [(40, 40), (60, 60)], 200).narrowest_band(square) == 0
+  expect corridor("C", [(900, 900), (200, 0), (0, 200)], 9).narrowest_band(square) == 0
+
+  // This misses a corner by a thousandth of a millimetre.
+  route = shapes.in_millimetres([(-1, 100_000), (1000, 100_001)])
+  expect Corridor { ..corridor("C", [(0, 0), (1, 0)], 9), route }.narrowest_band(square) == 1
 }
 
 test "a corridor may pass over an area" {
@@ -43,6 +55,7 @@ test "the longest and widest corridor is exact too" {
   wide = corridor("C", [(-far, -far), (far, -far)], far)
   expect wide.touches(area("A", rectangle(0, -far / 2, 1, far)))
   expect not wide.touches(area("A", rectangle(0, 1 - far / 2, 1, far)))
+  expect wide.narrowest_band(area("A", rectangle(0, -1 - far / 2, 1, far))) == (far - 2) * 1000
 }
 
 test "a corridor isn't closed by an area that's active only while it was closed already" {
