@@ -30,10 +30,6 @@ pub data Fix { position: Point, height: Coordinate, minute: Minute }
 
 pub const all_day = Window { from: 0, until: minutes_per_day }
 
-pub spec fn has_proper_outlines(areas: [Area]) -> Bool {
-  every area in areas { is_proper(area.outline) }
-}
-
 // What the claims mean by "restricted". It covers the outline itself, and doesn't depend on which
 // way that runs.
 pub spec fn Area.is_restricted(self, place: Place, height: Coordinate, minute: Minute) -> Bool {
@@ -66,6 +62,13 @@ pub fn is_active(hours: [Window], minute: Minute) -> Bool {
   claim result == is_during(hours, minute)
 
   hours.any(window => window.has(minute))
+}
+
+pub fn share_a_minute(a: [Window], b: [Window]) -> Bool {
+  claim result == any minute in 0..minutes_per_day { is_during(a, minute) and is_during(b, minute) }
+
+  // If two windows overlap, one of them starts during the other.
+  a.any(window => is_active(b, window.from)) or b.any(window => is_active(a, window.from))
 }
 
 fn Window.has(self, minute: Minute) -> Bool {

@@ -1,13 +1,14 @@
 // Tells the search quickly whether a piece of ground may become restricted.
-import ./airspace { Area, Heights, Hours, Name, is_active, minutes_per_day }
+import ./airspace { Area, Name, share_a_minute }
 import ./bounds_tree { BoundsTree }
-import ./corridors { Corridor }
-import ./geometry { Bounds, Edge, Point }
+import ./corridors { Corridor, leeway }
+import ./geometry { Bounds, Distance, Edge, Point }
 import ./growth { Triangle }
 
 pub type Clearance {
   corridors: List<Corridor>,
-  open_minutes: List<List<Bool>>,  // when each corridor is open in the source
+  // For each corridor, the areas that are in it in the source, and their narrowest bands.
+  intruders: List<Map<Name, Distance>>,
   legs: List<Leg>,
   leg_tree: BoundsTree,
 }
@@ -22,9 +23,7 @@ pub fn Clearance.of(all: [Corridor], source_areas: [Area]) -> Clearance {
 
   var clearance = Clearance {
     corridors: all,
-    open_minutes: all.map(
-      corridor => List.filled_by(minutes_per_day, minute => is_active(corridor.hours, minute))
-    ),
+    intruders: all.map(_ => Map()),
     leg_tree: BoundsTree.of(
       legs.map(leg => some(leg.edge.bounds().widened(all[leg.corridor].width)))
     ),
@@ -32,30 +31,24 @@ pub fn Clearance.of(all: [Corridor], source_areas: [Area]) -> Clearance {
   }
 
   for area in source_areas {
-    for corridor in clearance.touched_by(area.outline, area.heights) {
-      for minute in 0..minutes_per_day {
-        if is_active(area.hours, minute) { clearance.open_minutes[corridor][minute] = false }
-      }
+    for corridor in clearance.too_near(area.outline, area) {
+      clearance.intruders[corridor][area.name] = all[corridor].narrowest_band(area)
     }
   }
 
   clearance
 }
 
-// Returns the corridors that the source leaves open at some time when this would close them.
-pub fn Clearance.closed_by(self, outline: [Point], heights: Heights, hours: Hours) -> List<Name> {
-  @touched_by(outline, heights)
-    .filter(corridor => any minute in 0..minutes_per_day {
-      @open_minutes[corridor][minute] and is_active(hours, minute)
-    })
-    .map(corridor => @corridors[corridor].name)
+// Returns the corridors that would rule out this outline for one of the source's areas.
+pub fn Clearance.closed_by(self, outline: [Point], area: Area) -> List<Name> {
+  @too_near(outline, area).map(corridor => @corridors[corridor].name)
 }
 
 // The same, for ground that's added to an area.
 pub fn Clearance.closed_by_adding(self, triangles: [Triangle], area: Area) -> Set<Name> {
   var names = Set<Name>()
   for triangle in triangles {
-    names.extend(@closed_by([triangle.a, triangle.b, triangle.c], area.heights, area.hours))
+    names.extend(@closed_by([triangle.a, triangle.b, triangle.c], area))
   }
 
   names
@@ -80,22 +73,29 @@ pub fn Clearance.legs_in_the_way(self, triangle: Triangle, area: Area) -> List<E
 pub fn Clearance.already_closed(self) -> List<Name> {
   var names = List<Name>()
   for i, corridor in @corridors {
-    is_cut_short = any minute in 0..minutes_per_day {
-      is_active(corridor.hours, minute) and not @open_minutes[i][minute]
-    }
-
-    if is_cut_short { names.push(corridor.name) }
+    if not @intruders[i].is_empty() { names.push(corridor.name) }
   }
 
   names
 }
 
-fn Clearance.touched_by(self, outline: [Point], heights: Heights) -> List<Size> {
+// Returns the width of the band along the corridor's route that the area mustn't touch while both
+// are active. It's none if the area may go anywhere.
+fn Clearance.width_to_spare(self, corridor: Size, area: Area) -> Distance? {
+  if not @corridors[corridor].heights.meets(area.heights) { return none }
+  narrowest = @intruders[corridor].get(area.name) else return @corridors[corridor].width
+  if narrowest == 0 { return none }
+
+  // The area may use all its leeway, so the band ends just short of that.
+  max(narrowest - 2 * leeway - 1, 0)
+}
+
+fn Clearance.too_near(self, outline: [Point], area: Area) -> List<Size> {
   bounds = Bounds.around(outline)
   var touched = Set<Size>(), is_any_near = false
   @leg_tree.for_each(bounds, i => {
     leg = @legs[i]
-    if not @corridors[leg.corridor].heights.meets(heights) { return }
+    if @width_to_spare(leg.corridor, area) is none { return }
     is_any_near = true
     if leg.is_first and bounds.has(leg.edge.from) and geometry.surrounds(outline, leg.edge.from) {
       touched.add(leg.corridor)
@@ -106,11 +106,11 @@ fn Clearance.touched_by(self, outline: [Point], heights: Heights) -> List<Size> 
   for edge in geometry.edges(outline) {
     @leg_tree.for_each(edge.bounds(), i => {
       leg = @legs[i]
-      corridor = @corridors[leg.corridor]
-      if touched.has(leg.corridor) or not corridor.heights.meets(heights) { return }
-      if leg.edge.band_meets(corridor.width, edge) { touched.add(leg.corridor) }
+      if touched.has(leg.corridor) { return }
+      width = @width_to_spare(leg.corridor, area) else return
+      if leg.edge.band_meets(width, edge) { touched.add(leg.corridor) }
     })
   }
 
-  touched.keys().sorted()
+  touched.keys().filter(corridor => share_a_minute(@corridors[corridor].hours, area.hours)).sorted()
 }

@@ -3,13 +3,33 @@ import ./shapes { random_area, random_corridor }
 
 test "the quick answers are those of the plain rule" (seed: u32) {
   var rng = random.new(seed)
-  areas = List.filled_by(2, i => random_area(edit rng, "A{i}", 100_000))
-  all = List.filled_by(rng.below(6), i => random_corridor(edit rng, "C{i}", 100_000))
-  new = random_area(edit rng, "New", 100_000)
+  reach = each(10_000, 100_000)
+  widest = each(reach / 20, reach)
+  areas = List.filled_by(2, i => random_area(edit rng, "A{i}", reach))
+  all = List.filled_by(rng.below(6), i => Corridor {
+    ..random_corridor(edit rng, "C{i}", reach),
+    width: rng.below(widest + 1),
+  })
 
   clearance = Clearance.of(all, areas)
-  expect clearance.closed_by(new.outline, new.heights, new.hours)
-    == all.filter(corridor => not corridor.stays_open(areas, [new])).map(corridor => corridor.name)
+  for area in areas {
+    new = Area { ..random_area(edit rng, area.name, reach), hours: area.hours }
+    changed = each(new, Area { ..new, heights: area.heights })
+    expect clearance.closed_by(changed.outline, changed)
+      == all.filter(corridor => not corridor.allows(area, changed)).map(corridor => corridor.name)
+  }
+
   expect clearance.already_closed()
-    == all.filter(corridor => not corridor.stays_open([], areas)).map(corridor => corridor.name)
+    == all
+      .filter(
+        road => areas.any(area => road.touches(area) and share_a_minute(road.hours, area.hours))
+      )
+      .map(road => road.name)
+}
+
+test "the quick answers allow all of the leeway, and no more" {
+  area = shapes.area("A", shapes.rectangle(0, 10, 9, 19))
+  clearance = Clearance.of([shapes.corridor("C", [(-90, 0), (90, 0)], each(20, 500))], [area])
+  expect clearance.closed_by([Point { x: 0, y: 8000 }] + area.outline[1..], area) == []
+  expect clearance.closed_by([Point { x: 0, y: 7999 }] + area.outline[1..], area) == ["C"]
 }

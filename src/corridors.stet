@@ -1,12 +1,13 @@
-// Approved flight corridors, and what it means for one to be open.
-import ./airspace {
-  Area, Heights, Hours, Minute, Name, has_proper_outlines, is_active, is_during, minutes_per_day,
-}
-import ./geometry { Bounds, Coordinate, Distance, Edge, Point }
+// Approved flight corridors, and how near to one an area may grow.
+import ./airspace { Area, Heights, Hours, Minute, Name, is_during, minutes_per_day, share_a_minute }
+import ./geometry { Bounds, Coordinate, Distance, Edge, Point, metre }
 import ./plane { Place, edge_of, is_proper, leg_of, share_ground }
 import ./proofs/bands
 import ./proofs/inside
 import ./proofs/routes
+
+// How much nearer to the route an area may come, if it already reaches into the corridor.
+pub const leeway = 2 * metre
 
 pub type Route = List<Point> where it.size >= 2
 
@@ -134,29 +135,14 @@ fn narrowest_band_to(edges: [Edge], leg: Edge, limit: Distance) -> Distance {
   narrowest
 }
 
-// Whether the corridor is open among the areas `after` whenever it's open among those `before`.
-pub fn Corridor.stays_open(self, before: [Area], after: [Area]) -> Bool {
-  proved require has_proper_outlines(before), has_proper_outlines(after)
-  claim result == every minute in 0..minutes_per_day {
-    if is_open(self, before, minute) { is_open(self, after, minute) }
-  }
+// Whether the area may be packed like this, as far as this corridor is concerned.
+pub fn Corridor.allows(self, original: Area, packed: Area) -> Bool {
+  proved require is_proper(original.outline), is_proper(packed.outline)
+  claim result == @is_spared(original, packed)
 
-  closed_after = @closed_minutes(after)
-  if not closed_after.has(true) { return true }
-  closed_before = @closed_minutes(before)
-  every minute in 0..minutes_per_day {
-    closed_before[minute] or not (closed_after[minute] and is_active(@hours, minute))
-  }
-}
-
-// Says for each minute of the day whether an active area touches the corridor.
-fn Corridor.closed_minutes(self, areas: [Area]) -> List<Bool> {
-  proved require has_proper_outlines(areas)
-  claim result.size == minutes_per_day
-  claim every minute in 0..minutes_per_day {
-    result[minute] == any area in areas { @overlaps(area) and is_during(area.hours, minute) }
-  }
-
-  touching = areas.filter(area => @touches(area))
-  List.filled_by(minutes_per_day, minute => touching.any(area => is_active(area.hours, minute)))
+  if not (@touches(packed) and share_a_minute(@hours, original.hours)) { return true }
+  if not @touches(original) { return false }
+  before = @narrowest_band(original)
+  after = @narrowest_band(packed)
+  before == 0 or (after > 0 and after >= before - 2 * leeway)
 }

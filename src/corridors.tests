@@ -1,4 +1,4 @@
-import ./shapes { area, corridor, hours, rectangle }
+import ./shapes { area, corridor, heights, hours, rectangle }
 
 test "a corridor reaches exactly half its width" {
   square = area("A", rectangle(0, 0, 100, 100))
@@ -58,12 +58,26 @@ test "the longest and widest corridor is exact too" {
   expect wide.narrowest_band(area("A", rectangle(0, -1 - far / 2, 1, far))) == (far - 2) * 1000
 }
 
-test "a corridor isn't closed by an area that's active only while it was closed already" {
-  road = Corridor { ..corridor("C", [(0, 0), (100, 0)], 2), hours: hours("06:00-18:00") }
-  market = Area { ..area("Market", rectangle(0, 0, 9, 9)), hours: hours("08:00-10:00") }
-  school = area("School", rectangle(50, 0, 59, 9))
-  harmless = Area { ..school, hours: hours(each("09:00-10:00", "18:00-06:00")) }
-  harmful = Area { ..school, hours: hours(each("09:00-10:01", "18:00-06:01")) }
-  expect road.stays_open([market], [market, harmless])
-  expect not road.stays_open([market], [market, harmful])
+// The area reaches this many millimetres north of a route that runs along the x axis.
+fn north_of_route(gap: Int) -> Area {
+  area("A", shapes.in_millimetres([(0, gap), (9000, gap), (0, 90_000)]))
+}
+
+test "a clear area has to stay clear, unless it's never active with the corridor" {
+  road = Corridor { ..corridor("C", [(0, 0), (100, 0)], 20), hours: hours("06:00-18:00") }
+  harmless = Area { ..north_of_route(10_001), hours: hours("18:00-06:00") }
+  harmful = Area { ..harmless, hours: hours(each("09:00-10:00", "18:00-06:01", "17:59-06:00")) }
+  expect road.allows(harmless, Area { ..north_of_route(-5000), hours: harmless.hours })
+  expect road.allows(harmful, harmful)
+  expect not road.allows(harmful, Area { ..north_of_route(10_000), hours: harmful.hours })
+  expect not road.allows(Area { ..north_of_route(0), heights: heights(-9, -1) }, north_of_route(0))
+}
+
+test "an area that reaches in may come 2 m nearer, but not onto the route" {
+  road = corridor("C", [(0, 0), (100, 0)], 20)
+  expect road.allows(north_of_route(10_000), north_of_route(8000))
+  expect not road.allows(north_of_route(10_000), north_of_route(7999))
+  expect road.allows(north_of_route(2000), north_of_route(1))
+  expect not road.allows(north_of_route(each(1, 2000)), north_of_route(0))
+  expect road.allows(north_of_route(0), north_of_route(-5000))
 }

@@ -3,9 +3,10 @@ import random
 import ./airspace { Area, is_active, minutes_per_day }
 import ./corridors { Corridor }
 import ./geometry { Edge, Point }
-import ./packer { pack }
+import ./packer { Refusal, Trouble, pack }
 import ./safety { Limits }
-import ./shapes
+import ./shapes { area, corridor, in_metres, in_millimetres, rectangle }
+import ./source { Source }
 
 fn are_active_together(road: Corridor, area: Area) -> Bool {
   any minute in 0..minutes_per_day {
@@ -52,4 +53,34 @@ test "each area keeps its distance from each corridor, whatever the others do" (
       }
     }
   }
+}
+
+// The area's southern notch is the cheaper one to fill. Its mouth is `gap` millimetres north of a
+// route's end, and is so wide that filling it brings the area nearer by just under its depth.
+fn fills_southern_notch(depth: Int, gap: Int) -> Bool {
+  outline = in_metres([(-9000, 0), (0, depth), (9000, 0), (9000, 900), (0, 500), (-9000, 900)])
+  road = Corridor {
+    ..corridor("C", [(0, 0), (1, 0)], 100),
+    route: in_millimetres([(0, -gap), (0, -900_000)]),
+  }
+
+  source = Source { areas: [area("A", outline)], corridors: [road] }
+  not pack(source, Limits { max_corners: 5 }).areas[0].outline.has(outline[1])
+}
+
+test "a change is passed over if it comes over 2 m nearer to a route, or onto it" {
+  expect fills_southern_notch(2, each(1, 40_000))
+  expect not fills_southern_notch(3, 40_000)
+  expect not fills_southern_notch(each(1, 2), 0)
+}
+
+test "rounding has the same leeway" {
+  square = area("A", in_millimetres([(0, 900), (9000, 900), (9000, 9000), (0, 9000)]))
+  beside = Source { areas: [square], corridors: [corridor("C", [(-90, -1), (90, -1)], 100)] }
+  expect pack(beside, Limits {}).areas[0].outline == rectangle(0, 0, 9, 9)
+
+  nearer = Source { ..beside, corridors: [corridor("C", [(-90, 0), (90, 0)], 100)] }
+  expect pack(nearer, Limits {}) fails Refusal.unfit_areas([
+    Trouble { area: "A", reason: :outline_closes(["C"]) },
+  ])
 }

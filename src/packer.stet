@@ -100,7 +100,7 @@ fn fit_corner_limit(original: Area, limits: Limits, clearance: Clearance) -> Sim
   claim if succeeds { is_draft_of(result, original) }
 
   area = Area { ..original, heights: original.heights.rounded_outward() }
-  closed = clearance.closed_by(area.outline, area.heights, area.hours)
+  closed = clearance.closed_by(area.outline, area)
   if not closed.is_empty() { fail Reason.heights_close(closed) }
 
   ring = rounding.round_outward(area, clearance) catch e { fail Reason.outline_closes(e.corridors) }

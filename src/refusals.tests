@@ -14,9 +14,10 @@ type Plot =
   | open
   | road_above
   | road_by_night
-  | road_already_closed
+  | road_already_crossed
   | road_on_one_side
   | ringed
+  | ringed_and_grazed
   | between_two_roads
   | under_a_road
   | beside_a_road
@@ -44,8 +45,9 @@ fn Plot.corridors(self, name: Str) -> List<Corridor> {
     :open => []
     :road_above => [Corridor { ..road, heights: shapes.heights(101, 200) }]
     :road_by_night => [Corridor { ..road, hours: shapes.hours("18:00-06:00") }]
-    :road_already_closed => [Corridor { ..road, width: 4 * metre }]
+    :road_already_crossed => [corridor("{name} road", [(0, 0)] + around, 2)]
     :road_on_one_side => [corridor("{name} road", around[..2], 2)]
+    :ringed_and_grazed => [Corridor { ..road, width: 4 * metre }]
     :between_two_roads => [
       corridor("{name} lane", around[..3], 2),
       corridor("{name} road", around[2..], 2),
@@ -61,8 +63,8 @@ fn Plot.corridors(self, name: Str) -> List<Corridor> {
 
 fn Plot.reason(self, name: Str) -> Reason? {
   match self {
-    :open | :road_above | :road_by_night | :road_already_closed | :road_on_one_side => none
-    :ringed => :stuck(4, ["{name} road"])
+    :open | :road_above | :road_by_night | :road_already_crossed | :road_on_one_side => none
+    :ringed | :ringed_and_grazed => :stuck(4, ["{name} road"])
     :between_two_roads => :stuck(4, ["{name} lane", "{name} road"])
     :under_a_road => :heights_close(["{name} road"])
     :beside_a_road => :outline_closes(["{name} road"])
@@ -142,11 +144,9 @@ test "if even triangles don't fit, no fewer areas could go" (sizes: NameSizes, r
   panic("it's refused")
 }
 
-// Returns the corridors that the source leaves open at some time when this area would close them.
-fn closed_by(changed: Area, source: Source) -> List<Name> {
-  source.corridors
-    .filter(road => not road.stays_open(source.areas, [changed]))
-    .map(road => road.name)
+// Returns the corridors that don't allow this change to an area.
+fn closed_by(original: Area, changed: Area, source: Source) -> List<Name> {
+  source.corridors.filter(road => not road.allows(original, changed)).map(road => road.name)
 }
 
 test "a random source's refusal blames only corridors that the area could close" (seed: u32) {
@@ -155,9 +155,12 @@ test "a random source's refusal blames only corridors that the area could close"
   troubles = troubles_of(source, Limits { max_corners: 3 })
   for original in source.areas {
     raised = Area { ..original, heights: original.heights.rounded_outward() }
-    closed_by_heights = closed_by(raised, source)
-    at_risk =
-      closed_by(Area { ..raised, outline: rectangle(-99_999, -99_999, 99_999, 99_999) }, source)
+    closed_by_heights = closed_by(original, raised, source)
+    at_risk = closed_by(
+      original,
+      Area { ..raised, outline: rectangle(-99_999, -99_999, 99_999, 99_999) },
+      source,
+    )
     match troubles.first_where(trouble => trouble.area == original.name)?.reason {
       none => expect closed_by_heights.is_empty()
       some(:heights_close(names)) => expect not names.is_empty() and names == closed_by_heights
@@ -233,8 +236,8 @@ fn skewed(points: [(Int, Int)], along: Point, across: Point, sign: Int) -> List<
 // record of how well it does. For each seed, a digit says how many corners the source needs beyond
 // three for each area, and a dash that it can't be rounded. Lower a digit if the search improves.
 const scattered_record =
-  "00001000010---01200000000000000000000---0-000000000010000-0010000001000000000000"
-    + "000000-0100010-00000000001001111010001-0-0000000400000000002000000-000100000000-"
+  "00001000010---01200300010000000000000---0-200020000010001-0010000001000010000000"
+    + "000000-01-1-11-00-00000003001111010001-0-000000040000000000200-000-000230000000-"
 
 const boxed_record = "354325364603245333235523512366363341345441504335266234544153262335333361"
 

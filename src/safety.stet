@@ -85,7 +85,9 @@ pub fn passes(source: Source, limits: Limits, bytes: [u8], added: [List<Triangle
     and packed.size == source.areas.size
     and packed.all(area => area.outline.size <= limits.max_corners)
     and every i in 0..packed.size { is_enlarged(source.areas[i], added[i], packed[i]) }
-    and source.corridors.all(corridor => corridor.stays_open(source.areas, packed))
+    and source.corridors.all(corridor => {
+      every i in 0..packed.size { corridor.allows(source.areas[i], packed[i]) }
+    })
 }
 
 fn is_enlarged(original: Area, added: [Triangle], packed: Area) -> Bool {

@@ -22,6 +22,12 @@ test "a file that breaks a limit or closes a corridor doesn't" {
   expect not accepts([house], all: [corridor("C", [(-9, 8), (9, 8)], 4)])
 }
 
+test "nor does one that grows onto the route of a corridor that it only reached into" {
+  // The square reaches into both corridors, and the roof is 2 m high.
+  expect accepts([house], all: [corridor("C", [(-9, 8), (9, 8)], 8)])
+  expect not accepts([house], all: [corridor("C", [(-9, 6), (9, 6)], 8)])
+}
+
 test "nor does one that has lost any of a restriction" {
   expect not accepts([])
   expect not accepts([Area { ..house, name: "B" }])

@@ -12,7 +12,7 @@ fn least_cost(ring: Ring, area: Area, clearance: Clearance) -> i128? {
       var changed = copy ring
       changed.apply(change)
       outline = changed.outline()
-      if is_simple(outline) and clearance.closed_by(outline, area.heights, area.hours).is_empty() {
+      if is_simple(outline) and clearance.closed_by(outline, area).is_empty() {
         costs.push(geometry.double_area(outline) - geometry.double_area(ring.outline()))
         break
       }
