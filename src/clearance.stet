@@ -108,7 +108,8 @@ fn Clearance.too_near(self, outline: [Point], area: Area) -> List<Size> {
       leg = @legs[i]
       if touched.has(leg.corridor) { return }
       width = @width_to_spare(leg.corridor, area) else return
-      if leg.edge.band_meets(width, edge) { touched.add(leg.corridor) }
+      is_near = leg.edge.bounds().widened(width / 2).meets(edge.bounds())
+      if is_near and leg.edge.band_meets(width, edge) { touched.add(leg.corridor) }
     })
   }
 

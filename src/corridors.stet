@@ -1,5 +1,6 @@
 // Approved flight corridors, and how near to one an area may grow.
 import ./airspace { Area, Heights, Hours, Minute, Name, is_during, minutes_per_day, share_a_minute }
+import ./bounds_tree { BoundsTree }
 import ./geometry { Bounds, Coordinate, Distance, Edge, Point, metre }
 import ./plane { Place, edge_of, is_proper, leg_of, share_ground }
 import ./proofs/bands
@@ -108,31 +109,26 @@ pub fn Corridor.narrowest_band(self, area: Area) -> Distance {
   }
 
   if geometry.surrounds(area.outline, @route[0]) { return 0 }
-  surroundings = Bounds.around(area.outline).widened(@width)
   edges = geometry.edges(area.outline)
+  tree = BoundsTree.of(edges.map(edge => some(edge.bounds())))
   var narrowest = @width
   for leg in @legs() {
-    if narrowest > 0 and leg.bounds().meets(surroundings) {
-      narrowest = narrowest_band_to(edges, leg, narrowest)
+    if narrowest == 0 or not band_meets_any(leg, narrowest - 1, edges, tree) { continue }
+    var low = 0
+    while low < narrowest {
+      middle = (low + narrowest) / 2
+      if band_meets_any(leg, middle, edges, tree) { narrowest = middle } else { low = middle + 1 }
     }
   }
 
   narrowest
 }
 
-fn narrowest_band_to(edges: [Edge], leg: Edge, limit: Distance) -> Distance {
-  claim result <= limit
-  claim every width in 0..limit {
-    (width >= result) == any edge in edges { bands.reaches(leg, width, edge) }
-  }
+fn band_meets_any(leg: Edge, width: Distance, edges: [Edge], tree: BoundsTree) -> Bool {
+  proved require tree.items() == edges.map(edge => some(edge.bounds()))
+  claim result == any edge in edges { bands.reaches(leg, width, edge) }
 
-  reach = leg.bounds().widened(limit)
-  var narrowest = limit
-  for edge in edges {
-    if edge.bounds().meets(reach) { narrowest = leg.narrowest_band(edge, narrowest) }
-  }
-
-  narrowest
+  tree.find(leg.bounds().widened(width), i => leg.band_meets(width, edges[i])) is not none
 }
 
 // Whether the area may be packed like this, as far as this corridor is concerned.

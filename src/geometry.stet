@@ -126,21 +126,6 @@ pub fn Edge.band_meets(self, width: Distance, other: Edge) -> Bool {
     or other.band_has(width, @to)
 }
 
-// Returns the least width at which this edge's band meets the other, or the limit if that's less.
-pub fn Edge.narrowest_band(self, other: Edge, limit: Distance) -> Distance {
-  claim result <= limit
-  claim every width in 0..limit { bands.reaches(self, width, other) == (width >= result) }
-
-  if limit == 0 or not @band_meets(limit - 1, other) { return limit }
-  var low = 0, high = limit - 1
-  while low < high {
-    middle = (low + high) / 2
-    if @band_meets(middle, other) { high = middle } else { low = middle + 1 }
-  }
-
-  low
-}
-
 fn Edge.band_has(self, width: Distance, point: Point) -> Bool {
   claim result == bands.band_has(Segment.of(self, 1), width, plane.Spot.of(point, 1))
 
