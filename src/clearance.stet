@@ -15,6 +15,9 @@ pub type Clearance {
 
 data Leg { edge: Edge, corridor: Size, is_first: Bool }
 
+// An area that touches a corridor in the source, in some minute when both are active.
+pub data Intrusion { area: Name, corridor: Name, is_on_route: Bool }
+
 pub fn Clearance.of(all: [Corridor], source_areas: [Area]) -> Clearance {
   var legs = List<Leg>()
   for corridor in 0..all.size {
@@ -69,14 +72,16 @@ pub fn Clearance.legs_in_the_way(self, triangle: Triangle, area: Area) -> List<E
   edges
 }
 
-// Returns the corridors that the source closes for some or all of their hours.
-pub fn Clearance.already_closed(self) -> List<Name> {
-  var names = List<Name>()
+// Returns them in the source's order of corridors, and then of areas.
+pub fn Clearance.intrusions(self) -> List<Intrusion> {
+  var all = List<Intrusion>()
   for i, corridor in @corridors {
-    if not @intruders[i].is_empty() { names.push(corridor.name) }
+    for area, narrowest in @intruders[i] {
+      all.push(Intrusion { area, corridor: corridor.name, is_on_route: narrowest == 0 })
+    }
   }
 
-  names
+  all
 }
 
 // Returns the width of the band along the corridor's route that the area mustn't touch while both

@@ -19,12 +19,16 @@ test "the quick answers are those of the plain rule" (seed: u32) {
       == all.filter(corridor => not corridor.allows(area, changed)).map(corridor => corridor.name)
   }
 
-  expect clearance.already_closed()
-    == all
-      .filter(
-        road => areas.any(area => road.touches(area) and share_a_minute(road.hours, area.hours))
-      )
-      .map(road => road.name)
+  expect clearance.intrusions()
+    == all.flat_map(
+      corridor => areas
+        .filter(area => corridor.touches(area) and share_a_minute(corridor.hours, area.hours))
+        .map(area => Intrusion {
+          area: area.name,
+          corridor: corridor.name,
+          is_on_route: Corridor { ..corridor, width: 0 }.touches(area),
+        })
+    )
 }
 
 test "the quick answers allow all of the leeway, and no more" {

@@ -82,7 +82,7 @@ test "a source is packed, and then answers queries" with scenarios {
       stdout: """
         Camp: 6 to 5 corners, 500 m² added
         Market: 3 to 3 corners, 3 m² added
-        warning: the source already closes corridor "East" for some or all of its hours
+        warning: area "Market" is already on the route of corridor "East"
         packed 2 areas in 150 of 65535 bytes, 503 m² added
 
         """,
@@ -176,6 +176,78 @@ test "an area that can't keep clear is refused, though another is on the route" 
     }
 
     expect read_file("air") is none
+  })
+}
+
+fn printed(lines: [Text]) -> CommandResult { CommandResult { stdout: lines.join("\n") + "\n" } }
+
+fn during(window: Str, fields: Str) -> Text { "{fields}, \"hours\": [\"{window}\"]" }
+
+test "a warning names each area that's in a corridor, and says if it's on the route"
+    with scenarios {
+  market = `"name": "Market", "floor": 0, "ceiling": 300,`
+    + ` "outline": [[300, -3200], [700, -3200], [700, -3000], [300, -3000]]`
+
+  with_tool(() => {
+    expect pack_fields([camp, quarry], [south], 5) == printed([
+      "Camp: 6 to 5 corners, 75000 m² added",
+      "Quarry: 4 to 4 corners, 0 m² added",
+      `warning: area "Quarry" already reaches into corridor "South"`,
+      "packed 2 areas in 158 of 65535 bytes, 75000 m² added",
+    ])
+
+    areas = [camp, quarry, during("06:00-13:00", market)]
+    expect pack_fields(areas, [during("06:00-13:00", south)], 5) == printed([
+      "Camp: 6 to 5 corners, 75000 m² added",
+      "Quarry: 4 to 4 corners, 0 m² added",
+      "Market: 4 to 4 corners, 0 m² added",
+      `warning: area "Quarry" already reaches into corridor "South"`,
+      `warning: area "Market" is already on the route of corridor "South"`,
+      "packed 3 areas in 229 of 65535 bytes, 75000 m² added",
+    ])
+  })
+}
+
+test "warnings are in the source's order of corridors, and then of areas" with scenarios {
+  with_tool(() => {
+    output = pack_fields([town, quarry], [south, south.replace("South", "East")], 5).stdout
+    expect output.lines()[2..6] == [
+      `warning: area "Town" is already on the route of corridor "South"`,
+      `warning: area "Quarry" already reaches into corridor "South"`,
+      `warning: area "Town" is already on the route of corridor "East"`,
+      `warning: area "Quarry" already reaches into corridor "East"`,
+    ]
+  })
+}
+
+test "an area in a corridor grows toward the route by 2 m at most, unless it's on it"
+    with scenarios {
+  (depth, start, width, added, how) = each(
+    (100, -10, 240, 75_000, "already reaches into"),
+    (1, -40, 100, 500, "already reaches into"),
+    (100, 200, 100, 50_000, "is already on the route of"),
+  )
+
+  notched = camp.replace("[500, 100]", "[500, {depth}]")
+  road = south.replace("[500, 20]", "[500, {start}]").replace(`"width": 100`, "\"width\": {width}")
+  with_tool(() => {
+    expect pack_fields([notched], [road], 5) == printed([
+      "Camp: 6 to 5 corners, {added} m² added",
+      "warning: area \"Camp\" {how} corridor \"South\"",
+      "packed 1 area in 87 of 65535 bytes, {added} m² added",
+    ])
+  })
+}
+
+test "a corridor that's never active with an area doesn't limit it, or get a warning"
+    with scenarios {
+  areas = [during("22:00-06:00", camp), during("22:00-06:00", quarry)]
+  with_tool(() => {
+    expect pack_fields(areas, [during("06:00-22:00", south)], 5) == printed([
+      "Camp: 6 to 5 corners, 50000 m² added",
+      "Quarry: 4 to 4 corners, 0 m² added",
+      "packed 2 areas in 158 of 65535 bytes, 50000 m² added",
+    ])
   })
 }
 

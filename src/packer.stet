@@ -1,17 +1,13 @@
 // Fits a source into the limits, or says which areas keep it from fitting.
 import ./airspace { Area, Name }
-import ./clearance { Clearance }
+import ./clearance { Clearance, Intrusion }
 import ./packed_file { corner_size, empty_size, overhead }
 import ./rounding
 import ./safety { Limits, is_safe_file }
 import ./simplifier { Quote, Simplifier }
 import ./source { Source, has_simple_outlines }
 
-pub data Packed {
-  bytes: List<u8>,
-  areas: List<Area>,
-  already_closed: List<Name>,  // corridors that the source itself closes, for some of their hours
-}
+pub data Packed { bytes: List<u8>, areas: List<Area>, intrusions: List<Intrusion> }
 
 pub type Refusal =
   | unfit_areas(List<Trouble>)            // these break a rule by themselves
@@ -72,7 +68,7 @@ pub fn pack(source: Source, limits: Limits) -> Packed {
     panic("the packed file failed its last check")
   }
 
-  Packed { bytes, areas, already_closed: clearance.already_closed() }
+  Packed { bytes, areas, intrusions: clearance.intrusions() }
 }
 
 // If even triangles wouldn't fit, this names the fewest areas that would have to go.

@@ -27,10 +27,9 @@ pub fn summary(source: Source, limits: Limits, packed: Packed) -> Text {
     text.add("{original.name}: {corners}, {square_metres(added)} added\n")
   }
 
-  for name in packed.already_closed {
-    text.add(
-      "warning: the source already closes corridor \"{name}\" for some or all of its hours\n"
-    )
+  for intrusion in packed.intrusions {
+    how = if intrusion.is_on_route { "is already on the route of" } else { "already reaches into" }
+    text.add("warning: area \"{intrusion.area}\" {how} corridor \"{intrusion.corridor}\"\n")
   }
 
   areas = packed.areas.size.with_noun("area", "areas")
