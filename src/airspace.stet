@@ -30,6 +30,10 @@ pub data Fix { position: Point, height: Coordinate, minute: Minute }
 
 pub const all_day = Window { from: 0, until: minutes_per_day }
 
+pub spec fn has_proper_outlines(areas: [Area]) -> Bool {
+  every area in areas { is_proper(area.outline) }
+}
+
 // What the claims mean by "restricted". It covers the outline itself, and doesn't depend on which
 // way that runs.
 pub spec fn Area.is_restricted(self, place: Place, height: Coordinate, minute: Minute) -> Bool {

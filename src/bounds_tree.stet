@@ -90,6 +90,45 @@ pub fn BoundsTree.for_each(self, bounds: Bounds, visit: fn(Int)) {
   })
 }
 
+// Lists the items that meet the bounds. Unlike a visit, that can be used in a proof.
+pub fn BoundsTree.meeting(self, bounds: Bounds) -> List<Int> {
+  claim every item in result { 0 <= item < @items().size }
+  claim every item, held in @items() {
+    if reaches(held, bounds) { result.has(item) }
+  }
+
+  var found = List<Int>()
+  prove every leaf in 1..@nodes.size { is_under(leaf, 1) }
+  if @item_count > 0 { @gather(1, bounds, edit found) }
+  found
+}
+
+fn BoundsTree.gather(self, node: Int, bounds: Bounds, edit found: List<Int>) {
+  require 1 <= node < @nodes.size
+  claim every item in found { (old found).has(item) or 0 <= item < @item_count }
+  claim every item in old found { found.has(item) }
+  claim every leaf in @item_count..@nodes.size {
+    if is_under(leaf, node) and reaches(@nodes[leaf], bounds) { found.has(leaf - @item_count) }
+  }
+
+  prove every leaf in @item_count..@nodes.size {
+    if is_under(leaf, node) {
+      holds(@nodes[node], @nodes[leaf])
+        and (leaf == node or is_under(leaf, 2 * node) or is_under(leaf, 2 * node + 1))
+    }
+  } by {
+    @holds_all_under(leaf, node)
+  }
+
+  if not (@nodes[node] is some(held) and held.meets(bounds)) { return }
+  if node >= @item_count {
+    found.push(node - @item_count)
+  } else {
+    @gather(2 * node, bounds, edit found)
+    @gather(2 * node + 1, bounds, edit found)
+  }
+}
+
 fn refresh(edit nodes: List<Bounds?>, node: Int) {
   left = nodes[2 * node]
   right = nodes[2 * node + 1]

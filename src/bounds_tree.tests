@@ -21,4 +21,5 @@ test "the tree finds what a scan finds, after any edits" (
   }
 
   expect found.sorted() == expected
+  expect tree.meeting(query.bounds()).sorted() == expected
 }

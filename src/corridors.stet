@@ -104,31 +104,86 @@ fn Corridor.starts_in_or_reaches(self, outline: [Point]) -> Bool {
 // Returns the least width at which the corridor would still touch an area that it touches. That's
 // twice their distance on the map, rounded up, so it's 0 just if the area is on the route.
 pub fn Corridor.narrowest_band(self, area: Area) -> Distance {
+  claim result <= @width
   claim if is_proper(area.outline) and @overlaps(area) {
-    result <= @width and every width in 0..=@width { @has_within(width, area) == (width >= result) }
+    @has_within(result, area) and (result == 0 or not @has_within(result - 1, area))
   }
 
+  proof if is_proper(area.outline) { inside.winds_once_or_not(area.outline, Place.of(@route[0])) }
+  proof routes.when_ground_is_shared(@route, 0, area.outline)
   if geometry.surrounds(area.outline, @route[0]) { return 0 }
   edges = geometry.edges(area.outline)
   tree = BoundsTree.of(edges.map(edge => some(edge.bounds())))
+  legs = @legs()
   var narrowest = @width
-  for leg in @legs() {
-    if narrowest == 0 or not band_meets_any(leg, narrowest - 1, edges, tree) { continue }
-    var low = 0
-    while low < narrowest {
-      middle = (low + narrowest) / 2
-      if band_meets_any(leg, middle, edges, tree) { narrowest = middle } else { low = middle + 1 }
+  for i, leg in legs {
+    invariant narrowest <= @width
+    invariant narrowest == @width or any j in 0..i { reaches_any(legs[j], narrowest, edges) }
+    invariant every j in 0..i {
+      every width in 0..narrowest { not reaches_any(legs[j], width, edges) }
     }
+
+    narrowest = narrowest_band_along(leg, narrowest, edges_near(leg, narrowest, edges, tree))
   }
 
+  proof routes.when_ground_is_shared(@route, narrowest, area.outline)
+  proof routes.when_ground_is_shared(@route, narrowest - 1, area.outline)
   narrowest
 }
 
-fn band_meets_any(leg: Edge, width: Distance, edges: [Edge], tree: BoundsTree) -> Bool {
+// Leaves out edges that the leg's band can't reach at any width below the limit.
+fn edges_near(leg: Edge, limit: Distance, edges: [Edge], tree: BoundsTree) -> List<Edge> {
   proved require tree.items() == edges.map(edge => some(edge.bounds()))
-  claim result == any edge in edges { bands.reaches(leg, width, edge) }
+  claim every width in 0..limit {
+    reaches_any(leg, width, result) == reaches_any(leg, width, edges)
+  }
 
-  tree.find(leg.bounds().widened(width), i => leg.band_meets(width, edges[i])) is not none
+  prove every width in 0..limit {
+    every edge in edges {
+      if bands.reaches(leg, width, edge) { edge.bounds().meets(leg.bounds().widened(limit)) }
+    }
+  } by {
+    routes.boxes_are_near(leg, width, edge)
+  }
+
+  tree.meeting(leg.bounds().widened(limit)).map(i => edges[i])
+}
+
+// Returns the least width at which the leg's band meets an edge, or the limit if that's less.
+fn narrowest_band_along(leg: Edge, limit: Distance, edges: [Edge]) -> Distance {
+  claim result == limit or (result < limit and reaches_any(leg, result, edges))
+  claim every width in 0..result { not reaches_any(leg, width, edges) }
+
+  if limit == 0 or not band_meets_any(leg, limit - 1, edges) { return limit }
+  var low = 0, high = limit - 1
+  while low < high {
+    invariant 0 <= low <= high < limit and reaches_any(leg, high, edges)
+    invariant every width in 0..low { not reaches_any(leg, width, edges) }
+
+    middle = (low + high) / 2
+    if band_meets_any(leg, middle, edges) { high = middle } else { low = middle + 1 }
+  }
+
+  low
+}
+
+fn band_meets_any(leg: Edge, width: Distance, edges: [Edge]) -> Bool {
+  claim result == reaches_any(leg, width, edges)
+  claim result or every narrower in 0..=width { not reaches_any(leg, narrower, edges) }
+
+  prove every narrower in 0..=width {
+    every edge in edges {
+      if bands.reaches(leg, narrower, edge) { bands.reaches(leg, width, edge) }
+    }
+  } by {
+    bands.wider_band_reaches(leg, narrower, width, edge)
+  }
+
+  edges.any(edge => leg.band_meets(width, edge))
+}
+
+spec fn reaches_any(leg: Edge, width: Int, edges: [Edge]) -> Bool {
+  any edge in edges { bands.reaches(leg, width, edge) }
 }
 
 // Whether the area may be packed like this, as far as this corridor is concerned.
@@ -140,5 +195,26 @@ pub fn Corridor.allows(self, original: Area, packed: Area) -> Bool {
   if not @touches(original) { return false }
   before = @narrowest_band(original)
   after = @narrowest_band(packed)
+  proof @has_within_from(before, original)
+  proof @has_within_from(after, packed)
+  prove if after < before - 2 * leeway { not @has_within(after + 2 * leeway, original) }
   before == 0 or (after > 0 and after >= before - 2 * leeway)
+}
+
+// A band touches an area from one width on.
+proof fn Corridor.has_within_from(self, least: Int, area: Area) {
+  require least >= 0, @has_within(least, area), least == 0 or not @has_within(least - 1, area)
+  claim every width: Int {
+    if width >= 0 { @has_within(width, area) == (width >= least) }
+  }
+
+  prove every width: Int {
+    if width >= 0 { @has_within(width, area) == (width >= least) }
+  } by {
+    if width >= least {
+      routes.wider_band_shares_ground(@route, least, width, area.outline)
+    } else {
+      routes.wider_band_shares_ground(@route, width, least - 1, area.outline)
+    }
+  }
 }

@@ -1,7 +1,7 @@
 // The last check of a file before it's written. It reads the bytes as the aircraft would, and takes
 // nothing on trust from the search that made them.
-import ./airspace { Area, minutes_per_day }
-import ./corridors { is_open }
+import ./airspace { Area, has_proper_outlines, minutes_per_day }
+import ./corridors { Corridor, is_open }
 import ./geometry { Coordinate, metre }
 import ./growth { Triangle }
 import ./outlines
@@ -85,9 +85,19 @@ pub fn passes(source: Source, limits: Limits, bytes: [u8], added: [List<Triangle
     and packed.size == source.areas.size
     and packed.all(area => area.outline.size <= limits.max_corners)
     and every i in 0..packed.size { is_enlarged(source.areas[i], added[i], packed[i]) }
-    and source.corridors.all(corridor => {
-      every i in 0..packed.size { corridor.allows(source.areas[i], packed[i]) }
-    })
+    and source.corridors.all(corridor => is_spared_by_all(corridor, source.areas, packed))
+}
+
+fn is_spared_by_all(corridor: Corridor, originals: [Area], packed: [Area]) -> Bool {
+  require packed.size == originals.size
+  proved require has_proper_outlines(originals), has_proper_outlines(packed)
+  claim result == every i in 0..packed.size { corridor.is_spared(originals[i], packed[i]) }
+
+  for i in 0..packed.size {
+    if not corridor.allows(originals[i], packed[i]) { return false }
+  }
+
+  true
 }
 
 fn is_enlarged(original: Area, added: [Triangle], packed: Area) -> Bool {

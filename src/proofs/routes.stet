@@ -4,7 +4,7 @@ import /src/plane {
   Place, Segment, Spot, edge_of, edges_of, is_between, is_in_band, is_near, is_on, is_within,
   leg_of, share_ground, winding,
 }
-import ./bands { magnifying_keeps_nearness, reaches, reaches_by }
+import ./bands { magnifying_keeps_nearness, reaches, reaches_by, wider_band_reaches }
 import ./segments {
   has_its_parts, magnified, magnifying_keeps_sides, meet, meeting, rescaled, size_of,
 }
@@ -123,6 +123,23 @@ pub proof fn when_ground_is_shared(route: [Point], width: Int, outline: [Point])
     } by {
       starts_inside(route, width, outline, i, place)
     }
+  }
+}
+
+pub proof fn wider_band_shares_ground(route: [Point], width: Int, wider: Int, outline: [Point]) {
+  require route.size >= 2, outline.size > 0, 0 <= width <= wider
+  claim if share_ground(route, width, outline) { share_ground(route, wider, outline) }
+
+  when_ground_is_shared(route, width, outline)
+  when_ground_is_shared(route, wider, outline)
+  prove every i in 0..route.size - 1 {
+    every j in 0..outline.size {
+      if reaches(leg_of(route, i), width, edge_of(outline, j)) {
+        reaches(leg_of(route, i), wider, edge_of(outline, j))
+      }
+    }
+  } by {
+    wider_band_reaches(leg_of(route, i), width, wider, edge_of(outline, j))
   }
 }
 
