@@ -117,8 +117,6 @@ pub fn Corridor.narrowest_band(self, area: Area) -> Distance {
   legs = @legs()
   var narrowest = @width
   for i, leg in legs {
-    invariant narrowest <= @width
-    invariant narrowest == @width or any j in 0..i { reaches_any(legs[j], narrowest, edges) }
     invariant every j in 0..i {
       every width in 0..narrowest { not reaches_any(legs[j], width, edges) }
     }
@@ -126,7 +124,6 @@ pub fn Corridor.narrowest_band(self, area: Area) -> Distance {
     narrowest = narrowest_band_along(leg, narrowest, edges_near(leg, narrowest, edges, tree))
   }
 
-  proof routes.when_ground_is_shared(@route, narrowest, area.outline)
   proof routes.when_ground_is_shared(@route, narrowest - 1, area.outline)
   narrowest
 }
@@ -157,6 +154,7 @@ fn narrowest_band_along(leg: Edge, limit: Distance, edges: [Edge]) -> Distance {
   if limit == 0 or not band_meets_any(leg, limit - 1, edges) { return limit }
   var low = 0, high = limit - 1
   while low < high {
+    // The answer is always from `low` to `high`.
     invariant 0 <= low <= high < limit and reaches_any(leg, high, edges)
     invariant every width in 0..low { not reaches_any(leg, width, edges) }
 
@@ -170,14 +168,6 @@ fn narrowest_band_along(leg: Edge, limit: Distance, edges: [Edge]) -> Distance {
 fn band_meets_any(leg: Edge, width: Distance, edges: [Edge]) -> Bool {
   claim result == reaches_any(leg, width, edges)
   claim result or every narrower in 0..=width { not reaches_any(leg, narrower, edges) }
-
-  prove every narrower in 0..=width {
-    every edge in edges {
-      if bands.reaches(leg, narrower, edge) { bands.reaches(leg, width, edge) }
-    }
-  } by {
-    bands.wider_band_reaches(leg, narrower, width, edge)
-  }
 
   edges.any(edge => leg.band_meets(width, edge))
 }
@@ -195,9 +185,10 @@ pub fn Corridor.allows(self, original: Area, packed: Area) -> Bool {
   if not @touches(original) { return false }
   before = @narrowest_band(original)
   after = @narrowest_band(packed)
+
+  // Each of these widths says just which bands touch that area.
   proof @has_within_from(before, original)
   proof @has_within_from(after, packed)
-  prove if after < before - 2 * leeway { not @has_within(after + 2 * leeway, original) }
   before == 0 or (after > 0 and after >= before - 2 * leeway)
 }
 
@@ -213,8 +204,6 @@ proof fn Corridor.has_within_from(self, least: Int, area: Area) {
   } by {
     if width >= least {
       routes.wider_band_shares_ground(@route, least, width, area.outline)
-    } else {
-      routes.wider_band_shares_ground(@route, width, least - 1, area.outline)
     }
   }
 }

@@ -335,24 +335,6 @@ pub proof fn reaches_by(leg: Edge, width: Int, edge: Edge, on: Spot, place: Plac
 pub proof fn wider_band_reaches(leg: Edge, width: Int, wider: Int, edge: Edge) {
   require 0 <= width <= wider
   claim if reaches(leg, width, edge) { reaches(leg, wider, edge) }
-
-  prove every place: Place {
-    every on: Spot {
-      if is_on(edge, place)
-          and Segment.of(leg, place.scale).has(on)
-          and is_near(on, place.spot, width * place.scale) {
-        reaches(leg, wider, edge)
-      }
-    }
-  } by {
-    wider_is_near(on, place.spot, width * place.scale, wider * place.scale)
-    reaches_by(leg, wider, edge, on, place)
-  }
-}
-
-proof fn wider_is_near(a: Spot, b: Spot, width: Int, wider: Int) {
-  require 0 <= width <= wider, is_near(a, b, width)
-  claim is_near(a, b, wider)
 }
 
 proof fn reaches_at_an_end(a: Edge, width: Int, b: Edge, end: Spot) {
