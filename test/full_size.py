@@ -81,6 +81,12 @@ def is_proper(outline):
     )
 
 
+def gap(outline, row):
+    """The distance from a route that runs along the row, or 0 if the outline is on it."""
+    ys = [y for _, y in outline]
+    return max(min(ys) - row, row - max(ys), 0)
+
+
 def run(*arguments):
     return subprocess.run([PROGRAM, *arguments], check=True, capture_output=True, text=True).stdout
 
@@ -120,9 +126,12 @@ def check(outlines, corridor_rows, sample_size):
         for a, b in random.sample(list(edges(original)), min(sample_size, len(original))):
             assert covers(outline, a), f"{name} has lost {a}"
             assert not any(crosses(a, b, c, d) for c, d in edges(outline)), f"{name} is cut at {a}"
-        south, north = min(y for _, y in outline), max(y for _, y in outline)
         for y in corridor_rows:
-            assert north < y - HALF_WIDTH or south > y + HALF_WIDTH, f"{name} closes C{y}"
+            before, after = gap(original, y), gap(outline, y)
+            if before > HALF_WIDTH:
+                assert after > HALF_WIDTH, f"{name} closes C{y}"
+            else:
+                assert after > 0 and after >= before - 2000, f"{name} has grown toward C{y}"
 
     for _ in range(50):
         x, y = random.choice(random.choice(packed)[1])
@@ -139,7 +148,8 @@ grid = [blob(EAST + i % 30 * CELL, NORTH + i // 30 * CELL, 1_800_000, 100) for i
 size, _ = check(grid, [NORTH + row * CELL - CELL // 2 for row in range(31)], sample_size=100)
 assert 65_535 - 8 < size <= 65_535
 
-# One finely drawn national park, with a corridor three metres from it.
+# One finely drawn national park. A corridor is three metres from it, and it reaches into another.
 park = blob(EAST, NORTH, 40_000_000, 200_000)
-_, [(_, outline)] = check([park], [max(y for _, y in park) + HALF_WIDTH + 3000], sample_size=5000)
+rows = [max(y for _, y in park) + HALF_WIDTH + 3000, min(y for _, y in park) - HALF_WIDTH // 2]
+_, [(_, outline)] = check([park], rows, sample_size=5000)
 assert len(outline) == 255
