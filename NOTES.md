@@ -1,30 +1,14 @@
 # Notes
 
 ## Open questions
-- **When is a corridor closed?** The spec doesn't say. Here it's closed in any minute in which an
-  active area touches any part of it, even if a drone could still squeeze past. So a corridor that
-  the source already touches is closed for those hours, and during them **any area may grow right
-  across it, anywhere on its route**. One corner on the very edge of a 200 m corridor lets another
-  area, 50 km away, cover its whole width. `pack` lists such corridors in a warning, and exits with 0.
-  If you'd call that corridor open, `pack` could keep its centre line clear, or refuse the source.
-- **Is "the least area" meant for each change, or for the whole file?** Here each change is the
-  cheapest one on offer, which isn't always the best file. A circle gains 20 to 40% more than it has
-  to at 4 to 16 corners, and an area that corridors hem in may gain many times more. The alternative
-  is a slower search over whole outlines.
-- **Must `pack` find every fit?** Here it may refuse a source that could fit. In trials that allowed
-  no corner to spare, with a corridor beside every side, it refused 3 in 4 at half a metre's
-  clearance, 1 in 25 at 5 m, and none at 50 m. A cleverer search would refuse fewer.
-- **May an area grow without limit?** Here it may, if no corridor closes. A triangle that's squeezed
-  between two corridors can be thousands of times the area's size, which only the summary shows.
-  The alternative is a limit on growth, past which `pack` refuses.
-- **What are the coordinates?** Here they're metres on a flat map grid such as UTM, to the
-  millimetre in the source and whole in the aircraft. Degrees have to be projected first.
-- **How many corners and bytes does the aircraft allow?** The format invented here holds 255 corners
-  for each area and 65,535 bytes in all, and options lower both.
+None.
 
 ## Rules that must always hold
 1. Whatever is restricted in the source, at any position, height and time, is restricted in the file.
-2. A corridor that's open in the source at some time is open in the file at that time.
+2. An area that's clear of a corridor in the source is clear of it in the file whenever both are
+   active, whatever other areas do. One that only reaches into a corridor never ends up on its route,
+   or more than 2 m nearer to it. So a corridor that's open in the source at some time is open in
+   the file at that time.
 3. The file never has more corners or bytes than the aircraft allows.
 4. If that can't all be done, nothing is written, and I'm told which areas are the trouble.
 5. Simplifying stops as soon as the limits are met, and a corner that costs less area to remove goes
@@ -35,8 +19,13 @@
    any other counts as damaged, even if its checksum is good.
 
 ## Other rules
-- An area may grow over a corridor at other heights, or in hours when the corridor isn't open.
-- Touching counts. An area whose ceiling is a corridor's floor closes it.
+- An area may grow over a corridor at other heights. If rounding its heights would make it touch a
+  corridor that it was clear of, the source is refused.
+- An area that touches a corridor is on the route if it's there on the map, even if all that they
+  share is the corridor's floor.
+- Distances from a route are rounded up to half a millimetre before they're compared. Coming exactly
+  2 m nearer is allowed, and any gap at all counts as off the route.
+- A refusal says that an area would "close" a corridor, even if it would only come too near the route.
 - Rounding may drop or add corners. It fills a bay whose mouth is too narrow for whole metres.
 - Areas are never merged or left out, and may overlap. Their hours are stored exactly.
 - Before it gives up on an area, `pack` enlarges it so that its edges run beside the corridors. That

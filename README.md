@@ -37,6 +37,35 @@ It's JSON with two lists, `areas` and `corridors`, as in [examples/district.json
 Every number is in metres, with at most three decimal places, within ±1,000,000,000. Use one flat map
 grid such as UTM, one datum for heights, and one time zone, in the source and in queries.
 
+## Areas and corridors
+Each area is judged against each corridor by itself, whatever other areas do. If the two are never
+active in the same minute, the area may grow over the corridor. Otherwise it depends on the source,
+where heights count, and so does touching an edge, a floor or a ceiling:
+
+| In the source, the area | In the file, it |
+|-|-|
+| 1. doesn't touch the corridor | doesn't either, even if another area shuts the corridor all day |
+| 2. touches the corridor, but not its route, which is the centre line | never touches the route, and is at most 2 m nearer to it on the map, to the millimetre |
+| 3. touches the corridor and its route | may grow anywhere over that corridor |
+
+That goes for rounding as well as for simplifying. A change that's ruled out is passed over for the
+next cheapest. The summary has a line for each pair of kind 2 or 3, in the source's order of
+corridors and then of areas, and the exit code is still 0:
+
+    warning: area "Quarry" already reaches into corridor "South"
+    warning: area "Market" is already on the route of corridor "South"
+
+## Limits
+- Each change is the cheapest on offer, but the whole file may not add the least. A circle gains 20 to
+  40% more than it has to at 4 to 16 corners, and an area that corridors hem in may gain many times more.
+- A tight fit may be refused though some outline would do, mostly when corridors hem an area in and
+  it gets only a few corners.
+- Only corridors and the map's edge limit growth. A triangle that's squeezed between two corridors
+  can be thousands of times the area's size, which only the summary shows.
+- Coordinates are metres on a flat grid, to the millimetre in the source and whole in the file.
+  Degrees have to be projected first.
+- The format holds 255 corners for each area, and 65,535 bytes.
+
 ## How sure it is
 **Checked on every run.** Before it writes, `pack` reads its own bytes back and checks them against
 the source. If that ever failed, it would panic. It's proved that nothing is written, except to
@@ -44,8 +73,11 @@ the source. If that ever failed, it would panic. It's proved that nothing is wri
 it's proved that passing means:
 - Whatever an area restricts in the source, on its outline or inside it, at any height and minute, it
   restricts in the file. It makes no difference which way the source's outline runs.
-- A corridor that's open in some minute in the source is open then in the file. Open means that no
-  active area restricts any position within half its width of its route, at any of its heights.
+- An area that doesn't touch a corridor in the source doesn't in the file, if they're ever active
+  together. To touch it is to restrict some position within half its width of its route, at any of its
+  heights. So a corridor that no active area touches in some minute is still open then.
+- An area that touches such a corridor but not its route stays off the route, and comes at most 2 m
+  nearer to it, to the millimetre.
 - Each area keeps its hours, and its floor and ceiling move by less than a metre.
 - The file is within both limits, and each outline in it runs counterclockwise and never crosses or
   touches itself.
@@ -72,13 +104,12 @@ don't say that a run succeeds, or that it never panics.
   corners.
 - Which areas and corridors a refusal names, and that a source which should fit does. The tests have
   sources with known culprits, and a record of how small some 200 random ones have been made.
+- Which areas and corridors get a warning, and in what order. That an area is free to grow where the
+  three kinds allow it.
 - That the source is never overwritten, and that a crash leaves the old file or the new one.
 
-**Not promised.** The search goes one change at a time. So the total added area may not be the least
-possible, and a source may be refused though some outline would fit, mostly when corridors hem an
-area in and it gets only a few corners.
-
+## Speed
 A source with a million corners takes 10 to 20 seconds, and up to 1.7 GB of memory, if its edges and
 its corridors' legs are short. Long ones that crowd together take far longer: a star with 64,000
 corners takes 30 seconds, which grows with their square, and 900 areas among 400 long, straight
-corridors take 10.
+corridors take 10. Where many areas reach into corridors, it can take two or three times as long.
