@@ -17,6 +17,9 @@ None.
    damaged file is refused, and never read as open sky.
 7. Every outline in the file runs counterclockwise, and never crosses or touches itself. A file with
    any other counts as damaged, even if its checksum is good.
+8. A flight is called clear exactly when no area in the file blocks it at any instant, and never from
+   a damaged file.
+9. A flight that leaves at the suggested departure is clear, and no shorter delay would do.
 
 ## Other rules
 - An area may grow over a corridor at other heights. If rounding its heights would make it touch a
@@ -41,3 +44,6 @@ None.
 - `pack` replaces an existing file, but never the source.
 - If `--out` is standard output, the summary goes to standard error.
 - A query answers from the packed file, so it reports the enlarged areas, in the source's order.
+- Two flights with the same name are refused, as two areas are.
+- A waypoint's seconds may be written as `80.0`. Any mistake in a waypoint names its flight.
+- `check` writes its counts without commas, as in `checked 1000 flights`.
