@@ -122,3 +122,13 @@ pub Window is Shown, FromText {
     Window { from, until }
   }
 }
+
+pub data ClockTime { minute: Minute }
+
+pub ClockTime is Shown, FromText {
+  misfit = "must be a time from 00:00 to 23:59"
+
+  fn text(self) -> Text { format_time(@minute) }
+
+  fn read(text: Str) -> ClockTime? { ClockTime { minute: try Minute.of(try parse_time(text)) } }
+}

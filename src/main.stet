@@ -2,7 +2,7 @@
 import cli
 import io
 import system
-import ./airspace { Fix, Minute }
+import ./airspace { ClockTime, Fix }
 import ./geometry { Point }
 import ./packed_file
 import ./packer
@@ -50,18 +50,6 @@ Pack is cli.Cli { source as "SOURCE", out as "-o --out FILE" }
 
 Query is cli.Cli {
   file as "FILE", east as "EAST", north as "NORTH", height as "HEIGHT", time as "TIME"
-}
-
-data ClockTime { minute: Minute }
-
-ClockTime is Shown, FromText {
-  misfit = "must be a time from 00:00 to 23:59"
-
-  fn text(self) -> Text { airspace.format_time(@minute) }
-
-  fn read(text: Str) -> ClockTime? {
-    ClockTime { minute: try Minute.of(try airspace.parse_time(text)) }
-  }
 }
 
 // The ways that a run can fail. Each one holds the message for the user.

@@ -82,7 +82,7 @@ spec fn written_points(pairs: [(Metres, Metres)]) -> [Point] {
   pairs.map(((x, y)) => Point { x: x.units, y: y.units })
 }
 
-fn require_different(kind: Str, names: [Name]) {
+pub fn require_different(kind: Str, names: [Name]) {
   var seen = Set<Text>()
   for name in names {
     if seen.has(name) { fail Invalid { message: "two {kind} are named \"{name}\"" } }
