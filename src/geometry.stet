@@ -1,4 +1,5 @@
 // Exact geometry on a flat map. Every length is a whole number of millimetres, so nothing rounds.
+import big { Integer }
 import ./plane { Place, Segment, is_on }
 import ./proofs/bands
 import ./proofs/segments
@@ -30,8 +31,23 @@ pub fn turn(a: Point, b: Point, c: Point) -> i128 {
 }
 
 // Returns the dot product of the vectors from `origin` to a and to b.
-fn dot(origin: Point, a: Point, b: Point) -> i128 {
+pub fn dot(origin: Point, a: Point, b: Point) -> i128 {
   i128(a.x - origin.x) * (b.x - origin.x) + i128(a.y - origin.y) * (b.y - origin.y)
+}
+
+// Returns -1, 0 or 1, as the vector (x, y) is shorter than the length, as long, or longer.
+pub fn compare_length(x: i128, y: i128, length: i128) -> Int {
+  require length >= 0
+
+  if x.abs() > length or y.abs() > length { return 1 }
+  if x.abs() < length - y.abs() { return -1 }
+  if length <= Int.max_value() { return Int((x * x + y * y - length * length).sign()) }
+  big_square(x).add(big_square(y)).compare(big_square(length))
+}
+
+fn big_square(n: i128) -> Integer {
+  wide = Integer.from_i128(n)
+  wide.mul(wide)
 }
 
 pub fn Bounds.around(points: [Point]) -> Bounds {
@@ -107,7 +123,7 @@ pub fn Edge.meets(self, other: Edge) -> Bool {
 }
 
 // Whether the other edge's ends are on opposite sides of this one's line.
-fn Edge.separates(self, other: Edge) -> Bool {
+pub fn Edge.separates(self, other: Edge) -> Bool {
   claim result == segments.separates(Segment.of(self, 1), Segment.of(other, 1))
 
   turn(@from, @to, other.from).sign() * turn(@from, @to, other.to).sign() < 0

@@ -55,3 +55,11 @@ test "an area's sign is its direction" {
   expect double_area(rectangle(1, 1, 4, 3)) == 12_000_000
   expect double_area(rectangle(1, 1, 4, 3).reversed()) == -12_000_000
 }
+
+test "lengths are compared exactly, however large they are" {
+  unit: i128 = each(1, 1000, i128(Int.max_value() / 5), i128(Int.max_value()) * 1_000_000_000_000)
+  expect compare_length(3 * unit, -4 * unit, 5 * unit) == 0
+  expect compare_length(3 * unit, -4 * unit, 5 * unit + 1) == -1
+  expect compare_length(-3 * unit - 1, 4 * unit, 5 * unit) == 1
+  expect compare_length(0, unit, unit) == 0 and compare_length(1, unit, unit) == 1
+}

@@ -3,6 +3,7 @@ import math { tau }
 import random
 import ./airspace { Area, Heights, Hours, Window }
 import ./corridors { Corridor }
+import ./flights { Waypoint }
 import ./geometry { Point, metre }
 import ./source { Source }
 
@@ -56,6 +57,12 @@ pub fn corridor(name: Str, route: [(Int, Int)], width: Int) -> Corridor {
     heights: heights(0, 100),
     hours: [airspace.all_day],
   }
+}
+
+// Takes east, north and height in metres, and then seconds.
+pub fn waypoint(written: (Int, Int, Int, Int)) -> Waypoint {
+  (east, north, height, time) = written
+  Waypoint { position: at(east, north), height: height * metre, time }
 }
 
 // The random shapes below lie within `reach` millimetres of the origin, along each axis.

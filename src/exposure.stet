@@ -1,0 +1,136 @@
+// Whether a drone is ever over an area or within its margin of it, and within its heights, during
+// part of a leg. Hours play no part here. Nothing is sampled or rounded.
+import ./airspace { Area }
+import ./flights { Leg }
+import ./geometry { Bounds, Coordinate, Distance, Edge, Point, compare_length, dot, turn }
+import ./spans { Mark, Span, TimeLimit }
+
+// An area, with what every flight needs to know of its outline.
+pub type Obstacle { pub readonly area: Area, bounds: Bounds, edges: List<Edge> }
+
+// The part of a leg's path that's flown during a span.
+data Stretch { path: Edge, span: Span, margin: Distance }
+
+pub fn Obstacle.of(area: Area) -> Obstacle {
+  Obstacle { area, bounds: Bounds.around(area.outline), edges: geometry.edges(area.outline) }
+}
+
+// A quick test, which rules out most legs.
+pub fn Obstacle.may_expose(self, leg: Leg, margin: Distance) -> Bool {
+  @bounds.meets(leg.path().bounds().widened(margin))
+}
+
+// Whether the drone is exposed to the area at `from` seconds or later, and before `until`.
+pub fn Obstacle.exposes(
+  self,
+  leg: Leg,
+  margin: Distance,
+  from: TimeLimit,
+  until: TimeLimit,
+) -> Bool {
+  span = Span.of(leg, @area.heights, from, until) else return false
+  stretch = Stretch { path: leg.path(), span, margin }
+  start = rounded_down(stretch.path, span.start)
+  surroundings =
+    Edge { from: start, to: rounded_down(stretch.path, span.end) }.bounds().widened(margin)
+  if not @bounds.meets(surroundings) { return false }
+
+  // A drone that keeps away from the edges is inside all the time, or not at all.
+  if @edges.sum(edge => stretch.crossing(edge, start.y)) != 0 { return true }
+  @edges.any(edge => {
+    edge.bounds().meets(surroundings) and not stretch.is_wide_of(edge) and stretch.nears(edge)
+  })
+}
+
+// Returns the position at the mark, rounded down to the millimetre.
+fn rounded_down(path: Edge, mark: Mark) -> Point {
+  Point {
+    x: Coordinate(mark.mix(path.from.x, path.to.x).floor_div(mark.scale())),
+    y: Coordinate(mark.mix(path.from.y, path.to.y).floor_div(mark.scale())),
+  }
+}
+
+// Like `Edge.crossing`, for the stretch's start, whose northing rounds down to `north`.
+fn Stretch.crossing(self, edge: Edge, north: Coordinate) -> Int {
+  if edge.from.y <= north < edge.to.y and @side(edge, @span.start) > 0 { return 1 }
+  if edge.to.y <= north < edge.from.y and @side(edge, @span.start) < 0 { return -1 }
+  0
+}
+
+// Like `turn`, for the position at a mark. It's multiplied by the mark's scale.
+fn Stretch.side(self, edge: Edge, mark: Mark) -> i128 {
+  mark.mix(turn(edge.from, edge.to, @path.from), turn(edge.from, edge.to, @path.to))
+}
+
+// A quick test for an edge that's all on one side of the path's line, and well beyond the margin.
+fn Stretch.is_wide_of(self, edge: Edge) -> Bool {
+  Edge { from, to } = @path
+  limit = i128(@margin) * ((to.x - from.x).abs() + (to.y - from.y).abs())
+  first = turn(from, to, edge.from)
+  last = turn(from, to, edge.to)
+  min(first, last) > limit or max(first, last) < -limit
+}
+
+// What's within the margin of an edge is a disc at each end, and a strip between them.
+fn Stretch.nears(self, edge: Edge) -> Bool {
+  @enters_strip(edge) or @enters_disc(edge.from) or @enters_disc(edge.to)
+}
+
+// The drone is nearest to the corner at an end of the stretch, or where it passes it.
+fn Stretch.enters_disc(self, corner: Point) -> Bool {
+  @compare_to_disc(corner, @span.start) <= 0
+    or @counts_at_end(@compare_to_disc(corner, @span.end))
+    or @passes_close_to(corner)
+}
+
+// This may miss a drone that's in the strip and that also enters one of the edge's discs.
+fn Stretch.enters_strip(self, edge: Edge) -> Bool {
+  @crosses(edge)
+    or @compare_to_strip(edge, @span.start) <= 0
+    or @counts_at_end(@compare_to_strip(edge, @span.end))
+}
+
+// If the end is left out, just touching there doesn't count. But a drone that's any nearer there
+// was near enough a moment before.
+fn Stretch.counts_at_end(self, comparison: Int) -> Bool {
+  comparison < 0 or (comparison == 0 and @span.has_end)
+}
+
+// Returns -1, 0 or 1, as the distance from the corner is less than the margin, the same, or more.
+fn Stretch.compare_to_disc(self, corner: Point, mark: Mark) -> Int {
+  compare_length(
+    mark.mix(@path.from.x - corner.x, @path.to.x - corner.x),
+    mark.mix(@path.from.y - corner.y, @path.to.y - corner.y),
+    i128(@margin) * mark.scale(),
+  )
+}
+
+// The same for the distance square on to the edge. It's 1 unless that falls between its ends.
+fn Stretch.compare_to_strip(self, edge: Edge, mark: Mark) -> Int {
+  Edge { from, to } = edge
+  is_beside = mark.mix(dot(from, to, @path.from), dot(from, to, @path.to)) > 0
+    and mark.mix(dot(to, from, @path.from), dot(to, from, @path.to)) > 0
+  if not is_beside { return 1 }
+  compare_to_line(edge, @side(edge, mark), i128(@margin) * mark.scale())
+}
+
+// Compares the distance from a line with the limit. `side` is that distance times the line's
+// length.
+fn compare_to_line(line: Edge, side: i128, limit: i128) -> Int {
+  -compare_length(limit * (line.to.x - line.from.x), limit * (line.to.y - line.from.y), side.abs())
+}
+
+// Whether the corner is ahead at the start and behind at the end, and is within the margin of the
+// path's line.
+fn Stretch.passes_close_to(self, corner: Point) -> Bool {
+  Edge { from, to } = @path
+  first = -dot(from, to, corner)
+  last = dot(to, from, corner)
+  @span.start.mix(first, last) < 0 < @span.end.mix(first, last)
+    and compare_to_line(@path, turn(from, to, corner), @margin) <= 0
+}
+
+// Whether the stretch and the edge cross, and not at an end of either.
+fn Stretch.crosses(self, edge: Edge) -> Bool {
+  @path.separates(edge) and @side(edge, @span.start).sign() * @side(edge, @span.end).sign() < 0
+}
