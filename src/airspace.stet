@@ -75,6 +75,13 @@ pub fn share_a_minute(a: [Window], b: [Window]) -> Bool {
   a.any(window => is_active(b, window.from)) or b.any(window => is_active(a, window.from))
 }
 
+// Whether the window has any minute from `first` to `last`. They may count on into later days.
+pub fn Window.has_any(self, first: Size, last: Size) -> Bool {
+  require first <= last
+
+  @has(first % minutes_per_day) or (@from - first).floor_mod(minutes_per_day) <= last - first
+}
+
 fn Window.has(self, minute: Minute) -> Bool {
   if @from < @until { @from <= minute < @until } else { minute >= @from or minute < @until }
 }

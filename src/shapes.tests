@@ -3,7 +3,7 @@ import math { tau }
 import random
 import ./airspace { Area, Heights, Hours, Window }
 import ./corridors { Corridor }
-import ./flights { Waypoint }
+import ./flights { Flight, Waypoint }
 import ./geometry { Point, metre }
 import ./source { Source }
 
@@ -63,6 +63,12 @@ pub fn corridor(name: Str, route: [(Int, Int)], width: Int) -> Corridor {
 pub fn waypoint(written: (Int, Int, Int, Int)) -> Waypoint {
   (east, north, height, time) = written
   Waypoint { position: at(east, north), height: height * metre, time }
+}
+
+// Returns a flight with no margin.
+pub fn flight(depart: Str, waypoints: [(Int, Int, Int, Int)]) -> Flight {
+  time = airspace.parse_time(depart) else panic("a test's time is valid")
+  Flight { name: "F", depart: time, margin: 0, waypoints: waypoints.map(waypoint) }
 }
 
 // The random shapes below lie within `reach` millimetres of the origin, along each axis.
