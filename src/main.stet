@@ -3,8 +3,10 @@ import cli
 import io
 import system
 import ./airspace { ClockTime, Fix }
+import ./checker
+import ./flight_file
 import ./geometry { Point }
-import ./packed_file
+import ./packed_file { Entry }
 import ./packer
 import ./report
 import ./safety { ByteLimit, CornerLimit, Limits }
@@ -29,6 +31,7 @@ claim never uses files except [files.read, io.save]
 type Command =
   | pack(Pack)    // simplify a source's areas, and write the aircraft's file
   | query(Query)  // list the restrictions that cover a position, height and time
+  | check(Check)  // say which flights are blocked, and when each could leave
 
 data Pack {
   source: cli.File,                                    // areas and corridors, as JSON
@@ -45,8 +48,14 @@ data Query {
   time: ClockTime,  // as in 14:30
 }
 
+data Check {
+  file: cli.File,     // a packed file
+  flights: cli.File,  // the flights, as JSON
+}
+
 Command is cli.Cli
 Pack is cli.Cli { source as "SOURCE", out as "-o --out FILE" }
+Check is cli.Cli { file as "FILE", flights as "FLIGHTS" }
 
 Query is cli.Cli {
   file as "FILE", east as "EAST", north as "NORTH", height as "HEIGHT", time as "TIME"
@@ -95,17 +104,31 @@ fn query(options: Query) {
   // No file is read further than a packed one could go.
   claim before io.read(_, most) { most <= packed_file.max_bytes }
 
-  bytes = io.read(options.file.path(), packed_file.max_bytes) catch e {
-    fail Failure.bad_input(e.unquoted())
-  }
-
-  entries = packed_file.decode(bytes) catch e {
-    fail Failure.bad_input("{options.file.text()}: {e.message}")
-  }
-
+  entries = read_packed(options.file)
   position = Point { x: options.east.units, y: options.north.units }
   fix = Fix { position, height: options.height.units, minute: options.time.minute }
   print(report.restrictions(packed_file.restrictions_at(entries, fix)))
+}
+
+// Returns whether every flight is clear.
+fn check(options: Check) -> Bool {
+  areas = read_packed(options.file).map(entry => entry.area)
+  text = io.read(options.flights.path()) catch e { fail Failure.bad_input(e.unquoted()) }
+  flights = flight_file.parse(text) catch e {
+    fail Failure.bad_input("{options.flights.text()}: {e.message}")
+  }
+
+  verdicts = checker.check(flights, areas)
+  print(report.verdicts(flights, verdicts))
+  verdicts.all(verdict => verdict is :clear)
+}
+
+fn read_packed(file: cli.File) -> List<Entry> {
+  bytes = io.read(file.path(), packed_file.max_bytes) catch e {
+    fail Failure.bad_input(e.unquoted())
+  }
+
+  packed_file.decode(bytes) catch e { fail Failure.bad_input("{file.text()}: {e.message}") }
 }
 
 fn print(text: Str) {
@@ -114,11 +137,15 @@ fn print(text: Str) {
   }
 }
 
-fn run(command: Command) {
+// Returns the exit code.
+fn run(command: Command) -> u8 {
   match command {
     :pack(options) => pack(options)
     :query(options) => query(options)
+    :check(options) => if not check(options) { return 1 }
   }
+
+  0
 }
 
 // Prints the message on standard error, with any control characters escaped, and returns the code.
@@ -129,7 +156,7 @@ fn report_error(exit_code: u8, message: Str) -> u8 {
 fn main() -> u8 {
   command = cli.read<Command>("airpack") catch e { return cli.report(e) }
   run(command) catch failure {
-    return match failure {
+    match failure {
       :no_fit(lines) => {
         io.print_error("airpack: {lines.trim_end()}")
         1
@@ -138,6 +165,4 @@ fn main() -> u8 {
       :write_failed(message) => report_error(3, message)
     }
   }
-
-  0
 }

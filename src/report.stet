@@ -1,5 +1,8 @@
 // Words the results for the operator. Each line ends with a newline.
-import ./airspace { Area, Name }
+import ./airspace { Area, Name, format_time, minutes_per_day }
+import ./blocks { Block }
+import ./checker { Verdict }
+import ./flights { Flight }
 import ./geometry { metre }
 import ./packer { Packed, Reason, Refusal }
 import ./safety { Limits }
@@ -15,6 +18,32 @@ pub fn restrictions(areas: [Area]) -> Text {
   }
 
   text
+}
+
+pub fn verdicts(flights: [Flight], all: [Verdict]) -> Text {
+  var text = "", blocked = 0
+  for i, flight in flights {
+    match all[i] {
+      :clear => text.add("{flight.name}: clear\n")
+      :blocked(blocks, next) => {
+        blocked += 1
+        text.add("{flight.name}: blocked\n")
+        for block in blocks { text.add("  {describe_block(flight, block)}\n") }
+        text.add(match next {
+          some(minute) => "  next clear departure: {format_time(minute)}\n"
+          none => "  no departure is clear\n"
+        })
+      }
+    }
+  }
+
+  noun = if flights.size == 1 { "flight" } else { "flights" }
+  text + "checked {flights.size} {noun}: {blocked} blocked\n"
+}
+
+fn describe_block(flight: Flight, block: Block) -> Text {
+  minute = (flight.depart + block.time / 60) % minutes_per_day
+  "{block.area} at {format_time(minute)}:{(block.time % 60).zero_pad(2)}, on leg {block.leg + 1}"
 }
 
 pub fn summary(source: Source, limits: Limits, packed: Packed) -> Text {
