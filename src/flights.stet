@@ -1,5 +1,5 @@
 // A drone's planned flight.
-import ./airspace { Minute, Name, minutes_per_day }
+import ./airspace { Heights, Minute, Name, minutes_per_day }
 import ./geometry { Coordinate, Distance, Edge, Point }
 
 pub const max_seconds = 60 * minutes_per_day
@@ -24,3 +24,23 @@ pub fn Flight.legs(self) -> List<Leg> {
 
 // The leg as it looks on the map.
 pub fn Leg.path(self) -> Edge { Edge { from: @from.position, to: @to.position } }
+
+// How the claims name an instant of a leg: it divides the leg in the ratio of `behind` to `ahead`.
+// These numbers have no limit, so that covers every fraction of a second, and both waypoints.
+pub spec data Instant { behind: Int, ahead: Int } where behind >= 0, ahead >= 0, behind + ahead > 0
+
+pub spec fn Instant.scale(self) -> Int { @behind + @ahead }
+
+// The value, times the instant's scale, of what changes steadily from `first` to `last`.
+pub spec fn Instant.mix(self, first: Int, last: Int) -> Int { first * @ahead + last * @behind }
+
+pub spec fn Leg.is_level_with(self, heights: Heights, instant: Instant) -> Bool {
+  heights.floor * instant.scale()
+    <= instant.mix(@from.height, @to.height)
+    <= heights.ceiling * instant.scale()
+}
+
+// Whether the instant is `from` seconds after departure or later, and before `until`.
+pub spec fn Leg.is_timed(self, from: Int, until: Int, instant: Instant) -> Bool {
+  from * instant.scale() <= instant.mix(@from.time, @to.time) < until * instant.scale()
+}

@@ -1,7 +1,8 @@
 // Finds the part of a leg that's flown within some heights and times. Its ends are exact fractions.
 import ./airspace { Heights }
-import ./flights { Leg, max_seconds }
+import ./flights { Instant, Leg, max_seconds }
 import ./geometry { max_coordinate }
+import ./proofs/instants { lead }
 
 // A number of seconds since departure, which may be the end of a flight's last minute.
 pub type TimeLimit = Int where 0 <= it <= max_seconds + 60
@@ -22,6 +23,15 @@ const whole_leg = Span {
   has_end: true,
 }
 
+pub spec fn Mark.instant(self) -> Instant { Instant { behind: @behind, ahead: @ahead } }
+
+pub spec fn Span.has(self, instant: Instant) -> Bool {
+  past_end = lead(instant, @end.instant())
+  lead(instant, @start.instant()) >= 0 and (past_end < 0 or (past_end == 0 and @has_end))
+}
+
+pub spec fn Span.has_start(self) -> Bool { @has(@start.instant()) }
+
 pub fn Mark.scale(self) -> Int { @behind + @ahead }
 
 // Takes a quantity that changes steadily from `first` to `last` along the leg. Returns its value at
@@ -30,6 +40,12 @@ pub fn Mark.mix(self, first: i128, last: i128) -> i128 { first * @ahead + last *
 
 // Returns the part of the leg that's within the heights, at `from` or later, and before `until`.
 pub fn Span.of(leg: Leg, heights: Heights, from: TimeLimit, until: TimeLimit) -> Span? {
+  claim if result is some(span) { span.has_start() }
+  claim every instant: Instant {
+    (result is some(span) and span.has(instant))
+      == (leg.is_level_with(heights, instant) and leg.is_timed(from, until, instant))
+  }
+
   Heights { floor, ceiling } = heights
   above = try whole_leg.not_negative(leg.from.height - floor, leg.to.height - floor)
   within = try above.not_negative(ceiling - leg.from.height, ceiling - leg.to.height)
@@ -39,6 +55,15 @@ pub fn Span.of(leg: Leg, heights: Heights, from: TimeLimit, until: TimeLimit) ->
 
 // Keeps the part where a steadily changing quantity is 0 or more.
 fn Span.not_negative(self, first: Gap, last: Gap) -> Span? {
+  proved require @has_end, @has_start()
+  claim if result is some(span) { span.has_end and span.has_start() }
+  claim every instant: Instant {
+    (result is some(span) and span.has(instant))
+      == (@has(instant) and instant.mix(first, last) >= 0)
+  } by {
+    instants.signs_along(first, last, @start.instant(), instant, @end.instant())
+  }
+
   match (@start.mix(first, last) >= 0, @end.mix(first, last) >= 0) {
     (true, true) => self
     (true, false) => Span { ..self, end: zero_of(first, last) }
@@ -49,6 +74,17 @@ fn Span.not_negative(self, first: Gap, last: Gap) -> Span? {
 
 // Keeps the part where a steadily falling quantity is more than 0.
 fn Span.still_positive(self, first: Gap, last: Gap) -> Span? {
+  proved require @has_end, @has_start()
+  claim if result is some(span) { span.has_start() }
+  claim every instant: Instant {
+    if first > last {
+      (result is some(span) and span.has(instant))
+        == (@has(instant) and instant.mix(first, last) > 0)
+    }
+  } by {
+    instants.signs_along(first, last, @start.instant(), instant, @end.instant())
+  }
+
   if @start.mix(first, last) <= 0 { return none }
   if @end.mix(first, last) > 0 { return self }
   Span { start: @start, end: zero_of(first, last), has_end: false }
