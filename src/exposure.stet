@@ -3,13 +3,18 @@
 import ./airspace { Area }
 import ./flights { Leg }
 import ./geometry { Bounds, Coordinate, Distance, Edge, Point, compare_length, dot, turn }
+import ./plane { Segment, Spot }
+import ./proofs/discs
+import ./proofs/gauges { Gauge }
+import ./proofs/segments { sign }
 import ./spans { Mark, Span, TimeLimit }
 
 // An area, with what every flight needs to know of its outline.
 pub type Obstacle { pub readonly area: Area, bounds: Bounds, edges: List<Edge> }
 
 // The part of a leg's path that's flown during a span.
-data Stretch { path: Edge, span: Span, margin: Distance }
+type Stretch { path: Edge, span: Span, margin: Distance }
+  claim @span.has_start()
 
 pub fn Obstacle.of(area: Area) -> Obstacle {
   Obstacle { area, bounds: Bounds.around(area.outline), edges: geometry.edges(area.outline) }
@@ -78,6 +83,8 @@ fn Stretch.nears(self, edge: Edge) -> Bool {
 
 // The drone is nearest to the corner at an end of the stretch, or where it passes it.
 fn Stretch.enters_disc(self, corner: Point) -> Bool {
+  claim result == @disc(corner).dips(@span)
+
   @compare_to_disc(corner, @span.start) <= 0
     or @counts_at_end(@compare_to_disc(corner, @span.end))
     or @passes_close_to(corner)
@@ -98,11 +105,15 @@ fn Stretch.counts_at_end(self, comparison: Int) -> Bool {
 
 // Returns -1, 0 or 1, as the distance from the corner is less than the margin, the same, or more.
 fn Stretch.compare_to_disc(self, corner: Point, mark: Mark) -> Int {
-  compare_length(
-    mark.mix(@path.from.x - corner.x, @path.to.x - corner.x),
-    mark.mix(@path.from.y - corner.y, @path.to.y - corner.y),
-    i128(@margin) * mark.scale(),
-  )
+  claim result == @disc(corner).level(mark.instant())
+
+  proof discs.level_is_overshoot(Segment.of(@path, 1), @margin, Spot.of(corner, 1), mark.instant())
+  x = mark.mix(@path.from.x - corner.x, @path.to.x - corner.x)
+  y = mark.mix(@path.from.y - corner.y, @path.to.y - corner.y)
+  limit = i128(@margin) * mark.scale()
+  prove x * x + y * y - limit * limit
+    == discs.overshoot(Segment.of(@path, 1), @margin, Spot.of(corner, 1), mark.instant())
+  compare_length(x, y, limit)
 }
 
 // The same for the distance square on to the edge. It's 1 unless that falls between its ends.
@@ -117,15 +128,28 @@ fn Stretch.compare_to_strip(self, edge: Edge, mark: Mark) -> Int {
 // Compares the distance from a line with the limit. `side` is that distance times the line's
 // length.
 fn compare_to_line(line: Edge, side: i128, limit: i128) -> Int {
+  claim result == sign(side * side - limit * limit * dot(line.from, line.to, line.to))
+
   -compare_length(limit * (line.to.x - line.from.x), limit * (line.to.y - line.from.y), side.abs())
 }
 
 // Whether the corner is ahead at the start and behind at the end, and is within the margin of the
 // path's line.
 fn Stretch.passes_close_to(self, corner: Point) -> Bool {
+  claim result == (@disc(corner).changes_sign(@span) and @disc(corner).limit >= 0)
+
+  proof discs.passes_forward(Segment.of(@path, 1), @margin, Spot.of(corner, 1), @span)
   Edge { from, to } = @path
   first = -dot(from, to, corner)
   last = dot(to, from, corner)
+  prove first == @disc(corner).first and last == @disc(corner).last
+  prove @span.start.mix(first, last) == @disc(corner).at(@span.start.instant())
+  prove @span.end.mix(first, last) == @disc(corner).at(@span.end.instant())
+  prove if from != to {
+    @disc(corner).limit
+      == @margin * @margin * dot(from, to, to) - turn(from, to, corner) * turn(from, to, corner)
+  }
+
   @span.start.mix(first, last) < 0 < @span.end.mix(first, last)
     and compare_to_line(@path, turn(from, to, corner), @margin) <= 0
 }
@@ -133,4 +157,8 @@ fn Stretch.passes_close_to(self, corner: Point) -> Bool {
 // Whether the stretch and the edge cross, and not at an end of either.
 fn Stretch.crosses(self, edge: Edge) -> Bool {
   @path.separates(edge) and @side(edge, @span.start).sign() * @side(edge, @span.end).sign() < 0
+}
+
+spec fn Stretch.disc(self, corner: Point) -> Gauge {
+  discs.disc(Segment.of(@path, 1), @margin, Spot.of(corner, 1))
 }

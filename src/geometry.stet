@@ -38,6 +38,7 @@ pub fn dot(origin: Point, a: Point, b: Point) -> i128 {
 // Returns -1, 0 or 1, as the vector (x, y) is shorter than the length, as long, or longer.
 pub fn compare_length(x: i128, y: i128, length: i128) -> Int {
   require length >= 0
+  claim result == segments.sign(x * x + y * y - length * length)
 
   if x.abs() > length or y.abs() > length { return 1 }
   if x.abs() < length - y.abs() { return -1 }
@@ -46,6 +47,8 @@ pub fn compare_length(x: i128, y: i128, length: i128) -> Int {
 }
 
 fn big_square(n: i128) -> Integer {
+  claim result.value() == n * n
+
   wide = Integer.from_i128(n)
   wide.mul(wide)
 }
