@@ -7,6 +7,7 @@ import ./plane { Segment, Spot }
 import ./proofs/discs
 import ./proofs/gauges { Gauge }
 import ./proofs/segments { sign }
+import ./proofs/strips
 import ./spans { Mark, Span, TimeLimit }
 
 // An area, with what every flight needs to know of its outline.
@@ -64,6 +65,8 @@ fn Stretch.crossing(self, edge: Edge, north: Coordinate) -> Int {
 
 // Like `turn`, for the position at a mark. It's multiplied by the mark's scale.
 fn Stretch.side(self, edge: Edge, mark: Mark) -> i128 {
+  claim result == @strip(edge).at(mark.instant())
+
   mark.mix(turn(edge.from, edge.to, @path.from), turn(edge.from, edge.to, @path.to))
 }
 
@@ -92,6 +95,8 @@ fn Stretch.enters_disc(self, corner: Point) -> Bool {
 
 // This may miss a drone that's in the strip and that also enters one of the edge's discs.
 fn Stretch.enters_strip(self, edge: Edge) -> Bool {
+  claim result == strips.enters(Segment.of(@path, 1), @margin, Segment.of(edge, 1), @span)
+
   @crosses(edge)
     or @compare_to_strip(edge, @span.start) <= 0
     or @counts_at_end(@compare_to_strip(edge, @span.end))
@@ -118,11 +123,21 @@ fn Stretch.compare_to_disc(self, corner: Point, mark: Mark) -> Int {
 
 // The same for the distance square on to the edge. It's 1 unless that falls between its ends.
 fn Stretch.compare_to_strip(self, edge: Edge, mark: Mark) -> Int {
+  claim result
+    == if strips.is_beside(Segment.of(@path, 1), Segment.of(edge, 1), mark.instant()) {
+      @strip(edge).level(mark.instant())
+    } else {
+      1
+    }
+
   Edge { from, to } = edge
   is_beside = mark.mix(dot(from, to, @path.from), dot(from, to, @path.to)) > 0
     and mark.mix(dot(to, from, @path.from), dot(to, from, @path.to)) > 0
   if not is_beside { return 1 }
-  compare_to_line(edge, @side(edge, mark), i128(@margin) * mark.scale())
+  side = @side(edge, mark)
+  limit = i128(@margin) * mark.scale()
+  prove side * side - limit * limit * dot(from, to, to) == @strip(edge).excess(mark.instant())
+  compare_to_line(edge, side, limit)
 }
 
 // Compares the distance from a line with the limit. `side` is that distance times the line's
@@ -156,9 +171,17 @@ fn Stretch.passes_close_to(self, corner: Point) -> Bool {
 
 // Whether the stretch and the edge cross, and not at an end of either.
 fn Stretch.crosses(self, edge: Edge) -> Bool {
+  claim result
+    == (segments.separates(Segment.of(@path, 1), Segment.of(edge, 1))
+      and @strip(edge).changes_sign(@span))
+
   @path.separates(edge) and @side(edge, @span.start).sign() * @side(edge, @span.end).sign() < 0
 }
 
 spec fn Stretch.disc(self, corner: Point) -> Gauge {
   discs.disc(Segment.of(@path, 1), @margin, Spot.of(corner, 1))
+}
+
+spec fn Stretch.strip(self, edge: Edge) -> Gauge {
+  strips.strip(Segment.of(@path, 1), @margin, Segment.of(edge, 1))
 }

@@ -60,3 +60,15 @@ pub proof fn signs_along(first: Int, last: Int, a: Instant, b: Instant, c: Insta
     in_order(a, c, zero_of(first, last))
   }
 }
+
+pub proof fn zero_is_between(first: Int, last: Int, a: Instant, b: Instant) {
+  require a.mix(first, last) > 0, b.mix(first, last) <= 0
+  claim has_zero(first, last)
+
+  spec zero = zero_of(first, last)
+  claim zero.mix(first, last) == 0
+  claim (lead(zero, a) > 0 and lead(b, zero) >= 0) or (lead(a, zero) > 0 and lead(zero, b) >= 0)
+
+  sign_at(first, last, a)
+  sign_at(first, last, b)
+}
