@@ -6,6 +6,7 @@ import ./geometry { Bounds, Coordinate, Distance, Edge, Point, compare_length, d
 import ./plane { Segment, Spot }
 import ./proofs/discs
 import ./proofs/gauges { Gauge }
+import ./proofs/margins
 import ./proofs/segments { sign }
 import ./proofs/strips
 import ./spans { Mark, Span, TimeLimit }
@@ -81,6 +82,9 @@ fn Stretch.is_wide_of(self, edge: Edge) -> Bool {
 
 // What's within the margin of an edge is a disc at each end, and a strip between them.
 fn Stretch.nears(self, edge: Edge) -> Bool {
+  claim result == margins.nears(@path, @margin, edge, @span)
+
+  proof margins.nears_by_parts(@path, @margin, edge, @span)
   @enters_strip(edge) or @enters_disc(edge.from) or @enters_disc(edge.to)
 }
 

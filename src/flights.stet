@@ -1,6 +1,7 @@
 // A drone's planned flight.
 import ./airspace { Heights, Minute, Name, minutes_per_day }
 import ./geometry { Coordinate, Distance, Edge, Point }
+import ./plane { Place, Spot }
 
 pub const max_seconds = 60 * minutes_per_day
 
@@ -33,6 +34,11 @@ pub spec fn Instant.scale(self) -> Int { @behind + @ahead }
 
 // The value, times the instant's scale, of what changes steadily from `first` to `last`.
 pub spec fn Instant.mix(self, first: Int, last: Int) -> Int { first * @ahead + last * @behind }
+
+pub spec fn Instant.place(self, path: Edge) -> Place {
+  spot = Spot { x: @mix(path.from.x, path.to.x), y: @mix(path.from.y, path.to.y) }
+  Place { spot, scale: @scale() }
+}
 
 pub spec fn Leg.is_level_with(self, heights: Heights, instant: Instant) -> Bool {
   heights.floor * instant.scale()

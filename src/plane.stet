@@ -164,3 +164,23 @@ pub spec fn share_ground(route: [Point], width: Int, outline: [Point]) -> Bool {
       and any i in 0..route.size - 1 { is_in_band(leg_of(route, i), width, place) }
   }
 }
+
+// Whether the places are at most this far apart.
+pub spec fn are_within(distance: Int, a: Place, b: Place) -> Bool {
+  is_near(
+    Spot { x: a.spot.x * b.scale, y: a.spot.y * b.scale },
+    Spot { x: b.spot.x * a.scale, y: b.spot.y * a.scale },
+    2 * distance * a.scale * b.scale,
+  )
+}
+
+pub spec fn is_near_edge(edge: Edge, distance: Int, place: Place) -> Bool {
+  opaque
+
+  any other: Place { is_on(edge, other) and are_within(distance, other, place) }
+}
+
+// Whether the place is within the outline, or at most this far from it.
+pub spec fn is_near_outline(outline: [Point], distance: Int, place: Place) -> Bool {
+  is_within(outline, place) or any edge in edges_of(outline) { is_near_edge(edge, distance, place) }
+}

@@ -37,7 +37,7 @@ pub spec fn band_meets(a: Segment, width: Int, b: Segment) -> Bool {
 }
 
 // Returns a spot of the segment that's near enough, and how much the map is magnified for it.
-spec fn nearest(segment: Segment, width: Int, spot: Spot) -> Place {
+pub spec fn nearest(segment: Segment, width: Int, spot: Spot) -> Place {
   opaque
 
   require band_has(segment, width, spot)
@@ -106,7 +106,7 @@ proof fn foot_is_nearest(segment: Segment, width: Int, on: Spot, spot: Spot) {
   prove across * across + along * along == square_distance(on, spot) * length
 }
 
-proof fn band_has_if_near(segment: Segment, width: Int, on: Spot, spot: Spot) {
+pub proof fn band_has_if_near(segment: Segment, width: Int, on: Spot, spot: Spot) {
   require segment.has(on), is_near(on, spot, width)
   claim band_has(segment, width, spot)
 
@@ -125,7 +125,7 @@ pub proof fn magnifying_keeps_nearness(a: Spot, b: Spot, width: Int, factor: Int
   claim is_near(times(a, factor), times(b, factor), width * factor) == is_near(a, b, width)
 }
 
-proof fn magnifying_keeps_band(segment: Segment, width: Int, spot: Spot, factor: Int) {
+pub proof fn magnifying_keeps_band(segment: Segment, width: Int, spot: Spot, factor: Int) {
   require factor > 0
   claim band_has(magnified(segment, factor), width * factor, times(spot, factor))
     == band_has(segment, width, spot)
