@@ -1,29 +1,41 @@
 // Whether a drone is ever over an area or within its margin of it, and within its heights, during
 // part of a leg. Hours play no part here. Nothing is sampled or rounded.
 import ./airspace { Area }
-import ./flights { Leg }
+import ./flights { Instant, Leg }
 import ./geometry { Bounds, Coordinate, Distance, Edge, Point, compare_length, dot, turn }
 import ./plane { Segment, Spot }
 import ./proofs/discs
 import ./proofs/gauges { Gauge }
 import ./proofs/margins
 import ./proofs/segments { sign }
+import ./proofs/shortcuts
 import ./proofs/strips
 import ./spans { Mark, Span, TimeLimit }
 
 // An area, with what every flight needs to know of its outline.
 pub type Obstacle { pub readonly area: Area, bounds: Bounds, edges: List<Edge> }
+  claim every corner in @area.outline { @bounds.has(corner) }
+  claim @edges == plane.edges_of(@area.outline)
 
 // The part of a leg's path that's flown during a span.
 type Stretch { path: Edge, span: Span, margin: Distance }
   claim @span.has_start()
 
 pub fn Obstacle.of(area: Area) -> Obstacle {
+  claim result.area == area
+
   Obstacle { area, bounds: Bounds.around(area.outline), edges: geometry.edges(area.outline) }
 }
 
 // A quick test, which rules out most legs.
 pub fn Obstacle.may_expose(self, leg: Leg, margin: Distance) -> Bool {
+  claim every instant: Instant { result or not leg.is_exposed(@area, margin, instant) } by {
+    shortcuts.near_outline_is_in_box(@bounds, @area.outline, margin, instant.place(leg.path()))
+    if leg.is_exposed(@area, margin, instant) {
+      shortcuts.boxes_meet(@bounds, margin, leg.path(), spans.whole_leg, leg.path(), instant)
+    }
+  }
+
   @bounds.meets(leg.path().bounds().widened(margin))
 }
 
@@ -51,6 +63,8 @@ pub fn Obstacle.exposes(
 
 // Returns the position at the mark, rounded down to the millimetre.
 fn rounded_down(path: Edge, mark: Mark) -> Point {
+  claim shortcuts.rounds_to(mark.instant().place(path), result)
+
   Point {
     x: Coordinate(mark.mix(path.from.x, path.to.x).floor_div(mark.scale())),
     y: Coordinate(mark.mix(path.from.y, path.to.y).floor_div(mark.scale())),
@@ -73,6 +87,8 @@ fn Stretch.side(self, edge: Edge, mark: Mark) -> i128 {
 
 // A quick test for an edge that's all on one side of the path's line, and well beyond the margin.
 fn Stretch.is_wide_of(self, edge: Edge) -> Bool {
+  claim result == shortcuts.is_wide(@path, @margin, edge)
+
   Edge { from, to } = @path
   limit = i128(@margin) * ((to.x - from.x).abs() + (to.y - from.y).abs())
   first = turn(from, to, edge.from)

@@ -1,7 +1,7 @@
 // A drone's planned flight.
-import ./airspace { Heights, Minute, Name, minutes_per_day }
+import ./airspace { Area, Heights, Minute, Name, minutes_per_day }
 import ./geometry { Coordinate, Distance, Edge, Point }
-import ./plane { Place, Spot }
+import ./plane { Place, Spot, is_near_outline }
 
 pub const max_seconds = 60 * minutes_per_day
 
@@ -49,4 +49,10 @@ pub spec fn Leg.is_level_with(self, heights: Heights, instant: Instant) -> Bool 
 // Whether the instant is `from` seconds after departure or later, and before `until`.
 pub spec fn Leg.is_timed(self, from: Int, until: Int, instant: Instant) -> Bool {
   from * instant.scale() <= instant.mix(@from.time, @to.time) < until * instant.scale()
+}
+
+// Whether the area would block the drone at this instant, if it were active.
+pub spec fn Leg.is_exposed(self, area: Area, margin: Int, instant: Instant) -> Bool {
+  @is_level_with(area.heights, instant)
+    and is_near_outline(area.outline, margin, instant.place(@path()))
 }

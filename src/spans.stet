@@ -17,7 +17,7 @@ pub data Mark { behind: Weight, ahead: Weight } where behind + ahead > 0
 // A span includes its start. If it doesn't include its end, it has all that comes just before.
 pub data Span { start: Mark, end: Mark, has_end: Bool }
 
-const whole_leg = Span {
+pub const whole_leg = Span {
   start: Mark { behind: 0, ahead: 1 },
   end: Mark { behind: 1, ahead: 0 },
   has_end: true,

@@ -246,7 +246,7 @@ proof fn passes_an_end(a: Segment, width: Int, b: Segment, link: Segment, end: S
   }
 }
 
-proof fn weighted_size(u: Int, a: Int, v: Int, b: Int, limit: Int) {
+pub proof fn weighted_size(u: Int, a: Int, v: Int, b: Int, limit: Int) {
   require size_of(a) <= limit, size_of(b) <= limit
   claim size_of(u * a + v * b) <= limit * (size_of(u) + size_of(v))
 }

@@ -1,0 +1,262 @@
+// The quick tests only pass over edges and areas that the drone keeps away from.
+import /src/flights { Instant }
+import /src/geometry { Bounds, Distance, Edge, Point }
+import /src/plane {
+  Place, Segment, Spot, are_within, edges_of, is_between, is_near_edge, is_near_outline, is_on,
+  winding,
+}
+import /src/spans { Span }
+import ./instants { signs_along }
+import ./segments { keeps_order, size_of }
+import ./windings { crossing_from_aside, rise, rises_add_up }
+import ./bands
+
+pub spec fn is_in_range(low: Int, value: Int, high: Int, scale: Int) -> Bool {
+  low * scale <= value <= high * scale
+}
+
+// Whether the place is in the box, once that's widened by the margin.
+pub spec fn is_in_box(box: Bounds, margin: Int, place: Place) -> Bool {
+  is_in_range(box.west - margin, place.spot.x, box.east + margin, place.scale)
+    and is_in_range(box.south - margin, place.spot.y, box.north + margin, place.scale)
+}
+
+proof fn within_on_each_axis(margin: Int, a: Place, b: Place) {
+  require margin >= 0, are_within(margin, a, b)
+  claim size_of(b.spot.x * a.scale - a.spot.x * b.scale) <= margin * a.scale * b.scale
+  claim size_of(b.spot.y * a.scale - a.spot.y * b.scale) <= margin * a.scale * b.scale
+
+  within_on_both(
+    b.spot.x * a.scale - a.spot.x * b.scale,
+    b.spot.y * a.scale - a.spot.y * b.scale,
+    margin * a.scale * b.scale,
+  )
+}
+
+proof fn within_on_both(x: Int, y: Int, length: Int) {
+  require length >= 0, x * x + y * y <= length * length
+  claim size_of(x) <= length and size_of(y) <= length
+}
+
+proof fn near_range(low: Int, high: Int, margin: Int, a: Int, a_scale: Int, b: Int, b_scale: Int) {
+  require a_scale > 0, b_scale > 0, is_in_range(low, a, high, a_scale)
+  require size_of(b * a_scale - a * b_scale) <= margin * a_scale * b_scale
+  claim is_in_range(low - margin, b, high + margin, b_scale)
+
+  keeps_order(low * a_scale, a, b_scale)
+  keeps_order(a, high * a_scale, b_scale)
+  keeps_order((low - margin) * b_scale, b, a_scale)
+  keeps_order(b, (high + margin) * b_scale, a_scale)
+}
+
+proof fn box_has_edge(box: Bounds, edge: Edge, place: Place) {
+  require box.has(edge.from), box.has(edge.to), is_on(edge, place)
+  claim is_in_box(box, 0, place)
+}
+
+pub proof fn near_edge_is_in_box(box: Bounds, edge: Edge, margin: Int, place: Place) {
+  require margin >= 0, box.has(edge.from), box.has(edge.to)
+  claim if is_near_edge(edge, margin, place) { is_in_box(box, margin, place) }
+
+  prove every on: Place {
+    if is_on(edge, on) and are_within(margin, on, place) { is_in_box(box, margin, place) }
+  } by {
+    box_has_edge(box, edge, on)
+    within_on_each_axis(margin, on, place)
+    near_range(box.west, box.east, margin, on.spot.x, on.scale, place.spot.x, place.scale)
+    near_range(box.south, box.north, margin, on.spot.y, on.scale, place.spot.y, place.scale)
+  }
+}
+
+proof fn box_has_corner(box: Bounds, corner: Point, scale: Int) {
+  require box.has(corner), scale > 0
+  claim is_in_box(box, 0, Place { spot: Spot.of(corner, scale), scale })
+}
+
+proof fn no_winding_outside(box: Bounds, outline: [Point], place: Place) {
+  require outline.size > 0,
+    every corner in outline { box.has(corner) },
+    not is_in_box(box, 0, place)
+  claim winding(edges_of(outline), place) == 0
+
+  Place { spot, scale } = place
+  is_west = spot.x < box.west * scale
+  prove every edge in edges_of(outline) {
+    Segment.of(edge, scale).crossing(spot)
+      == if is_west { rise(Segment.of(edge, scale), spot) } else { 0 }
+  } by {
+    box_has_corner(box, edge.from, scale)
+    box_has_corner(box, edge.to, scale)
+    crossing_from_aside(Segment.of(edge, scale), spot)
+  }
+
+  if is_west { rises_add_up(edges_of(outline), place) }
+}
+
+pub proof fn near_outline_is_in_box(box: Bounds, outline: [Point], margin: Int, place: Place) {
+  require margin >= 0, outline.size > 0, every corner in outline { box.has(corner) }
+  claim if is_near_outline(outline, margin, place) { is_in_box(box, margin, place) }
+
+  if not is_in_box(box, margin, place) {
+    prove not is_in_box(box, 0, place)
+    no_winding_outside(box, outline, place)
+    prove every edge in edges_of(outline) {
+      not is_on(edge, place) and not is_near_edge(edge, margin, place)
+    } by {
+      near_edge_is_in_box(box, edge, margin, place)
+      if is_on(edge, place) { box_has_edge(box, edge, place) }
+    }
+  }
+}
+
+// Whether the point is the place, rounded down to the millimetre.
+pub spec fn rounds_to(place: Place, point: Point) -> Bool {
+  point.x * place.scale <= place.spot.x < (point.x + 1) * place.scale
+    and point.y * place.scale <= place.spot.y < (point.y + 1) * place.scale
+}
+
+// A steadily changing coordinate stays between its values at the span's ends.
+proof fn reaches_range(
+  first: Int,
+  last: Int,
+  span: Span,
+  start: Int,
+  end: Int,
+  instant: Instant,
+  low: Int,
+  high: Int,
+) {
+  spec (a, b) = (span.start.instant(), span.end.instant())
+
+  require span.has(instant), is_in_range(low, instant.mix(first, last), high, instant.scale())
+  require start * a.scale() <= a.mix(first, last) < (start + 1) * a.scale()
+  require end * b.scale() <= b.mix(first, last) < (end + 1) * b.scale()
+
+  claim low <= max(start, end) and min(start, end) <= high
+
+  signs_along(first - low, last - low, a, instant, b)
+  signs_along(high - first, high - last, a, instant, b)
+  prove instant.mix(first - low, last - low) >= 0 and instant.mix(high - first, high - last) >= 0
+  prove a.mix(first - low, last - low) >= 0 or b.mix(first - low, last - low) >= 0
+  prove a.mix(high - first, high - last) >= 0 or b.mix(high - first, high - last) >= 0
+  keeps_order(low, start + 1, a.scale())
+  keeps_order(low, end + 1, b.scale())
+  keeps_order(high, start, a.scale())
+  keeps_order(high, end, b.scale())
+}
+
+// `ends` has the span's ends, rounded down.
+pub proof fn boxes_meet(
+  box: Bounds,
+  margin: Distance,
+  path: Edge,
+  span: Span,
+  ends: Edge,
+  instant: Instant,
+) {
+  require rounds_to(span.start.instant().place(path), ends.from),
+    rounds_to(span.end.instant().place(path), ends.to)
+  require span.has(instant), is_in_box(box, margin, instant.place(path))
+  claim box.meets(ends.bounds().widened(margin))
+
+  reaches_range(
+    path.from.x,
+    path.to.x,
+    span,
+    ends.from.x,
+    ends.to.x,
+    instant,
+    box.west - margin,
+    box.east + margin,
+  )
+  reaches_range(
+    path.from.y,
+    path.to.y,
+    span,
+    ends.from.y,
+    ends.to.y,
+    instant,
+    box.south - margin,
+    box.north + margin,
+  )
+}
+
+// No corner within the margin of the path is further to its side than this.
+pub spec fn side_limit(path: Edge, margin: Int) -> Int {
+  margin * (size_of(path.to.x - path.from.x) + size_of(path.to.y - path.from.y))
+}
+
+pub spec fn is_wide(path: Edge, margin: Int, edge: Edge) -> Bool {
+  first = Segment.of(path, 1).side(Spot.of(edge.from, 1))
+  last = Segment.of(path, 1).side(Spot.of(edge.to, 1))
+  min(first, last) > side_limit(path, margin) or max(first, last) < -side_limit(path, margin)
+}
+
+// Like `side`, and multiplied by the place's scale.
+spec fn lean(path: Edge, place: Place) -> Int {
+  (path.to.x - path.from.x) * (place.spot.y - path.from.y * place.scale)
+    - (path.to.y - path.from.y) * (place.spot.x - path.from.x * place.scale)
+}
+
+proof fn near_path_leans_little(path: Edge, margin: Int, on: Place, instant: Instant) {
+  require margin >= 0, are_within(margin, on, instant.place(path))
+  claim size_of(lean(path, on)) <= side_limit(path, margin) * on.scale
+
+  Place { spot, scale } = instant.place(path)
+  within_on_each_axis(margin, on, instant.place(path))
+  (east, north) = (path.to.x - path.from.x, path.to.y - path.from.y)
+  x = spot.x * on.scale - on.spot.x * scale
+  y = spot.y * on.scale - on.spot.y * scale
+  prove lean(path, on) * scale == north * x + east * -y
+  bands.weighted_size(north, x, east, -y, margin * on.scale * scale)
+  prove size_of(lean(path, on) * scale) <= side_limit(path, margin) * on.scale * scale
+  keeps_order(lean(path, on), side_limit(path, margin) * on.scale, scale)
+  keeps_order(-lean(path, on), side_limit(path, margin) * on.scale, scale)
+}
+
+proof fn leans_between_ends(path: Edge, edge: Edge, on: Place) {
+  require is_on(edge, on)
+
+  spec first = Segment.of(path, 1).side(Spot.of(edge.from, 1))
+  spec last = Segment.of(path, 1).side(Spot.of(edge.to, 1))
+  claim is_between(first * on.scale, lean(path, on), last * on.scale)
+
+  line = Segment.of(path, on.scale)
+  segment = Segment.of(edge, on.scale)
+  segments.side_is_between(segment, on.spot, line)
+  prove line.side(on.spot) == lean(path, on) * on.scale
+  prove line.side(segment.from) == first * on.scale * on.scale
+  prove line.side(segment.to) == last * on.scale * on.scale
+  keeps_order(first * on.scale, lean(path, on), on.scale)
+  keeps_order(last * on.scale, lean(path, on), on.scale)
+}
+
+pub proof fn wide_is_not_near(path: Edge, margin: Int, edge: Edge, instant: Instant) {
+  require margin >= 0, is_wide(path, margin, edge)
+  claim not is_near_edge(edge, margin, instant.place(path))
+
+  prove every on: Place {
+    not (is_on(edge, on) and are_within(margin, on, instant.place(path)))
+  } by {
+    if is_on(edge, on) and are_within(margin, on, instant.place(path)) {
+      near_path_leans_little(path, margin, on, instant)
+      leans_between_ends(path, edge, on)
+      outside_limit(
+        Segment.of(path, 1).side(Spot.of(edge.from, 1)),
+        side_limit(path, margin),
+        on.scale,
+      )
+      outside_limit(
+        Segment.of(path, 1).side(Spot.of(edge.to, 1)),
+        side_limit(path, margin),
+        on.scale,
+      )
+    }
+  }
+}
+
+proof fn outside_limit(side: Int, limit: Int, scale: Int) {
+  require scale > 0
+  claim if side > limit { side * scale > limit * scale }
+  claim if side < -limit { side * scale < -(limit * scale) }
+}
