@@ -5,6 +5,7 @@ import ./flights { Instant, Leg }
 import ./geometry { Bounds, Coordinate, Distance, Edge, Point, compare_length, dot, turn }
 import ./plane { Segment, Spot }
 import ./proofs/discs
+import ./proofs/entering
 import ./proofs/gauges { Gauge }
 import ./proofs/margins
 import ./proofs/segments { sign }
@@ -47,16 +48,34 @@ pub fn Obstacle.exposes(
   from: TimeLimit,
   until: TimeLimit,
 ) -> Bool {
+  claim result == any instant: Instant {
+    leg.is_timed(from, until, instant) and leg.is_exposed(@area, margin, instant)
+  }
+
   span = Span.of(leg, @area.heights, from, until) else return false
-  stretch = Stretch { path: leg.path(), span, margin }
-  start = rounded_down(stretch.path, span.start)
-  surroundings =
-    Edge { from: start, to: rounded_down(stretch.path, span.end) }.bounds().widened(margin)
+  @is_neared_by(Stretch { path: leg.path(), span, margin })
+}
+
+fn Obstacle.is_neared_by(self, stretch: Stretch) -> Bool {
+  claim result == entering.nears_outline(stretch.path, stretch.margin, @area.outline, stretch.span)
+
+  Stretch { path, span, margin } = stretch
+  ends = Edge { from: rounded_down(path, span.start), to: rounded_down(path, span.end) }
+  surroundings = ends.bounds().widened(margin)
+  proof shortcuts.outline_is_in_surroundings(@bounds, @area.outline, margin, path, span, ends)
   if not @bounds.meets(surroundings) { return false }
 
   // A drone that keeps away from the edges is inside all the time, or not at all.
-  if @edges.sum(edge => stretch.crossing(edge, start.y)) != 0 { return true }
-  @edges.any(edge => {
+  proof entering.starts_inside_or_nears_an_edge(path, margin, @area.outline, span)
+  prove every edge in @edges {
+    if margins.nears(path, margin, edge, span) {
+      edge.bounds().meets(surroundings) and not shortcuts.is_wide(path, margin, edge)
+    }
+  } by {
+    shortcuts.edge_is_not_passed_over(edge, margin, path, span, ends)
+  }
+
+  stretch.winding(@edges, ends.from) != 0 or @edges.any(edge => {
     edge.bounds().meets(surroundings) and not stretch.is_wide_of(edge) and stretch.nears(edge)
   })
 }
@@ -71,10 +90,26 @@ fn rounded_down(path: Edge, mark: Mark) -> Point {
   }
 }
 
-// Like `Edge.crossing`, for the stretch's start, whose northing rounds down to `north`.
-fn Stretch.crossing(self, edge: Edge, north: Coordinate) -> Int {
-  if edge.from.y <= north < edge.to.y and @side(edge, @span.start) > 0 { return 1 }
-  if edge.to.y <= north < edge.from.y and @side(edge, @span.start) < 0 { return -1 }
+// Returns how often the edges wind around the stretch's start, which rounds down to `start`.
+fn Stretch.winding(self, edges: [Edge], start: Point) -> Int {
+  proved require shortcuts.rounds_to(@span.start.instant().place(@path), start)
+  claim result == plane.winding(edges, @span.start.instant().place(@path))
+
+  edges.sum(edge => @crossing(edge, start))
+}
+
+fn Stretch.crossing(self, edge: Edge, start: Point) -> Int {
+  spec place = @span.start.instant().place(@path)
+  claim if shortcuts.rounds_to(place, start) {
+    result == Segment.of(edge, place.scale).crossing(place.spot)
+  }
+
+  proof if shortcuts.rounds_to(place, start) {
+    entering.crossing_when_rounded(@path, edge, @span.start.instant(), start)
+  }
+
+  if edge.from.y <= start.y < edge.to.y and @side(edge, @span.start) > 0 { return 1 }
+  if edge.to.y <= start.y < edge.from.y and @side(edge, @span.start) < 0 { return -1 }
   0
 }
 

@@ -6,7 +6,9 @@ import /src/plane {
   winding,
 }
 import /src/spans { Span }
+import ./entering { nears_outline }
 import ./instants { signs_along }
+import ./margins { nears }
 import ./segments { keeps_order, size_of }
 import ./windings { crossing_from_aside, rise, rises_add_up }
 import ./bands
@@ -54,7 +56,7 @@ proof fn box_has_edge(box: Bounds, edge: Edge, place: Place) {
   claim is_in_box(box, 0, place)
 }
 
-pub proof fn near_edge_is_in_box(box: Bounds, edge: Edge, margin: Int, place: Place) {
+proof fn near_edge_is_in_box(box: Bounds, edge: Edge, margin: Int, place: Place) {
   require margin >= 0, box.has(edge.from), box.has(edge.to)
   claim if is_near_edge(edge, margin, place) { is_in_box(box, margin, place) }
 
@@ -231,7 +233,7 @@ proof fn leans_between_ends(path: Edge, edge: Edge, on: Place) {
   keeps_order(last * on.scale, lean(path, on), on.scale)
 }
 
-pub proof fn wide_is_not_near(path: Edge, margin: Int, edge: Edge, instant: Instant) {
+proof fn wide_is_not_near(path: Edge, margin: Int, edge: Edge, instant: Instant) {
   require margin >= 0, is_wide(path, margin, edge)
   claim not is_near_edge(edge, margin, instant.place(path))
 
@@ -259,4 +261,50 @@ proof fn outside_limit(side: Int, limit: Int, scale: Int) {
   require scale > 0
   claim if side > limit { side * scale > limit * scale }
   claim if side < -limit { side * scale < -(limit * scale) }
+}
+
+pub proof fn outline_is_in_surroundings(
+  box: Bounds,
+  outline: [Point],
+  margin: Distance,
+  path: Edge,
+  span: Span,
+  ends: Edge,
+) {
+  require outline.size > 0, every corner in outline { box.has(corner) }
+  require rounds_to(span.start.instant().place(path), ends.from),
+    rounds_to(span.end.instant().place(path), ends.to)
+  claim if nears_outline(path, margin, outline, span) { box.meets(ends.bounds().widened(margin)) }
+
+  prove every instant: Instant {
+    if span.has(instant) and is_near_outline(outline, margin, instant.place(path)) {
+      box.meets(ends.bounds().widened(margin))
+    }
+  } by {
+    near_outline_is_in_box(box, outline, margin, instant.place(path))
+    boxes_meet(box, margin, path, span, ends, instant)
+  }
+}
+
+pub proof fn edge_is_not_passed_over(
+  edge: Edge,
+  margin: Distance,
+  path: Edge,
+  span: Span,
+  ends: Edge,
+) {
+  require rounds_to(span.start.instant().place(path), ends.from),
+    rounds_to(span.end.instant().place(path), ends.to)
+
+  spec is_tried =
+    edge.bounds().meets(ends.bounds().widened(margin)) and not is_wide(path, margin, edge)
+  claim if nears(path, margin, edge, span) { is_tried }
+
+  prove every instant: Instant {
+    if span.has(instant) and is_near_edge(edge, margin, instant.place(path)) { is_tried }
+  } by {
+    near_edge_is_in_box(edge.bounds(), edge, margin, instant.place(path))
+    boxes_meet(edge.bounds(), margin, path, span, ends, instant)
+    if is_wide(path, margin, edge) { wide_is_not_near(path, margin, edge, instant) }
+  }
 }
