@@ -78,7 +78,10 @@ pub fn share_a_minute(a: [Window], b: [Window]) -> Bool {
 // Whether the window has any minute from `first` to `last`. They may count on into later days.
 pub fn Window.has_any(self, first: Size, last: Size) -> Bool {
   require first <= last
+  claim result == any minute in first..=last { is_during([self], minute % minutes_per_day) }
 
+  spec opening = first + (@from - first).floor_mod(minutes_per_day)
+  prove is_during([self], opening % minutes_per_day)
   @has(first % minutes_per_day) or (@from - first).floor_mod(minutes_per_day) <= last - first
 }
 

@@ -8,6 +8,7 @@ import ./proofs/discs
 import ./proofs/entering
 import ./proofs/gauges { Gauge }
 import ./proofs/margins
+import ./proofs/seconds
 import ./proofs/segments { sign }
 import ./proofs/shortcuts
 import ./proofs/strips
@@ -28,9 +29,14 @@ pub fn Obstacle.of(area: Area) -> Obstacle {
   Obstacle { area, bounds: Bounds.around(area.outline), edges: geometry.edges(area.outline) }
 }
 
+pub spec fn areas_of(obstacles: [Obstacle]) -> [Area] { obstacles.map(obstacle => obstacle.area) }
+
 // A quick test, which rules out most legs.
 pub fn Obstacle.may_expose(self, leg: Leg, margin: Distance) -> Bool {
-  claim every instant: Instant { result or not leg.is_exposed(@area, margin, instant) } by {
+  claim every second: Int { result or not leg.is_exposed_in(@area, margin, second) }
+
+  spec is_near = @bounds.meets(leg.path().bounds().widened(margin))
+  prove every instant: Instant { is_near or not leg.is_exposed(@area, margin, instant) } by {
     shortcuts.near_outline_is_in_box(@bounds, @area.outline, margin, instant.place(leg.path()))
     if leg.is_exposed(@area, margin, instant) {
       shortcuts.boxes_meet(@bounds, margin, leg.path(), spans.whole_leg, leg.path(), instant)
@@ -48,10 +54,9 @@ pub fn Obstacle.exposes(
   from: TimeLimit,
   until: TimeLimit,
 ) -> Bool {
-  claim result == any instant: Instant {
-    leg.is_timed(from, until, instant) and leg.is_exposed(@area, margin, instant)
-  }
+  claim result == any second in from..until { leg.is_exposed_in(@area, margin, second) }
 
+  proof seconds.exposed_in_some_second(leg, @area, margin, from, until)
   span = Span.of(leg, @area.heights, from, until) else return false
   @is_neared_by(Stretch { path: leg.path(), span, margin })
 }

@@ -1,5 +1,5 @@
 // A drone's planned flight.
-import ./airspace { Area, Heights, Minute, Name, minutes_per_day }
+import ./airspace { Area, Heights, Minute, Name, is_during, minutes_per_day }
 import ./geometry { Coordinate, Distance, Edge, Point }
 import ./plane { Place, Spot, is_near_outline }
 
@@ -20,6 +20,9 @@ pub data Flight { name: Name, depart: Minute, margin: Distance, waypoints: Waypo
 pub data Leg { from: Waypoint, to: Waypoint } where from.time < to.time
 
 pub fn Flight.legs(self) -> List<Leg> {
+  claim result.size == @waypoints.size - 1
+  claim every i, leg in result { leg == @leg(i) }
+
   List.filled_by(@waypoints.size - 1, i => Leg { from: @waypoints[i], to: @waypoints[i + 1] })
 }
 
@@ -55,4 +58,44 @@ pub spec fn Leg.is_timed(self, from: Int, until: Int, instant: Instant) -> Bool 
 pub spec fn Leg.is_exposed(self, area: Area, margin: Int, instant: Instant) -> Bool {
   @is_level_with(area.heights, instant)
     and is_near_outline(area.outline, margin, instant.place(@path()))
+}
+
+// The same for any instant of one second, which includes its start and not its end.
+pub spec fn Leg.is_exposed_in(self, area: Area, margin: Int, second: Int) -> Bool {
+  opaque
+
+  any instant: Instant {
+    @is_timed(second, second + 1, instant) and @is_exposed(area, margin, instant)
+  }
+}
+
+pub spec fn Leg.is_blocked_in(
+  self,
+  area: Area,
+  margin: Int,
+  depart: Minute,
+  second: Second,
+) -> Bool {
+  is_during(area.hours, (depart + second / 60) % minutes_per_day)
+    and @is_exposed_in(area, margin, second)
+}
+
+pub spec fn Flight.leg(self, i: Int) -> Leg {
+  require 0 <= i < @waypoints.size - 1
+
+  Leg { from: @waypoints[i], to: @waypoints[i + 1] }
+}
+
+pub spec fn Flight.is_blocked_in(self, area: Area, leg: Int, second: Second) -> Bool {
+  0 <= leg < @waypoints.size - 1 and @leg(leg).is_blocked_in(area, @margin, @depart, second)
+}
+
+pub spec fn Flight.is_blocked_by(self, area: Area) -> Bool {
+  any leg in 0..@waypoints.size - 1 {
+    any second in 0..=max_seconds { @is_blocked_in(area, leg, second) }
+  }
+}
+
+pub spec fn Flight.is_clear(self, areas: [Area]) -> Bool {
+  every area in areas { not @is_blocked_by(area) }
 }
