@@ -99,3 +99,8 @@ pub spec fn Flight.is_blocked_by(self, area: Area) -> Bool {
 pub spec fn Flight.is_clear(self, areas: [Area]) -> Bool {
   every area in areas { not @is_blocked_by(area) }
 }
+
+// The same flight, leaving some minutes later.
+pub spec fn Flight.delayed(self, minutes: Size) -> Flight {
+  Flight { ..self, depart: (@depart + minutes) % minutes_per_day }
+}
