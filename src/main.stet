@@ -112,6 +112,25 @@ fn query(options: Query) {
 
 // Returns whether every flight is clear.
 fn check(options: Check) -> Bool {
+  // Nothing is printed unless FILE reads as a packed file and FLIGHTS as flights, and then just the
+  // right verdicts on those flights, for all of that file's areas.
+  claim before io.write_stdout(text) {
+    any io.read(file, _) returned bytes {
+      any io.read(from, _) returned written {
+        file == options.file.path()
+          and from == options.flights.path()
+          and packed_file.decode(bytes) returns entries
+          and flight_file.parse(written) returns flights
+          and {
+            areas = entries.map(entry => entry.area)
+            verdicts = checker.check(flights, areas)
+            checker.are_right(verdicts, flights, areas)
+              and text == report.verdicts(flights, verdicts).bytes
+          }
+      }
+    }
+  }
+
   areas = read_packed(options.file).map(entry => entry.area)
   text = io.read(options.flights.path()) catch e { fail Failure.bad_input(e.unquoted()) }
   flights = flight_file.parse(text) catch e {
