@@ -15,13 +15,40 @@ data WrittenFlight is Json {
   waypoints: List<RawJson>,
 }
 
+type WrittenWaypoint = (Metres, Metres, Metres, Second)
+
 pub fn parse(text: [u8]) -> List<Flight> {
+  // No flight or waypoint is left out or changed.
+  claim if succeeds {
+    json.decode_strict<WrittenFlights>(text) returns written
+      and result.size == written.flights.size
+      and every i, flight in written.flights { flight.is_read_as(result[i]) }
+  }
+
   written = json.decode_strict<WrittenFlights>(text) catch e { fail Invalid { message: "{e}" } }
   source.require_different("flights", written.flights.map(flight => flight.name))
   written.flights.map(flight => flight.checked())
 }
 
+spec fn WrittenFlight.is_read_as(self, flight: Flight) -> Bool {
+  flight.name == @name
+    and flight.depart == @depart.minute
+    and flight.margin == @margin.units
+    and flight.waypoints.size == @waypoints.size
+    and every i, written in @waypoints { is_read_as(written, flight.waypoints[i]) }
+}
+
+spec fn is_read_as(written: RawJson, waypoint: Waypoint) -> Bool {
+  written.decode<WrittenWaypoint>() returns (east, north, height, time)
+    and waypoint.position.x == east.units
+    and waypoint.position.y == north.units
+    and waypoint.height == height.units
+    and waypoint.time == time
+}
+
 fn WrittenFlight.checked(self) -> Flight {
+  claim if succeeds { @is_read_as(result) }
+
   subject = "flight \"{@name}\""
   if @margin < 0 {
     fail Invalid { message: "{subject}: its margin is negative" }
@@ -40,7 +67,9 @@ fn WrittenFlight.checked(self) -> Flight {
 }
 
 fn read_waypoint(written: RawJson) -> Waypoint {
-  (east, north, height, time) = written.decode<(Metres, Metres, Metres, Second)>()
+  claim if succeeds { is_read_as(written, result) }
+
+  (east, north, height, time) = written.decode<WrittenWaypoint>()
   Waypoint { position: Point { x: east.units, y: north.units }, height: height.units, time }
 }
 
