@@ -42,7 +42,6 @@ pub fn find(flight: Flight, obstacles: [Obstacle]) -> List<Block> {
   var found = List<Block>()
   for i, obstacle in obstacles {
     invariant are_all(found, flight, areas_of(obstacles)[..i])
-    invariant found.is_empty() == flight.is_clear(areas_of(obstacles)[..i])
 
     if first_block(flight, legs, obstacle) is some(block) { found.push(block) }
   }

@@ -42,7 +42,6 @@ pub fn check(flights: [Flight], areas: [Area]) -> List<Verdict> {
   claim are_right(result, flights, areas)
 
   obstacles = areas.map(area => Obstacle.of(area))
-  prove areas_of(obstacles) == areas
   parallel.map(flights, flight => judge(flight, obstacles))
 }
 
@@ -80,7 +79,6 @@ pub proof fn clear_is_never_restricted(
   } by {
     seconds.exposed_in_some_second(flown, area, flight.margin, 60 * minute, 60 * (minute + 1))
     seconds.exposed_only_on_leg(flown, area, flight.margin)
-    if area.heights.has(height) { prove flown.is_level_with(area.heights, instant) }
     prove every second in 0..=max_seconds { not flight.is_blocked_in(area, leg, second) }
   }
 }

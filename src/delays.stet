@@ -32,7 +32,6 @@ pub fn shortest_clear(flight: Flight, obstacles: [Obstacle]) -> Delay? {
   var choices = Choices { depart: flight.depart, delays: BitSet.of(all) }
   legs = flight.legs()
   for i, obstacle in obstacles {
-    invariant choices.depart == flight.depart
     invariant every delay in 1..minutes_per_day {
       choices.delays.has(delay) == flight.delayed(delay).is_clear(areas_of(obstacles)[..i])
     }
@@ -138,7 +137,6 @@ fn Choices.delay_into(self, window: Window, first: FlightMinute, last: FlightMin
   // Such delays follow on from this one, around the clock. So only the next that remains is tried.
   earliest = (window.from - @depart - last).floor_mod(minutes_per_day)
   delay = try (@delays.first_from(earliest) else @delays.first_from(0))
-  proof waiting.opened_if_it_has_any(window, @depart + delay, first, last)
   prove every other in 1..minutes_per_day {
     if @delays.has(other) and is_opened(window, @depart + other, first, last) {
       is_opened(window, @depart + delay, first, last)

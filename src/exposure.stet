@@ -217,7 +217,6 @@ fn Stretch.passes_close_to(self, corner: Point) -> Bool {
   Edge { from, to } = @path
   first = -dot(from, to, corner)
   last = dot(to, from, corner)
-  prove first == @disc(corner).first and last == @disc(corner).last
   prove @span.start.mix(first, last) == @disc(corner).at(@span.start.instant())
   prove @span.end.mix(first, last) == @disc(corner).at(@span.end.instant())
   prove if from != to {

@@ -3,7 +3,7 @@ import /src/flights { Instant }
 import /src/plane { Segment, Spot, square_distance }
 import /src/spans { Span }
 import ./gauges { Gauge }
-import ./segments { dot, has_a_length, product_sign, sign }
+import ./segments { dot, has_a_length, sign }
 
 // This is positive if the drone is further than the margin from the corner.
 pub spec fn overshoot(path: Segment, margin: Int, corner: Spot, instant: Instant) -> Int {
@@ -34,7 +34,6 @@ pub proof fn level_is_overshoot(path: Segment, margin: Int, corner: Spot, instan
     length = dot(path.from, path.to, path.to)
     has_a_length(path.from, path.to)
     prove gauge.excess(instant) == length * overshoot(path, margin, corner, instant)
-    product_sign(length, overshoot(path, margin, corner, instant))
   }
 }
 
@@ -47,7 +46,5 @@ pub proof fn passes_forward(path: Segment, margin: Int, corner: Spot, span: Span
     == (gauge.at(span.start.instant()) < 0 < gauge.at(span.end.instant()))
   claim if gauge.changes_sign(span) { path.from != path.to }
 
-  prove gauge.last - gauge.first == dot(path.from, path.to, path.to)
-  has_a_length(path.from, path.to)
   gauge.follows_trend(span.start.instant(), span.end.instant())
 }

@@ -97,9 +97,6 @@ proof fn same_winding(path: Edge, margin: Int, outline: [Point], span: Span, ins
 
 proof fn on_edge_is_near(edge: Edge, margin: Int, place: Place) {
   claim if is_on(edge, place) { is_near_edge(edge, margin, place) }
-
-  same_place_is_within(margin, place, place)
-  if is_on(edge, place) { near_by(edge, margin, place, place) }
 }
 
 pub spec fn nears_outline(path: Edge, margin: Int, outline: [Point], span: Span) -> Bool {
@@ -115,9 +112,7 @@ pub proof fn starts_inside_or_nears_an_edge(path: Edge, margin: Int, outline: [P
   spec nears_an_edge = any edge in edges_of(outline) { nears(path, margin, edge, span) }
   claim nears_outline(path, margin, outline, span) == (starts_inside or nears_an_edge)
 
-  if starts_inside {
-    prove is_near_outline(outline, margin, span.start.instant().place(path))
-  } else if not nears_an_edge {
+  if not (starts_inside or nears_an_edge) {
     prove every instant: Instant {
       if span.has(instant) { not is_near_outline(outline, margin, instant.place(path)) }
     } by {
@@ -144,5 +139,4 @@ pub proof fn crossing_when_rounded(path: Edge, edge: Edge, instant: Instant, rou
   claim (large.to.y <= spot.y) == (edge.to.y <= rounded.y)
 
   prove large.side(spot) == instant.scale() * side
-  segments.product_sign(instant.scale(), side)
 }

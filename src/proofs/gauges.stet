@@ -3,7 +3,7 @@
 // ever within the limit during a span, it is at an end of the span, or where the quantity is 0.
 import /src/flights { Instant }
 import /src/spans { Span }
-import ./instants { has_zero, in_order, lead, sign_at, zero_of }
+import ./instants { has_zero, in_order, lead, zero_of }
 import ./segments { product_sign, sign, sign_of, size_of }
 
 pub spec data Gauge { first: Int, last: Int, limit: Int }
@@ -38,7 +38,6 @@ pub proof fn Gauge.follows_trend(self, early: Instant, late: Instant) {
   b = @at(late) * early.scale()
   prove b - a == (@last - @first) * lead(late, early)
   product_sign(@last - @first, lead(late, early))
-  product_sign(@at(early), late.scale())
   product_sign(@at(late), early.scale())
   @compares_squares(early, late)
 }
@@ -140,10 +139,6 @@ pub spec fn near_end(span: Span, weight: Int) -> Instant {
 pub proof fn has_near_end(span: Span, weight: Int) {
   require span.has_start(), weight >= 0
   claim span.has(near_end(span, weight))
-
-  length = lead(span.end.instant(), span.start.instant())
-  prove lead(near_end(span, weight), span.start.instant()) == weight * length
-  prove lead(span.end.instant(), near_end(span, weight)) == length
 }
 
 spec fn Gauge.cross_term(self, a: Instant, b: Instant) -> Int {

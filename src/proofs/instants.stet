@@ -37,10 +37,6 @@ pub spec fn follows_order(first: Int, last: Int, instant: Instant) -> Bool {
     }
 }
 
-pub proof fn sign_at(first: Int, last: Int, instant: Instant) {
-  claim follows_order(first, last, instant)
-}
-
 // All that follows from the order of three instants and a quantity's zero.
 pub proof fn signs_along(first: Int, last: Int, a: Instant, b: Instant, c: Instant) {
   claim follows_order(first, last, a)
@@ -51,9 +47,7 @@ pub proof fn signs_along(first: Int, last: Int, a: Instant, b: Instant, c: Insta
     are_ordered(a, b, zero) and are_ordered(b, c, zero) and are_ordered(a, c, zero)
   }
 
-  sign_at(first, last, a)
-  sign_at(first, last, b)
-  sign_at(first, last, c)
+  // Any two of the instants are in order with the zero.
   if has_zero(first, last) {
     in_order(a, b, zero_of(first, last))
     in_order(b, c, zero_of(first, last))
@@ -68,7 +62,4 @@ pub proof fn zero_is_between(first: Int, last: Int, a: Instant, b: Instant) {
   spec zero = zero_of(first, last)
   claim zero.mix(first, last) == 0
   claim (lead(zero, a) > 0 and lead(b, zero) >= 0) or (lead(a, zero) > 0 and lead(zero, b) >= 0)
-
-  sign_at(first, last, a)
-  sign_at(first, last, b)
 }

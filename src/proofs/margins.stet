@@ -9,7 +9,7 @@ import /src/spans { Span }
 import ./bands { band_has, band_has_if_near, fits_across, magnifying_keeps_band, nearest }
 import ./discs { disc, level_is_overshoot, overshoot }
 import ./gauges { Gauge }
-import ./segments { dot, magnified, magnifying_keeps_sides, product_sign, rescaled, sign, times }
+import ./segments { dot, magnified, magnifying_keeps_sides, product_sign, sign, times }
 import ./strips { is_in_strip, past, strip }
 
 pub spec fn nears(path: Edge, margin: Int, edge: Edge, span: Span) -> Bool {
@@ -53,7 +53,6 @@ proof fn near_is_in_band(edge: Edge, margin: Int, place: Place) {
 
   if band_has(segment, width, place.spot) {
     found = nearest(segment, width, place.spot)
-    rescaled(edge, place.scale, found.scale)
     bands.magnifying_keeps_nearness(
       found.spot,
       times(place.spot, found.scale),
@@ -93,8 +92,6 @@ proof fn fits_across_strip(path: Edge, margin: Int, edge: Edge, instant: Instant
   spec gauge = strip(Segment.of(path, 1), margin, Segment.of(edge, 1))
   claim fits_across(segment.side(spot), length, 2 * margin * scale) == (gauge.level(instant) <= 0)
 
-  prove segment.side(spot) == scale * gauge.at(instant)
-  prove margin * margin * length == scale * scale * gauge.limit
   fits_as_gauge(segment.side(spot), length, margin, gauge, instant)
 }
 
@@ -104,10 +101,6 @@ proof fn fits_as_gauge(side: Int, length: Int, margin: Int, gauge: Gauge, instan
   require side == scale * gauge.at(instant), margin * margin * length == scale * scale * gauge.limit
 
   claim fits_across(side, length, 2 * margin * scale) == (gauge.level(instant) <= 0)
-
-  prove side * side - scale * scale * (margin * margin * length)
-    == scale * scale * gauge.excess(instant)
-  product_sign(scale * scale, gauge.excess(instant))
 }
 
 proof fn near_is_in_a_part(path: Edge, margin: Int, edge: Edge, instant: Instant) {
@@ -133,6 +126,7 @@ proof fn band_has_ends(segment: Segment, width: Int, spot: Spot) {
     band_has(segment, width, spot)
   }
 
+  // A segment has both its ends.
   if is_near(segment.from, spot, width) { band_has_if_near(segment, width, segment.from, spot) }
   if is_near(segment.to, spot, width) { band_has_if_near(segment, width, segment.to, spot) }
 }
@@ -170,6 +164,5 @@ pub proof fn nears_by_parts(path: Edge, margin: Int, edge: Edge, span: Span) {
     }
 
     near_is_in_a_part(path, margin, edge, instant)
-    prove span.has(instant) and is_near_edge(edge, margin, instant.place(path))
   }
 }

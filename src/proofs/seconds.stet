@@ -1,7 +1,6 @@
 // Each instant of a leg lies in one whole second, so the searches only have to think in seconds.
 import /src/airspace { Area }
 import /src/flights { Flight, Instant, Leg, max_seconds }
-import ./segments { keeps_order }
 
 pub spec fn second_of(leg: Leg, instant: Instant) -> Int {
   opaque
@@ -9,16 +8,6 @@ pub spec fn second_of(leg: Leg, instant: Instant) -> Int {
   claim leg.is_timed(result, result + 1, instant)
 
   instant.mix(leg.from.time, leg.to.time).floor_div(instant.scale())
-}
-
-proof fn timed_by_second(leg: Leg, instant: Instant, second: Int, from: Int, until: Int) {
-  require leg.is_timed(second, second + 1, instant)
-  claim leg.is_timed(from, until, instant) == (from <= second < until)
-
-  keeps_order(from, second, instant.scale())
-  keeps_order(from, second + 1, instant.scale())
-  keeps_order(until, second, instant.scale())
-  keeps_order(until, second + 1, instant.scale())
 }
 
 pub proof fn exposed_in_some_second(leg: Leg, area: Area, margin: Int, from: Int, until: Int) {
@@ -32,39 +21,13 @@ pub proof fn exposed_in_some_second(leg: Leg, area: Area, margin: Int, from: Int
   prove every instant: Instant {
     if leg.is_timed(from, until, instant) and leg.is_exposed(area, margin, instant) { in_a_second }
   } by {
-    timed_by_second(leg, instant, second_of(leg, instant), from, until)
     prove leg.is_exposed_in(area, margin, second_of(leg, instant))
   }
-
-  prove every second in from..until {
-    every instant: Instant {
-      if leg.is_timed(second, second + 1, instant) { leg.is_timed(from, until, instant) }
-    }
-  } by {
-    timed_by_second(leg, instant, second, from, until)
-  }
-}
-
-proof fn second_is_on_leg(leg: Leg, instant: Instant, second: Int) {
-  require leg.is_timed(second, second + 1, instant)
-  claim leg.from.time <= second <= leg.to.time
-
-  prove leg.is_timed(leg.from.time, leg.to.time + 1, instant)
-
-  timed_by_second(leg, instant, second, leg.from.time, leg.to.time + 1)
 }
 
 pub proof fn exposed_only_on_leg(leg: Leg, area: Area, margin: Int) {
   claim every second: Int {
     if leg.is_exposed_in(area, margin, second) { leg.from.time <= second <= leg.to.time }
-  }
-
-  prove every second: Int {
-    every instant: Instant {
-      if leg.is_timed(second, second + 1, instant) { leg.from.time <= second <= leg.to.time }
-    }
-  } by {
-    second_is_on_leg(leg, instant, second)
   }
 }
 

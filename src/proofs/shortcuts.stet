@@ -44,11 +44,6 @@ proof fn near_range(low: Int, high: Int, margin: Int, a: Int, a_scale: Int, b: I
   require a_scale > 0, b_scale > 0, is_in_range(low, a, high, a_scale)
   require size_of(b * a_scale - a * b_scale) <= margin * a_scale * b_scale
   claim is_in_range(low - margin, b, high + margin, b_scale)
-
-  keeps_order(low * a_scale, a, b_scale)
-  keeps_order(a, high * a_scale, b_scale)
-  keeps_order((low - margin) * b_scale, b, a_scale)
-  keeps_order(b, (high + margin) * b_scale, a_scale)
 }
 
 proof fn box_has_edge(box: Bounds, edge: Edge, place: Place) {
@@ -87,7 +82,6 @@ proof fn no_winding_outside(box: Bounds, outline: [Point], place: Place) {
     Segment.of(edge, scale).crossing(spot)
       == if is_west { rise(Segment.of(edge, scale), spot) } else { 0 }
   } by {
-    box_has_corner(box, edge.from, scale)
     box_has_corner(box, edge.to, scale)
     crossing_from_aside(Segment.of(edge, scale), spot)
   }
@@ -100,13 +94,11 @@ pub proof fn near_outline_is_in_box(box: Bounds, outline: [Point], margin: Int, 
   claim if is_near_outline(outline, margin, place) { is_in_box(box, margin, place) }
 
   if not is_in_box(box, margin, place) {
-    prove not is_in_box(box, 0, place)
     no_winding_outside(box, outline, place)
     prove every edge in edges_of(outline) {
       not is_on(edge, place) and not is_near_edge(edge, margin, place)
     } by {
       near_edge_is_in_box(box, edge, margin, place)
-      if is_on(edge, place) { box_has_edge(box, edge, place) }
     }
   }
 }
@@ -142,7 +134,6 @@ proof fn reaches_range(
   prove a.mix(first - low, last - low) >= 0 or b.mix(first - low, last - low) >= 0
   prove a.mix(high - first, high - last) >= 0 or b.mix(high - first, high - last) >= 0
   keeps_order(low, start + 1, a.scale())
-  keeps_order(low, end + 1, b.scale())
   keeps_order(high, start, a.scale())
   keeps_order(high, end, b.scale())
 }
@@ -211,9 +202,7 @@ proof fn near_path_leans_little(path: Edge, margin: Int, on: Place, instant: Ins
   y = spot.y * on.scale - on.spot.y * scale
   prove lean(path, on) * scale == north * x + east * -y
   bands.weighted_size(north, x, east, -y, margin * on.scale * scale)
-  prove size_of(lean(path, on) * scale) <= side_limit(path, margin) * on.scale * scale
   keeps_order(lean(path, on), side_limit(path, margin) * on.scale, scale)
-  keeps_order(-lean(path, on), side_limit(path, margin) * on.scale, scale)
 }
 
 proof fn leans_between_ends(path: Edge, edge: Edge, on: Place) {

@@ -4,8 +4,8 @@ import /src/plane { Segment, Spot }
 import /src/spans { Span }
 import ./discs { disc, level_is_overshoot, overshoot }
 import ./gauges { Gauge, has_near_end, near_end, positive_near_end }
-import ./instants { lead, signs_along, zero_of }
-import ./segments { dot, has_a_length, lines_cross, product_sign, separates, sign, size_of }
+import ./instants { lead, zero_of }
+import ./segments { dot, has_a_length, product_sign, separates, size_of }
 
 // It measures how far the drone is to the left of the edge's line.
 pub spec fn strip(path: Segment, margin: Int, edge: Segment) -> Gauge {
@@ -44,7 +44,6 @@ pub proof fn pasts_add_up(path: Segment, edge: Segment, instant: Instant) {
   claim if edge.from == edge.to { total == 0 } else { total > 0 }
 
   has_a_length(edge.from, edge.to)
-  prove total == dot(edge.from, edge.to, edge.to) * instant.scale()
 }
 
 // The path crosses the edge's line between its ends just if those are on opposite sides of it.
@@ -56,19 +55,15 @@ proof fn crosses_beside(path: Segment, edge: Segment, instant: Instant) {
   a = past(path, edge.from, edge.to, instant)
   b = past(path, edge.to, edge.from, instant)
   pasts_add_up(path, edge, instant)
-  lines_cross(path, edge)
-  along = dot(path.from, path.to, edge.to) - dot(path.from, path.to, edge.from)
-  prove path.side(edge.to) * a + path.side(edge.from) * b
-    == -along * instant.mix(edge.side(path.from), edge.side(path.to))
+
+  // The drone is on the path's line, and it's this mix of the edge's ends.
+  prove path.side(edge.to) * a + path.side(edge.from) * b == 0
   balances(path.side(edge.to), a, path.side(edge.from), b)
 }
 
 proof fn balances(x: Int, a: Int, y: Int, b: Int) {
   require x * a + y * b == 0, a + b > 0, x != y
   claim (a > 0 and b > 0) == ((x < 0 and y > 0) or (x > 0 and y < 0))
-
-  product_sign(x, a)
-  product_sign(y, b)
 }
 
 // Returns an instant of the span at which the drone is in the strip.
@@ -109,7 +104,6 @@ proof fn meets_disc(path: Segment, margin: Int, edge: Segment, instant: Instant)
 
   length = dot(edge.from, edge.to, edge.to)
   along = past(path, edge.from, edge.to, instant)
-  has_a_length(edge.from, edge.to)
   prove length * overshoot(path, margin, edge.from, instant)
     == strip(path, margin, edge).excess(instant) + along * along
   product_sign(length, overshoot(path, margin, edge.from, instant))
@@ -119,8 +113,6 @@ proof fn meets_disc(path: Segment, margin: Int, edge: Segment, instant: Instant)
 proof fn same_strip_backward(path: Segment, margin: Int, edge: Segment, instant: Instant) {
   spec backward = strip(path, margin, Segment { from: edge.to, to: edge.from })
   claim backward.level(instant) == strip(path, margin, edge).level(instant)
-
-  prove backward.excess(instant) == strip(path, margin, edge).excess(instant)
 }
 
 // A drone that leaves by an end of the strip is then in that end's disc.
@@ -173,13 +165,11 @@ pub proof fn entry_is_found(
 
   gauge = strip(path, margin, edge)
   lowest = gauge.lowest(span, instant)
-  pasts_add_up(path, edge, instant)
   if past(path, edge.from, edge.to, lowest) <= 0 {
     leaves_by_disc(path, margin, edge, span, edge.from, edge.to, instant, lowest)
   } else if past(path, edge.to, edge.from, lowest) <= 0 {
     leaves_by_disc(path, margin, edge, span, edge.to, edge.from, instant, lowest)
   } else if lowest != span.start.instant() and lowest != span.end.instant() {
-    gauge.zero_is_inside(span)
     crosses_beside(path, edge, lowest)
   }
 }

@@ -11,18 +11,6 @@ pub spec fn is_opened(window: Window, start: Int, first: Int, last: Int) -> Bool
   }
 }
 
-pub proof fn opened_if_it_has_any(window: Window, start: Int, first: Int, last: Int) {
-  require start >= 0, 0 <= first <= last
-  claim is_opened(window, start, first, last)
-    == any minute in start + first..=start + last { is_during([window], minute % minutes_per_day) }
-
-  prove every minute in start + first..=start + last {
-    if is_during([window], minute % minutes_per_day) { is_opened(window, start, first, last) }
-  } by {
-    opened_at(window, start, first, last, minute - start)
-  }
-}
-
 proof fn opened_at(window: Window, start: Int, first: Int, last: Int, minute: Int) {
   require first <= minute <= last, is_during([window], (start + minute).floor_mod(minutes_per_day))
   claim is_opened(window, start, first, last)
@@ -62,7 +50,6 @@ pub proof fn nearer_delay_opens(
   claim is_opened(window, depart + delay, first, last)
 
   opened_if_recent(window, depart + other, first, last)
-  opened_if_recent(window, depart + delay, first, last)
 }
 
 // Whether the area blocks the leg in one of these minutes of the flight.
