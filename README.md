@@ -1,7 +1,7 @@
 # airpack
 Fits restricted areas into a delivery drone's small memory. It rounds and simplifies their outlines
 only outward, by the changes that add the least area, and keeps approved corridors open. If it can't,
-it writes nothing and names the areas in the way.
+it writes nothing and names the areas in the way. It also checks a day's flights against the file.
 
 Build it with `stet build`, which writes tmp/main.
 
@@ -13,6 +13,13 @@ Build it with `stet build`, which writes tmp/main.
     $ tmp/main query tmp/air.bin 1100 150 1800 07:30
     Market: 1400 to 1850 m, 06:00-13:00 17:00-21:00
 
+    $ tmp/main check tmp/air.bin examples/flights.json
+    Plasma: clear
+    Blood 1: blocked
+      Market at 12:30:27, on leg 2
+      next clear departure: 13:00
+    checked 2 flights: 1 blocked
+
     $ tmp/main pack examples/district.json --out tmp/air.bin --max-corners 3
     airpack: nothing was written: these areas don't fit in 3 whole corners with every corridor kept open
       Military camp: going below 4 corners would close corridor "Clinic approach"
@@ -20,8 +27,8 @@ Build it with `stet build`, which writes tmp/main.
 `--max-corners` is for each area (255 at most, and by default), and `--max-bytes` is for the whole
 file (65,535). `query` takes east, north, height and time. [FORMAT.md](FORMAT.md) describes the file.
 
-The exit code is 0 for success, even if a query finds no restrictions, 1 if the areas don't fit, 2 for
-bad input, and 3 if the file or the output can't be written.
+The exit code is 0 for success, even if a query finds no restrictions, 1 if the areas don't fit or a
+flight is blocked, 2 for bad input, and 3 if the file or the output can't be written.
 
 ## The source
 It's JSON with two lists, `areas` and `corridors`, as in [examples/district.json](examples/district.json).
@@ -55,6 +62,31 @@ corridors and then of areas, and the exit code is still 0:
     warning: area "Quarry" already reaches into corridor "South"
     warning: area "Market" is already on the route of corridor "South"
 
+## Checking flights
+`check FILE FLIGHTS` says which flights the packed file's enlarged areas block, and when each of those
+could leave. It writes no file, and prints no answer if the file is damaged or any flight is bad.
+FLIGHTS is JSON with one list, `flights`, as in [examples/flights.json](examples/flights.json).
+Names and metres follow the source's rules.
+
+| Field | Meaning |
+|-|-|
+| `name` | different from the others |
+| `depart` | from `"00:00"` to `"23:59"` |
+| `waypoints` | two or more of `[east, north, height, seconds]`. The seconds are whole, start at 0, and rise to 86,400 at most |
+| `margin` | how far the drone may drift on the map, as a true distance. 0 if it's left out |
+
+Leg 1 joins the first two waypoints, and so on. On a leg, position and height change steadily.
+
+An area blocks a flight if, at one instant, the drone is over it or within the margin of it, is within
+its heights, and the area is active. Every instant counts, from departure to arrival. So do an edge, a
+corner, the floor, the ceiling and exactly the margin. A near miss, however near, is clear.
+
+- Each area that blocks a flight gets a line for the first instant that it does, rounded down to the
+  second. A waypoint belongs to the earlier leg. The lines go by the whole seconds since departure,
+  and then in the file's order.
+- The next clear departure is the first whole minute after `depart` at which no area would block the
+  flight. It may be tomorrow. If there's none, the line is `no departure is clear`.
+
 ## Limits
 - Each change is the cheapest on offer, but the whole file may not add the least. A circle gains 20 to
   40% more than it has to at 4 to 16 corners, and an area that corridors hem in may gain many times more.
@@ -86,13 +118,21 @@ it's proved that passing means:
 - `query` only answers from a file that's within the format's size, whose checksum matches, and
   whose outlines are as above. It then finds just the areas in it that restrict the position, height
   and time that you gave.
+- `check` only answers from such a file too, and writes none. It judges every flight that you gave
+  against every area in the file.
+- A flight is found clear exactly when no area blocks it at any instant. The areas that are found to
+  block it are just those that do, each with the first second and leg in which it does.
+- A flight that leaves at the suggested departure is clear, and no shorter delay would do. If none is
+  suggested, no delay would.
 - When `pack` finds that a source doesn't fit, it blames at least one of the source's areas.
 
 **Where the proofs stop.** They say what's within an outline or a corridor in terms of
 [src/plane.stet](src/plane.stet), which uses none of the program's geometry, and covers every
-fraction of a millimetre. src/proofs/ has the lemmas. The proofs begin with the values that the JSON
-and the options were read as, and end with the bytes as this program's own reader sees them. They
-don't say that a run succeeds, or that it never panics.
+fraction of a millimetre. [src/flights.stet](src/flights.stet) says when a flight is blocked, for
+every fraction of a second. src/proofs/ has the lemmas. The proofs begin with the values that the JSON
+and the options were read as. They end with the bytes as this program's own reader sees them, and with
+each flight's verdict before it's put into words. They don't say that a run succeeds, or that it never
+panics.
 
 **Only tested.**
 - Reading JSON, options and times, the wording of answers and messages, and the exit codes.
@@ -106,6 +146,9 @@ don't say that a run succeeds, or that it never panics.
   sources with known culprits, and a record of how small some 200 random ones have been made.
 - Which areas and corridors get a warning, and in what order. That an area is free to grow where the
   three kinds allow it.
+- How `check` words a verdict, including its times of day, the order of its lines and that no area
+  gets two. Which flights it refuses. A separate model in Python checks its whole answer, on small
+  worlds full of ties and on a sample of flights against full files.
 - That the source is never overwritten, and that a crash leaves the old file or the new one.
 
 ## Speed
@@ -113,3 +156,7 @@ A source with a million corners takes 10 to 20 seconds, and up to 1.7 GB of memo
 its corridors' legs are short. Long ones that crowd together take far longer: a star with 64,000
 corners takes 30 seconds, which grows with their square, and 900 areas among 400 long, straight
 corridors take 10. Where many areas reach into corridors, it can take two or three times as long.
+
+`check` uses every core. On four, a thousand flights of 50 waypoints take about a tenth of a second
+against a full file of scattered areas, and up to 2 seconds if all the areas overlap and every leg
+crosses or skirts them. The slowest that was tried took 6: spiky stars that span the whole map.

@@ -1,4 +1,4 @@
-// A drone's planned flight.
+// A drone's planned flight, and what it means to be blocked.
 import ./airspace { Area, Heights, Minute, Name, is_during, minutes_per_day }
 import ./geometry { Coordinate, Distance, Edge, Point }
 import ./plane { Place, Spot, is_near_outline }
@@ -69,6 +69,7 @@ pub spec fn Leg.is_exposed_in(self, area: Area, margin: Int, second: Int) -> Boo
   }
 }
 
+// Departures and hours are whole minutes, so an area is active for all of a second or none of it.
 pub spec fn Leg.is_blocked_in(
   self,
   area: Area,
