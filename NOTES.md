@@ -1,10 +1,13 @@
 # Notes
 
 ## Open questions
-None.
+- Should a height margin be allowed to reach into a corridor? Its ticket doesn't mention corridors.
+  For now rule 2 stands, so `pack` refuses an area whose margin would touch a corridor above or below
+  it, and never cuts the margin short.
 
 ## Rules that must always hold
 1. Whatever is restricted in the source, at any position, height and time, is restricted in the file.
+   So is whatever is within the height margin straight above or below an area, during its hours.
 2. An area that's clear of a corridor in the source is clear of it in the file whenever both are
    active, whatever other areas do. One that only reaches into a corridor never ends up on its route,
    or more than 2 m nearer to it. So a corridor that's open in the source at some time is open in
@@ -20,10 +23,13 @@ None.
 8. A flight is called clear exactly when no area in the file blocks it at any instant, and never from
    a damaged file.
 9. A flight that leaves at the suggested departure is clear, and no shorter delay would do.
+10. With no height margin, or one of 0, heights are only rounded: the file and the summary are just
+    what they would be if there were no such option.
 
 ## Other rules
-- An area may grow over a corridor at other heights. If rounding its heights would make it touch a
-  corridor that it was clear of, the source is refused.
+- An area may grow over a corridor at heights that it doesn't have in the file. If the height margin
+  or rounding its heights would make it touch a corridor that it was clear of, the source is refused.
+- `--height-margin` is read as other metres are, so `1e3` and `1.0000` are accepted.
 - An area that touches a corridor is on the route if it's there on the map, even if all that they
   share is the corridor's floor.
 - Distances from a route are rounded up to half a millimetre before they're compared. Coming exactly
