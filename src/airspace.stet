@@ -1,5 +1,5 @@
 // Restricted areas, and what it means to be restricted.
-import ./geometry { Coordinate, Point, metre }
+import ./geometry { Coordinate, Distance, Point, max_coordinate, metre }
 import ./plane { Place, is_proper, is_within }
 import ./proofs/inside
 
@@ -95,6 +95,16 @@ pub fn Heights.meets(self, other: Heights) -> Bool {
   claim result == any height: Coordinate { @has(height) and other.has(height) }
 
   @floor <= other.ceiling and other.floor <= @ceiling
+}
+
+// Lowers the floor and raises the ceiling, as far as there are heights.
+pub fn Heights.widened(self, margin: Distance) -> Heights {
+  claim if margin == 0 { result == self }
+
+  Heights {
+    floor: max(@floor - margin, -max_coordinate),
+    ceiling: min(@ceiling + margin, max_coordinate),
+  }
 }
 
 // Rounds the floor down and the ceiling up, to whole metres.

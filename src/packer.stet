@@ -91,11 +91,12 @@ fn require_room_for_triangles(areas: [Area], limits: Limits) {
 
 fn triangle_size(area: Area) -> Int { overhead(area) + 3 * corner_size }
 
-// Rounds an area, and simplifies it until it has few enough corners.
+// Gives an area its height margin, rounds it, and simplifies it until it has few enough corners.
 fn fit_corner_limit(original: Area, limits: Limits, clearance: Clearance) -> Simplifier {
   claim if succeeds { is_draft_of(result, original) }
 
-  area = Area { ..original, heights: original.heights.rounded_outward() }
+  heights = original.heights.widened(limits.height_margin).rounded_outward()
+  area = Area { ..original, heights }
   closed = clearance.closed_by(area.outline, area)
   if not closed.is_empty() { fail Reason.heights_close(closed) }
 

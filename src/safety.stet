@@ -2,7 +2,7 @@
 // nothing on trust from the search that made them.
 import ./airspace { Area, has_proper_outlines, minutes_per_day }
 import ./corridors { Corridor, is_open }
-import ./geometry { Coordinate, metre }
+import ./geometry { Coordinate, Distance, max_coordinate, metre }
 import ./growth { Triangle }
 import ./outlines
 import ./packed_file
@@ -16,26 +16,33 @@ pub type ByteLimit = Int where packed_file.empty_size <= it <= packed_file.max_b
 pub data Limits {
   max_corners: CornerLimit = packed_file.max_corners,  // for each area
   max_bytes: ByteLimit = packed_file.max_bytes,
+  height_margin: Distance = 0,  // how far out the aircraft's altimeter may be
 }
 
 // Whatever the source's area restricts, on its outline or inside it, the packed area does too.
-spec fn still_restricts(original: Area, packed: Area) -> Bool {
+// It also restricts all that's within the margin straight above or below.
+spec fn still_restricts(original: Area, margin: Distance, packed: Area) -> Bool {
   every place: Place {
     every height: Coordinate {
       every minute in 0..minutes_per_day {
         if original.is_restricted(place, height, minute) {
-          packed.is_restricted(place, height, minute)
+          every near: Coordinate {
+            if (near - height).abs() <= margin { packed.is_restricted(place, near, minute) }
+          }
         }
       }
     }
   }
 }
 
-// Only the outline is simplified. The hours are the source's, and the heights are just rounded.
-spec fn keeps_heights_and_hours(original: Area, packed: Area) -> Bool {
+// Only the outline is simplified. The hours are the source's, and the heights are just moved out by
+// the margin, as far as there are heights, and rounded.
+spec fn keeps_heights_and_hours(original: Area, margin: Distance, packed: Area) -> Bool {
+  floor = max(original.heights.floor - margin, -max_coordinate)
+  ceiling = min(original.heights.ceiling + margin, max_coordinate)
   packed.hours == original.hours
-    and (packed.heights.floor - original.heights.floor).abs() < metre
-    and (packed.heights.ceiling - original.heights.ceiling).abs() < metre
+    and (packed.heights.floor - floor).abs() < metre
+    and (packed.heights.ceiling - ceiling).abs() < metre
 }
 
 spec fn is_safe(source: Source, limits: Limits, packed: [Area]) -> Bool {
@@ -44,8 +51,8 @@ spec fn is_safe(source: Source, limits: Limits, packed: [Area]) -> Bool {
       packed[i].name == source.areas[i].name
         and packed[i].outline.size <= limits.max_corners
         and plane.is_proper(packed[i].outline)
-        and still_restricts(source.areas[i], packed[i])
-        and keeps_heights_and_hours(source.areas[i], packed[i])
+        and still_restricts(source.areas[i], limits.height_margin, packed[i])
+        and keeps_heights_and_hours(source.areas[i], limits.height_margin, packed[i])
     }
     and every corridor in source.corridors {
       every i in 0..packed.size { corridor.is_spared(source.areas[i], packed[i]) }
@@ -84,7 +91,9 @@ pub fn passes(source: Source, limits: Limits, bytes: [u8], added: [List<Triangle
     and source.areas.all(area => outlines.runs_counterclockwise(area.outline))
     and packed.size == source.areas.size
     and packed.all(area => area.outline.size <= limits.max_corners)
-    and every i in 0..packed.size { is_enlarged(source.areas[i], added[i], packed[i]) }
+    and every i in 0..packed.size {
+      is_enlarged(source.areas[i], limits.height_margin, added[i], packed[i])
+    }
     and source.corridors.all(corridor => is_spared_by_all(corridor, source.areas, packed))
 }
 
@@ -100,11 +109,11 @@ fn is_spared_by_all(corridor: Corridor, originals: [Area], packed: [Area]) -> Bo
   true
 }
 
-fn is_enlarged(original: Area, added: [Triangle], packed: Area) -> Bool {
+fn is_enlarged(original: Area, margin: Distance, added: [Triangle], packed: Area) -> Bool {
   claim if result and plane.is_proper(original.outline) {
     packed.name == original.name
-      and still_restricts(original, packed)
-      and keeps_heights_and_hours(original, packed)
+      and still_restricts(original, margin, packed)
+      and keeps_heights_and_hours(original, margin, packed)
   }
 
   proof if plane.is_proper(original.outline)
@@ -114,6 +123,6 @@ fn is_enlarged(original: Area, added: [Triangle], packed: Area) -> Bool {
 
   packed.name == original.name
     and packed.hours == original.hours
-    and packed.heights == original.heights.rounded_outward()
+    and packed.heights == original.heights.widened(margin).rounded_outward()
     and growth.is_grown_by(original.outline, added, packed.outline)
 }

@@ -67,3 +67,19 @@ test "nor does one that cancels a clockwise source out" {
   source = Source { areas: [inside_out], corridors: [] }
   expect not passes(source, Limits {}, packed_file.encode([elsewhere]), [added])
 }
+
+test "with a height margin, only a file that has all of it, and no more, passes" {
+  limits = Limits { height_margin: 29_500 }
+  expect accepts([Area { ..house, heights: heights(-30, 130) }], limits)
+  wrong =
+    each(house.heights, heights(-29, 130), heights(-30, 129), heights(-31, 130), heights(-30, 131))
+  expect not accepts([Area { ..house, heights: wrong }], limits)
+}
+
+test "a file doesn't pass if its height margin closes a corridor" {
+  tall = Area { ..house, heights: heights(-30, 130) }
+  road = corridor("C", [(-9, 2), (9, 2)], 1)
+  limits = Limits { height_margin: 30_000 }
+  expect accepts([tall], limits, [Corridor { ..road, heights: heights(131, 200) }])
+  expect not accepts([tall], limits, [Corridor { ..road, heights: heights(130, 200) }])
+}
