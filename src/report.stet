@@ -83,12 +83,19 @@ pub fn refusal(limits: Limits, why: Refusal) -> Text {
   }
 
   var text = "nothing was written: {heading}\n"
-  for trouble in troubles { text.add("  {trouble.area}: {explain(trouble.reason)}\n") }
+  for trouble in troubles {
+    text.add("  {trouble.area}: {explain(trouble.reason, limits)}\n")
+  }
+
   text
 }
 
-fn explain(reason: Reason) -> Text {
+fn explain(reason: Reason, limits: Limits) -> Text {
   match reason {
+    :heights_close(corridors) if limits.height_margin > 0 => {
+      margin = format_metres(limits.height_margin)
+      "adding the {margin} m height margin and rounding its heights would {harm(corridors)}"
+    }
     :heights_close(corridors) => "rounding its heights would {harm(corridors)}"
     :outline_closes(corridors) => "rounding its outline would {harm(corridors)}"
     :stuck(corners, corridors) => "going below {corners} corners would {harm(corridors)}"

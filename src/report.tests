@@ -15,3 +15,9 @@ test "a refusal gives each area a line, with all the corridors in its way" {
 
     """
 }
+
+test "a refusal over heights names the margin, if there is one" {
+  troubles: List<Trouble> = [Trouble { area: "Low", reason: :heights_close(["A"]) }]
+  expect refusal(Limits { height_margin: 12_500 }, :unfit_areas(troubles)).lines()[1]
+    == `  Low: adding the 12.5 m height margin and rounding its heights would close corridor "A"`
+}
