@@ -13,12 +13,17 @@ import ./safety { ByteLimit, CornerLimit, Limits }
 import ./source { Metres }
 
 // The only thing that's ever written is the --out of `pack`. What's written there is safe for all
-// that its SOURCE holds, and within the limits that the command line gave.
+// that its SOURCE holds, with the limits and the height margin that the command line gave.
 claim before io.save(path, bytes) {
   any cli.read<Command>(_, _, _, _, _) returned :pack(options) {
     path == options.out.path() and any io.read(from, _) returned text {
       from == options.source.path() and any source.parse(parsed) returned input {
-        limits = Limits { max_corners: options.max_corners, max_bytes: options.max_bytes }
+        limits = Limits {
+          max_corners: options.max_corners,
+          max_bytes: options.max_bytes,
+          height_margin: options.height_margin.units,
+        }
+
         parsed == text and safety.is_safe_file(input, limits, bytes)
       }
     }
@@ -38,7 +43,10 @@ data Pack {
   out: cli.File,                                       // the file to write
   max_corners: CornerLimit = packed_file.max_corners,  // for each area
   max_bytes: ByteLimit = packed_file.max_bytes,        // for the whole file
+  height_margin: Margin = 0,                           // added above and below each area
 }
+
+type Margin = Decimal(3) where 0 <= it <= 1_000_000_000
 
 data Query {
   file: cli.File,  // a packed file
@@ -54,7 +62,11 @@ data Check {
 }
 
 Command is cli.Cli
-Pack is cli.Cli { source as "SOURCE", out as "-o --out FILE" }
+
+Pack is cli.Cli {
+  source as "SOURCE", out as "-o --out FILE", height_margin as "--height-margin METRES"
+}
+
 Check is cli.Cli { file as "FILE", flights as "FLIGHTS" }
 
 Query is cli.Cli {
@@ -75,7 +87,12 @@ fn pack(options: Pack) {
     fail Failure.bad_input("{options.source.text()}: {e.message}")
   }
 
-  limits = Limits { max_corners: options.max_corners, max_bytes: options.max_bytes }
+  limits = Limits {
+    max_corners: options.max_corners,
+    max_bytes: options.max_bytes,
+    height_margin: options.height_margin.units,
+  }
+
   packed = packer.pack(input, limits) catch why { fail Failure.no_fit(report.refusal(limits, why)) }
   is_printed = io.is_same_file(options.out.path(), "/dev/stdout") catch e {
     fail Failure.write_failed(e.unquoted())
