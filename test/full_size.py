@@ -29,14 +29,14 @@ def blob(x, y, radius, corners):
     return outline
 
 
-def read_file(data):
+def read_file(data, floor, ceiling):
     assert data[:4] == b"ASP1" and data[-4:] == struct.pack("<I", zlib.crc32(data[:-4]))
     areas = []
     for i in range(struct.unpack_from("<H", data, 4)[0]):
         *box, at = struct.unpack_from("<4iH", data, 6 + 18 * i)
         name = data[at + 1 : at + 1 + data[at]].decode()
         at += 1 + data[at]
-        assert struct.unpack_from("<2iB2H", data, at) == (1400, 2001, 1, 22 * 60, 6 * 60)
+        assert struct.unpack_from("<2iB2H", data, at) == (floor, ceiling, 1, 22 * 60, 6 * 60)
         at += 13
         corners = [struct.unpack_from("<2i", data, at + 1 + 8 * k) for k in range(data[at])]
         xs, ys = zip(*corners)
@@ -91,12 +91,17 @@ def run(*arguments):
     return subprocess.run([PROGRAM, *arguments], check=True, capture_output=True, text=True).stdout
 
 
-def check(outlines, corridor_rows, sample_size):
-    """Each corridor runs east along one of the rows, for 2,000 km."""
+def check(outlines, corridor_rows, sample_size, margin=0):
+    """Each corridor runs east along one of the rows, for 2,000 km.
+
+    With a height margin, the corridors are overhead, at a height that only the margin reaches.
+    """
     def in_metres(points):
         return [[x / 1000, y / 1000] for x, y in points]
 
     heights = {"floor": 1400.5, "ceiling": 2000.5}
+    floor, ceiling = math.floor(1400.5 - margin), math.ceil(2000.5 + margin)
+    overhead = {"floor": 2000.5 + margin, "ceiling": 2100 + margin}
     source = {
         "areas": [
             {"name": f"A{i}", "outline": in_metres(outline), "hours": ["22:00-06:00"], **heights}
@@ -107,7 +112,7 @@ def check(outlines, corridor_rows, sample_size):
                 "name": f"C{y}",
                 "route": in_metres((EAST + k * CELL, y) for k in range(-200, 200)),
                 "width": 2 * HALF_WIDTH / 1000,
-                **heights,
+                **(overhead if margin else heights),
             }
             for y in corridor_rows
         ],
@@ -115,10 +120,11 @@ def check(outlines, corridor_rows, sample_size):
     with open("source.json", "w") as file:
         json.dump(source, file)
 
-    run("pack", "source.json", "--out", "air.bin")
+    options = ["--height-margin", str(margin)] if margin else []
+    run("pack", "source.json", "--out", "air.bin", *options)
     with open("air.bin", "rb") as file:
         data = file.read()
-    packed = read_file(data)
+    packed = read_file(data, floor, ceiling)
     assert [name for name, _ in packed] == [area["name"] for area in source["areas"]]
 
     for original, (name, outline) in zip(outlines, packed):
@@ -136,8 +142,9 @@ def check(outlines, corridor_rows, sample_size):
     for _ in range(50):
         x, y = random.choice(random.choice(packed)[1])
         p = (x + random.randint(-1, 1), y + random.randint(-1, 1))
-        lines = [f"{name}: 1400 to 2001 m, 22:00-06:00\n" for name, o in packed if covers(o, p)]
-        answer = run("query", "air.bin", str(p[0] / 1000), str(p[1] / 1000), "1400", "05:59")
+        restriction = f"{floor} to {ceiling} m, 22:00-06:00"
+        lines = [f"{name}: {restriction}\n" for name, o in packed if covers(o, p)]
+        answer = run("query", "air.bin", str(p[0] / 1000), str(p[1] / 1000), str(floor), "05:59")
         assert answer == ("".join(lines) or "no restrictions\n"), p
 
     return len(data), packed
@@ -145,7 +152,8 @@ def check(outlines, corridor_rows, sample_size):
 
 # So many areas that the bytes leave only four or five corners each, between rows of corridors.
 grid = [blob(EAST + i % 30 * CELL, NORTH + i // 30 * CELL, 1_800_000, 100) for i in range(900)]
-size, _ = check(grid, [NORTH + row * CELL - CELL // 2 for row in range(31)], sample_size=100)
+grid_rows = [NORTH + row * CELL - CELL // 2 for row in range(31)]
+size, _ = check(grid, grid_rows, sample_size=100)
 assert 65_535 - 8 < size <= 65_535
 
 # One finely drawn national park. A corridor is three metres from it, and it reaches into another.
@@ -153,3 +161,7 @@ park = blob(EAST, NORTH, 40_000_000, 200_000)
 rows = [max(y for _, y in park) + HALF_WIDTH + 3000, min(y for _, y in park) - HALF_WIDTH // 2]
 _, [(_, outline)] = check([park], rows, sample_size=5000)
 assert len(outline) == 255
+
+# The grid again, with a height margin that takes every floor below zero.
+size, _ = check(grid, grid_rows, sample_size=100, margin=1500.25)
+assert 65_535 - 8 < size <= 65_535
