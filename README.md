@@ -62,6 +62,23 @@ corridors and then of areas, and the exit code is still 0:
     warning: area "Quarry" already reaches into corridor "South"
     warning: area "Market" is already on the route of corridor "South"
 
+## Allowing for the altimeter
+`pack --height-margin METRES` lowers each area's floor and raises its ceiling by that much, in the
+file. It's from 0 to 1,000,000,000, with at most three decimal places, and 0 if it's left out.
+
+    $ tmp/main pack examples/district.json --out tmp/air.bin --height-margin 30 > /dev/null
+    $ tmp/main query tmp/air.bin 1100 150 1880 07:30
+    Market: 1370 to 1880 m, 06:00-13:00 17:00-21:00
+
+- The margin is applied first, and the heights are then rounded outward to whole metres, once. A floor
+  may go below zero, and a height stops at ±1,000,000,000.
+- The file doesn't record the margin. `query` and `check` go by the heights in it, and the summary's
+  square metres are still those on the map.
+- The margin can't close a corridor. The three kinds above, and the warnings, go by the source's own
+  heights. So if the margin would make an area touch a corridor above or below it, while both are
+  active, `pack` names them, writes nothing and exits with 1. Nor may an outline grow over a corridor
+  at the heights that the margin adds.
+
 ## Checking flights
 `check FILE FLIGHTS` says which flights the packed file's enlarged areas block, and when each of those
 could leave. It writes no file, and prints no answer if the file is damaged or any flight is bad.
@@ -101,16 +118,18 @@ corner, the floor, the ceiling and exactly the margin. A near miss, however near
 ## How sure it is
 **Checked on every run.** Before it writes, `pack` reads its own bytes back and checks them against
 the source. If that ever failed, it would panic. It's proved that nothing is written, except to
-`--out` and after that check has passed for the whole of `SOURCE` and the limits that you gave. And
-it's proved that passing means:
+`--out` and after that check has passed for the whole of `SOURCE`, with the limits and the
+height margin that you gave. And it's proved that passing means:
 - Whatever an area restricts in the source, on its outline or inside it, at any height and minute, it
   restricts in the file. It makes no difference which way the source's outline runs.
+- In those minutes it also restricts all that's within the height margin straight above or below, as
+  far as ±1,000,000,000 m.
 - An area that doesn't touch a corridor in the source doesn't in the file, if they're ever active
   together. To touch it is to restrict some position within half its width of its route, at any of its
   heights. So a corridor that no active area touches in some minute is still open then.
 - An area that touches such a corridor but not its route stays off the route, and comes at most 2 m
   nearer to it, to the millimetre.
-- Each area keeps its hours, and its floor and ceiling move by less than a metre.
+- Each area keeps its hours, and its floor and ceiling go less than a metre beyond the height margin.
 - The file is within both limits, and each outline in it runs counterclockwise and never crosses or
   touches itself.
 
@@ -146,6 +165,8 @@ panics.
   sources with known culprits, and a record of how small some 200 random ones have been made.
 - Which areas and corridors get a warning, and in what order. That an area is free to grow where the
   three kinds allow it.
+- That a height margin of 0, or none, gives the file and the summary that `pack` gave before it had
+  the option.
 - How `check` words a verdict, including its times of day, the order of its lines and that no area
   gets two. Which flights it refuses. A separate model in Python checks its whole answer, on small
   worlds full of ties and on a sample of flights against full files.
