@@ -117,9 +117,9 @@ corner, the floor, the ceiling and exactly the margin. A near miss, however near
 
 ## How sure it is
 **Checked on every run.** Before it writes, `pack` reads its own bytes back and checks them against
-the source. If that ever failed, it would panic. It's proved that nothing is written, except to
-`--out` and after that check has passed for the whole of `SOURCE`, with the limits and the
-height margin that you gave. And it's proved that passing means:
+the source. If that ever failed, it would panic. It's proved that the only file written is `--out`,
+and that it has passed that check, for all of `SOURCE` and with the limits and height margin that you
+gave. And it's proved that passing means:
 - Whatever an area restricts in the source, on its outline or inside it, at any height and minute, it
   restricts in the file. It makes no difference which way the source's outline runs.
 - In those minutes it also restricts all that's within the height margin straight above or below, as
@@ -127,16 +127,20 @@ height margin that you gave. And it's proved that passing means:
 - An area that doesn't touch a corridor in the source doesn't in the file, if they're ever active
   together. To touch it is to restrict some position within half its width of its route, at any of its
   heights. So a corridor that no active area touches in some minute is still open then.
-- An area that touches such a corridor but not its route stays off the route, and comes at most 2 m
-  nearer to it, to the millimetre.
+- An area that touches a corridor but not its route stays off the route, if they're ever active
+  together. It comes at most 2 m nearer to the route on the map, to the millimetre.
 - Each area keeps its hours, and its floor and ceiling go less than a metre beyond the height margin.
 - The file is within both limits, and each outline in it runs counterclockwise and never crosses or
   touches itself.
 
+Passing doesn't mean that an area grew little, or that a corridor with a warning can still be flown.
+An area that already touches a corridor, even just at its floor, may take all of that corridor's
+heights with the height margin. One that's on the route may also grow across it.
+
 **Proved.**
-- `query` only answers from a file that's within the format's size, whose checksum matches, and
-  whose outlines are as above. It then finds just the areas in it that restrict the position, height
-  and time that you gave.
+- `query` only answers from a file of at most 65,535 bytes, whose checksum matches, and whose outlines
+  run counterclockwise and never cross or touch themselves. It then finds just the areas in it that
+  restrict the position, height and time that you gave.
 - `check` only answers from such a file too, and writes none. It judges every flight that you gave
   against every area in the file.
 - A flight is found clear exactly when no area blocks it at any instant. The areas that are found to
@@ -145,18 +149,20 @@ height margin that you gave. And it's proved that passing means:
   suggested, no delay would.
 - When `pack` finds that a source doesn't fit, it blames at least one of the source's areas.
 
-**Where the proofs stop.** They say what's within an outline or a corridor in terms of
-[src/plane.stet](src/plane.stet), which uses none of the program's geometry, and covers every
-fraction of a millimetre. [src/flights.stet](src/flights.stet) says when a flight is blocked, for
-every fraction of a second. src/proofs/ has the lemmas. The proofs begin with the values that the JSON
-and the options were read as. They end with the bytes as this program's own reader sees them, and with
-each flight's verdict before it's put into words. They don't say that a run succeeds, or that it never
-panics.
+**Where the proofs stop.** They begin once the JSON and the options have been read, and end before an
+answer is put into words. So they cover what `query` and `check` find, but not what they print, or the
+exit code. They go by how this program reads the file, and the aircraft has its own reader. They don't
+say that a run succeeds, or that it never panics.
+
+The proofs cover every fraction of a millimetre and of a second. [src/plane.stet](src/plane.stet)
+defines what's within an outline or a corridor, with none of the program's geometry, and
+[src/flights.stet](src/flights.stet) defines when a flight is blocked. src/proofs/ has the lemmas.
 
 **Only tested.**
-- Reading JSON, options and times, the wording of answers and messages, and the exit codes.
+- Reading JSON, options and times, printing answers, summaries and messages, and the exit codes.
 - That the layout is FORMAT.md's, by hand and by a separate reader in Python. That a good file is
   accepted, and that damage breaks its checksum.
+- How much ground rounding adds.
 - That each change is the cheapest on offer in any area, and that no more are made than the limits
   need. Random sources are compared with a plain model, at every size of file. That model chooses
   from the program's own changes, so another tries every point of a coarse grid in place of two
