@@ -60,3 +60,67 @@ Two smaller things, which no real user is likely to meet:
   2 s or less. Its verdicts are proved, and weren't compared with another model.
 - Odd JSON, names, numbers, times and options, such as repeated keys and negative arguments.
 - Links, pipes, folders, a full disk, the source as `--out`, and files cut short or doubled.
+
+## 2027-01-09, at e65a682
+A second look at the same code, mainly at how good its answers are. One more bug was found, and it
+also errs on the safe side.
+
+### Bug: beside a corridor, a corner can cost hundreds of times what it needs to
+One straight corridor passes 20 m north of a camp of 475,000 m². Every other side is open.
+
+    {"areas": [{"name": "Camp", "floor": 0, "ceiling": 300,
+       "outline": [[0, 900], [500, 0], [1000, 900], [600, 950]]}],
+     "corridors": [{"name": "North", "route": [[-5000, 1000], [5000, 1000]],
+       "width": 60, "floor": 0, "ceiling": 120}]}
+
+Run `pack source.json --out air.bin --max-corners 3`.
+
+- **The right answer** adds 26,600 m² at most. The triangle `[500, 0], [1028, 950], [-28, 950]` adds
+  that, holds the camp, and is still 20 m from the corridor. SPEC.md asks for "the changes that add the
+  least area". The program finds this very triangle if it's given a second corridor like the first, 2 km
+  away, from `[3000, -5000]` to `[3000, 5000]`, though that can only forbid more.
+- **The program** prints `Camp: 4 to 3 corners, 8226000 m² added`, and exits with 0. Its triangle is
+  18 km long, and `query air.bin 8000 0 100 12:00` names Camp, 7 km from it. README.md warns of such
+  growth where corridors hem an area in, but this one isn't hemmed in, and only one change is made.
+- **A dearer corner goes before a cheaper one, against rule 5.** Add an area Farm, with the outline
+  `[0, -9000], [1000, -9000], [1000, -8000], [0, -8000]`, and use `--max-bytes 140` alone, so that one
+  corner has to go. Camp's should, for 26,600 m². Farm's does, for 1,000,000 m².
+- **It isn't only triangles, and it can be far worse.** Take the octagon `[800, 0], [566, 566], [0, 800],
+  [-566, 566], [-800, 0], [-566, -566], [0, -800], [566, -566]`, with corridors like North from
+  `[-3000, -900]` to `[3000, -900]` and from `[-1000, -3000]` to `[-1000, 3000]`. At `--max-corners 4`,
+  its bounding square would add 748,800 m², and packs with those corridors. The program adds
+  4,266,221,013 m², with a corner at `[5333520, 2204224]`, which is 5,800 km away.
+
+Round and rough sites were tried with one to three corridors passing by, some 2,000 for each limit.
+Forbidding more, by a distant ring of corridor, at least halved the added area for 12% of them at 3
+corners, 5% at 4, 0.6% at 5, and none at 6 or 8.
+
+### For the owner to decide
+README.md says that "a tight fit may be refused", but **the fit needn't be tight**. Take the outline
+`[200, 0], [1800, 0], [1500, 1300], [600, 1500]`, and a corridor like North that runs around it by
+`[-330, -330], [2630, -330], [2630, 2630], [-330, 2630], [-330, -330]`. At `--max-corners 3`, `pack` says
+that "going below 4 corners would close" the corridor. Yet `[0, 0], [2300, 0], [900, 2300]` holds the
+area, is 300 m clear of the corridor, and packs. Among two to four corridors that were all 300 m clear
+of a known triangle, 3% of sites were refused. At 4 corners, 0.2% were with 100 m to spare, and from 5
+corners on none was, even with 20 m. Is that good enough, and should the message say only that no way
+was found?
+
+Two smaller things:
+- If `--height-margin` is given twice, the last one counts, with no warning, even if it's 0.
+- If the summary can't be printed, the exit code is 3, but the file has already been replaced.
+
+### What was tried
+- Some 150,000 sources near corridors, judged by how much they grew or whether they were refused.
+  40,000 of them were built around an outline that was known to fit.
+- Rounding 34,000 outlines such as a survey or a map program gives: corners millimetres apart, rounded
+  corners, GPS jitter, points along straight edges, and small steps. None was refused, and none moved
+  out by as much as a metre on average.
+- 4,000 sources under a byte limit. Simplifying stopped as soon as it was met, and the summary's square
+  metres were right. Packing the result again changed nothing, and reversing the areas and their
+  outlines changed the total area by less than 5%.
+- All that `check` prints, and its exit code, against a new model with exact fractions, for 12,000
+  flights with no drift margin, among ties, hovering and midnight. The same for 4,800 queries. All agreed.
+- Country-sized sources, of up to 1,000 areas and a million corners, with up to 150 corridors from two
+  hubs, down to the least byte limit. The slowest took 29 s.
+- Two runs of `pack` replacing a file while `query` read it, piping `pack` into `check`, the source as
+  standard input or output, a closed or full standard output, a byte order mark, and doubled JSON.
