@@ -589,3 +589,64 @@ test "the help describes the height margin" with scenarios {
       .contains("--height-margin METRES  added above and below each area (0 to 1000000000)")
   })
 }
+
+// Over crosses the camp, and its floor is the camp's ceiling.
+const square_camp = `"name": "Camp", "floor": 0, "ceiling": 300,`
+  + ` "outline": [[0, 0], [1000, 0], [1000, 1000], [0, 1000]]`
+
+const over = `"name": "Over", "floor": 300, "ceiling": 350,`
+  + ` "route": [[-500, 500], [1500, 500]], "width": 60`
+
+fn expect_margin_closes_over(areas: [Text], corridors: [Text], margin: Str, name: Str) {
+  write_file("air", "old")
+  answer = pack_fields(areas, corridors, 255, "--height-margin {margin}")
+  expect answer.exit_code == 1 and answer.stdout == "" and read_file("air") == "old"
+  expect answer.stderr.lines()[1..] == [
+    "  {name}: adding the {margin} m height margin and rounding its heights would close corridor \"Over\"",
+  ]
+}
+
+test "a height margin can't take more of a route that an area is already on" with scenarios {
+  approach = square_camp
+    .replace("Camp", "Approach")
+    .replace(`"floor": 0, "ceiling": 300`, `"floor": 340, "ceiling": 500`)
+
+  with_tool(() => {
+    expect_margin_closes_over([square_camp], [over], "50", "Camp")
+    expect_margin_closes_over([approach], [over], "1", "Approach")
+  })
+}
+
+test "a height margin may take what rounding would, and heights that no route loses"
+    with scenarios {
+  // The market already has all of South's heights, the quarry is off its route, and the range is
+  // never active with it.
+  areas = [
+    square_camp.replace("300", "300.2"),
+    `"name": "Market", "floor": 0, "ceiling": 300,`
+      + ` "outline": [[300, -3200], [700, -3200], [700, -3000], [300, -3000]]`,
+    `"name": "Quarry", "floor": 0, "ceiling": 150,`
+      + ` "outline": [[540, -4200], [740, -4200], [740, -4000], [540, -4000]]`,
+    `"name": "Range", "floor": 0, "ceiling": 150, "hours": ["22:00-06:00"],`
+      + ` "outline": [[300, -5200], [700, -5200], [700, -5000], [300, -5000]]`,
+    `"name": "Mast", "floor": 0, "ceiling": 300,`
+      + ` "outline": [[-100, -100], [-99, -100], [-99, -99], [-100, -99]]`,
+  ]
+
+  corridors = [over, during("06:00-22:00", south.replace("[500, 20]", "[500, -2000]"))]
+  with_tool(() => {
+    expect pack_fields(areas, corridors, 255, "--height-margin 0.8") == printed([
+      "Camp: 4 to 4 corners, 0 m² added",
+      "Market: 4 to 4 corners, 0 m² added",
+      "Quarry: 4 to 4 corners, 0 m² added",
+      "Range: 4 to 4 corners, 0 m² added",
+      "Mast: 4 to 4 corners, 0 m² added",
+      `warning: area "Camp" is already on the route of corridor "Over"`,
+      `warning: area "Market" is already on the route of corridor "South"`,
+      `warning: area "Quarry" already reaches into corridor "South"`,
+      "packed 5 areas in 360 of 65535 bytes, 0 m² added",
+    ])
+
+    expect_margin_closes_over(areas, corridors, "0.801", "Camp")
+  })
+}
