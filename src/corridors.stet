@@ -46,12 +46,23 @@ spec fn Corridor.has_within(self, width: Int, area: Area) -> Bool {
   share_ground(@route, width, area.outline)
 }
 
+// Whether each of the corridor's heights that the packed area has, it would have by rounding alone.
+spec fn Corridor.keeps_free_heights(self, original: Area, packed: Area) -> Bool {
+  every height: Coordinate {
+    if @heights.has(height) and packed.heights.has(height) {
+      original.heights.rounded_outward().has(height)
+    }
+  }
+}
+
 // A packed area is only in the corridor if the source's was. It's then only on the route if the
-// source's was, and it's at most 2 m nearer to the route.
+// source's was, and leaves the route the heights that it had. It's at most 2 m nearer to the route.
 pub spec fn Corridor.is_spared(self, original: Area, packed: Area) -> Bool {
   if @is_ever_active_with(original) and @overlaps(packed) {
     @overlaps(original)
-      and (@has_within(0, original) or not @has_within(0, packed))
+      and if @has_within(0, packed) {
+        @has_within(0, original) and @keeps_free_heights(original, packed)
+      }
       and every width in 0..=@width {
         if @has_within(width, packed) { @has_within(width + 2 * 2000, original) }
       }

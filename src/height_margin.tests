@@ -88,3 +88,36 @@ test "whatever the margin, a random source keeps its corridors and its warnings"
 
   expect packed.intrusions.map(intrusion => (intrusion.corridor, intrusion.area)) == touching
 }
+
+// The random heights are all multiples of half a metre, so this tries one in every gap too.
+fn loses_a_height(road: Corridor, before: Heights, after: Heights) -> Bool {
+  any h in road.heights.floor..=road.heights.ceiling by 250 { after.has(h) and not before.has(h) }
+}
+
+fn closed_by_heights(source: Source, height_margin: Distance) -> List<Name> {
+  _ = pack(source, Limits { height_margin }) catch refusal {
+    if refusal.troubles()[0].reason is :heights_close(names) { return names }
+  }
+
+  []
+}
+
+test "a margin is refused just if it would touch a clear corridor, or take a height of a route" (
+  seed: u32,
+) {
+  var rng = random.new(seed)
+  source = shapes.random_grazed_source(edit rng)
+  margin = rng.below(3 * metre)
+  for original in source.areas {
+    plain = stored(original.heights, 0)
+    tall = Area { ..original, heights: stored(original.heights, margin) }
+    closed = source.corridors.filter(road => {
+      if not (share_a_minute(road.hours, original.hours) and road.touches(tall)) { return false }
+      is_on_route = Corridor { ..road, width: 0 }.touches(tall)
+      not road.touches(original) or (is_on_route and loses_a_height(road, plain, tall.heights))
+    })
+
+    expect closed_by_heights(Source { ..source, areas: [original] }, margin)
+      == closed.map(road => road.name)
+  }
+}
