@@ -1,9 +1,7 @@
 # Notes
 
 ## Open questions
-- Should a height margin be allowed to reach into a corridor? Its ticket doesn't mention corridors.
-  For now rule 2 stands, so `pack` refuses an area whose margin would touch a corridor above or below
-  it, and never cuts the margin short.
+None.
 
 ## Rules that must always hold
 1. Whatever is restricted in the source, at any position, height and time, is restricted in the file.
@@ -25,6 +23,8 @@
 9. A flight that leaves at the suggested departure is clear, and no shorter delay would do.
 10. With no height margin, or one of 0, heights are only rounded: the file and the summary are just
     what they would be if there were no such option.
+11. The height margin never takes a height of a corridor's route that the area would otherwise leave
+    free. The source is refused instead, and the margin is never cut short.
 
 ## Other rules
 - An area may grow over a corridor at heights that it doesn't have in the file. If the height margin

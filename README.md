@@ -74,10 +74,12 @@ file. It's from 0 to 1,000,000,000, with at most three decimal places, and 0 if 
   may go below zero, and a height stops at ±1,000,000,000.
 - The file doesn't record the margin. `query` and `check` go by the heights in it, and the summary's
   square metres are still those on the map.
-- The margin can't close a corridor. The three kinds above, and the warnings, go by the source's own
-  heights. So if the margin would make an area touch a corridor above or below it, while both are
-  active, `pack` names them, writes nothing and exits with 1. Nor may an outline grow over a corridor
-  at the heights that the margin adds.
+- The margin can't close a corridor, and is never cut short. The three kinds above, and the warnings,
+  go by the source's own heights. `pack` names the area and the corridor, writes nothing and exits
+  with 1 if the two are ever active together, and the margin would make the area:
+  - touch a corridor above or below it, or
+  - restrict any of a corridor's heights that it wouldn't with no margin, when it's on the route.
+- An outline may not grow over a corridor at the heights that the margin adds.
 
 ## Checking flights
 `check FILE FLIGHTS` says which flights the packed file's enlarged areas block, and when each of those
@@ -129,13 +131,15 @@ gave. And it's proved that passing means:
   heights. So a corridor that no active area touches in some minute is still open then.
 - An area that touches a corridor but not its route stays off the route, if they're ever active
   together. It comes at most 2 m nearer to the route on the map, to the millimetre.
+- An area that's on a corridor's route restricts none of the corridor's heights but those that it
+  would with no height margin, if they're ever active together.
 - Each area keeps its hours, and its floor and ceiling go less than a metre beyond the height margin.
 - The file is within both limits, and each outline in it runs counterclockwise and never crosses or
   touches itself.
 
 Passing doesn't mean that an area grew little, or that a corridor with a warning can still be flown.
-An area that already touches a corridor, even just at its floor, may take all of that corridor's
-heights with the height margin. One that's on the route may also grow across it.
+An area that reaches into a corridor beside its route may take all of that corridor's heights there
+with the height margin. One that's on the route may grow across it, at the heights that it has.
 
 **Proved.**
 - `query` only answers from a file of at most 65,535 bytes, whose checksum matches, and whose outlines

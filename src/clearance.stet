@@ -1,5 +1,5 @@
 // Tells the search quickly whether a piece of ground may become restricted.
-import ./airspace { Area, Name, share_a_minute }
+import ./airspace { Area, Heights, Name, share_a_minute }
 import ./bounds_tree { BoundsTree }
 import ./corridors { Corridor, leeway }
 import ./geometry { Bounds, Distance, Edge, Point }
@@ -7,13 +7,14 @@ import ./growth { Triangle }
 
 pub type Clearance {
   corridors: List<Corridor>,
-  // For each corridor, the areas that are in it in the source, and their narrowest bands.
-  intruders: List<Map<Name, Distance>>,
+  // For each corridor, the areas that are in it in the source.
+  intruders: List<Map<Name, Intruder>>,
   legs: List<Leg>,
   leg_tree: BoundsTree,
 }
 
 data Leg { edge: Edge, corridor: Size, is_first: Bool }
+data Intruder { narrowest_band: Distance, heights: Heights }
 
 // An area that touches a corridor in the source, in some minute when both are active.
 pub data Intrusion { area: Name, corridor: Name, is_on_route: Bool }
@@ -35,7 +36,8 @@ pub fn Clearance.of(all: [Corridor], source_areas: [Area]) -> Clearance {
 
   for area in source_areas {
     for corridor in clearance.too_near(area.outline, area) {
-      clearance.intruders[corridor][area.name] = all[corridor].narrowest_band(area)
+      narrowest_band = all[corridor].narrowest_band(area)
+      clearance.intruders[corridor][area.name] = Intruder { narrowest_band, heights: area.heights }
     }
   }
 
@@ -76,8 +78,9 @@ pub fn Clearance.legs_in_the_way(self, triangle: Triangle, area: Area) -> List<E
 pub fn Clearance.intrusions(self) -> List<Intrusion> {
   var all = List<Intrusion>()
   for i, corridor in @corridors {
-    for area, narrowest in @intruders[i] {
-      all.push(Intrusion { area, corridor: corridor.name, is_on_route: narrowest == 0 })
+    for area, intruder in @intruders[i] {
+      is_on_route = intruder.narrowest_band == 0
+      all.push(Intrusion { area, corridor: corridor.name, is_on_route })
     }
   }
 
@@ -88,11 +91,15 @@ pub fn Clearance.intrusions(self) -> List<Intrusion> {
 // are active. It's none if the area may go anywhere.
 fn Clearance.width_to_spare(self, corridor: Size, area: Area) -> Distance? {
   if not @corridors[corridor].heights.meets(area.heights) { return none }
-  narrowest = @intruders[corridor].get(area.name) else return @corridors[corridor].width
-  if narrowest == 0 { return none }
+  intruder = @intruders[corridor].get(area.name) else return @corridors[corridor].width
+
+  // An area may stay on a route, but only at the heights that it had there.
+  if intruder.narrowest_band == 0 {
+    return if @corridors[corridor].loses_heights(intruder.heights, area.heights) { 0 } else { none }
+  }
 
   // The area may use all its leeway, so the band ends just short of that.
-  max(narrowest - 2 * leeway - 1, 0)
+  max(intruder.narrowest_band - 2 * leeway - 1, 0)
 }
 
 fn Clearance.too_near(self, outline: [Point], area: Area) -> List<Size> {

@@ -200,7 +200,20 @@ pub fn Corridor.allows(self, original: Area, packed: Area) -> Bool {
   // Each of these widths says just which bands touch that area.
   proof @has_within_from(before, original)
   proof @has_within_from(after, packed)
-  before == 0 or (after > 0 and after >= before - 2 * leeway)
+  if after > 0 { return after >= before - 2 * leeway }
+  before == 0 and not @loses_heights(original.heights, packed.heights)
+}
+
+// Whether an area's packed heights take any of the corridor's that rounding alone wouldn't.
+pub fn Corridor.loses_heights(self, original: Heights, packed: Heights) -> Bool {
+  claim result == any height: Coordinate {
+    @heights.has(height) and packed.has(height) and not original.rounded_outward().has(height)
+  }
+
+  rounded = original.rounded_outward()
+  lowest = max(@heights.floor, packed.floor)
+  highest = min(@heights.ceiling, packed.ceiling)
+  lowest <= highest and not (rounded.has(lowest) and rounded.has(highest))
 }
 
 // A band touches an area from one width on.

@@ -76,6 +76,16 @@ test "with a height margin, only a file that has all of it, and no more, passes"
   expect not accepts([Area { ..house, heights: wrong }], limits)
 }
 
+test "a file doesn't pass if its height margin takes more of a route that the area was on" {
+  tall = Area { ..house, heights: heights(-30, 130) }
+  road = corridor("C", [(-9, 2), (9, 2)], 1)
+  limits = Limits { height_margin: 30_000 }
+  expect accepts([tall], limits, [road])
+  expect not accepts([tall], limits, [
+    Corridor { ..road, heights: each(heights(100, 200), heights(-1, 50)) },
+  ])
+}
+
 test "a file doesn't pass if its height margin closes a corridor" {
   tall = Area { ..house, heights: heights(-30, 130) }
   road = corridor("C", [(-9, 2), (9, 2)], 1)
