@@ -2,7 +2,8 @@
 import ./airspace { Area, Heights, Name, share_a_minute }
 import ./bounds_tree { BoundsTree }
 import ./corridors { Corridor, leeway }
-import ./geometry { Bounds, Distance, Edge, Point }
+import ./geometry { Bounds, Distance, Edge, Point, turn }
+import ./grid { Vector }
 import ./growth { Triangle }
 
 pub type Clearance {
@@ -121,9 +122,19 @@ fn Clearance.too_near(self, outline: [Point], area: Area) -> List<Size> {
       if touched.has(leg.corridor) { return }
       width = @width_to_spare(leg.corridor, area) else return
       is_near = leg.edge.bounds().widened(width / 2).meets(edge.bounds())
+        and not is_far_aside(leg.edge, width, edge)
       if is_near and leg.edge.band_meets(width, edge) { touched.add(leg.corridor) }
     })
   }
 
   touched.keys().filter(corridor => share_a_minute(@corridors[corridor].hours, area.hours)).sorted()
+}
+
+// Whether all of the edge is plainly to one side of the leg's band. That's much quicker to tell
+// than whether they meet. The band is widened by far more than floats could be out.
+fn is_far_aside(leg: Edge, width: Distance, edge: Edge) -> Bool {
+  reach = 0.500001 * F64(width) * Vector.along(leg).length()
+  from = turn(leg.from, leg.to, edge.from)
+  to = turn(leg.from, leg.to, edge.to)
+  F64(max(min(from, to), -max(from, to))) > reach
 }

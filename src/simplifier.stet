@@ -26,8 +26,8 @@ data Checkpoint { outline: List<Point>, added: List<Triangle> }
 // The next reduction. Its cost includes any squaring up or starting over that it needed.
 pub data Quote { change: Change, cost: i128 }
 
-// The cheapest of a corner's reductions that hasn't been ruled out. `rank` is its place among them.
-data Offer { cost: i128, slot: Slot, version: Int, rank: Size }
+// What the cheapest of a corner's reductions costs, of those that haven't been ruled out.
+data Offer { cost: i128, slot: Slot, version: Int }
 
 fn goes_first(a: Offer, b: Offer) -> Bool { (a.cost, a.slot) < (b.cost, b.slot) }
 
@@ -53,18 +53,29 @@ pub fn Simplifier.next_change(edit self, clearance: Clearance) -> Change? {
       continue
     }
 
-    changes = @reductions_at(offer.slot)
-    change = changes[offer.rank]
-    if clearance.allows_adding(change.triangles, @area) {
-      edge = @ring.find_obstacle(change) else return change
-      @waiting.get_or_insert(edge, []).push(offer.slot)
-    }
-
+    change = @first_open(offer.slot, @reductions_at(offer.slot), clearance)
+    if change is some(found) and found.cost <= offer.cost { return change }
     @offers.pop(goes_first)
-    if changes.get(offer.rank + 1) is some(dearer) {
-      @offers.push(Offer { ..offer, cost: dearer.cost, rank: offer.rank + 1 }, goes_first)
+    if change is some(dearer) {
+      @offers.push(Offer { ..offer, cost: dearer.cost }, goes_first)
     }
   }
+}
+
+// Returns the first change that's allowed. The corner waits for any edge that stops an earlier one.
+fn Simplifier.first_open(
+  edit self,
+  slot: Slot,
+  changes: [Change],
+  clearance: Clearance,
+) -> Change? {
+  for change in changes {
+    if not clearance.allows_adding(change.triangles, @area) { continue }
+    edge = @ring.find_obstacle(change) else return change
+    @waiting.get_or_insert(edge, []).push(slot)
+  }
+
+  none
 }
 
 fn Simplifier.reductions_at(self, slot: Slot) -> List<Change> {
@@ -201,7 +212,7 @@ fn Simplifier.renew_offer(edit self, slot: Slot) {
   @versions[slot] += 1
   changes = @reductions_at(slot)
   cheapest = changes.first() else return
-  @offers.push(Offer { cost: cheapest.cost, slot, version: @versions[slot], rank: 0 }, goes_first)
+  @offers.push(Offer { cost: cheapest.cost, slot, version: @versions[slot] }, goes_first)
 }
 
 // Returns the corridors that rule out any of the reductions that are left.
