@@ -650,3 +650,29 @@ test "a height margin may take what rounding would, and heights that no route lo
     expect_margin_closes_over(areas, corridors, "0.801", "Camp")
   })
 }
+
+fn fields_of_area(name: Str, outline: Str) -> Text {
+  "\"name\": \"{name}\", \"floor\": 0, \"ceiling\": 300, \"outline\": [{outline}]"
+}
+
+fn fields_of_corridor(name: Str, route: Str) -> Text {
+  "\"name\": \"{name}\", \"floor\": 0, \"ceiling\": 120, \"width\": 60, \"route\": [{route}]"
+}
+
+test "beside a corridor, a corner costs no more than it has to, and goes first" with scenarios {
+  kite = fields_of_area("Camp", "[0, 900], [450, 0], [900, 900], [600, 950]")
+  farm = fields_of_area("Farm", "[0, -9000], [1000, -9000], [1000, -8000], [0, -8000]")
+  north = fields_of_corridor("North", "[-5000, 981], [5000, 981]")
+  with_tool(() => {
+    expect pack_fields([kite], [north], 3) == printed([
+      "Camp: 4 to 3 corners, 23750 m² added",
+      "packed 1 area in 71 of 65535 bytes, 23750 m² added",
+    ])
+
+    expect pack_fields([kite, farm], [north], 255, "--max-bytes 140") == printed([
+      "Camp: 4 to 3 corners, 23750 m² added",
+      "Farm: 4 to 4 corners, 0 m² added",
+      "packed 2 areas in 140 of 140 bytes, 23750 m² added",
+    ])
+  })
+}

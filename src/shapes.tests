@@ -27,6 +27,14 @@ pub fn polar(metres: F64, angle: F64) -> Point {
   }
 }
 
+// Turns the points counterclockwise about the origin.
+pub fn turned(points: [Point], angle: F64) -> List<Point> {
+  points.map(point => {
+    (x, y) = (F64(point.x) / 1000.0, F64(point.y) / 1000.0)
+    polar((x * x + y * y).sqrt(), y.atan2(x) + angle)
+  })
+}
+
 pub fn moved_east(points: [Point], metres: Int) -> List<Point> {
   points.map(point => Point { ..point, x: point.x + metres * metre })
 }
