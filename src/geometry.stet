@@ -101,6 +101,8 @@ pub fn Edge.bounds(self) -> Bounds {
   }
 }
 
+pub fn Edge.reversed(self) -> Edge { Edge { from: @to, to: @from } }
+
 // Returns the cross product of the edges' directions, which is positive if the other heads further
 // left.
 pub fn Edge.bend_to(self, other: Edge) -> i128 {

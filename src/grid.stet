@@ -81,3 +81,26 @@ pub fn outside_both(first: Edge, second: Edge, apex: Vector) -> List<Point> {
   )
   points
 }
+
+// Returns points near where the two edges would meet, if they were extended.
+pub fn meeting_points(incoming: Edge, outgoing: Edge) -> List<Point> {
+  if incoming.bend_to(outgoing) > 0 { crossing_points(incoming, outgoing) } else { [] }
+}
+
+// Returns points near where the edges' lines cross, on the outer side of both.
+pub fn crossing_points(incoming: Edge, outgoing: Edge) -> List<Point> {
+  require incoming.bend_to(outgoing) != 0
+
+  bend = incoming.bend_to(outgoing)
+  times = F64(turn(outgoing.from, outgoing.to, incoming.to)) / F64(bend)
+  outside_both(incoming, outgoing, Vector.of(incoming.to).moved(Vector.along(incoming), times))
+}
+
+// Returns an edge whose middle is the point, and which has the direction squarely on its right.
+pub fn line_across(point: Point, direction: Vector) -> Edge? {
+  // A kilometre is long enough to keep the line's direction when its ends are rounded.
+  across = Vector { x: -direction.y, y: direction.x }
+  times = F64(1000 * metre) / direction.length()
+  from = try Vector.of(point).moved(across, -times).rounded_down(1)
+  Edge { from, to: try Vector.of(point).moved(across, times).rounded_down(1) }
+}

@@ -11,10 +11,10 @@ import ./rounding
 pub type Simplifier {
   pub readonly area: Area,  // as it was before its outline became the ring
   pub readonly ring: Ring,
-  filling: Filling,
+  style: Style,
   offers: Heap<Offer> = Heap(),
   versions: List<Int>,  // for each slot, the version of its offer that's up to date
-  waiting: Map<Slot, List<Slot>> = Map(),  // for an edge, the corners whose reductions it stopped
+  waiting: Map<Slot, List<Slot>> = Map(),  // for an edge, the corners to try again when it goes
   cursor: Slot,  // a corner beside the latest change
   checkpoint: Checkpoint? = none,  // set while the ring has been changed for a quote
 }
@@ -26,15 +26,23 @@ data Checkpoint { outline: List<Point>, added: List<Triangle> }
 // The next reduction. Its cost includes any squaring up or starting over that it needed.
 pub data Quote { change: Change, cost: i128 }
 
+// Which reductions a search may use. Each style has fewer than the one before, so it tends to add
+// more, but to leave more room.
+pub table Style | stops_short: Bool | filling: Filling {
+  closest       | true              | :in_part
+  plain         | false             | :in_part
+  blunt         | false             | :whole
+}
+
 // What the cheapest of a corner's reductions costs, of those that haven't been ruled out.
 data Offer { cost: i128, slot: Slot, version: Int }
 
 fn goes_first(a: Offer, b: Offer) -> Bool { (a.cost, a.slot) < (b.cost, b.slot) }
 
-pub fn Simplifier.new(take area: Area, take ring: Ring, filling: Filling = :in_part) -> Simplifier {
+pub fn Simplifier.new(take area: Area, take ring: Ring, style: Style = :closest) -> Simplifier {
   var simplifier = Simplifier {
     area,
-    filling,
+    style,
     versions: List.filled(ring.slot_count(), 0),
     cursor: ring.slots()[0],
     ring,
@@ -53,13 +61,29 @@ pub fn Simplifier.next_change(edit self, clearance: Clearance) -> Change? {
       continue
     }
 
-    change = @first_open(offer.slot, @reductions_at(offer.slot), clearance)
+    change = @cheapest_at(offer.slot, clearance)
     if change is some(found) and found.cost <= offer.cost { return change }
     @offers.pop(goes_first)
     if change is some(dearer) {
       @offers.push(Offer { ..offer, cost: dearer.cost }, goes_first)
     }
   }
+}
+
+fn Simplifier.cheapest_at(edit self, slot: Slot, clearance: Clearance) -> Change? {
+  changes = @reductions_at(slot)
+  cheapest = try changes.first()
+  found = @first_open(slot, changes, clearance)
+  if found?.cost == cheapest.cost or clearance.allows_adding(cheapest.triangles, @area) {
+    return found
+  }
+
+  if not @style.stops_short { return found }
+  @waiting.get_or_insert(@ring.previous(@ring.previous(slot)), []).push(slot)
+  shorter =
+    reductions.stopping_short(@ring, slot, triangle => clearance.allows_adding([triangle], @area))
+  short = @first_open(slot, shorter, clearance) else return found
+  if found is some(change) and change.cost <= short.cost { found } else { short }
 }
 
 // Returns the first change that's allowed. The corner waits for any edge that stops an earlier one.
@@ -79,7 +103,7 @@ fn Simplifier.first_open(
 }
 
 fn Simplifier.reductions_at(self, slot: Slot) -> List<Change> {
-  reductions.starting_at(@ring, slot, @filling)
+  reductions.starting_at(@ring, slot, @style.filling)
 }
 
 // This is the last resort when `next_change` finds nothing. It may change the ring, but not its
@@ -124,14 +148,14 @@ fn Simplifier.square_up(edit self, clearance: Clearance) -> Change? {
   none
 }
 
-// Cheap changes can lead to a dead end. So this simplifies the area afresh, filling only whole
-// notches, and takes that outline if it can lose the corner that this one can't.
+// Cheap changes can lead to a dead end. So this simplifies the area afresh, in the next style,
+// and takes that outline if it can lose the corner that this one can't.
 fn Simplifier.start_over(edit self, clearance: Clearance) -> Change? {
-  if @filling is :whole { return none }
+  style = try Style.all.get(Int(@style) + 1)
   ring = rounding.round_outward(@area, clearance) catch _ { panic("it was rounded before") }
-  var fresh = Simplifier(@area, ring, :whole)
+  var fresh = Simplifier(@area, ring, style)
   loop {
-    change = try (fresh.next_change(clearance) else fresh.get_past_corridors(clearance))
+    change = try (fresh.next_change(clearance) else fresh.force_change(clearance))
     if fresh.ring.size == @ring.size {
       @take_over(fresh)
       return change

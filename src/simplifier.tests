@@ -4,22 +4,38 @@ import ./rounding
 import ./shapes { corridor, in_metres, is_simple, random_area, random_corridor }
 import ./geometry
 
-// The plain way: try every reduction of every corner, and judge it by the outline that it leaves.
-fn least_cost(ring: Ring, area: Area, clearance: Clearance) -> i128? {
-  var costs = List<i128>()
-  for slot in ring.slots() {
-    for change in reductions.starting_at(ring, slot) {
-      var changed = copy ring
-      changed.apply(change)
-      outline = changed.outline()
-      if is_simple(outline) and clearance.closed_by(outline, area).is_empty() {
-        costs.push(geometry.double_area(outline) - geometry.double_area(ring.outline()))
-        break
-      }
+// Returns what the first of the changes that's allowed adds, judged by the outline that it leaves.
+fn first_cost(changes: [Change], ring: Ring, area: Area, clearance: Clearance) -> i128? {
+  for change in changes {
+    var changed = copy ring
+    changed.apply(change)
+    outline = changed.outline()
+    if is_simple(outline) and clearance.closed_by(outline, area).is_empty() {
+      return geometry.double_area(outline) - geometry.double_area(ring.outline())
     }
   }
 
-  costs.min()
+  none
+}
+
+// The plain way: try every reduction of every corner. Returns the least cost, and what it would be
+// if stopping short never cost less than the reduction that was stopped, as by luck in rounding it
+// can. The search only finds those when it comes to that reduction.
+fn least_costs(ring: Ring, area: Area, clearance: Clearance) -> (i128?, i128?) {
+  var costs = List<(i128, i128)>()
+  for slot in ring.slots() {
+    changes = reductions.starting_at(ring, slot)
+    cheapest = changes.first() else continue
+    if first_cost(changes, ring, area, clearance) is some(cost) { costs.push((cost, cost)) }
+    if clearance.allows_adding(cheapest.triangles, area) { continue }
+    shorter =
+      reductions.stopping_short(ring, slot, triangle => clearance.allows_adding([triangle], area))
+    if first_cost(shorter, ring, area, clearance) is some(cost) {
+      costs.push((cost, max(cost, cheapest.cost)))
+    }
+  }
+
+  (costs.map(pair => pair.0).min(), costs.map(pair => pair.1).min())
 }
 
 test "each change is the cheapest that's allowed" (seed: u32) {
@@ -29,9 +45,14 @@ test "each change is the cheapest that's allowed" (seed: u32) {
   clearance = Clearance.of(List.filled_by(6, i => random_corridor(edit rng, "C{i}", reach)), [area])
   var simplifier = Simplifier(area, rounding.round_outward(area, clearance) catch _ { return })
   loop {
-    next = simplifier.next_change(clearance)
-    expect next?.cost == least_cost(simplifier.ring, area, clearance)
-    simplifier.apply(next else break)
+    costs = least_costs(simplifier.ring, area, clearance)
+    next = simplifier.next_change(clearance) else {
+      expect costs == (none, none)
+      break
+    }
+
+    expect costs is (some(least), some(most)) and least <= next.cost <= most
+    simplifier.apply(next)
   }
 }
 
