@@ -75,6 +75,17 @@ pub fn Clearance.legs_in_the_way(self, triangle: Triangle, area: Area) -> List<E
   edges
 }
 
+// Returns the legs that the area has to spare, within about half its width of the outline's box.
+pub fn Clearance.legs_near(self, outline: [Point], area: Area) -> List<Edge> {
+  bounds = Bounds.around(outline)
+  reach = max(bounds.east - bounds.west, bounds.north - bounds.south) / 2
+  @leg_tree.meeting(bounds.widened(reach))
+    .map(i => @legs[i])
+    .filter(leg => @width_to_spare(leg.corridor, area) is not none)
+    .filter(leg => share_a_minute(@corridors[leg.corridor].hours, area.hours))
+    .map(leg => leg.edge)
+}
+
 // Returns them in the source's order of corridors, and then of areas.
 pub fn Clearance.intrusions(self) -> List<Intrusion> {
   var all = List<Intrusion>()

@@ -15,6 +15,7 @@ pub fn Vector.moved(self, direction: Vector, times: F64) -> Vector {
   Vector { x: @x + direction.x * times, y: @y + direction.y * times }
 }
 
+pub fn Vector.dot(self, other: Vector) -> F64 { @x * other.x + @y * other.y }
 pub fn Vector.length(self) -> F64 { (@x * @x + @y * @y).sqrt() }
 
 // Returns the shortest way from the point to the edge.

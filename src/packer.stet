@@ -103,10 +103,8 @@ fn fit_corner_limit(original: Area, limits: Limits, clearance: Clearance) -> Sim
   ring = rounding.round_outward(area, clearance) catch e { fail Reason.outline_closes(e.corridors) }
   var draft = Simplifier(area, ring)
   while draft.ring.size > limits.max_corners {
-    change = draft.next_change(clearance)
-      else draft.force_change(clearance)
-      else fail why_stuck(draft, clearance)
-    draft.apply(change)
+    quote = draft.quote(clearance) else fail why_stuck(draft, clearance)
+    draft.accept(quote)
   }
 
   draft

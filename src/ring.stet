@@ -46,6 +46,14 @@ pub fn Ring.of(outline: [Point]) -> Ring {
   Ring { corners, edge_tree: BoundsTree.of(bounds), size: outline.size }
 }
 
+// Goes back to when the ring had grown by only `kept` triangles, and grows by others from there.
+pub fn Ring.regrow(edit self, kept: Size, triangles: [Triangle], outline: [Point]) {
+  var added = replace(edit @added, [])
+  added.truncate(kept)
+  added.extend(triangles)
+  self = Ring { ..Ring.of(outline), added }
+}
+
 pub fn Ring.slot_count(self) -> Size { @corners.size }
 pub fn Ring.has(self, slot: Slot) -> Bool { @corners[slot] is not none }
 pub fn Ring.point(self, slot: Slot) -> Point { @corner(slot).point }

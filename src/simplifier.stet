@@ -7,11 +7,20 @@ import ./growth { Triangle }
 import ./reductions { Filling }
 import ./ring { Change, Ring, Slot }
 import ./rounding
+import ./wrapping { Wrap, Wrapper }
+
+// Wrapping is for outlines of up to this many corners. With more, reductions do about as well.
+const max_wrapped = 5
+
+// What's wrapped is the ring as it was at this size, which is quick and loses little.
+const rough_size = 32
 
 pub type Simplifier {
   pub readonly area: Area,  // as it was before its outline became the ring
   pub readonly ring: Ring,
   style: Style,
+  is_hindered: Bool = false,  // whether a corridor has ever stopped the cheapest reduction
+  rough: Rough? = none,
   offers: Heap<Offer> = Heap(),
   versions: List<Int>,  // for each slot, the version of its offer that's up to date
   waiting: Map<Slot, List<Slot>> = Map(),  // for an edge, the corners to try again when it goes
@@ -23,8 +32,14 @@ pub type Simplifier {
 // The ring as it was, and the triangles that it had grown by.
 data Checkpoint { outline: List<Point>, added: List<Triangle> }
 
-// The next reduction. Its cost includes any squaring up or starting over that it needed.
-pub data Quote { change: Change, cost: i128 }
+// A way to lose the next corner. Its cost includes any squaring up or starting over that it needed.
+pub data Quote { step: Step, cost: i128 }
+pub type Step = change(Change) | wrap(Wrap)
+
+fn Quote.of(take change: Change) -> Quote { Quote { cost: change.cost, step: :change(change) } }
+
+// An earlier outline, and how many of the ring's triangles it had grown by.
+data Rough { outline: List<Point>, added_count: Size, wrapper: Wrapper? = none }
 
 // Which reductions a search may use. Each style has fewer than the one before, so it tends to add
 // more, but to leave more room.
@@ -49,6 +64,7 @@ pub fn Simplifier.new(take area: Area, take ring: Ring, style: Style = :closest)
   }
 
   for slot in simplifier.ring.slots() { simplifier.renew_offer(slot) }
+  simplifier.keep_rough_outline()
   simplifier
 }
 
@@ -78,6 +94,7 @@ fn Simplifier.cheapest_at(edit self, slot: Slot, clearance: Clearance) -> Change
     return found
   }
 
+  @is_hindered = true
   if not @style.stops_short { return found }
   @waiting.get_or_insert(@ring.previous(@ring.previous(slot)), []).push(slot)
   shorter =
@@ -170,18 +187,51 @@ fn Simplifier.start_over(edit self, clearance: Clearance) -> Change? {
 pub fn Simplifier.quote(edit self, clearance: Clearance) -> Quote? {
   require @checkpoint is none
 
-  if @next_change(clearance) is some(change) { return Quote { change, cost: change.cost } }
   if @ring.size == 3 { return none }
+  next = @next_change(clearance)
+  if @wrapped(clearance) is some(wrap) {
+    cost = geometry.double_area(wrap.outline) - geometry.double_area(@ring.outline())
+    if next is some(change) and change.cost <= cost { return Quote.of(change) }
+    return Quote { step: :wrap(wrap), cost }
+  }
+
+  if next is some(change) { return Quote.of(change) }
   outline = @ring.outline()
   area_before = geometry.double_area(outline)
   @checkpoint = Checkpoint { outline, added: @ring.added }
   change = try @force_change(clearance)
-  Quote { change, cost: @area_after(change) - area_before }
+  Quote { step: :change(change), cost: @area_after(change) - area_before }
 }
 
 pub fn Simplifier.accept(edit self, quote: Quote) {
-  @apply(quote.change)
+  match quote.step {
+    :change(change) => @apply(change)
+    :wrap(wrap) => @apply_wrap(wrap)
+  }
+
   @checkpoint = none
+}
+
+// Once a corridor has been in the way, the corners that are left may be badly placed for losing
+// another. So this goes back to the rough outline, and puts the new sides around that.
+fn Simplifier.wrapped(edit self, clearance: Clearance) -> Wrap? {
+  if not @is_hindered or @ring.size - 1 > max_wrapped { return none }
+  edit rough = @rough else return none
+  if rough.wrapper is none { rough.wrapper = Wrapper(rough.outline, @area, clearance) }
+  wrapper = try rough.wrapper
+  wrapper.smallest(@ring.size - 1, @area, clearance)
+}
+
+fn Simplifier.apply_wrap(edit self, wrap: Wrap) {
+  rough = @rough.take() else panic("only the rough outline is wrapped")
+  @ring.regrow(rough.added_count, wrap.added, wrap.outline)
+  @take_over(Simplifier { ..Simplifier(@area, @ring, @style), is_hindered: true, rough })
+}
+
+fn Simplifier.keep_rough_outline(edit self) {
+  if @rough is none and @ring.size <= rough_size {
+    @rough = Rough { outline: @ring.outline(), added_count: @ring.added.size }
+  }
 }
 
 pub fn Simplifier.outline(self) -> List<Point> { @checkpoint?.outline else @ring.outline() }
@@ -218,6 +268,7 @@ pub fn Simplifier.apply(edit self, change: Change) {
 
   @ring.apply(change)
   @cursor = change.end
+  @keep_rough_outline()
 
   // A corner's reductions depend on the one before it, and on the few that follow.
   var slot = change.start
