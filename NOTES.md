@@ -13,7 +13,7 @@ None.
 3. The file never has more corners or bytes than the aircraft allows.
 4. If that can't all be done, nothing is written, and I'm told which areas are the trouble.
 5. Simplifying stops as soon as the limits are met, and a corner that costs less area to remove goes
-   before one that costs more.
+   before one that costs more, beside a corridor too.
 6. A query names exactly the restrictions in the file that cover the position, height and time, and a
    damaged file is refused, and never read as open sky.
 7. Every outline in the file runs counterclockwise, and never crosses or touches itself. A file with
@@ -37,11 +37,16 @@ None.
 - A refusal says that an area would "close" a corridor, even if it would only come too near the route.
 - Rounding may drop or add corners. It fills a bay whose mouth is too narrow for whole metres.
 - Areas are never merged or left out, and may overlap. Their hours are stored exactly.
+- If a corridor rules out a corner's cheapest change, one that stops just short of the corridor is on
+  offer too. From six corners down, such an area may also swap its whole outline for the smallest
+  convex one that's found to keep clear, at the cost of the difference in area.
 - Before it gives up on an area, `pack` enlarges it so that its edges run beside the corridors. That
   counts toward the cost of the corner that it frees, and isn't kept unless that corner goes.
   To go from four corners to three, it makes a long, low triangle instead, if that adds less.
-- If that doesn't free one, `pack` starts the area over, filling notches only whole and never in
-  part. It takes that outline only if it gets to fewer corners, at the cost of the difference in area.
+- If that doesn't free one, `pack` starts the area over with no changes that stop short, and then
+  again, filling notches only whole and never in part. It takes that outline only if it gets to fewer
+  corners, at the cost of the difference in area. It also tries that before a change that would double
+  an area which corridors have hindered, if no convex outline keeps clear.
 - Areas that break the corner limit, or that can't be rounded, are all named in one run. The byte
   limit is tried after that, and names the areas that won't become triangles.
 - If even triangles wouldn't fit, `pack` says so first, and names the fewest areas that would have to

@@ -107,3 +107,12 @@ test "a corner that's cheap beside a corridor goes before another area's dearer 
   max_bytes = all.bytes.size - 8 * (all.areas[0].outline.size - outline.size + 1)
   expect pack(source, Limits { max_bytes }).areas[1] == source.areas[1]
 }
+
+// The cheapest changes lead to a corner that costs 75 km², and no convex outline is clear.
+test "an area with a corridor in its bay starts over before it takes a wasteful change" {
+  north = in_metres([(200, 0), (700, 700), (0, 880), (-680, 680)])
+  south = in_metres([(-990, 0), (-640, -640), (0, -900), (700, -700)])
+  routes = [[(700, 0), (5000, 0)], [(-870, 3090), (-1430, -2880)], [(-2890, -1320), (3080, -780)]]
+  source = site(north + south, routes.map(route => in_metres(route)))
+  expect gain(source, 5) <= 900_000 * square_metre
+}

@@ -166,14 +166,15 @@ fn Simplifier.square_up(edit self, clearance: Clearance) -> Change? {
 }
 
 // Cheap changes can lead to a dead end. So this simplifies the area afresh, in the next style,
-// and takes that outline if it can lose the corner that this one can't.
-fn Simplifier.start_over(edit self, clearance: Clearance) -> Change? {
+// and takes that outline if it can lose the corner, and ends up smaller than by any rival change.
+fn Simplifier.start_over(edit self, clearance: Clearance, rival: Change? = none) -> Change? {
   style = try Style.all.get(Int(@style) + 1)
   ring = rounding.round_outward(@area, clearance) catch _ { panic("it was rounded before") }
   var fresh = Simplifier(@area, ring, style)
   loop {
     change = try (fresh.next_change(clearance) else fresh.force_change(clearance))
     if fresh.ring.size == @ring.size {
+      if rival is some(other) and @area_after(other) <= fresh.area_after(change) { return none }
       @take_over(fresh)
       return change
     }
@@ -195,12 +196,21 @@ pub fn Simplifier.quote(edit self, clearance: Clearance) -> Quote? {
     return Quote { step: :wrap(wrap), cost }
   }
 
-  if next is some(change) { return Quote.of(change) }
+  if next is some(change) and not @is_wasteful(change) { return Quote.of(change) }
   outline = @ring.outline()
   area_before = geometry.double_area(outline)
   @checkpoint = Checkpoint { outline, added: @ring.added }
-  change = try @force_change(clearance)
+  change = match next {
+    some(wasteful) => @start_over(clearance, wasteful) else wasteful
+    none => try @force_change(clearance)
+  }
+
   Quote { step: :change(change), cost: @area_after(change) - area_before }
+}
+
+// A change that would double the area, with corridors about, is nearly as bad as a dead end.
+fn Simplifier.is_wasteful(self, change: Change) -> Bool {
+  @is_hindered and @rough is some(rough) and change.cost > geometry.double_area(rough.outline)
 }
 
 pub fn Simplifier.accept(edit self, quote: Quote) {
