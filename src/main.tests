@@ -676,3 +676,14 @@ test "beside a corridor, a corner costs no more than it has to, and goes first" 
     ])
   })
 }
+
+test "an area that's written in degrees is refused" with scenarios {
+  corners = "[30.051, -1.951], [30.069, -1.951], [30.069, -1.969], [30.051, -1.969]"
+  with_tool(() => {
+    expect pack_fields([camp, fields_of_area("Airport", corners)], [], 255) == refused(
+      `source: area "Airport": its outline looks like degrees, and has to be projected to metres`
+    )
+
+    expect read_file_bytes("air") is none
+  })
+}
