@@ -80,3 +80,45 @@ test "a corridor is read and checked" {
   expect refusal(with_corridor(plain + "}, \{" + plain)) == `two corridors are named "C"`
   expect refusal(`{"areas": []}`).contains("corridors")
 }
+
+// Writes a diamond that's so many thousandths wide and high, with this at its south-west.
+fn diamond(west: Int, south: Int, width: Int, height: Int) -> Text {
+  corners = shapes.in_millimetres([
+    (west, south + height / 2),
+    (west + width / 2, south),
+    (west + width, south + height / 2),
+    (west + width / 2, south + height),
+  ])
+
+  with_outline("[{corners.map(describe).join(", ")}]")
+}
+
+type Span = Int where 2 <= it < 1000
+
+test "a place under a degree across is refused, anywhere on Earth and with either axis first" (
+  width: Span,
+  height: Span,
+  east: u32,
+  north: u32,
+) {
+  west = each(-180_000, 180_000 - width, Int(east) % (360_000 - width) - 180_000)
+  south = each(-180_000, 180_000 - height, Int(north) % (360_000 - height) - 180_000)
+  expect refusal(diamond(west, south, width, height))
+    == `area "A": its outline looks like degrees, and has to be projected to metres`
+}
+
+test "an area is in metres if it's a metre across either way, or goes beyond 180" (
+  width: Span,
+  height: Span,
+) {
+  text = each(
+    diamond(0, 0, 1000, height),
+    diamond(0, 0, width, 1000),
+    diamond(-180_001, 0, width, height),
+    diamond(0, -180_001, width, height),
+    diamond(180_001 - width, 0, width, height),
+    diamond(0, 180_001 - height, width, height),
+  )
+
+  expect refusal(text) == "accepted"
+}
