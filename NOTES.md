@@ -52,6 +52,8 @@ None.
 - If even triangles wouldn't fit, `pack` says so first, and names the fewest areas that would have to
   go, those with the most bytes first.
 - A source with an unknown field, or with no `corridors` list, is refused. Repeated corners are dropped.
+- An outline in degrees that has more than three decimal places, or under three corners, is refused
+  for that, with no mention of degrees.
 - `pack` replaces an existing file, but never the source.
 - If `--out` is standard output, the summary goes to standard error.
 - A query answers from the packed file, so it reports the enlarged areas, in the source's order.

@@ -114,7 +114,9 @@ corner, the floor, the ceiling and exactly the margin. A near miss, however near
 - Only corridors and the map's edge limit growth. A triangle that's squeezed between two corridors
   can be thousands of times the area's size, which only the summary shows.
 - Coordinates are metres on a flat grid, to the millimetre in the source and whole in the file.
-  Degrees have to be projected first.
+  Degrees have to be projected first. `pack` exits with 2 if an area looks like degrees: its
+  coordinates are all within ±180, and it's less than 1 m across both east to west and north to
+  south. An area that spans a whole degree isn't noticed, and nor is a corridor or a flight in degrees.
 - The format holds 255 corners for each area, and 65,535 bytes.
 
 ## How sure it is

@@ -2,7 +2,7 @@
 import json { Json }
 import ./airspace { Area, Heights, Hours, Name, Outline }
 import ./corridors { Corridor, Route }
-import ./geometry { Point }
+import ./geometry { Bounds, Point, metre }
 import ./outlines
 import ./plane { enclose_the_same, is_simple }
 import ./proofs/clashes
@@ -144,6 +144,12 @@ fn checked_outline(subject: Str, written: [(Metres, Metres)]) -> Outline {
     fail Invalid { message: "{subject}: its outline needs three corners" }
   }
 
+  if looks_like_degrees(Bounds.around(corners)) {
+    fail Invalid {
+      message: "{subject}: its outline looks like degrees, and has to be projected to metres",
+    }
+  }
+
   if outlines.find_clash(corners) is some(edge) {
     place = "between {describe(edge.from)} and {describe(edge.to)}"
     fail Invalid { message: "{subject}: its outline crosses or touches itself {place}" }
@@ -153,6 +159,13 @@ fn checked_outline(subject: Str, written: [(Metres, Metres)]) -> Outline {
   proof tidying.turned_around(corners)
   if geometry.double_area(corners) < 0 { corners.reverse() }
   corners
+}
+
+// Longitudes and latitudes, if they were taken for metres, would make a speck near the origin.
+fn looks_like_degrees(box: Bounds) -> Bool {
+  [box.west, box.south, box.east, box.north].all(side => side.abs() <= 180 * metre)
+    and box.east - box.west < metre
+    and box.north - box.south < metre
 }
 
 fn points(written: [(Metres, Metres)]) -> List<Point> {
