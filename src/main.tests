@@ -687,3 +687,22 @@ test "an area that's written in degrees is refused" with scenarios {
     expect read_file_bytes("air") is none
   })
 }
+
+test "rounding leaves a yard open behind a gate of 2.6 m" with scenarios {
+  yard = fields_of_area(
+    "Camp",
+    "[-1000, -1000], [1000, -1000], [1000, 1000], [2.8, 751.4], [500, 500],"
+      + " [500, -500], [-500, -500], [-500, 500], [0.4, 750.4], [-1000, 1000]",
+  )
+
+  clinic = fields_of_corridor("Clinic", "[-200, 0], [200, 0]")
+  corridors = each<List<Text>>([], [clinic])
+  with_tool(() => {
+    expect pack_fields([yard], corridors, 255) == printed([
+      "Camp: 10 to 14 corners, 899 m² added",
+      "packed 1 area in 159 of 65535 bytes, 899 m² added",
+    ])
+
+    expect run_command("query air 0 0 100 12:00") == printed(["no restrictions"])
+  })
+}
