@@ -25,6 +25,7 @@ None.
     what they would be if there were no such option.
 11. The height margin never takes a height of a corridor's route that the area would otherwise leave
     free. The source is refused instead, and the margin is never cut short.
+12. Rounding never shuts a gate of 3 m or more.
 
 ## Other rules
 - An area may grow over a corridor at heights that it doesn't have in the file. If the height margin
@@ -35,7 +36,8 @@ None.
 - Distances from a route are rounded up to half a millimetre before they're compared. Coming exactly
   2 m nearer is allowed, and any gap at all counts as off the route.
 - A refusal says that an area would "close" a corridor, even if it would only come too near the route.
-- Rounding may drop or add corners. It fills a bay whose mouth is too narrow for whole metres.
+- Rounding may drop or add corners. Before it fills a bay whose mouth is over 1.4 m wide, it starts
+  that area over, and moves its outline as little as it can. That may give it more corners.
 - Areas are never merged or left out, and may overlap. Their hours are stored exactly.
 - If a corridor rules out a corner's cheapest change, one that stops just short of the corridor is on
   offer too. From six corners down, such an area may also swap its whole outline for the smallest

@@ -117,6 +117,8 @@ corner, the floor, the ceiling and exactly the margin. A near miss, however near
   Degrees have to be projected first. `pack` exits with 2 if an area looks like degrees: its
   coordinates are all within ±180, and it's less than 1 m across both east to west and north to
   south. An area that spans a whole degree isn't noticed, and nor is a corridor or a flight in degrees.
+- Rounding keeps open a gate of 3 m or more. It may shut a narrower one, and then fills the yard behind
+  it, or refuses the source if a corridor is there. A corner or byte limit may fill any yard.
 - The format holds 255 corners for each area, and 65,535 bytes.
 
 ## How sure it is

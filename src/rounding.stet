@@ -1,7 +1,7 @@
 // Moves an outline's corners outward to whole metres, without closing a corridor.
 import ./airspace { Area, Name }
 import ./clearance { Clearance }
-import ./geometry { Point, turn }
+import ./geometry { Edge, Point, metre, turn }
 import ./grid { Vector }
 import ./ring { Change, Ring, Slot, max_split }
 
@@ -10,28 +10,60 @@ pub data WouldClose { corridors: List<Name> }
 // What stood in the way of a corner's changes. `edge` only counts those that no corridor stopped.
 data Obstacles { corridors: Set<Name> = Set(), edge: Slot? = none }
 
+// Whether each corner goes where that adds the least ground, or where the outline moves the least.
+type Aim = least_area | least_reach
+
+// A square metre's diagonal, in millimetres. If two gateposts each move no further, a gate of 3 m
+// stays open between them.
+const max_reach = 1414.3
+
+// This is twice the area of a bay that's too small to be what's left of a yard behind a gate.
+const max_pocket = 2 * 4 * metre * metre
+
+// The cheapest place for one gatepost may leave no room for the other. So before a bay is given up,
+// this starts over and keeps close to the source, though that takes more corners.
 pub fn round_outward(area: Area, clearance: Clearance) -> Ring {
+  round_for(:least_area, area, clearance)
+    else round_for(:least_reach, area, clearance)
+    else panic("only the first aim gives up")
+}
+
+// Returns none if it aims for the least area, and would have to fill more than a pocket. A bay
+// that's behind a slit in the source doesn't count, since starting over wouldn't save it.
+fn round_for(aim: Aim, area: Area, clearance: Clearance) -> Ring? {
   var ring = Ring.of(area.outline)
   slots = ring.slots()
-  double_area = geometry.double_area(area.outline)
 
   // A corner that's hemmed in often comes free once the others are done, so it waits for them.
-  for slot in slots { _ = round_corner(edit ring, slot, area, clearance) }
+  for slot in slots { _ = round_corner(edit ring, slot, aim, area, clearance) }
+
+  // This is measured now, since rounding makes a thin wall many times its size.
+  double_area = geometry.double_area(ring.outline())
 
   // What's left is at a gap that's too narrow for whole metres, so the bay behind it has to go. A
   // corner may have such a gap on each side.
   for slot in slots {
-    var facing: Slot? = none, is_ahead = false
+    var facing: Slot? = none, is_ahead = false, is_slit = false, in_doubt = i128(0)
     loop {
-      var obstacles = round_corner(edit ring, slot, area, clearance) else break
+      var obstacles = round_corner(edit ring, slot, aim, area, clearance) else break
       edge = obstacles.edge else fail WouldClose { corridors: obstacles.corridors.keys() }
-      if facing != edge { is_ahead = is_bay_ahead(ring, slot, edge, double_area) }
+      if facing != edge {
+        is_ahead = is_bay_ahead(ring, slot, edge, double_area)
+        is_slit = is_slit_between(ring.point(slot), source_of(ring, edge, slots, area.outline))
+      }
+
       facing = edge
 
       // If the bay has nothing left to fill, something else hems the corner in, on either side.
       bay_end = if is_ahead { ring.next(edge) } else { edge }
-      change = nearest_fill(ring, slot, bay_end, is_ahead, area, clearance, edit obstacles)
-        else cheaper_fill(ring, slot, area, clearance, edit obstacles)
+      in_bay = nearest_fill(ring, slot, bay_end, is_ahead, area, clearance, edit obstacles)
+      change = in_bay else cheaper_fill(ring, slot, area, clearance, edit obstacles) else {
+        if aim is :least_area { return none }
+        fail WouldClose { corridors: obstacles.corridors.keys() }
+      }
+
+      if in_bay is none or not is_slit { in_doubt += change.cost }
+      if aim is :least_area and in_doubt > max_pocket { return none }
       ring.apply(change)
     }
   }
@@ -39,25 +71,89 @@ pub fn round_outward(area: Area, clearance: Clearance) -> Ring {
   ring
 }
 
+// Returns the source's edges that one of the ring's stands for. `slots` are those of its corners.
+fn source_of(ring: Ring, edge: Slot, slots: [Slot], outline: [Point]) -> List<Edge> {
+  first = slots.partition_point(slot => slot <= edge) - 1
+  last = slots.partition_point(slot => slot <= ring.next(edge)) - 1
+  List.filled_by(max((last - first).floor_mod(outline.size), 1), i => Edge {
+    from: outline[(first + i) % outline.size],
+    to: outline[(first + i + 1) % outline.size],
+  })
+}
+
+fn is_slit_between(corner: Point, facing: [Edge]) -> Bool {
+  facing.any(edge => grid.way_to(edge, corner).length() < max_reach)
+}
+
 // Returns none if the corner is now whole or gone.
-fn round_corner(edit ring: Ring, slot: Slot, area: Area, clearance: Clearance) -> Obstacles? {
+fn round_corner(
+  edit ring: Ring,
+  slot: Slot,
+  aim: Aim,
+  area: Area,
+  clearance: Clearance,
+) -> Obstacles? {
   if not ring.has(slot) or ring.point(slot).is_whole() { return none }
   var obstacles = Obstacles {}
-  change = cheapest_allowed(ring, moves(ring, slot), area, clearance, edit obstacles)
-    else cheapest_allowed(ring, splits(ring, slot), area, clearance, edit obstacles)
+  if aim is :least_reach {
+    if first_allowed(ring, near_changes(ring, slot), area, clearance, edit obstacles)
+        is some(near) {
+      ring.apply(near)
+      return none
+    }
+
+    // It may go further to get around a corridor, but not to get around the outline.
+    if obstacles.edge is not none { return obstacles }
+  }
+
+  change = first_allowed(ring, by_cost(moves(ring, slot)), area, clearance, edit obstacles)
+    else first_allowed(ring, by_cost(splits(ring, slot)), area, clearance, edit obstacles)
     else return obstacles
   ring.apply(change)
   none
 }
 
-fn cheapest_allowed(
+fn by_cost(changes: [Change]) -> List<Change> { changes.sorted_by(change => change.cost) }
+
+// Returns the corner's changes that are within reach, the nearest first. A notch that's too narrow
+// for any of those can always be filled.
+fn near_changes(ring: Ring, slot: Slot) -> List<Change> {
+  var near = List<(F64, Change)>()
+  for change in take (moves(ring, slot) + splits(ring, slot)) {
+    distance = reach(ring.edge(ring.previous(slot)), ring.edge(slot), change.points)
+    if distance <= max_reach or change.points.is_empty() { near.push((distance, change)) }
+  }
+
+  near.sorted_by(((distance, change)) => (distance, change.cost)).map(((_, change)) => change)
+}
+
+// Returns how far the two edges move, at most, if the points replace the corner between them.
+fn reach(incoming: Edge, outgoing: Edge, points: [Point]) -> F64 {
+  // To drop a corner is to move it to one of its neighbours, which may have yet to move itself.
+  if points.is_empty() {
+    return min(reach_by_way_of(incoming.from, outgoing), reach_by_way_of(outgoing.to, incoming))
+  }
+
+  var furthest = 0.0
+  for point in points {
+    for edge in [incoming, outgoing] { furthest = max(furthest, grid.way_to(edge, point).length()) }
+  }
+
+  furthest
+}
+
+fn reach_by_way_of(neighbour: Point, edge: Edge) -> F64 {
+  grid.way_to(edge, neighbour).length() + if neighbour.is_whole() { 0.0 } else { max_reach }
+}
+
+fn first_allowed(
   ring: Ring,
-  take changes: List<Change>,
+  changes: [Change],
   area: Area,
   clearance: Clearance,
   edit obstacles: Obstacles,
 ) -> Change? {
-  for change in changes.sorted_by(each_change => each_change.cost) {
+  for change in changes {
     closed = clearance.closed_by_adding(change.triangles, area)
     if not closed.is_empty() {
       obstacles.corridors.add_all(closed)
@@ -124,13 +220,12 @@ fn cheaper_fill(
   area: Area,
   clearance: Clearance,
   edit obstacles: Obstacles,
-) -> Change {
+) -> Change? {
   [true, false]
-      .filter_map(
-        is_ahead => nearest_fill(ring, slot, slot, is_ahead, area, clearance, edit obstacles)
-      )
-      .min_by(change => change.cost)
-    else fail WouldClose { corridors: obstacles.corridors.keys() }
+    .filter_map(
+      is_ahead => nearest_fill(ring, slot, slot, is_ahead, area, clearance, edit obstacles)
+    )
+    .min_by(change => change.cost)
 }
 
 // Walks along the outline as far as `last`, to the first notch that may be filled.
@@ -146,7 +241,7 @@ fn nearest_fill(
   var slot = from
   loop {
     slot = if is_ahead { ring.next(slot) } else { ring.previous(slot) }
-    change = cheapest_allowed(ring, fill(ring, slot), area, clearance, edit obstacles)
+    change = first_allowed(ring, fill(ring, slot), area, clearance, edit obstacles)
     if change is not none or slot == last { return change }
   }
 }
