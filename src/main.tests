@@ -706,3 +706,20 @@ test "rounding leaves a yard open behind a gate of 2.6 m" with scenarios {
     expect run_command("query air 0 0 100 12:00") == printed(["no restrictions"])
   })
 }
+
+test "a refusal says only that no way was found" with scenarios {
+  route = "[-100, -100], [1100, -100], [1100, 1100], [-100, 1100], [-100, -100]"
+  farm = fields_of_area("Farm", "[200, -130.001], [250, -190], [300, -130.001]")
+  with_tool(() => {
+    expect pack_fields([square_camp, farm], [fields_of_corridor("Ring", route)], 3)
+      == CommandResult {
+        exit_code: 1,
+        stderr: """
+          airpack: nothing was written: no way was found to pack these areas with every corridor kept open
+            Camp: no way was found to go below 4 corners that wouldn't close corridor "Ring"
+            Farm: no way was found to round its outline that wouldn't close corridor "Ring"
+
+          """,
+      }
+  })
+}
