@@ -21,3 +21,14 @@ test "a refusal over heights names the margin, if there is one" {
   expect refusal(Limits { height_margin: 12_500 }, :unfit_areas(troubles)).lines()[1]
     == `  Low: adding the 12.5 m height margin and rounding its heights would close corridor "A"`
 }
+
+// Heights are worked out exactly, but outlines come from a search that can miss one that fits.
+test "a refusal doesn't blame the limits for an area, or call a failed search a fact" (
+  limits: Limits,
+  trouble: Trouble,
+) {
+  [heading, line] = refusal(limits, :unfit_areas([trouble])).lines() else panic("it has two lines")
+  expect heading == refusal(Limits {}, :unfit_areas([])).trim_end()
+  expect line.starts_with("  {trouble.area}: no way was found to ")
+    == (trouble.reason is :outline_closes(_) | :stuck(_, _))
+}
