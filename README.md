@@ -21,8 +21,8 @@ Build it with `stet build`, which writes tmp/main.
     checked 2 flights: 1 blocked
 
     $ tmp/main pack examples/district.json --out tmp/air.bin --max-corners 3
-    airpack: nothing was written: these areas don't fit in 3 whole corners with every corridor kept open
-      Military camp: going below 4 corners would close corridor "Clinic approach"
+    airpack: nothing was written: no way was found to pack these areas with every corridor kept open
+      Military camp: no way was found to go below 4 corners that wouldn't close corridor "Clinic approach"
 
 `--max-corners` is for each area (255 at most, and by default), and `--max-bytes` is for the whole
 file (65,535). `query` takes east, north, height and time. [FORMAT.md](FORMAT.md) describes the file.

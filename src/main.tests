@@ -102,8 +102,8 @@ test "what doesn't fit is named, and the old file is left alone" with scenarios 
     expect run_command("pack district -o air --max-corners 3") == CommandResult {
       exit_code: 1,
       stderr: """
-        airpack: nothing was written: these areas don't fit in 3 whole corners with every corridor kept open
-          Camp: going below 4 corners would close corridor "Clinic"
+        airpack: nothing was written: no way was found to pack these areas with every corridor kept open
+          Camp: no way was found to go below 4 corners that wouldn't close corridor "Clinic"
 
         """,
     }
@@ -112,7 +112,7 @@ test "what doesn't fit is named, and the old file is left alone" with scenarios 
       exit_code: 1,
       stderr: """
         airpack: nothing was written: the file won't go below 142 bytes, and the limit is 141
-          Camp: going below 4 corners would close corridor "Clinic"
+          Camp: no way was found to go below 4 corners that wouldn't close corridor "Clinic"
 
         """,
     }
@@ -177,8 +177,8 @@ test "an area that can't keep clear is refused, though another is on the route" 
     expect pack_fields([camp, town], [south], 3) == CommandResult {
       exit_code: 1,
       stderr: """
-        airpack: nothing was written: these areas don't fit in 3 whole corners with every corridor kept open
-          Camp: going below 4 corners would close corridor "South"
+        airpack: nothing was written: no way was found to pack these areas with every corridor kept open
+          Camp: no way was found to go below 4 corners that wouldn't close corridor "South"
 
         """,
     }
@@ -558,7 +558,7 @@ test "a height margin that would close a corridor is refused" with scenarios {
     expect pack_fields([camp], [flyover], 6, "--height-margin 30") == CommandResult {
       exit_code: 1,
       stderr: """
-        airpack: nothing was written: these areas don't fit in 6 whole corners with every corridor kept open
+        airpack: nothing was written: no way was found to pack these areas with every corridor kept open
           Camp: adding the 30 m height margin and rounding its heights would close corridor "Flyover"
 
         """,

@@ -73,17 +73,14 @@ fn square_metres(double_area: i128) -> Text {
 }
 
 pub fn refusal(limits: Limits, why: Refusal) -> Text {
-  (heading, troubles) = match why {
-    :unfit_areas(troubles) => (
-      "these areas don't fit in {limits.max_corners} whole corners with every corridor kept open",
-      troubles,
-    )
-    :too_large(bytes, troubles) =>
-      ("the file won't go below {bytes} bytes, and the limit is {limits.max_bytes}", troubles)
+  heading = match why {
+    :unfit_areas(_) => "no way was found to pack these areas with every corridor kept open"
+    :too_large(bytes, _) =>
+      "the file won't go below {bytes} bytes, and the limit is {limits.max_bytes}"
   }
 
   var text = "nothing was written: {heading}\n"
-  for trouble in troubles {
+  for trouble in why.troubles() {
     text.add("  {trouble.area}: {explain(trouble.reason, limits)}\n")
   }
 
@@ -97,8 +94,10 @@ fn explain(reason: Reason, limits: Limits) -> Text {
       "adding the {margin} m height margin and rounding its heights would {harm(corridors)}"
     }
     :heights_close(corridors) => "rounding its heights would {harm(corridors)}"
-    :outline_closes(corridors) => "rounding its outline would {harm(corridors)}"
-    :stuck(corners, corridors) => "going below {corners} corners would {harm(corridors)}"
+    :outline_closes(corridors) =>
+      "no way was found to round its outline that wouldn't {harm(corridors)}"
+    :stuck(corners, corridors) =>
+      "no way was found to go below {corners} corners that wouldn't {harm(corridors)}"
     :no_room(bytes) => "there's no room for its {bytes} bytes, even with every area a triangle"
   }
 }

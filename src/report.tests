@@ -8,10 +8,10 @@ test "a refusal gives each area a line, with all the corridors in its way" {
   ]
 
   expect refusal(Limits { max_corners: 3 }, :unfit_areas(troubles)) == """
-    nothing was written: these areas don't fit in 3 whole corners with every corridor kept open
+    nothing was written: no way was found to pack these areas with every corridor kept open
       Low: rounding its heights would close corridor "A"
-      Close: rounding its outline would close corridor "A" or corridor "B"
-      All: going below 4 corners would take it off the map
+      Close: no way was found to round its outline that wouldn't close corridor "A" or corridor "B"
+      All: no way was found to go below 4 corners that wouldn't take it off the map
 
     """
 }

@@ -34,7 +34,7 @@ cat > source.json <<'END'
 END
 
 expect_exit 1 "$PROGRAM" pack source.json --out air.bin --max-corners 3
-expect_text err 'Camp: going below 4 corners would close corridor "Clinic"'
+expect_text err "Camp: no way was found to go below 4 corners that wouldn't close corridor \"Clinic\""
 test ! -e air.bin
 
 expect_exit 0 "$PROGRAM" pack source.json --out air.bin --max-corners 4
