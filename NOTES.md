@@ -48,7 +48,7 @@ None.
 - If that doesn't free one, `pack` starts the area over with no changes that stop short, and then
   again, filling notches only whole and never in part. It takes that outline only if it gets to fewer
   corners, at the cost of the difference in area. It also tries that before a change that would double
-  an area which corridors have hindered, if no convex outline keeps clear.
+  an area which corridors have hindered.
 - Areas that break the corner limit, or that can't be rounded, are all named in one run. The byte
   limit is tried after that, and names the areas that won't become triangles.
 - If even triangles wouldn't fit, `pack` says so first, and names the fewest areas that would have to

@@ -116,3 +116,20 @@ test "an area with a corridor in its bay starts over before it takes a wasteful 
   source = site(north + south, routes.map(route => in_metres(route)))
   expect gain(source, 5) <= 900_000 * square_metre
 }
+
+// The convex outline that's found here is kilometres long.
+test "so does a small area in the angle between two corridors" {
+  outline = shapes.in_millimetres([
+    (501_225, 9268),
+    (483_592, 4801),
+    (485_334, -3146),
+    (492_360, -15_339),
+    (494_120, -16_060),
+    (498_742, -16_289),
+    (504_763, -12_019),
+  ])
+
+  south = shapes.in_millimetres([(492_879, -74_415), (573_306, 14_644)])
+  east = shapes.in_millimetres([(553_266, -45_117), (514_199, 68_346)])
+  expect gain(site(outline, [south, east]), 3) <= 1300 * square_metre
+}

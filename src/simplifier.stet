@@ -36,8 +36,6 @@ data Checkpoint { outline: List<Point>, added: List<Triangle> }
 pub data Quote { step: Step, cost: i128 }
 pub type Step = change(Change) | wrap(Wrap)
 
-fn Quote.of(take change: Change) -> Quote { Quote { cost: change.cost, step: :change(change) } }
-
 // An earlier outline, and how many of the ring's triangles it had grown by.
 data Rough { outline: List<Point>, added_count: Size, wrapper: Wrapper? = none }
 
@@ -166,15 +164,15 @@ fn Simplifier.square_up(edit self, clearance: Clearance) -> Change? {
 }
 
 // Cheap changes can lead to a dead end. So this simplifies the area afresh, in the next style,
-// and takes that outline if it can lose the corner, and ends up smaller than by any rival change.
-fn Simplifier.start_over(edit self, clearance: Clearance, rival: Change? = none) -> Change? {
+// and takes that outline if it can lose the corner, and its area then beats any that's given.
+fn Simplifier.start_over(edit self, clearance: Clearance, to_beat: i128? = none) -> Change? {
   style = try Style.all.get(Int(@style) + 1)
   ring = rounding.round_outward(@area, clearance) catch _ { panic("it was rounded before") }
   var fresh = Simplifier(@area, ring, style)
   loop {
     change = try (fresh.next_change(clearance) else fresh.force_change(clearance))
     if fresh.ring.size == @ring.size {
-      if rival is some(other) and @area_after(other) <= fresh.area_after(change) { return none }
+      if to_beat is some(most) and fresh.area_after(change) >= most { return none }
       @take_over(fresh)
       return change
     }
@@ -189,28 +187,29 @@ pub fn Simplifier.quote(edit self, clearance: Clearance) -> Quote? {
   require @checkpoint is none
 
   if @ring.size == 3 { return none }
-  next = @next_change(clearance)
-  if @wrapped(clearance) is some(wrap) {
-    cost = geometry.double_area(wrap.outline) - geometry.double_area(@ring.outline())
-    if next is some(change) and change.cost <= cost { return Quote.of(change) }
-    return Quote { step: :wrap(wrap), cost }
-  }
-
-  if next is some(change) and not @is_wasteful(change) { return Quote.of(change) }
+  best = @cheapest_step(clearance)
+  if best is some(quote) and not @is_wasteful(quote) { return best }
   outline = @ring.outline()
   area_before = geometry.double_area(outline)
   @checkpoint = Checkpoint { outline, added: @ring.added }
-  change = match next {
-    some(wasteful) => @start_over(clearance, wasteful) else wasteful
+  change = match best {
+    some(wasteful) => @start_over(clearance, area_before + wasteful.cost) else return best
     none => try @force_change(clearance)
   }
 
   Quote { step: :change(change), cost: @area_after(change) - area_before }
 }
 
-// A change that would double the area, with corridors about, is nearly as bad as a dead end.
-fn Simplifier.is_wasteful(self, change: Change) -> Bool {
-  @is_hindered and @rough is some(rough) and change.cost > geometry.double_area(rough.outline)
+fn Simplifier.cheapest_step(edit self, clearance: Clearance) -> Quote? {
+  next = @next_change(clearance).map(change => Quote { step: :change(change), cost: change.cost })
+  wrap = @wrapped(clearance) else return next
+  cost = geometry.double_area(wrap.outline) - geometry.double_area(@ring.outline())
+  if next is some(quote) and quote.cost <= cost { next } else { Quote { step: :wrap(wrap), cost } }
+}
+
+// A step that would double the area, with corridors about, is nearly as bad as a dead end.
+fn Simplifier.is_wasteful(self, quote: Quote) -> Bool {
+  @is_hindered and @rough is some(rough) and quote.cost > geometry.double_area(rough.outline)
 }
 
 pub fn Simplifier.accept(edit self, quote: Quote) {
