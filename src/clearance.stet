@@ -116,36 +116,43 @@ fn Clearance.width_to_spare(self, corridor: Size, area: Area) -> Distance? {
 
 fn Clearance.too_near(self, outline: [Point], area: Area) -> List<Size> {
   bounds = Bounds.around(outline)
-  var touched = Set<Size>(), is_any_near = false
+  var touched = Set<Size>(), near = List<Int>()
   @leg_tree.for_each(bounds, i => {
     leg = @legs[i]
     if @width_to_spare(leg.corridor, area) is none { return }
-    is_any_near = true
+    near.push(i)
     if leg.is_first and bounds.has(leg.edge.from) and geometry.surrounds(outline, leg.edge.from) {
       touched.add(leg.corridor)
     }
   })
 
-  if not is_any_near { return [] }
+  if near.is_empty() { return [] }
   for edge in geometry.edges(outline) {
-    @leg_tree.for_each(edge.bounds(), i => {
-      leg = @legs[i]
-      if touched.has(leg.corridor) { return }
-      width = @width_to_spare(leg.corridor, area) else return
-      is_near = leg.edge.bounds().widened(width / 2).meets(edge.bounds())
-        and not is_far_aside(leg.edge, width, edge)
-      if is_near and leg.edge.band_meets(width, edge) { touched.add(leg.corridor) }
-    })
+    // A few legs are quicker to go through than the tree is.
+    if near.size <= 16 {
+      for i in near { @note_touch(@legs[i], edge, area, edit touched) }
+    } else {
+      @leg_tree.for_each(edge.bounds(), i => @note_touch(@legs[i], edge, area, edit touched))
+    }
   }
 
   touched.keys().filter(corridor => share_a_minute(@corridors[corridor].hours, area.hours)).sorted()
 }
 
-// Whether all of the edge is plainly to one side of the leg's band. That's much quicker to tell
-// than whether they meet. The band is widened by far more than floats could be out.
-fn is_far_aside(leg: Edge, width: Distance, edge: Edge) -> Bool {
-  reach = 0.500001 * F64(width) * Vector.along(leg).length()
+fn Clearance.note_touch(self, leg: Leg, edge: Edge, area: Area, edit touched: Set<Size>) {
+  if touched.has(leg.corridor) { return }
+  width = @width_to_spare(leg.corridor, area) else return
+  if band_meets(leg.edge, width, edge) { touched.add(leg.corridor) }
+}
+
+// The exact test is slow, so floats settle the plain cases. They're out by far less than the
+// millimetre that they're given.
+fn band_meets(leg: Edge, width: Distance, edge: Edge) -> Bool {
+  if not leg.bounds().widened(width / 2).meets(edge.bounds()) { return false }
+  reach = F64(width) / 2.0
   from = turn(leg.from, leg.to, edge.from)
   to = turn(leg.from, leg.to, edge.to)
-  F64(max(min(from, to), -max(from, to))) > reach
+  aside = F64(max(min(from, to), -max(from, to)))
+  if aside > (reach + 1.0) * Vector.along(leg).length() { return false }
+  grid.way_to(leg, edge.to).length() < reach - 1.0 or leg.band_meets(width, edge)
 }

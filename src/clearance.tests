@@ -6,7 +6,7 @@ test "the quick answers are those of the plain rule" (seed: u32) {
   reach = each(10_000, 100_000)
   widest = each(reach / 20, reach)
   areas = List.filled_by(2, i => random_area(edit rng, "A{i}", reach))
-  all = List.filled_by(rng.below(6), i => Corridor {
+  all = List.filled_by(rng.below(each(6, 40)), i => Corridor {
     ..random_corridor(edit rng, "C{i}", reach),
     width: rng.below(widest + 1),
   })
