@@ -108,7 +108,8 @@ corner, the floor, the ceiling and exactly the margin. A near miss, however near
 
 ## Limits
 - Each change is the cheapest on offer, but the whole file may not add the least. A circle gains 20 to
-  40% more than it has to at 4 to 16 corners, and an area that corridors hem in may gain many times more.
+  40% more than it has to at 4 to 16 corners. Beside corridors, a few areas in a thousand gain twice
+  what they have to or more, mostly as triangles, or where a corridor ends nearby or is in a bay.
 - A tight fit may be refused though some outline would do, mostly when corridors hem an area in and
   it gets only a few corners.
 - Only corridors and the map's edge limit growth. A triangle that's squeezed between two corridors
@@ -170,11 +171,15 @@ defines what's within an outline or a corridor, with none of the program's geome
 - Reading JSON, options and times, printing answers, summaries and messages, and the exit codes.
 - That the layout is FORMAT.md's, by hand and by a separate reader in Python. That a good file is
   accepted, and that damage breaks its checksum.
-- How much ground rounding adds.
+- How much ground rounding adds, and that it keeps a gate of 3 m open. Gates of several shapes are
+  drawn at any angle.
+- That an area in degrees is refused.
 - That each change is the cheapest on offer in any area, and that no more are made than the limits
   need. Random sources are compared with a plain model, at every size of file. That model chooses
   from the program's own changes, so another tries every point of a coarse grid in place of two
-  corners.
+  corners. Beside corridors, growth is compared with shapes that plainly fit, and with what's found
+  when more is forbidden.
+- That a height margin is refused only when it has to be.
 - Which areas and corridors a refusal names, and that a source which should fit does. The tests have
   sources with known culprits, and a record of how small some 200 random ones have been made.
 - Which areas and corridors get a warning, and in what order. That an area is free to grow where the
@@ -191,6 +196,8 @@ A source with a million corners takes 10 to 20 seconds, and up to 1.7 GB of memo
 its corridors' legs are short. Long ones that crowd together take far longer: a star with 64,000
 corners takes 30 seconds, which grows with their square, and 900 areas among 400 long, straight
 corridors take 10. Where many areas reach into corridors, it can take two or three times as long.
+An area that a corridor hinders takes about half a millisecond to become a triangle, and one that has
+to be rounded again, for a gate, up to three times as long as it would.
 
 `check` uses every core. On four, a thousand flights of 50 waypoints take about a tenth of a second
 against a full file of scattered areas, and up to 2 seconds if all the areas overlap and every leg
