@@ -1,7 +1,8 @@
 # Notes
 
 ## Open questions
-None.
+- Should the byte limit's heading, "the file won't go below N bytes", also say only that no way was
+  found? When corridors are the trouble, N is just as far as the search got. It's as it was for now.
 
 ## Rules that must always hold
 1. Whatever is restricted in the source, at any position, height and time, is restricted in the file.
@@ -36,8 +37,9 @@ None.
 - Distances from a route are rounded up to half a millimetre before they're compared. Coming exactly
   2 m nearer is allowed, and any gap at all counts as off the route.
 - A refusal says that an area would "close" a corridor, even if it would only come too near the route.
-- Rounding may drop or add corners. Before it fills a bay whose mouth is over 1.4 m wide, it starts
-  that area over, and moves its outline as little as it can. That may give it more corners.
+- Rounding may drop or add corners. It fills a bay whose mouth leaves it no room for whole metres.
+  But before it fills more than 4 m² behind a mouth that's over 1.4 m wide, it starts that area over,
+  and moves its outline as little as it can. That may give it more corners.
 - Areas are never merged or left out, and may overlap. Their hours are stored exactly.
 - If a corridor rules out a corner's cheapest change, one that stops just short of the corridor is on
   offer too. From six corners down, such an area may also swap its whole outline for the smallest
