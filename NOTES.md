@@ -1,32 +1,27 @@
 # Notes
 
-## Open questions
-- Should the byte limit's heading, "the file won't go below N bytes", also say only that no way was
-  found? When corridors are the trouble, N is just as far as the search got. It's as it was for now.
-
 ## Rules that must always hold
+Comments in the tests cite these by number.
+
 1. Whatever is restricted in the source, at any position, height and time, is restricted in the file.
-   So is whatever is within the height margin straight above or below an area, during its hours.
-2. An area that's clear of a corridor in the source is clear of it in the file whenever both are
-   active, whatever other areas do. One that only reaches into a corridor never ends up on its route,
-   or more than 2 m nearer to it. So a corridor that's open in the source at some time is open in
-   the file at that time.
+   So is whatever is within the height margin straight above or below an area, during its hours. The
+   height margin is never cut short.
+2. A corridor that's open in the source at some time is open in the file at that time. Whenever an
+   area and a corridor are both active, and whatever other areas do:
+   - An area that's clear of the corridor in the source is clear of it in the file.
+   - One that only reaches into it never ends up on its route, or more than 2 m nearer to the route.
+   - The height margin never takes a height of the route that the area would otherwise leave free.
 3. The file never has more corners or bytes than the aircraft allows.
-4. If that can't all be done, nothing is written, and I'm told which areas are the trouble.
+4. If rules 1 to 3 can't all be kept, nothing is written, and the areas that are the trouble are named.
 5. Simplifying stops as soon as the limits are met, and a corner that costs less area to remove goes
    before one that costs more, beside a corridor too.
-6. A query names exactly the restrictions in the file that cover the position, height and time, and a
-   damaged file is refused, and never read as open sky.
-7. Every outline in the file runs counterclockwise, and never crosses or touches itself. A file with
-   any other counts as damaged, even if its checksum is good.
-8. A flight is called clear exactly when no area in the file blocks it at any instant, and never from
-   a damaged file.
-9. A flight that leaves at the suggested departure is clear, and no shorter delay would do.
-10. With no height margin, or one of 0, heights are only rounded: the file and the summary are just
-    what they would be if there were no such option.
-11. The height margin never takes a height of a corridor's route that the area would otherwise leave
-    free. The source is refused instead, and the margin is never cut short.
-12. Rounding never shuts a gate of 3 m or more.
+6. Rounding never shuts a gate of 3 m or more.
+7. Every outline in the file runs counterclockwise, and never crosses or touches itself.
+8. `query` and `check` refuse a damaged file, and never read it as open sky. A file that breaks rule 7
+   counts as damaged, even if its checksum is good.
+9. A query names exactly the restrictions in the file that cover the position, height and time.
+10. A flight is called clear exactly when no area in the file blocks it at any instant.
+11. A flight that leaves at the suggested departure is clear, and no shorter delay would do.
 
 ## Other rules
 - An area may grow over a corridor at heights that it doesn't have in the file. If the height margin
@@ -40,7 +35,7 @@
 - Rounding may drop or add corners. It fills a bay whose mouth leaves it no room for whole metres.
   But before it fills more than 4 m² behind a mouth that's over 1.4 m wide, it starts that area over,
   and moves its outline as little as it can. That may give it more corners.
-- Areas are never merged or left out, and may overlap. Their hours are stored exactly.
+- Areas are never merged or left out, and may overlap.
 - If a corridor rules out a corner's cheapest change, one that stops just short of the corridor is on
   offer too. From six corners down, such an area may also swap its whole outline for the smallest
   convex one that's found to keep clear, at the cost of the difference in area.
@@ -61,6 +56,5 @@
 - `pack` replaces an existing file, but never the source.
 - If `--out` is standard output, the summary goes to standard error.
 - A query answers from the packed file, so it reports the enlarged areas, in the source's order.
-- Two flights with the same name are refused, as two areas are.
 - A waypoint's seconds may be written as `80.0`. Any mistake in a waypoint names its flight.
 - `check` writes its counts without commas, as in `checked 1000 flights`.

@@ -112,6 +112,8 @@ corner, the floor, the ceiling and exactly the margin. A near miss, however near
   what they have to or more, mostly as triangles, or where a corridor ends nearby or is in a bay.
 - A tight fit may be refused though some outline would do, mostly when corridors hem an area in and
   it gets only a few corners.
+- A refusal over bytes says that "the file won't go below" some size. When corridors are the trouble,
+  that number is only as far as the search got, and a smaller file may exist.
 - Only corridors and the map's edge limit growth. A triangle that's squeezed between two corridors
   can be thousands of times the area's size, which only the summary shows.
 - Coordinates are metres on a flat grid, to the millimetre in the source and whole in the file.

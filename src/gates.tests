@@ -1,4 +1,4 @@
-// Rounding never shuts a gate of 3 m or more, whatever its shape, angle and place on the grid.
+// Rule 6: rounding never shuts a gate of 3 m or more, whatever its shape, angle and place.
 import math { tau }
 import random
 import ./geometry { Point, covers, metre }

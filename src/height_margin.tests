@@ -1,4 +1,4 @@
-// Rules 1, 2 and 10: what a height margin adds to each area, and what it does near corridors.
+// Rules 1 and 2: what a height margin adds to each area, and what it does near corridors.
 import random
 import ./airspace { Area, Heights, Name, share_a_minute }
 import ./corridors { Corridor }
