@@ -1,82 +1,31 @@
 // These tests run the real main on a simulated machine.
 import codec
+import json
 import server/scenarios {
   CommandResult, check_all_or_nothing, check_concurrent, read_file, read_file_bytes, run_command,
   write_file,
 }
 import sha256
 import ./airspace { Area }
+import ./inputs { district }
 import ./shapes { in_metres, rectangle }
 
-// The camp has a corridor in its bay, and the market closes another for part of the day.
-const district = """
-  \{
-    "areas": [
-      \{"name": "Camp", "floor": 0, "ceiling": 99.5,
-        "outline": [[0, 0], [50, 10], [100, 0], [100, 100], [50, 60], [0, 100]]},
-      \{"name": "Market", "floor": 0, "ceiling": 50, "hours": ["06:00-09:00"],
-        "outline": [[200.5, 0], [210, 0], [210, 10]]}
-    ],
-    "corridors": [
-      \{"name": "Clinic", "route": [[50, 70], [50, 500]], "width": 4, "floor": 0, "ceiling": 120},
-      \{"name": "East", "route": [[208, 2], [209, 2]], "width": 1, "floor": 0, "ceiling": 120,
-        "hours": ["05:00-07:00"]}
-    ]
-  }
-  """
-
-fn with_tool(scene: fn()) {
-  scenarios.run(main, autostart: false, files: [("district", district)], scene)
+// Plays a scene on a machine that has the district's source, in the file "district".
+pub fn with_tool(scene: fn()) {
+  scenarios.run(main, autostart: false, files: [("district", json.encode(district))], scene)
 }
 
-fn refused(message: Str) -> CommandResult {
+pub fn refused(message: Str) -> CommandResult {
   CommandResult { exit_code: 2, stderr: "airpack: {message}\n" }
 }
 
-fn two_areas() -> List<u8> {
+// Returns a packed file in which an airfield and a market overlap.
+pub fn two_areas() -> List<u8> {
   market = shapes.area("Market", in_metres([(0, 0), (20, 0), (0, 20)]))
   packed_file.encode([
     shapes.area("Airfield", rectangle(-10, -10, 10, 10)),
     Area { ..market, hours: shapes.hours("06:00-09:00 22:00-01:00") },
   ])
-}
-
-test "a query lists what covers the position, height and time" with scenarios {
-  airfield = "Airfield: 0 to 100 m, 00:00-24:00\n"
-  market = "Market: 0 to 100 m, 06:00-09:00 22:00-01:00\n"
-  with_tool(() => {
-    write_file("air", two_areas())
-    expect run_command("query air 10 10 100 00:59") == CommandResult { stdout: airfield + market }
-    expect run_command("query air 10 10 100 01:00") == CommandResult { stdout: airfield }
-    expect run_command("query air -0.001 5 0 06:00") == CommandResult { stdout: airfield }
-    expect run_command("query air 15 5 0 06:00") == CommandResult { stdout: market }
-    expect run_command("query air 15 5.001 0 06:00")
-      == CommandResult { stdout: "no restrictions\n" }
-    expect run_command("query air 5 5 100.001 06:00")
-      == CommandResult { stdout: "no restrictions\n" }
-  })
-}
-
-test "a query that can't be answered is refused" with scenarios {
-  with_tool(() => {
-    write_file("air", two_areas())
-    write_file("cut", two_areas()[..50])
-    write_file("text", "hello")
-    write_file("looped", packed_file.encode([shapes.area("A", shapes.looped)]))
-    expect run_command("query looped 115 100 0 12:00") == refused("looped: it's damaged")
-    expect run_command("query cut 0 0 0 12:00") == refused("cut: it's damaged")
-    expect run_command("query text 0 0 0 12:00") == refused("text: it isn't a packed airspace file")
-    expect run_command("query gone 0 0 0 12:00") == refused("gone: no such file or folder")
-    expect run_command("query air 0 0 0 24:00").exit_code == 2
-    expect run_command("query air 0.0001 0 0 12:00").exit_code == 2
-  })
-}
-
-test "a query doesn't read on past the size of any packed file" with scenarios {
-  with_tool(() => {
-    write_file("huge", List.filled(65_536, u8(0)))
-    expect run_command("query huge 0 0 0 12:00") == refused("huge: it's too large")
-  })
 }
 
 test "a source is packed, and then answers queries" with scenarios {
@@ -261,14 +210,16 @@ test "a corridor that's never active with an area doesn't limit it, or get a war
 
 test "a bad source, limit or output is refused" with scenarios {
   with_tool(() => {
-    write_file("bad", district.replace("99.5", "-1"))
+    var bad = copy district
+    bad.areas[0].ceiling = -1
+    write_file("bad", json.encode(bad))
     expect run_command("pack bad -o air")
       == refused(`bad: area "Camp": its floor is above its ceiling`)
     expect run_command("pack district -o ./district") == refused("--out would overwrite the source")
     expect run_command("pack district -o air --max-corners 2").exit_code == 2
     expect run_command("pack district -o air --max-bytes 65536").exit_code == 2
     expect run_command("pack district -o gone/air").exit_code == 3
-    expect read_file("air") is none and read_file("district") == district
+    expect read_file("air") is none and read_file("district") == json.encode(district)
   })
 }
 
