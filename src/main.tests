@@ -7,7 +7,7 @@ import server/scenarios {
 }
 import sha256
 import ./airspace { Area }
-import ./inputs { district }
+import ./inputs { AreaJson, CorridorJson, SourceJson, district }
 import ./shapes { in_metres, rectangle }
 
 // Plays a scene on a machine that has the district's source, in the file "district".
@@ -15,6 +15,24 @@ pub fn with_tool(scene: fn()) {
   scenarios.run(main, autostart: false, files: [("district", json.encode(district))], scene)
 }
 
+// Writes the file "source", and packs it into "air".
+pub fn run_pack(areas: [AreaJson], corridors: [CorridorJson], options: Str = "") -> CommandResult {
+  write_file("source", json.encode(SourceJson { areas, corridors }))
+  run_command("pack source --out air {options}")
+}
+
+pub fn printed(lines: [Text]) -> CommandResult { CommandResult { stdout: lines.join("\n") + "\n" } }
+
+// The heading of a refusal that isn't about bytes.
+pub const no_way = "no way was found to pack these areas with every corridor kept open"
+
+// What `pack` answers if a source doesn't fit.
+pub fn no_fit(heading: Str, troubles: [Text]) -> CommandResult {
+  lines = troubles.map(trouble => "  {trouble}\n").join("")
+  CommandResult { exit_code: 1, stderr: "airpack: nothing was written: {heading}\n{lines}" }
+}
+
+// What any command answers to bad input.
 pub fn refused(message: Str) -> CommandResult {
   CommandResult { exit_code: 2, stderr: "airpack: {message}\n" }
 }
@@ -28,70 +46,12 @@ pub fn two_areas() -> List<u8> {
   ])
 }
 
-test "a source is packed, and then answers queries" with scenarios {
-  with_tool(() => {
-    expect run_command("pack district -o air --max-corners 5") == CommandResult {
-      stdout: """
-        Camp: 6 to 5 corners, 500 m² added
-        Market: 3 to 3 corners, 3 m² added
-        warning: area "Market" is already on the route of corridor "East"
-        packed 2 areas in 150 of 65535 bytes, 503 m² added
-
-        """,
-    }
-
-    expect run_command("query air 50 5 100 12:00").stdout == "Camp: 0 to 100 m, 00:00-24:00\n"
-    expect run_command("query air 50 70 100 12:00").stdout == "no restrictions\n"
-  })
-}
-
-test "what doesn't fit is named, and the old file is left alone" with scenarios {
-  with_tool(() => {
-    write_file("air", "old")
-    expect run_command("pack district -o air --max-corners 3") == CommandResult {
-      exit_code: 1,
-      stderr: """
-        airpack: nothing was written: no way was found to pack these areas with every corridor kept open
-          Camp: no way was found to go below 4 corners that wouldn't close corridor "Clinic"
-
-        """,
-    }
-
-    expect run_command("pack district -o air --max-bytes 141") == CommandResult {
-      exit_code: 1,
-      stderr: """
-        airpack: nothing was written: the file won't go below 142 bytes, and the limit is 141
-          Camp: no way was found to go below 4 corners that wouldn't close corridor "Clinic"
-
-        """,
-    }
-
-    expect run_command("pack district -o new --max-bytes 100") == CommandResult {
-      exit_code: 1,
-      stderr: """
-        airpack: nothing was written: the file won't go below 134 bytes, and the limit is 100
-          Market: there's no room for its 63 bytes, even with every area a triangle
-
-        """,
-    }
-
-    expect read_file("air") == "old" and read_file("new") is none
-  })
-}
-
 // South starts in the camp's southern notch, which adds less to fill than the northern one.
 const camp = `"name": "Camp", "floor": 0, "ceiling": 300,`
   + ` "outline": [[0, 0], [500, 100], [1000, 0], [1000, 1000], [500, 850], [0, 1000]]`
 
 const south = `"name": "South", "floor": 100, "ceiling": 200,`
   + ` "route": [[500, 20], [500, -6000]], "width": 100`
-
-// One side of the quarry is on South's edge, and the town's ceiling is South's floor.
-const quarry = `"name": "Quarry", "floor": 0, "ceiling": 300,`
-  + ` "outline": [[550, -4200], [750, -4200], [750, -4000], [550, -4000]]`
-
-const town = `"name": "Town", "floor": 0, "ceiling": 100,`
-  + ` "outline": [[300, -3200], [700, -3200], [500, -3000]]`
 
 // Packs areas and corridors that are given by their fields.
 fn pack_fields(
@@ -106,122 +66,7 @@ fn pack_fields(
 
 fn objects(all: [Text]) -> Text { all.map(fields => "\{{fields}}").join(", ") }
 
-test "an area that touches a corridor doesn't let another grow over it" with scenarios {
-  other = each(quarry, town)
-  with_tool(() => {
-    expect pack_fields([camp, other], [south], 5).exit_code == 0
-    expect run_command("query air 500 20 150 12:00").stdout == "no restrictions\n"
-  })
-}
-
-test "nor may it grow over the corridor itself" with scenarios {
-  with_tool(() => {
-    expect pack_fields([camp], [south.replace(`"width": 100`, `"width": 240`)], 5).exit_code == 0
-    expect run_command("query air 500 20 150 12:00").stdout == "no restrictions\n"
-  })
-}
-
-test "an area that can't keep clear is refused, though another is on the route" with scenarios {
-  with_tool(() => {
-    expect pack_fields([camp, town], [south], 3) == CommandResult {
-      exit_code: 1,
-      stderr: """
-        airpack: nothing was written: no way was found to pack these areas with every corridor kept open
-          Camp: no way was found to go below 4 corners that wouldn't close corridor "South"
-
-        """,
-    }
-
-    expect read_file("air") is none
-  })
-}
-
-fn printed(lines: [Text]) -> CommandResult { CommandResult { stdout: lines.join("\n") + "\n" } }
-
 fn during(window: Str, fields: Str) -> Text { "{fields}, \"hours\": [\"{window}\"]" }
-
-test "a warning names each area that's in a corridor, and says if it's on the route"
-    with scenarios {
-  market = `"name": "Market", "floor": 0, "ceiling": 300,`
-    + ` "outline": [[300, -3200], [700, -3200], [700, -3000], [300, -3000]]`
-
-  with_tool(() => {
-    expect pack_fields([camp, quarry], [south], 5) == printed([
-      "Camp: 6 to 5 corners, 75000 m² added",
-      "Quarry: 4 to 4 corners, 0 m² added",
-      `warning: area "Quarry" already reaches into corridor "South"`,
-      "packed 2 areas in 158 of 65535 bytes, 75000 m² added",
-    ])
-
-    areas = [camp, quarry, during("06:00-13:00", market)]
-    expect pack_fields(areas, [during("06:00-13:00", south)], 5) == printed([
-      "Camp: 6 to 5 corners, 75000 m² added",
-      "Quarry: 4 to 4 corners, 0 m² added",
-      "Market: 4 to 4 corners, 0 m² added",
-      `warning: area "Quarry" already reaches into corridor "South"`,
-      `warning: area "Market" is already on the route of corridor "South"`,
-      "packed 3 areas in 229 of 65535 bytes, 75000 m² added",
-    ])
-  })
-}
-
-test "warnings are in the source's order of corridors, and then of areas" with scenarios {
-  with_tool(() => {
-    output = pack_fields([town, quarry], [south, south.replace("South", "East")], 5).stdout
-    expect output.lines()[2..6] == [
-      `warning: area "Town" is already on the route of corridor "South"`,
-      `warning: area "Quarry" already reaches into corridor "South"`,
-      `warning: area "Town" is already on the route of corridor "East"`,
-      `warning: area "Quarry" already reaches into corridor "East"`,
-    ]
-  })
-}
-
-test "an area in a corridor grows toward the route by 2 m at most, unless it's on it"
-    with scenarios {
-  (depth, start, width, added, how) = each(
-    (100, -10, 240, 75_000, "already reaches into"),
-    (1, -40, 100, 500, "already reaches into"),
-    (100, 200, 100, 50_000, "is already on the route of"),
-  )
-
-  notched = camp.replace("[500, 100]", "[500, {depth}]")
-  road = south.replace("[500, 20]", "[500, {start}]").replace(`"width": 100`, "\"width\": {width}")
-  with_tool(() => {
-    expect pack_fields([notched], [road], 5) == printed([
-      "Camp: 6 to 5 corners, {added} m² added",
-      "warning: area \"Camp\" {how} corridor \"South\"",
-      "packed 1 area in 87 of 65535 bytes, {added} m² added",
-    ])
-  })
-}
-
-test "a corridor that's never active with an area doesn't limit it, or get a warning"
-    with scenarios {
-  areas = [during("22:00-06:00", camp), during("22:00-06:00", quarry)]
-  with_tool(() => {
-    expect pack_fields(areas, [during("06:00-22:00", south)], 5) == printed([
-      "Camp: 6 to 5 corners, 50000 m² added",
-      "Quarry: 4 to 4 corners, 0 m² added",
-      "packed 2 areas in 158 of 65535 bytes, 50000 m² added",
-    ])
-  })
-}
-
-test "a bad source, limit or output is refused" with scenarios {
-  with_tool(() => {
-    var bad = copy district
-    bad.areas[0].ceiling = -1
-    write_file("bad", json.encode(bad))
-    expect run_command("pack bad -o air")
-      == refused(`bad: area "Camp": its floor is above its ceiling`)
-    expect run_command("pack district -o ./district") == refused("--out would overwrite the source")
-    expect run_command("pack district -o air --max-corners 2").exit_code == 2
-    expect run_command("pack district -o air --max-bytes 65536").exit_code == 2
-    expect run_command("pack district -o gone/air").exit_code == 3
-    expect read_file("air") is none and read_file("district") == json.encode(district)
-  })
-}
 
 test "whatever fails, the file is the old one or the new one" with scenarios {
   with_tool(() => {
@@ -599,78 +444,5 @@ test "a height margin may take what rounding would, and heights that no route lo
     ])
 
     expect_margin_closes_over(areas, corridors, "0.801", "Camp")
-  })
-}
-
-fn fields_of_area(name: Str, outline: Str) -> Text {
-  "\"name\": \"{name}\", \"floor\": 0, \"ceiling\": 300, \"outline\": [{outline}]"
-}
-
-fn fields_of_corridor(name: Str, route: Str) -> Text {
-  "\"name\": \"{name}\", \"floor\": 0, \"ceiling\": 120, \"width\": 60, \"route\": [{route}]"
-}
-
-test "beside a corridor, a corner costs no more than it has to, and goes first" with scenarios {
-  kite = fields_of_area("Camp", "[0, 900], [450, 0], [900, 900], [600, 950]")
-  farm = fields_of_area("Farm", "[0, -9000], [1000, -9000], [1000, -8000], [0, -8000]")
-  north = fields_of_corridor("North", "[-5000, 981], [5000, 981]")
-  with_tool(() => {
-    expect pack_fields([kite], [north], 3) == printed([
-      "Camp: 4 to 3 corners, 23750 m² added",
-      "packed 1 area in 71 of 65535 bytes, 23750 m² added",
-    ])
-
-    expect pack_fields([kite, farm], [north], 255, "--max-bytes 140") == printed([
-      "Camp: 4 to 3 corners, 23750 m² added",
-      "Farm: 4 to 4 corners, 0 m² added",
-      "packed 2 areas in 140 of 140 bytes, 23750 m² added",
-    ])
-  })
-}
-
-test "an area that's written in degrees is refused" with scenarios {
-  corners = "[30.051, -1.951], [30.069, -1.951], [30.069, -1.969], [30.051, -1.969]"
-  with_tool(() => {
-    expect pack_fields([camp, fields_of_area("Airport", corners)], [], 255) == refused(
-      `source: area "Airport": its outline looks like degrees, and has to be projected to metres`
-    )
-
-    expect read_file_bytes("air") is none
-  })
-}
-
-test "rounding leaves a yard open behind a gate of 2.6 m" with scenarios {
-  yard = fields_of_area(
-    "Camp",
-    "[-1000, -1000], [1000, -1000], [1000, 1000], [2.8, 751.4], [500, 500],"
-      + " [500, -500], [-500, -500], [-500, 500], [0.4, 750.4], [-1000, 1000]",
-  )
-
-  clinic = fields_of_corridor("Clinic", "[-200, 0], [200, 0]")
-  corridors = each<List<Text>>([], [clinic])
-  with_tool(() => {
-    expect pack_fields([yard], corridors, 255) == printed([
-      "Camp: 10 to 14 corners, 899 m² added",
-      "packed 1 area in 159 of 65535 bytes, 899 m² added",
-    ])
-
-    expect run_command("query air 0 0 100 12:00") == printed(["no restrictions"])
-  })
-}
-
-test "a refusal says only that no way was found" with scenarios {
-  route = "[-100, -100], [1100, -100], [1100, 1100], [-100, 1100], [-100, -100]"
-  farm = fields_of_area("Farm", "[200, -130.001], [250, -190], [300, -130.001]")
-  with_tool(() => {
-    expect pack_fields([square_camp, farm], [fields_of_corridor("Ring", route)], 3)
-      == CommandResult {
-        exit_code: 1,
-        stderr: """
-          airpack: nothing was written: no way was found to pack these areas with every corridor kept open
-            Camp: no way was found to go below 4 corners that wouldn't close corridor "Ring"
-            Farm: no way was found to round its outline that wouldn't close corridor "Ring"
-
-          """,
-      }
   })
 }
