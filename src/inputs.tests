@@ -23,6 +23,15 @@ pub data CorridorJson is Json {
   hours: List<Text>? = none,
 }
 
+pub data FlightsJson is Json { flights: List<FlightJson> }
+
+pub data FlightJson is Json {
+  name: Text,
+  depart: Text,
+  waypoints: List<(Metres, Metres, Metres, Int)>,
+  margin: Metres? = none,
+}
+
 // The camp has a corridor in its bay, and the market closes another for part of the day.
 pub const district = SourceJson {
   areas: [
@@ -84,4 +93,13 @@ pub const ring_road = CorridorJson {
 // Takes the south-west corner, and then the north-east one.
 pub fn rectangle(x0: Metres, y0: Metres, x1: Metres, y1: Metres) -> List<(Metres, Metres)> {
   [(x0, y0), (x1, y0), (x1, y1), (x0, y1)]
+}
+
+pub fn flight(
+  name: Str,
+  depart: Str,
+  waypoints: [(Metres, Metres, Metres, Int)],
+  margin: Metres? = none,
+) -> FlightJson {
+  FlightJson { name, depart, waypoints, margin }
 }
