@@ -2,7 +2,7 @@
 import json
 import server/scenarios { read_file, read_file_bytes, run_command, write_file }
 import ./inputs {
-  AreaJson, CorridorJson, Metres, district, market, notched_camp, quarry, ring_road, south,
+  AreaJson, CorridorJson, Metres, district, market, notched_camp, over, quarry, ring_road, south,
   square_camp,
 }
 import ./main { no_fit, no_way, printed, refused, run_pack, with_tool }
@@ -27,6 +27,26 @@ test "a source is packed, and then answers queries" with scenarios {
 
     expect run_command("query air 50 5 100 12:00") == printed(["Camp: 0 to 100 m, 00:00-24:00"])
     expect run_command("query air 50 70 100 12:00") == printed(["no restrictions"])
+  })
+}
+
+test "repeated corners go, heights are rounded outward, and hours are kept" with scenarios {
+  school = AreaJson {
+    name: "School",
+    outline: [(0, 0), (0, 100), (0, 100), (100, 100), (100, 0), (0, 0)],
+    floor: -0.5,
+    ceiling: 99.001,
+    hours: ["07:00-12:00", "22:00-06:00"],
+  }
+
+  with_tool(() => {
+    expect run_pack([school], []) == printed([
+      "School: 4 to 4 corners, 0 m² added",
+      "packed 1 area in 85 of 65535 bytes, 0 m² added",
+    ])
+
+    expect run_command("query air 100 100 -1 05:59")
+      == printed(["School: -1 to 100 m, 07:00-12:00 22:00-06:00"])
   })
 }
 
@@ -202,6 +222,37 @@ test "a refusal says only that no way was found" with scenarios {
   })
 }
 
+test "if even triangles don't fit, the area with the most bytes is named" with scenarios {
+  hospital = AreaJson { name: "District hospital", outline: inputs.rectangle(5000, 0, 6000, 1000) }
+  with_tool(() => {
+    expect run_pack([square_camp, hospital], [], "--max-bytes 144")
+      == no_fit("the file won't go below 145 bytes, and the limit is 144", [
+        "District hospital: there's no room for its 74 bytes, even with every area a triangle",
+      ])
+
+    expect read_file_bytes("air") is none
+  })
+}
+
+test "if corridors keep a file too large, the refusal says how far the search got" with scenarios {
+  with_tool(() => {
+    expect run_pack([square_camp], [ring_road], "--max-bytes 78")
+      == no_fit("the file won't go below 79 bytes, and the limit is 78", [
+        `Camp: no way was found to go below 4 corners that wouldn't close corridor "Ring"`,
+      ])
+
+    expect read_file_bytes("air") is none
+  })
+}
+
+test "an area is refused if rounding its heights would close a corridor" with scenarios {
+  with_tool(() => {
+    expect run_pack([AreaJson { ..square_camp, ceiling: 299.5 }], [over])
+      == no_fit(no_way, [`Camp: rounding its heights would close corridor "Over"`])
+    expect read_file_bytes("air") is none
+  })
+}
+
 // Bad input
 
 test "a bad source, limit or output is refused" with scenarios {
@@ -216,6 +267,17 @@ test "a bad source, limit or output is refused" with scenarios {
     expect run_command("pack district -o air --max-bytes 65536").exit_code == 2
     expect run_command("pack district -o gone/air").exit_code == 3
     expect read_file("air") is none and read_file("district") == json.encode(district)
+  })
+}
+
+test "an area whose outline crosses itself is refused" with scenarios {
+  bow_tie = AreaJson { name: "Camp", outline: [(0, 0), (1000, 1000), (1000, 0), (0, 1000)] }
+  with_tool(() => {
+    expect run_pack([bow_tie], []) == refused(
+      `source: area "Camp": its outline crosses or touches itself between [0, 0] and [1000, 1000]`
+    )
+
+    expect read_file_bytes("air") is none
   })
 }
 
