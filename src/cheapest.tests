@@ -15,7 +15,7 @@ test "a small step beside a long edge costs little" {
   stepped = in_metres([(-9000, 0), (0, 0), (0, -10), (900, -910), (900, 5000), (-9000, 5000)])
   mirrored = stepped.map(corner => Point { ..corner, x: -corner.x }).reversed()
   outline = each(stepped, mirrored)
-  expect double_area(without_one_corner(outline)) - double_area(outline) == 50 * 2_000_000
+  expect double_area(without_one_corner(outline)) - double_area(outline) == 50 * shapes.square_metre
 }
 
 const kilometre = 1000 * metre

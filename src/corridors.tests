@@ -36,7 +36,7 @@ test "the narrowest band is rounded up, and only has no width if the area is on 
 
   // This misses a corner by a thousandth of a millimetre.
   route = shapes.in_millimetres([(-1, 100_000), (1000, 100_001)])
-  expect Corridor { ..corridor("C", [(0, 0), (1, 0)], 9), route }.narrowest_band(square) == 1
+  expect shapes.corridor_along("C", route, 9).narrowest_band(square) == 1
 }
 
 test "a corridor may pass over an area" {

@@ -1,23 +1,20 @@
 // Rule 5 beside corridors: what an area gains when they rule out its cheapest changes.
 import math { tau }
 import random
-import ./corridors { Corridor }
 import ./geometry { Bounds, Point, double_area, metre }
 import ./packer { pack }
 import ./safety { Limits }
-import ./shapes { area, corridor, in_metres, polar, rectangle, turned }
+import ./shapes { area, corridor_along, in_metres, polar, rectangle, square_metre, turned }
 import ./source { Source }
-
-const square_metre = 2_000_000  // as `double_area` measures it
 
 // Returns a source with one area, and a corridor that's 60 m wide along each route.
 fn site(outline: [Point], routes: [List<Point>], angle: F64 = 0.0) -> Source {
   Source {
     areas: [area("A", turned(outline, angle))],
-    corridors: List.filled_by(routes.size, i => Corridor {
-      ..corridor("C{i}", [(0, 0), (1, 0)], 60),
-      route: turned(routes[i], angle),
-    }),
+    corridors: List.filled_by(
+      routes.size,
+      i => corridor_along("C{i}", turned(routes[i], angle), 60),
+    ),
   }
 }
 

@@ -52,8 +52,8 @@ test "a millimetre counts, even on the largest outline" {
 }
 
 test "an area's sign is its direction" {
-  expect double_area(rectangle(1, 1, 4, 3)) == 12_000_000
-  expect double_area(rectangle(1, 1, 4, 3).reversed()) == -12_000_000
+  expect double_area(rectangle(1, 1, 4, 3)) == 6 * shapes.square_metre
+  expect double_area(rectangle(1, 1, 4, 3).reversed()) == -6 * shapes.square_metre
 }
 
 test "lengths are compared exactly, however large they are" {

@@ -59,11 +59,7 @@ test "each area keeps its distance from each corridor, whatever the others do" (
 // route's end, and is so wide that filling it brings the area nearer by just under its depth.
 fn fills_southern_notch(depth: Int, gap: Int) -> Bool {
   outline = in_metres([(-9000, 0), (0, depth), (9000, 0), (9000, 900), (0, 500), (-9000, 900)])
-  road = Corridor {
-    ..corridor("C", [(0, 0), (1, 0)], 100),
-    route: in_millimetres([(0, -gap), (0, -900_000)]),
-  }
-
+  road = shapes.corridor_along("C", in_millimetres([(0, -gap), (0, -900_000)]), 100)
   source = Source { areas: [area("A", outline)], corridors: [road] }
   not pack(source, Limits { max_corners: 5 }).areas[0].outline.has(outline[1])
 }

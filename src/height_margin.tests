@@ -63,8 +63,7 @@ test "a margin may reach a corridor that's never active with the area" {
 }
 
 test "an outline can't grow over a corridor at the heights that the margin adds" {
-  ring_road = corridor("C", [(-2, -2), (102, -2), (102, 102), (-2, 102), (-2, -2)], 2)
-  source = Source { areas: [square], corridors: [above_or_below(ring_road)] }
+  source = Source { areas: [square], corridors: [above_or_below(shapes.ring_road("C"))] }
   expect pack(source, Limits { max_corners: 3, height_margin: 29_000 }) succeeds
   expect pack(source, Limits { max_corners: 4, height_margin: 30_000 }) succeeds
   expect pack(source, Limits { max_corners: 3, height_margin: 30_000 }) fails Refusal.unfit_areas([

@@ -3,15 +3,10 @@ import random
 import ./airspace { Fix, Heights }
 import ./corridors { Corridor }
 import ./geometry { Point }
-import ./shapes { area, corridor, in_metres, in_millimetres, polar, rectangle }
+import ./shapes { area, corridor, in_metres, in_millimetres, polar, rectangle, ring_road }
 
 fn notched(name: Str, depth: Int) -> Area {
   area(name, in_metres([(0, 0), (100, 0), (100, 100), (50, 100 - depth), (0, 100)]))
-}
-
-// A corridor all around the square from 0 to 100, with a metre to spare.
-fn ring_road() -> Corridor {
-  corridor("Ring road", [(-2, -2), (102, -2), (102, 102), (-2, 102), (-2, -2)], 2)
 }
 
 fn corner_counts(source: Source, limits: Limits) -> List<Int> {
@@ -109,7 +104,11 @@ test "every area that breaks a rule by itself is named" {
 
   close = area("Close", in_millimetres([(20_000, -3001), (25_000, -9000), (30_000, -3001)]))
   fine = area("Fine", rectangle(500, 0, 509, 9))
-  source = Source { areas: [notched("Ringed", 10), fine, low, close], corridors: [ring_road()] }
+  source = Source {
+    areas: [notched("Ringed", 10), fine, low, close],
+    corridors: [ring_road("Ring road")],
+  }
+
   expect pack(source, Limits { max_corners: 3 }) fails Refusal.unfit_areas([
     Trouble { area: "Ringed", reason: :stuck(4, ["Ring road"]) },
     Trouble { area: "Low", reason: :heights_close(["Ring road"]) },
@@ -120,7 +119,7 @@ test "every area that breaks a rule by itself is named" {
 test "if the bytes run out, the areas that hold them are named" {
   source = Source {
     areas: [area("Far", rectangle(500, 0, 509, 9)), notched("Ringed", 10)],
-    corridors: [ring_road()],
+    corridors: [ring_road("Ring road")],
   }
 
   expect corner_counts(source, Limits { max_bytes: 141 }) == [3, 4]
@@ -134,8 +133,8 @@ test "if the bytes run out, the areas that hold them are named" {
 
 test "an area may grow over a corridor at another height, or in other hours" {
   by_day = Area { ..notched("A", 10), hours: shapes.hours("06:00-18:00") }
-  above = Corridor { ..ring_road(), heights: shapes.heights(101, 200) }
-  by_night = Corridor { ..ring_road(), hours: shapes.hours("18:00-06:00") }
+  above = Corridor { ..ring_road("Ring road"), heights: shapes.heights(101, 200) }
+  by_night = Corridor { ..ring_road("Ring road"), hours: shapes.hours("18:00-06:00") }
   source = Source { areas: [by_day], corridors: [each(above, by_night)] }
   expect corner_counts(source, Limits { max_corners: 3 }) == [3]
 }
@@ -194,7 +193,7 @@ test "a round area fits in a square of corridors, at any angle" {
   angle = 0.2 * F64(each(0..8))
   circle = area("A", List.filled_by(100, i => polar(1000.0, tau * F64(i) / 100.0)))
   route = List.filled_by(5, i => polar(1600.0, angle + tau * F64(i) / 4.0))
-  source = Source { areas: [circle], corridors: [Corridor { ..ring_road(), route }] }
+  source = Source { areas: [circle], corridors: [shapes.corridor_along("Square", route, 2)] }
   expect corner_counts(source, each(Limits { max_corners: 4 }, Limits { max_bytes: 76 })) == [4]
 }
 

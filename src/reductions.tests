@@ -3,7 +3,7 @@ import ./shapes { at, in_metres, rectangle }
 // Returns the cheapest reduction's new points, and the square metres that it adds.
 fn cheapest(outline: [Point], slot: Slot) -> (List<Point>, Int)? {
   change = try starting_at(Ring.of(outline), slot).first()
-  (change.points, Int(change.cost / 2_000_000))
+  (change.points, Int(change.cost / shapes.square_metre))
 }
 
 test "a notch is filled, and a corner that's in line goes for nothing" {

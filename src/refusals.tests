@@ -6,7 +6,7 @@ import ./geometry { Point, metre }
 import ./packed_file
 import ./packer { Reason, Refusal, Trouble, pack }
 import ./safety { Limits }
-import ./shapes { area, corridor, in_metres, in_millimetres, moved_east, rectangle }
+import ./shapes { area, corridor, corridor_along, in_metres, in_millimetres, moved_east, rectangle }
 import ./source { Source }
 
 // An area and its corridors, whose fate is known. The first five can be triangles.
@@ -39,18 +39,17 @@ fn Plot.area(self, name: Str) -> Area {
 }
 
 fn Plot.corridors(self, name: Str) -> List<Corridor> {
-  around = [(-2, -2), (102, -2), (102, 102), (-2, 102), (-2, -2)]
-  road = corridor("{name} road", around, 2)
+  road = shapes.ring_road("{name} road")
   match self {
     :open => []
     :road_above => [Corridor { ..road, heights: shapes.heights(101, 200) }]
     :road_by_night => [Corridor { ..road, hours: shapes.hours("18:00-06:00") }]
-    :road_already_crossed => [corridor("{name} road", [(0, 0)] + around, 2)]
-    :road_on_one_side => [corridor("{name} road", around[..2], 2)]
+    :road_already_crossed => [Corridor { ..road, route: [shapes.at(0, 0)] + road.route }]
+    :road_on_one_side => [Corridor { ..road, route: road.route[..2] }]
     :ringed_and_grazed => [Corridor { ..road, width: 4 * metre }]
     :between_two_roads => [
-      corridor("{name} lane", around[..3], 2),
-      corridor("{name} road", around[2..], 2),
+      Corridor { ..road, name: "{name} lane", route: road.route[..3] },
+      Corridor { ..road, route: road.route[2..] },
     ]
 
     // The flyover is just as near, but is never in the way.
@@ -213,9 +212,8 @@ test "a parallelogram fits between corridors, in at most twice the area that's n
   apex = height + height.ceil_div(10) + rng.below(height)
   sign = [1, -1][rng.below(2)]
   outline = [(0, 0), (length, 0), (length, height), (0, height)]
-  roads = [-1, apex + 1].map(y => Corridor {
-    ..corridor("C{y}", [(0, 0), (1, 0)], 2),
-    route: skewed([(-9000, y), (9000, y)], along, across, sign),
+  roads = [-1, apex + 1].map(y => {
+    corridor_along("C{y}", skewed([(-9000, y), (9000, y)], along, across, sign), 2)
   })
 
   source = Source { areas: [area("A", skewed(outline, along, across, sign))], corridors: roads }

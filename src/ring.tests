@@ -6,7 +6,7 @@ test "a notch can be filled, but a corner can't be cut" {
   expect ring.change(1, 1, []) is none
 
   fill = ring.change(3, 1, []) else panic("that's a notch")
-  expect fill.cost == 2 * 2_000_000
+  expect fill.cost == 2 * shapes.square_metre
   ring.apply(fill)
   expect ring.outline() == shapes.rectangle(0, 0, 4, 4)
 }

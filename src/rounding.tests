@@ -23,7 +23,7 @@ test "whole corners stay, and others move outward" {
 test "an area inside one square metre is kept" {
   speck = in_millimetres([(500, 500), (501, 500), (500, 501)])
   expect speck.all(corner => geometry.covers(rounded(speck), corner))
-  expect geometry.double_area(rounded(speck)) <= 4_000_000
+  expect geometry.double_area(rounded(speck)) <= 2 * shapes.square_metre
 }
 
 test "a needle gets no longer, and a narrow notch isn't filled" {

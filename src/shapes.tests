@@ -7,6 +7,9 @@ import ./flights { Flight, Waypoint }
 import ./geometry { Point, metre }
 import ./source { Source }
 
+// A square metre, as `double_area` and the cost of a change measure it.
+pub const square_metre = 2 * metre * metre
+
 // Returns the point at these coordinates, in metres.
 pub fn at(x: Int, y: Int) -> Point { Point { x: x * metre, y: y * metre } }
 
@@ -56,15 +59,25 @@ pub fn area(name: Str, take outline: List<Point>) -> Area {
   Area { name, outline, heights: heights(0, 100), hours: [airspace.all_day] }
 }
 
-// Returns a corridor with the same heights and hours as `area` gives.
-pub fn corridor(name: Str, route: [(Int, Int)], width: Int) -> Corridor {
+// Returns a corridor with the same heights and hours as `area` gives. The width is in metres.
+pub fn corridor_along(name: Str, take route: List<Point>, width: Int) -> Corridor {
   Corridor {
     name,
-    route: in_metres(route),
+    route,
     width: width * metre,
     heights: heights(0, 100),
     hours: [airspace.all_day],
   }
+}
+
+// The same, for a route that's written in metres.
+pub fn corridor(name: Str, route: [(Int, Int)], width: Int) -> Corridor {
+  corridor_along(name, in_metres(route), width)
+}
+
+// Returns a corridor all around the square from 0 to 100, with a metre to spare.
+pub fn ring_road(name: Str) -> Corridor {
+  corridor(name, [(-2, -2), (102, -2), (102, 102), (-2, 102), (-2, -2)], 2)
 }
 
 // Takes east, north and height in metres, and then seconds.
@@ -159,7 +172,7 @@ pub fn random_boxed_source(edit rng: random.Rng) -> Source {
     spare = radius * (0.03 + 0.2 * rng.float())
     box = regular_outline(sides, (radius + spare) / (tau / F64(2 * sides)).cos(), tau * rng.float())
     route = moved_east(box + [box[0]], 10_000 * i)
-    source.corridors.push(Corridor { ..corridor("C{i}", [(0, 0), (1, 0)], 2), route })
+    source.corridors.push(corridor_along("C{i}", route, 2))
   }
 
   source

@@ -74,7 +74,7 @@ test "a dearer notch is filled if a corridor is in the cheap one" {
   open_sky = Clearance.of([], [area])
   busy = Clearance.of([corridor("C", [(50, 95), (50, 200)], 2)], [area])
   var free = Simplifier(area, Ring.of(area.outline)), hemmed_in = copy free
-  expect free.next_change(open_sky)?.cost == 500 * 2_000_000
-  expect hemmed_in.next_change(busy)?.cost == 1000 * 2_000_000
+  expect free.next_change(open_sky)?.cost == 500 * shapes.square_metre
+  expect hemmed_in.next_change(busy)?.cost == 1000 * shapes.square_metre
   expect hemmed_in.corridors_in_the_way(busy) == ["C"]
 }
