@@ -42,7 +42,7 @@ test "hours include their first instant, and not their last" {
     == [Block { area: "A", time: 119, leg: 1 }]
 }
 
-test "the arrival counts, even a whole day later" {
+test "a flight can be blocked as it arrives, even a whole day later" {
   all_day = flight("23:59", [(0, 0, 0, 0), (500, 0, 0, 86_400)])
   expect find(all_day, [strip("A", 500, "23:59-00:00")])
     == [Block { area: "A", time: 86_400, leg: 0 }]

@@ -1,7 +1,7 @@
 import random
 import ./shapes { random_area, random_corridor }
 
-test "the quick answers are those of the plain rule" (seed: u32) {
+test "a clearance's quick answers are those of the plain rule" (seed: u32) {
   var rng = random.new(seed)
   reach = each(10_000, 100_000)
   widest = each(reach / 20, reach)
@@ -31,7 +31,7 @@ test "the quick answers are those of the plain rule" (seed: u32) {
     )
 }
 
-test "the quick answers allow all of the leeway, and no more" {
+test "a clearance allows all of the leeway, and no more" {
   area = shapes.area("A", shapes.rectangle(0, 10, 9, 19))
   clearance = Clearance.of([shapes.corridor("C", [(-90, 0), (90, 0)], each(20, 500))], [area])
   expect clearance.closed_by([Point { x: 0, y: 8000 }] + area.outline[1..], area) == []

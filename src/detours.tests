@@ -115,7 +115,7 @@ test "an area with a corridor in its bay starts over before it takes a wasteful 
 }
 
 // The convex outline that's found here is kilometres long.
-test "so does a small area in the angle between two corridors" {
+test "a small area in the angle between two corridors starts over before it takes a wasteful wrap" {
   outline = shapes.in_millimetres([
     (501_225, 9268),
     (483_592, 4801),

@@ -48,7 +48,7 @@ test "bad waypoint times name the flight" {
     .starts_with(`flight "Blood": waypoint 2: "[3]": `)
 }
 
-test "other mistakes are named" {
+test "a mistake in a flight's name, margin, departure, positions or fields is named" {
   expect refusal(plain + "}, \{" + plain) == `two flights are named "Blood"`
   expect refusal(plain + `, "margin": -0.001`) == `flight "Blood": its margin is negative`
   expect refusal(plain + `, "margin": 0.0001`)

@@ -84,7 +84,7 @@ test "a yard stays open behind a gate of 3 m" (seed: u32, east: Post, west: Post
   }
 }
 
-test "so it does in a round wall" (seed: u32) {
+test "a yard stays open behind a gate of 3 m in a round wall" (seed: u32) {
   var rng = random.new(seed)
   for _ in 0..3 {
     expect_yard_stays_open(edit rng, random_round_camp(edit rng))
@@ -92,7 +92,7 @@ test "so it does in a round wall" (seed: u32) {
 }
 
 // Rounding makes this wall many times its size, which once made the yard look like the smaller bay.
-test "so it does in a wall that's millimetres thick" {
+test "a yard stays open behind a gate in a wall that's millimetres thick" {
   outer = in_millimetres([(-5519, -5874), (6485, -5889), (6499, 6114), (4294, 6343), (3478, 6118)])
   post = in_millimetres([(3511, 5820), (3835, 5988), (3914, 6116), (4070, 5939), (4261, 5871)])
   inner = in_millimetres([(4295, 6310), (4336, 6005), (6497, 6113), (6483, -5887), (-5517, -5873)])

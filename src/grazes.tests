@@ -70,7 +70,7 @@ test "a change is passed over if it comes over 2 m nearer to a route, or onto it
   expect not fills_southern_notch(each(1, 2), 0)
 }
 
-test "rounding has the same leeway" {
+test "rounding may bring an area nearer to a route, but not onto it" {
   square = area("A", in_millimetres([(0, 900), (9000, 900), (9000, 9000), (0, 9000)]))
   beside = Source { areas: [square], corridors: [corridor("C", [(-90, -1), (90, -1)], 100)] }
   expect pack(beside, Limits {}).areas[0].outline == rectangle(0, 0, 9, 9)

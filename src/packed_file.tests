@@ -10,7 +10,7 @@ fn sample() -> List<Area> {
 
 fn with_checksum(body: [u8]) -> List<u8> { concat([body, crc.crc32(0, body).le_bytes()]) }
 
-test "the layout, worked by hand" {
+test "a file has the layout that was worked out by hand" {
   header = "41535031 0100"
   index = "ffffffff 02000000 03000000 04000000 1800"
   record = "02 c39c 00000000 64000000 01 2805 6801 04"

@@ -71,13 +71,13 @@ test "each byte limit takes the cheapest changes, and no more than it needs" (se
   check_every_byte_limit(shapes.random_source(edit rng), 4 + rng.below(4))
 }
 
-test "so it does among areas that corridors hem in" (seed: u32) {
+test "each byte limit takes the cheapest changes, among areas that corridors hem in" (seed: u32) {
   var rng = random.new(seed)
   check_every_byte_limit(shapes.random_boxed_source(edit rng), 8)
 }
 
 // In each of these, an area only becomes a triangle by starting over.
-test "so it does when the cheapest changes lead to a dead end" {
+test "each byte limit takes the cheapest changes, even when they lead to a dead end" {
   var rng = random.new(each(68, 71, 81, 155))
   check_every_byte_limit(shapes.random_source(edit rng), 5)
 }

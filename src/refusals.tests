@@ -104,7 +104,9 @@ test "the corner limit names just the areas and corridors that are to blame" (pl
   }
 }
 
-test "so does the byte limit, and it accepts the size that it names" (plots: Plots) {
+test "the byte limit names just what's to blame, and accepts the size that it names" (
+  plots: Plots,
+) {
   (source, troubles) = lay_out(plots.filter(plot => plot is not :under_a_road | :beside_a_road))
   least = least_size(source.areas)
   size = least + 8 * troubles.size
@@ -250,7 +252,7 @@ test "random sources that have fitted still do" {
   check_record(shapes.random_source(edit rng), scattered_record[seed])
 }
 
-test "so do those that corridors hem in" {
+test "hemmed-in sources that have fitted still do" {
   seed = each(0..boxed_record.size)
   var rng = random.new(seed)
   check_record(shapes.random_boxed_source(edit rng), boxed_record[seed])

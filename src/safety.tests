@@ -16,19 +16,19 @@ test "a file that just meets the limits and just misses a corridor passes" {
   ])
 }
 
-test "a file that breaks a limit or closes a corridor doesn't" {
+test "a file doesn't pass if it breaks a limit or closes a corridor" {
   expect not accepts([house], Limits { max_corners: 4 })
   expect not accepts([house], Limits { max_bytes: 83 })
   expect not accepts([house], all: [corridor("C", [(-9, 8), (9, 8)], 4)])
 }
 
-test "nor does one that grows onto the route of a corridor that it only reached into" {
+test "a file doesn't pass if an area grows onto the route of a corridor that it only reached into" {
   // The square reaches into both corridors, and the roof is 2 m high.
   expect accepts([house], all: [corridor("C", [(-9, 8), (9, 8)], 8)])
   expect not accepts([house], all: [corridor("C", [(-9, 6), (9, 6)], 8)])
 }
 
-test "nor does one that has lost any of a restriction" {
+test "a file doesn't pass if it has lost any of a restriction" {
   expect not accepts([])
   expect not accepts([Area { ..house, name: "B" }])
   expect not accepts([Area { ..house, heights: each(heights(1, 100), heights(0, 99)) }])
@@ -36,11 +36,11 @@ test "nor does one that has lost any of a restriction" {
   expect not accepts([Area { ..house, outline: house.outline[1..] }])
 }
 
-test "nor does one whose heights have grown by a whole metre" {
+test "a file doesn't pass if its heights have grown by a whole metre" {
   expect not accepts([Area { ..house, heights: each(heights(-1, 100), heights(0, 101)) }])
 }
 
-test "nor does one that has only grown, but now touches itself" {
+test "a file doesn't pass if an outline has only grown, but now touches itself" {
   // A horn grows from the east side, and its tip rests on the roof's ridge.
   horned = in_metres([(0, 0), (4, 0), (9, 6), (2, 6), (6, 5), (4, 4), (2, 6), (0, 4)])
   horn: List<Triangle> = [
@@ -55,7 +55,7 @@ test "nor does one that has only grown, but now touches itself" {
 }
 
 // Such an outline winds -1 times around its inside, so filling that in counts as growth.
-test "nor does one that cancels a clockwise source out" {
+test "a file doesn't pass if its growth cancels a clockwise source out" {
   inside_out = shapes.area("A", in_metres([(0, 0), (0, 4), (4, 0)]))
   elsewhere = shapes.area("A", in_metres([(10, 0), (14, 0), (10, 4)]))
   added: List<Triangle> = [

@@ -56,7 +56,7 @@ test "a number is never rounded on the way in" {
     == `"areas[0].outline[1][0]": must be -1000000000 to 1000000000`
 }
 
-test "other mistakes are named" {
+test "a mistake in an area's name, heights, hours or fields is named" {
   plain = `"name": "A", "floor": 0, "ceiling": 100, ` + square
   expect refusal(with_area(plain + "}, \{" + plain)) == `two areas are named "A"`
   expect refusal(with_area(`"name": "A", "floor": 5, "ceiling": 4, ` + square))

@@ -1,5 +1,5 @@
 #!/usr/bin/env python3
-"""Compares `check` with a model written from the ticket, on small worlds and on full files.
+"""Compares `check` with a model written from README.md, on small worlds and on full files.
 
 Nothing here is shared with the program. The model solves for the times at which a drone enters and
 leaves each area. Lengths are whole millimetres, and times are fractions of seconds.
