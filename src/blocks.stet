@@ -59,10 +59,10 @@ fn first_block(flight: Flight, legs: [Leg], obstacle: Obstacle) -> Block? {
       every second in 0..=max_seconds { not flight.is_blocked_in(obstacle.area, done, second) }
     }
 
-    proof seconds.exposed_only_on_leg(leg, obstacle.area, flight.margin)
+    proof seconds.exposed_only_on_leg(leg, obstacle.area, flight.drift)
     proof seconds.later_legs_are_later(flight, obstacle.area, i)
-    if not obstacle.may_expose(leg, flight.margin) { continue }
-    time = first_second(obstacle, leg, flight.margin, flight.depart, leg.from.time, leg.to.time)
+    if not obstacle.may_expose(leg, flight.drift) { continue }
+    time = first_second(obstacle, leg, flight.drift, flight.depart, leg.from.time, leg.to.time)
     if time is some(found) {
       return Block { area: obstacle.area.name, time: found, leg: i }
     }
@@ -76,27 +76,27 @@ fn first_block(flight: Flight, legs: [Leg], obstacle: Obstacle) -> Block? {
 fn first_second(
   obstacle: Obstacle,
   leg: Leg,
-  margin: Distance,
+  drift: Distance,
   depart: Minute,
   first: Second,
   last: Second,
 ) -> Second? {
   require first <= last
   claim if result is some(found) {
-    first <= found <= last and leg.is_blocked_in(obstacle.area, margin, depart, found)
+    first <= found <= last and leg.is_blocked_in(obstacle.area, drift, depart, found)
   }
 
   claim every second in first..=last {
-    if leg.is_blocked_in(obstacle.area, margin, depart, second) {
+    if leg.is_blocked_in(obstacle.area, drift, depart, second) {
       result is some(found) and found <= second
     }
   }
 
   is_ever_active =
     obstacle.area.hours.any(window => window.has_any(depart + first / 60, depart + last / 60))
-  if not (is_ever_active and obstacle.exposes(leg, margin, first, last + 1)) { return none }
+  if not (is_ever_active and obstacle.exposes(leg, drift, first, last + 1)) { return none }
   if first == last { return first }
   middle = (first + last) / 2
-  first_second(obstacle, leg, margin, depart, first, middle)
-    else first_second(obstacle, leg, margin, depart, middle + 1, last)
+  first_second(obstacle, leg, drift, depart, first, middle)
+    else first_second(obstacle, leg, drift, depart, middle + 1, last)
 }

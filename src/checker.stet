@@ -77,8 +77,8 @@ pub proof fn clear_is_never_restricted(
       (flight.depart + minute) % minutes_per_day,
     )
   } by {
-    seconds.exposed_in_some_second(flown, area, flight.margin, 60 * minute, 60 * (minute + 1))
-    seconds.exposed_only_on_leg(flown, area, flight.margin)
+    seconds.exposed_in_some_second(flown, area, flight.drift, 60 * minute, 60 * (minute + 1))
+    seconds.exposed_only_on_leg(flown, area, flight.drift)
     prove every second in 0..=max_seconds { not flight.is_blocked_in(area, leg, second) }
   }
 }

@@ -56,12 +56,12 @@ fn Choices.rule_out_area(edit self, obstacle: Obstacle, flight: Flight, legs: [L
     invariant every delay in 1..minutes_per_day {
       @delays.has(delay)
         == ((old @delays).has(delay) and every done in 0..i {
-          not waiting.stops_leg(obstacle.area, flight.leg(done), flight.margin, @depart + delay)
+          not waiting.stops_leg(obstacle.area, flight.leg(done), flight.drift, @depart + delay)
         })
     }
 
-    if obstacle.may_expose(leg, flight.margin) {
-      @rule_out(obstacle, leg, flight.margin, leg.from.time / 60, leg.to.time / 60)
+    if obstacle.may_expose(leg, flight.drift) {
+      @rule_out(obstacle, leg, flight.drift, leg.from.time / 60, leg.to.time / 60)
     }
   }
 }
@@ -72,7 +72,7 @@ fn Choices.rule_out(
   edit self,
   obstacle: Obstacle,
   leg: Leg,
-  margin: Distance,
+  drift: Distance,
   first: FlightMinute,
   last: FlightMinute,
 ) {
@@ -80,18 +80,18 @@ fn Choices.rule_out(
   claim every delay in 1..minutes_per_day {
     @delays.has(delay)
       == ((old @delays).has(delay)
-        and not stops(obstacle.area, leg, margin, @depart + delay, first, last))
+        and not stops(obstacle.area, leg, drift, @depart + delay, first, last))
   }
 
   hours = obstacle.area.hours
   if hours.all(window => @delay_into(window, first, last) is none) { return }
-  if not obstacle.exposes(leg, margin, 60 * first, 60 * (last + 1)) { return }
+  if not obstacle.exposes(leg, drift, 60 * first, 60 * (last + 1)) { return }
   if first == last {
     @rule_out_minute(hours, first)
   } else {
     middle = (first + last) / 2
-    @rule_out(obstacle, leg, margin, first, middle)
-    @rule_out(obstacle, leg, margin, middle + 1, last)
+    @rule_out(obstacle, leg, drift, first, middle)
+    @rule_out(obstacle, leg, drift, middle + 1, last)
   }
 }
 

@@ -40,7 +40,7 @@ fn random_flight(edit rng: random.Rng) -> Flight {
     time += [1 + rng.below(200), 60 * (1 + rng.below(9)), 1 + rng.below(28_800)][rng.below(3)]
   }
 
-  Flight { name: "F", depart: rng.below(minutes_per_day), margin: 1000 * rng.below(3), waypoints }
+  Flight { name: "F", depart: rng.below(minutes_per_day), drift: 1000 * rng.below(3), waypoints }
 }
 
 test "the delay is the one that's found by trying each in turn" (seed: u64) {

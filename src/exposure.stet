@@ -1,4 +1,4 @@
-// Whether a drone is ever over an area or within its margin of it, and within its heights, during
+// Whether a drone is ever over an area or within its drift of it, and within its heights, during
 // part of a leg. Hours play no part here. Nothing is sampled or rounded.
 import ./airspace { Area }
 import ./flights { Instant, Leg }
@@ -7,7 +7,7 @@ import ./plane { Segment, Spot }
 import ./proofs/discs
 import ./proofs/entering
 import ./proofs/gauges { Gauge }
-import ./proofs/margins
+import ./proofs/drifting
 import ./proofs/seconds
 import ./proofs/segments { sign }
 import ./proofs/shortcuts
@@ -20,7 +20,7 @@ pub type Obstacle { pub readonly area: Area, bounds: Bounds, edges: List<Edge> }
   claim @edges == plane.edges_of(@area.outline)
 
 // The part of a leg's path that's flown during a span.
-type Stretch { path: Edge, span: Span, margin: Distance }
+type Stretch { path: Edge, span: Span, drift: Distance }
   claim @span.has_start()
 
 pub fn Obstacle.of(area: Area) -> Obstacle {
@@ -32,52 +32,52 @@ pub fn Obstacle.of(area: Area) -> Obstacle {
 pub spec fn areas_of(obstacles: [Obstacle]) -> [Area] { obstacles.map(obstacle => obstacle.area) }
 
 // A quick test, which rules out most legs.
-pub fn Obstacle.may_expose(self, leg: Leg, margin: Distance) -> Bool {
-  claim every second: Int { result or not leg.is_exposed_in(@area, margin, second) }
+pub fn Obstacle.may_expose(self, leg: Leg, drift: Distance) -> Bool {
+  claim every second: Int { result or not leg.is_exposed_in(@area, drift, second) }
 
-  spec is_near = @bounds.meets(leg.path().bounds().widened(margin))
-  prove every instant: Instant { is_near or not leg.is_exposed(@area, margin, instant) } by {
-    shortcuts.near_outline_is_in_box(@bounds, @area.outline, margin, instant.place(leg.path()))
-    if leg.is_exposed(@area, margin, instant) {
-      shortcuts.boxes_meet(@bounds, margin, leg.path(), spans.whole_leg, leg.path(), instant)
+  spec is_near = @bounds.meets(leg.path().bounds().widened(drift))
+  prove every instant: Instant { is_near or not leg.is_exposed(@area, drift, instant) } by {
+    shortcuts.near_outline_is_in_box(@bounds, @area.outline, drift, instant.place(leg.path()))
+    if leg.is_exposed(@area, drift, instant) {
+      shortcuts.boxes_meet(@bounds, drift, leg.path(), spans.whole_leg, leg.path(), instant)
     }
   }
 
-  @bounds.meets(leg.path().bounds().widened(margin))
+  @bounds.meets(leg.path().bounds().widened(drift))
 }
 
 // Whether the drone is exposed to the area at `from` seconds or later, and before `until`.
 pub fn Obstacle.exposes(
   self,
   leg: Leg,
-  margin: Distance,
+  drift: Distance,
   from: TimeLimit,
   until: TimeLimit,
 ) -> Bool {
-  claim result == any second in from..until { leg.is_exposed_in(@area, margin, second) }
+  claim result == any second in from..until { leg.is_exposed_in(@area, drift, second) }
 
-  proof seconds.exposed_in_some_second(leg, @area, margin, from, until)
+  proof seconds.exposed_in_some_second(leg, @area, drift, from, until)
   span = Span.of(leg, @area.heights, from, until) else return false
-  @is_neared_by(Stretch { path: leg.path(), span, margin })
+  @is_neared_by(Stretch { path: leg.path(), span, drift })
 }
 
 fn Obstacle.is_neared_by(self, stretch: Stretch) -> Bool {
-  claim result == entering.nears_outline(stretch.path, stretch.margin, @area.outline, stretch.span)
+  claim result == entering.nears_outline(stretch.path, stretch.drift, @area.outline, stretch.span)
 
-  Stretch { path, span, margin } = stretch
+  Stretch { path, span, drift } = stretch
   ends = Edge { from: rounded_down(path, span.start), to: rounded_down(path, span.end) }
-  surroundings = ends.bounds().widened(margin)
-  proof shortcuts.outline_is_in_surroundings(@bounds, @area.outline, margin, path, span, ends)
+  surroundings = ends.bounds().widened(drift)
+  proof shortcuts.outline_is_in_surroundings(@bounds, @area.outline, drift, path, span, ends)
   if not @bounds.meets(surroundings) { return false }
 
   // A drone that keeps away from the edges is inside all the time, or not at all.
-  proof entering.starts_inside_or_nears_an_edge(path, margin, @area.outline, span)
+  proof entering.starts_inside_or_nears_an_edge(path, drift, @area.outline, span)
   prove every edge in @edges {
-    if margins.nears(path, margin, edge, span) {
-      edge.bounds().meets(surroundings) and not shortcuts.is_wide(path, margin, edge)
+    if drifting.nears(path, drift, edge, span) {
+      edge.bounds().meets(surroundings) and not shortcuts.is_wide(path, drift, edge)
     }
   } by {
-    shortcuts.edge_is_not_passed_over(edge, margin, path, span, ends)
+    shortcuts.edge_is_not_passed_over(edge, drift, path, span, ends)
   }
 
   stretch.winding(@edges, ends.from) != 0 or @edges.any(edge => {
@@ -125,22 +125,22 @@ fn Stretch.side(self, edge: Edge, mark: Mark) -> i128 {
   mark.mix(turn(edge.from, edge.to, @path.from), turn(edge.from, edge.to, @path.to))
 }
 
-// A quick test for an edge that's all on one side of the path's line, and well beyond the margin.
+// A quick test for an edge that's all on one side of the path's line, and well beyond the drift.
 fn Stretch.is_wide_of(self, edge: Edge) -> Bool {
-  claim result == shortcuts.is_wide(@path, @margin, edge)
+  claim result == shortcuts.is_wide(@path, @drift, edge)
 
   Edge { from, to } = @path
-  limit = i128(@margin) * ((to.x - from.x).abs() + (to.y - from.y).abs())
+  limit = i128(@drift) * ((to.x - from.x).abs() + (to.y - from.y).abs())
   first = turn(from, to, edge.from)
   last = turn(from, to, edge.to)
   min(first, last) > limit or max(first, last) < -limit
 }
 
-// What's within the margin of an edge is a disc at each end, and a strip between them.
+// What's within the drift of an edge is a disc at each end, and a strip between them.
 fn Stretch.nears(self, edge: Edge) -> Bool {
-  claim result == margins.nears(@path, @margin, edge, @span)
+  claim result == drifting.nears(@path, @drift, edge, @span)
 
-  proof margins.nears_by_parts(@path, @margin, edge, @span)
+  proof drifting.nears_by_parts(@path, @drift, edge, @span)
   @enters_strip(edge) or @enters_disc(edge.from) or @enters_disc(edge.to)
 }
 
@@ -155,7 +155,7 @@ fn Stretch.enters_disc(self, corner: Point) -> Bool {
 
 // This may miss a drone that's in the strip and that also enters one of the edge's discs.
 fn Stretch.enters_strip(self, edge: Edge) -> Bool {
-  claim result == strips.enters(Segment.of(@path, 1), @margin, Segment.of(edge, 1), @span)
+  claim result == strips.enters(Segment.of(@path, 1), @drift, Segment.of(edge, 1), @span)
 
   @crosses(edge)
     or @compare_to_strip(edge, @span.start) <= 0
@@ -168,16 +168,16 @@ fn Stretch.counts_at_end(self, comparison: Int) -> Bool {
   comparison < 0 or (comparison == 0 and @span.has_end)
 }
 
-// Returns -1, 0 or 1, as the distance from the corner is less than the margin, the same, or more.
+// Returns -1, 0 or 1, as the distance from the corner is less than the drift, the same, or more.
 fn Stretch.compare_to_disc(self, corner: Point, mark: Mark) -> Int {
   claim result == @disc(corner).level(mark.instant())
 
-  proof discs.level_is_overshoot(Segment.of(@path, 1), @margin, Spot.of(corner, 1), mark.instant())
+  proof discs.level_is_overshoot(Segment.of(@path, 1), @drift, Spot.of(corner, 1), mark.instant())
   x = mark.mix(@path.from.x - corner.x, @path.to.x - corner.x)
   y = mark.mix(@path.from.y - corner.y, @path.to.y - corner.y)
-  limit = i128(@margin) * mark.scale()
+  limit = i128(@drift) * mark.scale()
   prove x * x + y * y - limit * limit
-    == discs.overshoot(Segment.of(@path, 1), @margin, Spot.of(corner, 1), mark.instant())
+    == discs.overshoot(Segment.of(@path, 1), @drift, Spot.of(corner, 1), mark.instant())
   compare_length(x, y, limit)
 }
 
@@ -195,7 +195,7 @@ fn Stretch.compare_to_strip(self, edge: Edge, mark: Mark) -> Int {
     and mark.mix(dot(to, from, @path.from), dot(to, from, @path.to)) > 0
   if not is_beside { return 1 }
   side = @side(edge, mark)
-  limit = i128(@margin) * mark.scale()
+  limit = i128(@drift) * mark.scale()
   prove side * side - limit * limit * dot(from, to, to) == @strip(edge).excess(mark.instant())
   compare_to_line(edge, side, limit)
 }
@@ -208,12 +208,12 @@ fn compare_to_line(line: Edge, side: i128, limit: i128) -> Int {
   -compare_length(limit * (line.to.x - line.from.x), limit * (line.to.y - line.from.y), side.abs())
 }
 
-// Whether the corner is ahead at the start and behind at the end, and is within the margin of the
+// Whether the corner is ahead at the start and behind at the end, and is within the drift of the
 // path's line.
 fn Stretch.passes_close_to(self, corner: Point) -> Bool {
   claim result == (@disc(corner).changes_sign(@span) and @disc(corner).limit >= 0)
 
-  proof discs.passes_forward(Segment.of(@path, 1), @margin, Spot.of(corner, 1), @span)
+  proof discs.passes_forward(Segment.of(@path, 1), @drift, Spot.of(corner, 1), @span)
   Edge { from, to } = @path
   first = -dot(from, to, corner)
   last = dot(to, from, corner)
@@ -221,11 +221,11 @@ fn Stretch.passes_close_to(self, corner: Point) -> Bool {
   prove @span.end.mix(first, last) == @disc(corner).at(@span.end.instant())
   prove if from != to {
     @disc(corner).limit
-      == @margin * @margin * dot(from, to, to) - turn(from, to, corner) * turn(from, to, corner)
+      == @drift * @drift * dot(from, to, to) - turn(from, to, corner) * turn(from, to, corner)
   }
 
   @span.start.mix(first, last) < 0 < @span.end.mix(first, last)
-    and compare_to_line(@path, turn(from, to, corner), @margin) <= 0
+    and compare_to_line(@path, turn(from, to, corner), @drift) <= 0
 }
 
 // Whether the stretch and the edge cross, and not at an end of either.
@@ -238,9 +238,9 @@ fn Stretch.crosses(self, edge: Edge) -> Bool {
 }
 
 spec fn Stretch.disc(self, corner: Point) -> Gauge {
-  discs.disc(Segment.of(@path, 1), @margin, Spot.of(corner, 1))
+  discs.disc(Segment.of(@path, 1), @drift, Spot.of(corner, 1))
 }
 
 spec fn Stretch.strip(self, edge: Edge) -> Gauge {
-  strips.strip(Segment.of(@path, 1), @margin, Segment.of(edge, 1))
+  strips.strip(Segment.of(@path, 1), @drift, Segment.of(edge, 1))
 }

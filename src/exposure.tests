@@ -8,10 +8,10 @@ fn leg(from: (Int, Int, Int, Int), to: (Int, Int, Int, Int)) -> Leg {
   Leg { from: shapes.waypoint(from), to: shapes.waypoint(to) }
 }
 
-fn exposed_seconds(outline: [Point], flown: Leg, margin: Distance) -> List<Int> {
+fn exposed_seconds(outline: [Point], flown: Leg, drift: Distance) -> List<Int> {
   obstacle = Obstacle.of(shapes.area("A", outline))
   seconds = List.filled_by(flown.to.time + 2, second => second)
-  seconds.filter(second => obstacle.exposes(flown, margin, second, second + 1))
+  seconds.filter(second => obstacle.exposes(flown, drift, second, second + 1))
 }
 
 const square = rectangle(0, 0, 10, 10)
@@ -23,7 +23,7 @@ test "an edge counts from the instant that it's reached, to the instant that it'
   expect exposed_seconds(square, leg((-10, -3, 0, 0), (30, -3, 0, 4)), 2999) == []
 }
 
-test "the margin is round at a corner" {
+test "a drone's drift is a true distance, so it's round at a corner" {
   // This comes within 5 m of (10, 10) at (13, 14), and nowhere else.
   tangent = leg((21, 8, 0, 0), (5, 20, 0, 4))
   expect exposed_seconds(square, tangent, 5000) == [2]
@@ -53,7 +53,7 @@ const steps = 600_000_000
 
 // Finds the steps that are within the heights and times, and asks if a corridor along them touches
 // the area, on a map that's magnified by the number of steps.
-fn model(area: Area, flown: Leg, margin: Int, from: Int, until: Int) -> Bool {
+fn model(area: Area, flown: Leg, drift: Int, from: Int, until: Int) -> Bool {
   Leg { from: a, to: b } = flown
   var first = max((from - a.time) * steps / (b.time - a.time), 0)
   var last = min((until - a.time) * steps / (b.time - a.time) - 1, steps)
@@ -72,7 +72,7 @@ fn model(area: Area, flown: Leg, margin: Int, from: Int, until: Int) -> Bool {
     y: a.position.y * (steps - step) + b.position.y * step,
   })
 
-  width = 2 * margin * steps
+  width = 2 * drift * steps
   corridor = Corridor { name: "C", route, width, heights: area.heights, hours: area.hours }
   corridor.touches(Area { ..area, outline: magnified(area.outline, steps) })
 }
@@ -106,13 +106,13 @@ test "exposure agrees with a model, in a small world and in a huge copy of it" (
     end = Waypoint { position, height: rng.below(6), time: 2 + rng.below(6) }
     flown = Leg { from: start, to: end }
     far_flown = Leg { from: start.magnified(zoom), to: end.magnified(zoom) }
-    margin = [0, 0, 1, 2, 5][rng.below(5)]
+    drift = [0, 0, 1, 2, 5][rng.below(5)]
     for from in 0..=end.time {
       for until in [from + 1, from + 3] {
-        expected = model(area, flown, margin, from, until)
-        expect Obstacle.of(area).exposes(flown, margin, from, until) == expected
-        expect huge.exposes(far_flown, margin * zoom, from, until) == expected
-        expect huge.may_expose(far_flown, margin * zoom) or not expected
+        expected = model(area, flown, drift, from, until)
+        expect Obstacle.of(area).exposes(flown, drift, from, until) == expected
+        expect huge.exposes(far_flown, drift * zoom, from, until) == expected
+        expect huge.may_expose(far_flown, drift * zoom) or not expected
       }
     }
   }

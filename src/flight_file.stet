@@ -11,7 +11,7 @@ data WrittenFlights is Json { flights: List<WrittenFlight> }
 data WrittenFlight is Json {
   name: Name,
   depart: ClockTime,
-  margin: Metres = 0,
+  margin: Metres = 0,  // the rest of the program calls this `drift`
   waypoints: List<RawJson>,
 }
 
@@ -33,7 +33,7 @@ pub fn parse(text: [u8]) -> List<Flight> {
 spec fn WrittenFlight.is_read_as(self, flight: Flight) -> Bool {
   flight.name == @name
     and flight.depart == @depart.minute
-    and flight.margin == @margin.units
+    and flight.drift == @margin.units
     and flight.waypoints.size == @waypoints.size
     and every i, written in @waypoints { is_read_as(written, flight.waypoints[i]) }
 }
@@ -61,7 +61,7 @@ fn WrittenFlight.checked(self) -> Flight {
   Flight {
     name: @name,
     depart: @depart.minute,
-    margin: @margin.units,
+    drift: @margin.units,
     waypoints: checked_times(subject, waypoints),
   }
 }

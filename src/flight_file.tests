@@ -22,7 +22,7 @@ test "a flight is read to the millimetre" {
     Flight {
       name: "Blood",
       depart: 1439,
-      margin: 125,
+      drift: 125,
       waypoints: [
         Waypoint { position: Point { x: 1500, y: -2000 }, height: -1, time: 0 },
         Waypoint { position: Point { x: 0, y: 1_000_000_000_000 }, height: 7000, time: 80 },
@@ -33,7 +33,7 @@ test "a flight is read to the millimetre" {
 }
 
 test "the margin may be left out, and the list may be empty" {
-  expect parse(with_flight(plain))[0].margin == 0
+  expect parse(with_flight(plain))[0].drift == 0
   expect parse(`{"flights": []}`).is_empty()
 }
 

@@ -13,8 +13,8 @@ pub data Waypoint { position: Point, height: Coordinate, time: Second }
 pub type Waypoints = List<Waypoint>
   where it.size >= 2, it[0].time == 0, every i in 1..it.size { it[i - 1].time < it[i].time }
 
-// The margin allows for drift on the map.
-pub data Flight { name: Name, depart: Minute, margin: Distance, waypoints: Waypoints }
+// `drift` is how far the drone may stray from its path on the map. Users know it as the "margin".
+pub data Flight { name: Name, depart: Minute, drift: Distance, waypoints: Waypoints }
 
 // On a leg, position and height change steadily.
 pub data Leg { from: Waypoint, to: Waypoint } where from.time < to.time
@@ -55,17 +55,17 @@ pub spec fn Leg.is_timed(self, from: Int, until: Int, instant: Instant) -> Bool 
 }
 
 // Whether the area would block the drone at this instant, if it were active.
-pub spec fn Leg.is_exposed(self, area: Area, margin: Int, instant: Instant) -> Bool {
+pub spec fn Leg.is_exposed(self, area: Area, drift: Int, instant: Instant) -> Bool {
   @is_level_with(area.heights, instant)
-    and is_near_outline(area.outline, margin, instant.place(@path()))
+    and is_near_outline(area.outline, drift, instant.place(@path()))
 }
 
 // The same for any instant of one second, which includes its start and not its end.
-pub spec fn Leg.is_exposed_in(self, area: Area, margin: Int, second: Int) -> Bool {
+pub spec fn Leg.is_exposed_in(self, area: Area, drift: Int, second: Int) -> Bool {
   opaque
 
   any instant: Instant {
-    @is_timed(second, second + 1, instant) and @is_exposed(area, margin, instant)
+    @is_timed(second, second + 1, instant) and @is_exposed(area, drift, instant)
   }
 }
 
@@ -73,12 +73,12 @@ pub spec fn Leg.is_exposed_in(self, area: Area, margin: Int, second: Int) -> Boo
 pub spec fn Leg.is_blocked_in(
   self,
   area: Area,
-  margin: Int,
+  drift: Int,
   depart: Minute,
   second: Second,
 ) -> Bool {
   is_during(area.hours, (depart + second / 60) % minutes_per_day)
-    and @is_exposed_in(area, margin, second)
+    and @is_exposed_in(area, drift, second)
 }
 
 pub spec fn Flight.leg(self, i: Int) -> Leg {
@@ -88,7 +88,7 @@ pub spec fn Flight.leg(self, i: Int) -> Leg {
 }
 
 pub spec fn Flight.is_blocked_in(self, area: Area, leg: Int, second: Second) -> Bool {
-  0 <= leg < @waypoints.size - 1 and @leg(leg).is_blocked_in(area, @margin, @depart, second)
+  0 <= leg < @waypoints.size - 1 and @leg(leg).is_blocked_in(area, @drift, @depart, second)
 }
 
 pub spec fn Flight.is_blocked_by(self, area: Area) -> Bool {

@@ -82,13 +82,13 @@ pub fn Bounds.union(self, other: Bounds) -> Bounds {
   }
 }
 
-// Adds a margin on every side, as far as there are coordinates.
-pub fn Bounds.widened(self, margin: Distance) -> Bounds {
+// Moves every side out by the distance, as far as there are coordinates.
+pub fn Bounds.widened(self, distance: Distance) -> Bounds {
   Bounds {
-    west: max(@west - margin, -max_coordinate),
-    south: max(@south - margin, -max_coordinate),
-    east: min(@east + margin, max_coordinate),
-    north: min(@north + margin, max_coordinate),
+    west: max(@west - distance, -max_coordinate),
+    south: max(@south - distance, -max_coordinate),
+    east: min(@east + distance, max_coordinate),
+    north: min(@north + distance, max_coordinate),
   }
 }
 

@@ -86,10 +86,10 @@ pub fn waypoint(written: (Int, Int, Int, Int)) -> Waypoint {
   Waypoint { position: at(east, north), height: height * metre, time }
 }
 
-// Returns a flight with no margin.
+// Returns a flight with no drift.
 pub fn flight(depart: Str, waypoints: [(Int, Int, Int, Int)]) -> Flight {
   time = airspace.parse_time(depart) else panic("a test's time is valid")
-  Flight { name: "F", depart: time, margin: 0, waypoints: waypoints.map(waypoint) }
+  Flight { name: "F", depart: time, drift: 0, waypoints: waypoints.map(waypoint) }
 }
 
 // The random shapes below lie within `reach` millimetres of the origin, along each axis.

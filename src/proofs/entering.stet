@@ -7,7 +7,7 @@ import /src/plane {
 }
 import /src/spans { Span }
 import ./instants { in_order, lead }
-import ./margins { near_by, nears }
+import ./drifting { near_by, nears }
 import ./segments { magnified, meet, meeting, mix, rescaled, times, weights }
 import ./windings { finer_winding, moving_freely }
 import ./shortcuts
@@ -39,9 +39,9 @@ proof fn blend_is_between(path: Edge, a: Instant, s: Int, b: Instant, t: Int) {
   prove lead(b, middle) == lead(b, a) * b.scale() * s
 }
 
-proof fn same_place_is_within(margin: Int, a: Place, b: Place) {
+proof fn same_place_is_within(drift: Int, a: Place, b: Place) {
   require times(a.spot, b.scale) == times(b.spot, a.scale)
-  claim are_within(margin, a, b)
+  claim are_within(drift, a, b)
 }
 
 proof fn same_place(move: Segment, scale: Int, factor: Int, spot: Spot, s: Int, t: Int) {
@@ -52,14 +52,14 @@ proof fn same_place(move: Segment, scale: Int, factor: Int, spot: Spot, s: Int, 
   claim times(spot, scale * (s + t)) == times(mix(move.from, s, move.to, t), scale * factor)
 }
 
-proof fn nears_what_it_meets(path: Edge, margin: Int, edge: Edge, span: Span, instant: Instant) {
+proof fn nears_what_it_meets(path: Edge, drift: Int, edge: Edge, span: Span, instant: Instant) {
   spec start = span.start.instant()
   spec scale = start.scale() * instant.scale()
   spec way = move(path, start, instant)
 
   require span.has(instant), meet(Segment.of(edge, scale), way)
 
-  claim nears(path, margin, edge, span)
+  claim nears(path, drift, edge, span)
 
   Place { spot, scale: factor } = meeting(Segment.of(edge, scale), way)
   (s, t) = weights(magnified(way, factor), spot)
@@ -69,14 +69,14 @@ proof fn nears_what_it_meets(path: Edge, margin: Int, edge: Edge, span: Span, in
   on = Place { spot, scale: scale * factor }
   rescaled(edge, scale, factor)
   same_place(way, scale, factor, spot, s, t)
-  same_place_is_within(margin, on, middle.place(path))
-  near_by(edge, margin, on, middle.place(path))
+  same_place_is_within(drift, on, middle.place(path))
+  near_by(edge, drift, on, middle.place(path))
   prove span.has(middle)
 }
 
-proof fn same_winding(path: Edge, margin: Int, outline: [Point], span: Span, instant: Instant) {
+proof fn same_winding(path: Edge, drift: Int, outline: [Point], span: Span, instant: Instant) {
   require outline.size > 0, span.has(instant)
-  require every edge in edges_of(outline) { not nears(path, margin, edge, span) }
+  require every edge in edges_of(outline) { not nears(path, drift, edge, span) }
 
   spec start = span.start.instant()
   claim winding(edges_of(outline), instant.place(path))
@@ -86,7 +86,7 @@ proof fn same_winding(path: Edge, margin: Int, outline: [Point], span: Span, ins
   way = move(path, start, instant)
   prove every i in 0..outline.size { not meet(Segment.of(edge_of(outline, i), scale), way) } by {
     if meet(Segment.of(edge_of(outline, i), scale), way) {
-      nears_what_it_meets(path, margin, edges_of(outline)[i], span, instant)
+      nears_what_it_meets(path, drift, edges_of(outline)[i], span, instant)
     }
   }
 
@@ -95,30 +95,30 @@ proof fn same_winding(path: Edge, margin: Int, outline: [Point], span: Span, ins
   finer_winding(edges_of(outline), instant.place(path), start.scale())
 }
 
-proof fn on_edge_is_near(edge: Edge, margin: Int, place: Place) {
-  claim if is_on(edge, place) { is_near_edge(edge, margin, place) }
+proof fn on_edge_is_near(edge: Edge, drift: Int, place: Place) {
+  claim if is_on(edge, place) { is_near_edge(edge, drift, place) }
 }
 
-pub spec fn nears_outline(path: Edge, margin: Int, outline: [Point], span: Span) -> Bool {
+pub spec fn nears_outline(path: Edge, drift: Int, outline: [Point], span: Span) -> Bool {
   any instant: Instant {
-    span.has(instant) and is_near_outline(outline, margin, instant.place(path))
+    span.has(instant) and is_near_outline(outline, drift, instant.place(path))
   }
 }
 
-pub proof fn starts_inside_or_nears_an_edge(path: Edge, margin: Int, outline: [Point], span: Span) {
+pub proof fn starts_inside_or_nears_an_edge(path: Edge, drift: Int, outline: [Point], span: Span) {
   require outline.size > 0, span.has_start()
 
   spec starts_inside = winding(edges_of(outline), span.start.instant().place(path)) != 0
-  spec nears_an_edge = any edge in edges_of(outline) { nears(path, margin, edge, span) }
-  claim nears_outline(path, margin, outline, span) == (starts_inside or nears_an_edge)
+  spec nears_an_edge = any edge in edges_of(outline) { nears(path, drift, edge, span) }
+  claim nears_outline(path, drift, outline, span) == (starts_inside or nears_an_edge)
 
   if not (starts_inside or nears_an_edge) {
     prove every instant: Instant {
-      if span.has(instant) { not is_near_outline(outline, margin, instant.place(path)) }
+      if span.has(instant) { not is_near_outline(outline, drift, instant.place(path)) }
     } by {
-      same_winding(path, margin, outline, span, instant)
+      same_winding(path, drift, outline, span, instant)
       prove every i in 0..outline.size { not is_on(edge_of(outline, i), instant.place(path)) } by {
-        on_edge_is_near(edges_of(outline)[i], margin, instant.place(path))
+        on_edge_is_near(edges_of(outline)[i], drift, instant.place(path))
       }
     }
   }

@@ -10,24 +10,24 @@ pub spec fn second_of(leg: Leg, instant: Instant) -> Int {
   instant.mix(leg.from.time, leg.to.time).floor_div(instant.scale())
 }
 
-pub proof fn exposed_in_some_second(leg: Leg, area: Area, margin: Int, from: Int, until: Int) {
-  spec in_a_second = any second in from..until { leg.is_exposed_in(area, margin, second) }
+pub proof fn exposed_in_some_second(leg: Leg, area: Area, drift: Int, from: Int, until: Int) {
+  spec in_a_second = any second in from..until { leg.is_exposed_in(area, drift, second) }
   spec at_an_instant = any instant: Instant {
-    leg.is_timed(from, until, instant) and leg.is_exposed(area, margin, instant)
+    leg.is_timed(from, until, instant) and leg.is_exposed(area, drift, instant)
   }
 
   claim in_a_second == at_an_instant
 
   prove every instant: Instant {
-    if leg.is_timed(from, until, instant) and leg.is_exposed(area, margin, instant) { in_a_second }
+    if leg.is_timed(from, until, instant) and leg.is_exposed(area, drift, instant) { in_a_second }
   } by {
-    prove leg.is_exposed_in(area, margin, second_of(leg, instant))
+    prove leg.is_exposed_in(area, drift, second_of(leg, instant))
   }
 }
 
-pub proof fn exposed_only_on_leg(leg: Leg, area: Area, margin: Int) {
+pub proof fn exposed_only_on_leg(leg: Leg, area: Area, drift: Int) {
   claim every second: Int {
-    if leg.is_exposed_in(area, margin, second) { leg.from.time <= second <= leg.to.time }
+    if leg.is_exposed_in(area, drift, second) { leg.from.time <= second <= leg.to.time }
   }
 }
 
@@ -46,6 +46,6 @@ pub proof fn later_legs_are_later(flight: Flight, area: Area, leg: Int) {
     }
   } by {
     times_rise(flight, leg + 1, later)
-    exposed_only_on_leg(flight.leg(later), area, flight.margin)
+    exposed_only_on_leg(flight.leg(later), area, flight.drift)
   }
 }

@@ -8,7 +8,7 @@ import /src/plane {
 import /src/spans { Span }
 import ./entering { nears_outline }
 import ./instants { signs_along }
-import ./margins { nears }
+import ./drifting { nears }
 import ./segments { keeps_order, size_of }
 import ./windings { crossing_from_aside, rise, rises_add_up }
 import ./bands
@@ -17,21 +17,21 @@ pub spec fn is_in_range(low: Int, value: Int, high: Int, scale: Int) -> Bool {
   low * scale <= value <= high * scale
 }
 
-// Whether the place is in the box, once that's widened by the margin.
-pub spec fn is_in_box(box: Bounds, margin: Int, place: Place) -> Bool {
-  is_in_range(box.west - margin, place.spot.x, box.east + margin, place.scale)
-    and is_in_range(box.south - margin, place.spot.y, box.north + margin, place.scale)
+// Whether the place is in the box, once that's widened by the drift.
+pub spec fn is_in_box(box: Bounds, drift: Int, place: Place) -> Bool {
+  is_in_range(box.west - drift, place.spot.x, box.east + drift, place.scale)
+    and is_in_range(box.south - drift, place.spot.y, box.north + drift, place.scale)
 }
 
-proof fn within_on_each_axis(margin: Int, a: Place, b: Place) {
-  require margin >= 0, are_within(margin, a, b)
-  claim size_of(b.spot.x * a.scale - a.spot.x * b.scale) <= margin * a.scale * b.scale
-  claim size_of(b.spot.y * a.scale - a.spot.y * b.scale) <= margin * a.scale * b.scale
+proof fn within_on_each_axis(drift: Int, a: Place, b: Place) {
+  require drift >= 0, are_within(drift, a, b)
+  claim size_of(b.spot.x * a.scale - a.spot.x * b.scale) <= drift * a.scale * b.scale
+  claim size_of(b.spot.y * a.scale - a.spot.y * b.scale) <= drift * a.scale * b.scale
 
   within_on_both(
     b.spot.x * a.scale - a.spot.x * b.scale,
     b.spot.y * a.scale - a.spot.y * b.scale,
-    margin * a.scale * b.scale,
+    drift * a.scale * b.scale,
   )
 }
 
@@ -40,10 +40,10 @@ proof fn within_on_both(x: Int, y: Int, length: Int) {
   claim size_of(x) <= length and size_of(y) <= length
 }
 
-proof fn near_range(low: Int, high: Int, margin: Int, a: Int, a_scale: Int, b: Int, b_scale: Int) {
+proof fn near_range(low: Int, high: Int, drift: Int, a: Int, a_scale: Int, b: Int, b_scale: Int) {
   require a_scale > 0, b_scale > 0, is_in_range(low, a, high, a_scale)
-  require size_of(b * a_scale - a * b_scale) <= margin * a_scale * b_scale
-  claim is_in_range(low - margin, b, high + margin, b_scale)
+  require size_of(b * a_scale - a * b_scale) <= drift * a_scale * b_scale
+  claim is_in_range(low - drift, b, high + drift, b_scale)
 }
 
 proof fn box_has_edge(box: Bounds, edge: Edge, place: Place) {
@@ -51,17 +51,17 @@ proof fn box_has_edge(box: Bounds, edge: Edge, place: Place) {
   claim is_in_box(box, 0, place)
 }
 
-proof fn near_edge_is_in_box(box: Bounds, edge: Edge, margin: Int, place: Place) {
-  require margin >= 0, box.has(edge.from), box.has(edge.to)
-  claim if is_near_edge(edge, margin, place) { is_in_box(box, margin, place) }
+proof fn near_edge_is_in_box(box: Bounds, edge: Edge, drift: Int, place: Place) {
+  require drift >= 0, box.has(edge.from), box.has(edge.to)
+  claim if is_near_edge(edge, drift, place) { is_in_box(box, drift, place) }
 
   prove every on: Place {
-    if is_on(edge, on) and are_within(margin, on, place) { is_in_box(box, margin, place) }
+    if is_on(edge, on) and are_within(drift, on, place) { is_in_box(box, drift, place) }
   } by {
     box_has_edge(box, edge, on)
-    within_on_each_axis(margin, on, place)
-    near_range(box.west, box.east, margin, on.spot.x, on.scale, place.spot.x, place.scale)
-    near_range(box.south, box.north, margin, on.spot.y, on.scale, place.spot.y, place.scale)
+    within_on_each_axis(drift, on, place)
+    near_range(box.west, box.east, drift, on.spot.x, on.scale, place.spot.x, place.scale)
+    near_range(box.south, box.north, drift, on.spot.y, on.scale, place.spot.y, place.scale)
   }
 }
 
@@ -89,16 +89,16 @@ proof fn no_winding_outside(box: Bounds, outline: [Point], place: Place) {
   if is_west { rises_add_up(edges_of(outline), place) }
 }
 
-pub proof fn near_outline_is_in_box(box: Bounds, outline: [Point], margin: Int, place: Place) {
-  require margin >= 0, outline.size > 0, every corner in outline { box.has(corner) }
-  claim if is_near_outline(outline, margin, place) { is_in_box(box, margin, place) }
+pub proof fn near_outline_is_in_box(box: Bounds, outline: [Point], drift: Int, place: Place) {
+  require drift >= 0, outline.size > 0, every corner in outline { box.has(corner) }
+  claim if is_near_outline(outline, drift, place) { is_in_box(box, drift, place) }
 
-  if not is_in_box(box, margin, place) {
+  if not is_in_box(box, drift, place) {
     no_winding_outside(box, outline, place)
     prove every edge in edges_of(outline) {
-      not is_on(edge, place) and not is_near_edge(edge, margin, place)
+      not is_on(edge, place) and not is_near_edge(edge, drift, place)
     } by {
-      near_edge_is_in_box(box, edge, margin, place)
+      near_edge_is_in_box(box, edge, drift, place)
     }
   }
 }
@@ -141,7 +141,7 @@ proof fn reaches_range(
 // `ends` has the span's ends, rounded down.
 pub proof fn boxes_meet(
   box: Bounds,
-  margin: Distance,
+  drift: Distance,
   path: Edge,
   span: Span,
   ends: Edge,
@@ -149,8 +149,8 @@ pub proof fn boxes_meet(
 ) {
   require rounds_to(span.start.instant().place(path), ends.from),
     rounds_to(span.end.instant().place(path), ends.to)
-  require span.has(instant), is_in_box(box, margin, instant.place(path))
-  claim box.meets(ends.bounds().widened(margin))
+  require span.has(instant), is_in_box(box, drift, instant.place(path))
+  claim box.meets(ends.bounds().widened(drift))
 
   reaches_range(
     path.from.x,
@@ -159,8 +159,8 @@ pub proof fn boxes_meet(
     ends.from.x,
     ends.to.x,
     instant,
-    box.west - margin,
-    box.east + margin,
+    box.west - drift,
+    box.east + drift,
   )
   reaches_range(
     path.from.y,
@@ -169,20 +169,20 @@ pub proof fn boxes_meet(
     ends.from.y,
     ends.to.y,
     instant,
-    box.south - margin,
-    box.north + margin,
+    box.south - drift,
+    box.north + drift,
   )
 }
 
-// No corner within the margin of the path is further to its side than this.
-pub spec fn side_limit(path: Edge, margin: Int) -> Int {
-  margin * (size_of(path.to.x - path.from.x) + size_of(path.to.y - path.from.y))
+// No corner within the drift of the path is further to its side than this.
+pub spec fn side_limit(path: Edge, drift: Int) -> Int {
+  drift * (size_of(path.to.x - path.from.x) + size_of(path.to.y - path.from.y))
 }
 
-pub spec fn is_wide(path: Edge, margin: Int, edge: Edge) -> Bool {
+pub spec fn is_wide(path: Edge, drift: Int, edge: Edge) -> Bool {
   first = Segment.of(path, 1).side(Spot.of(edge.from, 1))
   last = Segment.of(path, 1).side(Spot.of(edge.to, 1))
-  min(first, last) > side_limit(path, margin) or max(first, last) < -side_limit(path, margin)
+  min(first, last) > side_limit(path, drift) or max(first, last) < -side_limit(path, drift)
 }
 
 // Like `side`, and multiplied by the place's scale.
@@ -191,18 +191,18 @@ spec fn lean(path: Edge, place: Place) -> Int {
     - (path.to.y - path.from.y) * (place.spot.x - path.from.x * place.scale)
 }
 
-proof fn near_path_leans_little(path: Edge, margin: Int, on: Place, instant: Instant) {
-  require margin >= 0, are_within(margin, on, instant.place(path))
-  claim size_of(lean(path, on)) <= side_limit(path, margin) * on.scale
+proof fn near_path_leans_little(path: Edge, drift: Int, on: Place, instant: Instant) {
+  require drift >= 0, are_within(drift, on, instant.place(path))
+  claim size_of(lean(path, on)) <= side_limit(path, drift) * on.scale
 
   Place { spot, scale } = instant.place(path)
-  within_on_each_axis(margin, on, instant.place(path))
+  within_on_each_axis(drift, on, instant.place(path))
   (east, north) = (path.to.x - path.from.x, path.to.y - path.from.y)
   x = spot.x * on.scale - on.spot.x * scale
   y = spot.y * on.scale - on.spot.y * scale
   prove lean(path, on) * scale == north * x + east * -y
-  bands.weighted_size(north, x, east, -y, margin * on.scale * scale)
-  keeps_order(lean(path, on), side_limit(path, margin) * on.scale, scale)
+  bands.weighted_size(north, x, east, -y, drift * on.scale * scale)
+  keeps_order(lean(path, on), side_limit(path, drift) * on.scale, scale)
 }
 
 proof fn leans_between_ends(path: Edge, edge: Edge, on: Place) {
@@ -222,24 +222,24 @@ proof fn leans_between_ends(path: Edge, edge: Edge, on: Place) {
   keeps_order(last * on.scale, lean(path, on), on.scale)
 }
 
-proof fn wide_is_not_near(path: Edge, margin: Int, edge: Edge, instant: Instant) {
-  require margin >= 0, is_wide(path, margin, edge)
-  claim not is_near_edge(edge, margin, instant.place(path))
+proof fn wide_is_not_near(path: Edge, drift: Int, edge: Edge, instant: Instant) {
+  require drift >= 0, is_wide(path, drift, edge)
+  claim not is_near_edge(edge, drift, instant.place(path))
 
   prove every on: Place {
-    not (is_on(edge, on) and are_within(margin, on, instant.place(path)))
+    not (is_on(edge, on) and are_within(drift, on, instant.place(path)))
   } by {
-    if is_on(edge, on) and are_within(margin, on, instant.place(path)) {
-      near_path_leans_little(path, margin, on, instant)
+    if is_on(edge, on) and are_within(drift, on, instant.place(path)) {
+      near_path_leans_little(path, drift, on, instant)
       leans_between_ends(path, edge, on)
       outside_limit(
         Segment.of(path, 1).side(Spot.of(edge.from, 1)),
-        side_limit(path, margin),
+        side_limit(path, drift),
         on.scale,
       )
       outside_limit(
         Segment.of(path, 1).side(Spot.of(edge.to, 1)),
-        side_limit(path, margin),
+        side_limit(path, drift),
         on.scale,
       )
     }
@@ -255,7 +255,7 @@ proof fn outside_limit(side: Int, limit: Int, scale: Int) {
 pub proof fn outline_is_in_surroundings(
   box: Bounds,
   outline: [Point],
-  margin: Distance,
+  drift: Distance,
   path: Edge,
   span: Span,
   ends: Edge,
@@ -263,21 +263,21 @@ pub proof fn outline_is_in_surroundings(
   require outline.size > 0, every corner in outline { box.has(corner) }
   require rounds_to(span.start.instant().place(path), ends.from),
     rounds_to(span.end.instant().place(path), ends.to)
-  claim if nears_outline(path, margin, outline, span) { box.meets(ends.bounds().widened(margin)) }
+  claim if nears_outline(path, drift, outline, span) { box.meets(ends.bounds().widened(drift)) }
 
   prove every instant: Instant {
-    if span.has(instant) and is_near_outline(outline, margin, instant.place(path)) {
-      box.meets(ends.bounds().widened(margin))
+    if span.has(instant) and is_near_outline(outline, drift, instant.place(path)) {
+      box.meets(ends.bounds().widened(drift))
     }
   } by {
-    near_outline_is_in_box(box, outline, margin, instant.place(path))
-    boxes_meet(box, margin, path, span, ends, instant)
+    near_outline_is_in_box(box, outline, drift, instant.place(path))
+    boxes_meet(box, drift, path, span, ends, instant)
   }
 }
 
 pub proof fn edge_is_not_passed_over(
   edge: Edge,
-  margin: Distance,
+  drift: Distance,
   path: Edge,
   span: Span,
   ends: Edge,
@@ -286,14 +286,14 @@ pub proof fn edge_is_not_passed_over(
     rounds_to(span.end.instant().place(path), ends.to)
 
   spec is_tried =
-    edge.bounds().meets(ends.bounds().widened(margin)) and not is_wide(path, margin, edge)
-  claim if nears(path, margin, edge, span) { is_tried }
+    edge.bounds().meets(ends.bounds().widened(drift)) and not is_wide(path, drift, edge)
+  claim if nears(path, drift, edge, span) { is_tried }
 
   prove every instant: Instant {
-    if span.has(instant) and is_near_edge(edge, margin, instant.place(path)) { is_tried }
+    if span.has(instant) and is_near_edge(edge, drift, instant.place(path)) { is_tried }
   } by {
-    near_edge_is_in_box(edge.bounds(), edge, margin, instant.place(path))
-    boxes_meet(edge.bounds(), margin, path, span, ends, instant)
-    if is_wide(path, margin, edge) { wide_is_not_near(path, margin, edge, instant) }
+    near_edge_is_in_box(edge.bounds(), edge, drift, instant.place(path))
+    boxes_meet(edge.bounds(), drift, path, span, ends, instant)
+    if is_wide(path, drift, edge) { wide_is_not_near(path, drift, edge, instant) }
   }
 }

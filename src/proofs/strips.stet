@@ -1,4 +1,4 @@
-// When a drone is within its margin of an edge, measured square on to it.
+// When a drone is within its drift of an edge, measured square on to it.
 import /src/flights { Instant }
 import /src/plane { Segment, Spot }
 import /src/spans { Span }
@@ -8,11 +8,11 @@ import ./instants { lead, zero_of }
 import ./segments { dot, has_a_length, product_sign, separates, size_of }
 
 // It measures how far the drone is to the left of the edge's line.
-pub spec fn strip(path: Segment, margin: Int, edge: Segment) -> Gauge {
+pub spec fn strip(path: Segment, drift: Int, edge: Segment) -> Gauge {
   Gauge {
     first: edge.side(path.from),
     last: edge.side(path.to),
-    limit: margin * margin * dot(edge.from, edge.to, edge.to),
+    limit: drift * drift * dot(edge.from, edge.to, edge.to),
   }
 }
 
@@ -25,16 +25,16 @@ pub spec fn is_beside(path: Segment, edge: Segment, instant: Instant) -> Bool {
   past(path, edge.from, edge.to, instant) > 0 and past(path, edge.to, edge.from, instant) > 0
 }
 
-pub spec fn is_in_strip(path: Segment, margin: Int, edge: Segment, instant: Instant) -> Bool {
-  is_beside(path, edge, instant) and strip(path, margin, edge).level(instant) <= 0
+pub spec fn is_in_strip(path: Segment, drift: Int, edge: Segment, instant: Instant) -> Bool {
+  is_beside(path, edge, instant) and strip(path, drift, edge).level(instant) <= 0
 }
 
 // The program's test.
-pub spec fn enters(path: Segment, margin: Int, edge: Segment, span: Span) -> Bool {
-  gauge = strip(path, margin, edge)
+pub spec fn enters(path: Segment, drift: Int, edge: Segment, span: Span) -> Bool {
+  gauge = strip(path, drift, edge)
   at_end = gauge.level(span.end.instant())
   (separates(path, edge) and gauge.changes_sign(span))
-    or is_in_strip(path, margin, edge, span.start.instant())
+    or is_in_strip(path, drift, edge, span.start.instant())
     or (is_beside(path, edge, span.end.instant())
       and (at_end < 0 or (at_end == 0 and span.has_end)))
 }
@@ -67,15 +67,15 @@ proof fn balances(x: Int, a: Int, y: Int, b: Int) {
 }
 
 // Returns an instant of the span at which the drone is in the strip.
-pub spec fn witness(path: Segment, margin: Int, edge: Segment, span: Span) -> Instant {
+pub spec fn witness(path: Segment, drift: Int, edge: Segment, span: Span) -> Instant {
   opaque
 
-  require span.has_start(), enters(path, margin, edge, span)
-  claim span.has(result) and is_in_strip(path, margin, edge, result)
+  require span.has_start(), enters(path, drift, edge, span)
+  claim span.has(result) and is_in_strip(path, drift, edge, result)
 
-  gauge = strip(path, margin, edge)
+  gauge = strip(path, drift, edge)
   start = span.start.instant()
-  if is_in_strip(path, margin, edge, start) { return start }
+  if is_in_strip(path, drift, edge, start) { return start }
   if separates(path, edge) and gauge.changes_sign(span) {
     proof gauge.zero_is_inside(span)
     proof crosses_beside(path, edge, zero_of(gauge.first, gauge.last))
@@ -98,27 +98,27 @@ pub spec fn witness(path: Segment, margin: Int, edge: Segment, span: Span) -> In
 }
 
 // Level with an end of the edge, the strip is as wide as that end's disc.
-proof fn meets_disc(path: Segment, margin: Int, edge: Segment, instant: Instant) {
+proof fn meets_disc(path: Segment, drift: Int, edge: Segment, instant: Instant) {
   require edge.from != edge.to, past(path, edge.from, edge.to, instant) == 0
-  claim disc(path, margin, edge.from).level(instant) == strip(path, margin, edge).level(instant)
+  claim disc(path, drift, edge.from).level(instant) == strip(path, drift, edge).level(instant)
 
   length = dot(edge.from, edge.to, edge.to)
   along = past(path, edge.from, edge.to, instant)
-  prove length * overshoot(path, margin, edge.from, instant)
-    == strip(path, margin, edge).excess(instant) + along * along
-  product_sign(length, overshoot(path, margin, edge.from, instant))
-  level_is_overshoot(path, margin, edge.from, instant)
+  prove length * overshoot(path, drift, edge.from, instant)
+    == strip(path, drift, edge).excess(instant) + along * along
+  product_sign(length, overshoot(path, drift, edge.from, instant))
+  level_is_overshoot(path, drift, edge.from, instant)
 }
 
-proof fn same_strip_backward(path: Segment, margin: Int, edge: Segment, instant: Instant) {
-  spec backward = strip(path, margin, Segment { from: edge.to, to: edge.from })
-  claim backward.level(instant) == strip(path, margin, edge).level(instant)
+proof fn same_strip_backward(path: Segment, drift: Int, edge: Segment, instant: Instant) {
+  spec backward = strip(path, drift, Segment { from: edge.to, to: edge.from })
+  claim backward.level(instant) == strip(path, drift, edge).level(instant)
 }
 
 // A drone that leaves by an end of the strip is then in that end's disc.
 proof fn leaves_by_disc(
   path: Segment,
-  margin: Int,
+  drift: Int,
   edge: Segment,
   span: Span,
   end: Spot,
@@ -126,7 +126,7 @@ proof fn leaves_by_disc(
   inside: Instant,
   outside: Instant,
 ) {
-  spec gauge = strip(path, margin, edge)
+  spec gauge = strip(path, drift, edge)
 
   require (end == edge.from and other == edge.to) or (end == edge.to and other == edge.from)
   require span.has_start(), gauge.dips_at(span, inside), gauge.dips_at(span, outside)
@@ -134,7 +134,7 @@ proof fn leaves_by_disc(
     past(path, end, other, inside) > 0,
     past(path, end, other, outside) <= 0
 
-  claim disc(path, margin, end).dips(span)
+  claim disc(path, drift, end).dips(span)
 
   first = dot(end, other, path.from)
   last = dot(end, other, path.to)
@@ -146,29 +146,29 @@ proof fn leaves_by_disc(
     gauge.dips_between(span, outside, exit, inside)
   }
 
-  meets_disc(path, margin, Segment { from: end, to: other }, exit)
-  same_strip_backward(path, margin, edge, exit)
-  disc(path, margin, end).dip_is_found(span, exit)
+  meets_disc(path, drift, Segment { from: end, to: other }, exit)
+  same_strip_backward(path, drift, edge, exit)
+  disc(path, drift, end).dip_is_found(span, exit)
 }
 
 pub proof fn entry_is_found(
   path: Segment,
-  margin: Int,
+  drift: Int,
   edge: Segment,
   span: Span,
   instant: Instant,
 ) {
-  require span.has_start(), span.has(instant), is_in_strip(path, margin, edge, instant)
-  claim enters(path, margin, edge, span)
-    or disc(path, margin, edge.from).dips(span)
-    or disc(path, margin, edge.to).dips(span)
+  require span.has_start(), span.has(instant), is_in_strip(path, drift, edge, instant)
+  claim enters(path, drift, edge, span)
+    or disc(path, drift, edge.from).dips(span)
+    or disc(path, drift, edge.to).dips(span)
 
-  gauge = strip(path, margin, edge)
+  gauge = strip(path, drift, edge)
   lowest = gauge.lowest(span, instant)
   if past(path, edge.from, edge.to, lowest) <= 0 {
-    leaves_by_disc(path, margin, edge, span, edge.from, edge.to, instant, lowest)
+    leaves_by_disc(path, drift, edge, span, edge.from, edge.to, instant, lowest)
   } else if past(path, edge.to, edge.from, lowest) <= 0 {
-    leaves_by_disc(path, margin, edge, span, edge.to, edge.from, instant, lowest)
+    leaves_by_disc(path, drift, edge, span, edge.to, edge.from, instant, lowest)
   } else if lowest != span.start.instant() and lowest != span.end.instant() {
     crosses_beside(path, edge, lowest)
   }

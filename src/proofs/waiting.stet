@@ -53,35 +53,35 @@ pub proof fn nearer_delay_opens(
 }
 
 // Whether the area blocks the leg in one of these minutes of the flight.
-pub spec fn stops(area: Area, leg: Leg, margin: Int, start: Int, first: Int, last: Int) -> Bool {
+pub spec fn stops(area: Area, leg: Leg, drift: Int, start: Int, first: Int, last: Int) -> Bool {
   any second in 60 * first..60 * (last + 1) {
     is_during(area.hours, (start + second / 60).floor_mod(minutes_per_day))
-      and leg.is_exposed_in(area, margin, second)
+      and leg.is_exposed_in(area, drift, second)
   }
 }
 
-pub spec fn stops_leg(area: Area, leg: Leg, margin: Int, start: Int) -> Bool {
-  stops(area, leg, margin, start, leg.from.time / 60, leg.to.time / 60)
+pub spec fn stops_leg(area: Area, leg: Leg, drift: Int, start: Int) -> Bool {
+  stops(area, leg, drift, start, leg.from.time / 60, leg.to.time / 60)
 }
 
-proof fn blocked_if_stopped(area: Area, leg: Leg, margin: Int, start: Int) {
+proof fn blocked_if_stopped(area: Area, leg: Leg, drift: Int, start: Int) {
   require start >= 0
-  claim stops_leg(area, leg, margin, start) == any second in 0..=max_seconds {
-    leg.is_blocked_in(area, margin, start % minutes_per_day, second)
+  claim stops_leg(area, leg, drift, start) == any second in 0..=max_seconds {
+    leg.is_blocked_in(area, drift, start % minutes_per_day, second)
   }
 
-  exposed_only_on_leg(leg, area, margin)
+  exposed_only_on_leg(leg, area, drift)
 }
 
 pub proof fn blocked_if_a_leg_is_stopped(flight: Flight, area: Area, delay: Size) {
   claim flight.delayed(delay).is_blocked_by(area) == any i in 0..flight.waypoints.size - 1 {
-    stops_leg(area, flight.leg(i), flight.margin, flight.depart + delay)
+    stops_leg(area, flight.leg(i), flight.drift, flight.depart + delay)
   }
 
   prove every i in 0..flight.waypoints.size - 1 {
-    stops_leg(area, flight.leg(i), flight.margin, flight.depart + delay)
+    stops_leg(area, flight.leg(i), flight.drift, flight.depart + delay)
       == any second in 0..=max_seconds { flight.delayed(delay).is_blocked_in(area, i, second) }
   } by {
-    blocked_if_stopped(area, flight.leg(i), flight.margin, flight.depart + delay)
+    blocked_if_stopped(area, flight.leg(i), flight.drift, flight.depart + delay)
   }
 }
