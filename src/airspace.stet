@@ -98,12 +98,12 @@ pub fn Heights.meets(self, other: Heights) -> Bool {
 }
 
 // Lowers the floor and raises the ceiling, as far as there are heights.
-pub fn Heights.widened(self, margin: Distance) -> Heights {
-  claim if margin == 0 { result == self }
+pub fn Heights.widened(self, height_margin: Distance) -> Heights {
+  claim if height_margin == 0 { result == self }
 
   Heights {
-    floor: max(@floor - margin, -max_coordinate),
-    ceiling: min(@ceiling + margin, max_coordinate),
+    floor: max(@floor - height_margin, -max_coordinate),
+    ceiling: min(@ceiling + height_margin, max_coordinate),
   }
 }
 

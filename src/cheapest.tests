@@ -2,13 +2,13 @@
 import random
 import ./geometry { Edge, Point, double_area, metre, turn }
 import ./packer { pack }
-import ./safety { Limits }
+import ./safety { Aircraft }
 import ./shapes { area, in_metres }
 import ./source { Source }
 
 fn without_one_corner(outline: [Point]) -> List<Point> {
   source = Source { areas: [area("A", copy outline)], corridors: [] }
-  pack(source, Limits { max_corners: outline.size - 1 }).areas[0].outline
+  pack(source, Aircraft { max_corners: outline.size - 1 }).areas[0].outline
 }
 
 test "a small step beside a long edge costs little" {

@@ -3,7 +3,7 @@ import math { tau }
 import random
 import ./geometry { Bounds, Point, double_area, metre }
 import ./packer { pack }
-import ./safety { Limits }
+import ./safety { Aircraft }
 import ./shapes { area, corridor_along, in_metres, polar, rectangle, square_metre, turned }
 import ./source { Source }
 
@@ -19,7 +19,7 @@ fn site(outline: [Point], routes: [List<Point>], angle: F64 = 0.0) -> Source {
 }
 
 fn gain(source: Source, max_corners: Int) -> i128 {
-  packed = pack(source, Limits { max_corners }).areas[0]
+  packed = pack(source, Aircraft { max_corners }).areas[0]
   double_area(packed.outline) - double_area(source.areas[0].outline)
 }
 
@@ -100,9 +100,9 @@ test "a corner that's cheap beside a corridor goes before another area's dearer 
   var source = site(outline, routes, tau * rng.float())
   source.areas.push(area("Farm", shapes.moved_east(farm, 90_000)))
 
-  all = pack(source, Limits {})
+  all = pack(source, Aircraft {})
   max_bytes = all.bytes.size - 8 * (all.areas[0].outline.size - outline.size + 1)
-  expect pack(source, Limits { max_bytes }).areas[1] == source.areas[1]
+  expect pack(source, Aircraft { max_bytes }).areas[1] == source.areas[1]
 }
 
 // The cheapest changes lead to a corner that costs 75 km², and no convex outline is clear.

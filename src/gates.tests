@@ -3,7 +3,7 @@ import math { tau }
 import random
 import ./geometry { Point, covers, metre }
 import ./packer { pack }
-import ./safety { Limits }
+import ./safety { Aircraft }
 import ./shapes { area, at, corridor, in_metres, in_millimetres, turned }
 import ./source { Source }
 
@@ -72,7 +72,7 @@ fn expect_yard_stays_open(edit rng: random.Rng, camp: [Point]) {
 
   clinic = [corridor("Clinic", [(0, 0), (0, 0)], 2)]
   for corridors in [clinic[..0], clinic[..]] {
-    packed = pack(Source { areas: [area("Camp", outline)], corridors }, Limits {})
+    packed = pack(Source { areas: [area("Camp", outline)], corridors }, Aircraft {})
     expect not covers(packed.areas[0].outline, at(0, 0))
   }
 }
@@ -97,6 +97,6 @@ test "a yard stays open behind a gate in a wall that's millimetres thick" {
   post = in_millimetres([(3511, 5820), (3835, 5988), (3914, 6116), (4070, 5939), (4261, 5871)])
   inner = in_millimetres([(4295, 6310), (4336, 6005), (6497, 6113), (6483, -5887), (-5517, -5873)])
   outline = outer + post + inner + [Point { x: -5503, y: 6127 }]
-  packed = pack(Source { areas: [area("Camp", outline)], corridors: [] }, Limits {})
+  packed = pack(Source { areas: [area("Camp", outline)], corridors: [] }, Aircraft {})
   expect not covers(packed.areas[0].outline, at(0, 0))
 }

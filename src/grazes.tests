@@ -4,7 +4,7 @@ import ./airspace { Area, is_active, minutes_per_day }
 import ./corridors { Corridor }
 import ./geometry { Edge, Point }
 import ./packer { Refusal, Trouble, pack }
-import ./safety { Limits }
+import ./safety { Aircraft }
 import ./shapes { area, corridor, in_metres, in_millimetres, rectangle }
 import ./source { Source }
 
@@ -40,8 +40,9 @@ fn distance_to(edge: Edge, point: Point) -> F64 {
 test "each area keeps its distance from each corridor, whatever the others do" (seed: u32) {
   var rng = random.new(seed)
   source = shapes.random_grazed_source(edit rng)
-  limits = each(Limits {}, Limits { max_corners: 4 + rng.below(5) }, Limits { max_bytes: 300 })
-  packed = pack(source, limits) catch _ { return }
+  aircraft =
+    each(Aircraft {}, Aircraft { max_corners: 4 + rng.below(5) }, Aircraft { max_bytes: 300 })
+  packed = pack(source, aircraft) catch _ { return }
   for road in source.corridors {
     for i, original in source.areas {
       if not are_active_together(road, original) { continue }
@@ -61,7 +62,7 @@ fn fills_southern_notch(depth: Int, gap: Int) -> Bool {
   outline = in_metres([(-9000, 0), (0, depth), (9000, 0), (9000, 900), (0, 500), (-9000, 900)])
   road = shapes.corridor_along("C", in_millimetres([(0, -gap), (0, -900_000)]), 100)
   source = Source { areas: [area("A", outline)], corridors: [road] }
-  not pack(source, Limits { max_corners: 5 }).areas[0].outline.has(outline[1])
+  not pack(source, Aircraft { max_corners: 5 }).areas[0].outline.has(outline[1])
 }
 
 test "a change is passed over if it comes over 2 m nearer to a route, or onto it" {
@@ -73,10 +74,10 @@ test "a change is passed over if it comes over 2 m nearer to a route, or onto it
 test "rounding may bring an area nearer to a route, but not onto it" {
   square = area("A", in_millimetres([(0, 900), (9000, 900), (9000, 9000), (0, 9000)]))
   beside = Source { areas: [square], corridors: [corridor("C", [(-90, -1), (90, -1)], 100)] }
-  expect pack(beside, Limits {}).areas[0].outline == rectangle(0, 0, 9, 9)
+  expect pack(beside, Aircraft {}).areas[0].outline == rectangle(0, 0, 9, 9)
 
   nearer = Source { ..beside, corridors: [corridor("C", [(-90, 0), (90, 0)], 100)] }
-  expect pack(nearer, Limits {}) fails Refusal.unfit_areas([
+  expect pack(nearer, Aircraft {}) fails Refusal.unfit_areas([
     Trouble { area: "A", reason: :outline_closes(["C"]) },
   ])
 }

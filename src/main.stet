@@ -9,7 +9,7 @@ import ./geometry { Point }
 import ./packed_file { Entry }
 import ./packer
 import ./report
-import ./safety { ByteLimit, CornerLimit, Limits }
+import ./safety { Aircraft, ByteLimit, CornerLimit }
 import ./source { Metres }
 
 // The only thing that's ever written is the --out of `pack`. What's written there is safe for all
@@ -18,13 +18,13 @@ claim before io.save(path, bytes) {
   any cli.read<Command>(_, _, _, _, _) returned :pack(options) {
     path == options.out.path() and any io.read(from, _) returned text {
       from == options.source.path() and any source.parse(parsed) returned input {
-        limits = Limits {
+        aircraft = Aircraft {
           max_corners: options.max_corners,
           max_bytes: options.max_bytes,
           height_margin: options.height_margin.units,
         }
 
-        parsed == text and safety.is_safe_file(input, limits, bytes)
+        parsed == text and safety.is_safe_file(input, aircraft, bytes)
       }
     }
   }
@@ -43,10 +43,10 @@ data Pack {
   out: cli.File,                                       // the file to write
   max_corners: CornerLimit = packed_file.max_corners,  // for each area
   max_bytes: ByteLimit = packed_file.max_bytes,        // for the whole file
-  height_margin: Margin = 0,                           // added above and below each area
+  height_margin: HeightMargin = 0,                     // added above and below each area
 }
 
-type Margin = Decimal(3) where 0 <= it <= 1_000_000_000
+type HeightMargin = Decimal(3) where 0 <= it <= 1_000_000_000
 
 data Query {
   file: cli.File,  // a packed file
@@ -87,13 +87,16 @@ fn pack(options: Pack) {
     fail Failure.bad_input("{options.source.text()}: {e.message}")
   }
 
-  limits = Limits {
+  aircraft = Aircraft {
     max_corners: options.max_corners,
     max_bytes: options.max_bytes,
     height_margin: options.height_margin.units,
   }
 
-  packed = packer.pack(input, limits) catch why { fail Failure.no_fit(report.refusal(limits, why)) }
+  packed = packer.pack(input, aircraft) catch why {
+    fail Failure.no_fit(report.refusal(aircraft, why))
+  }
+
   is_printed = io.is_same_file(options.out.path(), "/dev/stdout") catch e {
     fail Failure.write_failed(e.unquoted())
   }
@@ -101,7 +104,7 @@ fn pack(options: Pack) {
   io.save(options.out.path(), packed.bytes) catch e { fail Failure.write_failed(e.unquoted()) }
 
   // The summary mustn't end up in the file.
-  summary = report.summary(input, limits, packed)
+  summary = report.summary(input, aircraft, packed)
   if is_printed { io.print_error(summary.trim_end()) } else { print(summary) }
 }
 

@@ -3,7 +3,7 @@ import ./airspace { Area, Name }
 import ./clearance { Clearance, Intrusion }
 import ./packed_file { corner_size, empty_size, overhead }
 import ./rounding
-import ./safety { Limits, is_safe_file }
+import ./safety { Aircraft, is_safe_file }
 import ./simplifier { Quote, Simplifier }
 import ./source { Source, has_simple_outlines }
 
@@ -33,14 +33,14 @@ spec fn names_some(troubles: [Trouble], areas: [Area]) -> Bool {
   }
 }
 
-pub fn pack(source: Source, limits: Limits) -> Packed {
+pub fn pack(source: Source, aircraft: Aircraft) -> Packed {
   proved require has_simple_outlines(source.areas)
-  claim if succeeds { is_safe_file(source, limits, result.bytes) }
+  claim if succeeds { is_safe_file(source, aircraft, result.bytes) }
 
   // A refusal always names some of the source's areas, and nothing else.
   claim if fails refusal { names_some(refusal.troubles(), source.areas) }
 
-  require_room_for_triangles(source.areas, limits)
+  require_room_for_triangles(source.areas, aircraft)
   clearance = Clearance.of(source.corridors, source.areas)
 
   var drafts = List<Simplifier>(), troubles = List<Trouble>()
@@ -51,20 +51,20 @@ pub fn pack(source: Source, limits: Limits) -> Packed {
 
     invariant troubles.is_empty() or names_some(troubles, source.areas)
 
-    drafts.push(fit_corner_limit(area, limits, clearance) catch reason {
+    drafts.push(fit_corner_limit(area, aircraft, clearance) catch reason {
       troubles.push(Trouble { area: area.name, reason })
       continue
     })
   }
 
   if not troubles.is_empty() { fail Refusal.unfit_areas(troubles) }
-  fit_byte_limit(edit drafts, limits, clearance)
+  fit_byte_limit(edit drafts, aircraft, clearance)
   size = file_size(drafts)
-  if size > limits.max_bytes { fail Refusal.too_large(size, stuck_areas(drafts, clearance)) }
+  if size > aircraft.max_bytes { fail Refusal.too_large(size, stuck_areas(drafts, clearance)) }
 
   areas = drafts.map(draft => Area { ..draft.area, outline: draft.outline() })
   bytes = packed_file.encode(areas)
-  if not safety.passes(source, limits, bytes, drafts.map(draft => copy draft.added())) {
+  if not safety.passes(source, aircraft, bytes, drafts.map(draft => copy draft.added())) {
     panic("the packed file failed its last check")
   }
 
@@ -72,16 +72,16 @@ pub fn pack(source: Source, limits: Limits) -> Packed {
 }
 
 // If even triangles wouldn't fit, this names the fewest areas that would have to go.
-fn require_room_for_triangles(areas: [Area], limits: Limits) {
-  claim fails == (empty_size + areas.sum(triangle_size) > limits.max_bytes)
+fn require_room_for_triangles(areas: [Area], aircraft: Aircraft) {
+  claim fails == (empty_size + areas.sum(triangle_size) > aircraft.max_bytes)
   claim if fails refusal { names_some(refusal.troubles(), areas) }
 
   least = empty_size + areas.sum(triangle_size)
-  if least <= limits.max_bytes { return }
+  if least <= aircraft.max_bytes { return }
 
   var troubles = List<Trouble>(), left = least
   for area in reverse areas.sorted_by(triangle_size) {
-    if left <= limits.max_bytes { break }
+    if left <= aircraft.max_bytes { break }
     troubles.push(Trouble { area: area.name, reason: :no_room(triangle_size(area)) })
     left -= triangle_size(area)
   }
@@ -92,17 +92,17 @@ fn require_room_for_triangles(areas: [Area], limits: Limits) {
 fn triangle_size(area: Area) -> Int { overhead(area) + 3 * corner_size }
 
 // Gives an area its height margin, rounds it, and simplifies it until it has few enough corners.
-fn fit_corner_limit(original: Area, limits: Limits, clearance: Clearance) -> Simplifier {
+fn fit_corner_limit(original: Area, aircraft: Aircraft, clearance: Clearance) -> Simplifier {
   claim if succeeds { is_draft_of(result, original) }
 
-  heights = original.heights.widened(limits.height_margin).rounded_outward()
+  heights = original.heights.widened(aircraft.height_margin).rounded_outward()
   area = Area { ..original, heights }
   closed = clearance.closed_by(area.outline, area)
   if not closed.is_empty() { fail Reason.heights_close(closed) }
 
   ring = rounding.round_outward(area, clearance) catch e { fail Reason.outline_closes(e.corridors) }
   var draft = Simplifier(area, ring)
-  while draft.ring.size > limits.max_corners {
+  while draft.ring.size > aircraft.max_corners {
     quote = draft.quote(clearance) else fail why_stuck(draft, clearance)
     draft.accept(quote)
   }
@@ -124,19 +124,19 @@ fn is_cheaper(a: Bid, b: Bid) -> Bool { (a.quote.cost, a.draft) < (b.quote.cost,
 
 // Every quote saves one corner's bytes, so this takes the cheapest of any area's each time, until
 // the file fits or there are none left.
-fn fit_byte_limit(edit drafts: List<Simplifier>, limits: Limits, clearance: Clearance) {
+fn fit_byte_limit(edit drafts: List<Simplifier>, aircraft: Aircraft, clearance: Clearance) {
   claim drafts.size == old drafts.size
   claim every i in 0..drafts.size { drafts[i].area == (old drafts)[i].area }
 
   var size = file_size(drafts)
-  if size <= limits.max_bytes { return }
+  if size <= aircraft.max_bytes { return }
 
   var bids = Heap<Bid>()
   for draft in 0..drafts.size {
     if drafts[draft].quote(clearance) is some(quote) { bids.push(Bid { draft, quote }, is_cheaper) }
   }
 
-  while size > limits.max_bytes {
+  while size > aircraft.max_bytes {
     bid = bids.pop(is_cheaper) else return
     drafts[bid.draft].accept(bid.quote)
     size -= corner_size

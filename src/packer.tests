@@ -9,17 +9,17 @@ fn notched(name: Str, depth: Int) -> Area {
   area(name, in_metres([(0, 0), (100, 0), (100, 100), (50, 100 - depth), (0, 100)]))
 }
 
-fn corner_counts(source: Source, limits: Limits) -> List<Int> {
-  pack(source, limits).areas.map(packed => packed.outline.size)
+fn corner_counts(source: Source, aircraft: Aircraft) -> List<Int> {
+  pack(source, aircraft).areas.map(packed => packed.outline.size)
 }
 
 test "bytes are saved where that adds the least, and only as many as needed" {
   source = Source { areas: [notched("A", 30), notched("B", 10), notched("C", 20)], corridors: [] }
-  expect pack(source, Limits { max_bytes: 232 }).areas == source.areas
-  expect corner_counts(source, Limits { max_bytes: each(231, 224) }) == [5, 4, 5]
-  expect corner_counts(source, Limits { max_bytes: 223 }) == [5, 4, 4]
-  expect corner_counts(source, Limits { max_bytes: 184 }) == [3, 3, 3]
-  expect corner_counts(source, Limits { max_corners: 4 }) == [4, 4, 4]
+  expect pack(source, Aircraft { max_bytes: 232 }).areas == source.areas
+  expect corner_counts(source, Aircraft { max_bytes: each(231, 224) }) == [5, 4, 5]
+  expect corner_counts(source, Aircraft { max_bytes: 223 }) == [5, 4, 4]
+  expect corner_counts(source, Aircraft { max_bytes: 184 }) == [3, 3, 3]
+  expect corner_counts(source, Aircraft { max_corners: 4 }) == [4, 4, 4]
 }
 
 // Returns what an area looks like with `most` corners, then with one fewer, and so on for as long
@@ -27,7 +27,7 @@ test "bytes are saved where that adds the least, and only as many as needed" {
 fn stages(original: Area, most: Int, clearance: Clearance) -> List<Area> {
   var all = List<Area>(), max_corners = most
   while max_corners >= 3 {
-    draft = fit_corner_limit(original, Limits { max_corners }, clearance) catch _ { break }
+    draft = fit_corner_limit(original, Aircraft { max_corners }, clearance) catch _ { break }
     all.push(Area { ..draft.area, outline: draft.ring.outline() })
     max_corners = draft.ring.size - 1
   }
@@ -46,7 +46,7 @@ fn check_every_byte_limit(source: Source, max_corners: Int) {
     expected = left.map(each_area => each_area[0])
     size = packed_file.encode(expected).size
     for max_bytes in [size, size + corner_size - 1] {
-      expect pack(source, Limits { max_corners, max_bytes }).areas == expected
+      expect pack(source, Aircraft { max_corners, max_bytes }).areas == expected
     }
 
     var costs = List<(i128, Int)>()
@@ -56,7 +56,7 @@ fn check_every_byte_limit(source: Source, max_corners: Int) {
     }
 
     (_, cheapest) = costs.min() else {
-      expect pack(source, Limits { max_corners, max_bytes: size - 1 }) fails Refusal.too_large(
+      expect pack(source, Aircraft { max_corners, max_bytes: size - 1 }) fails Refusal.too_large(
         size, _,
       )
       return
@@ -88,12 +88,12 @@ test "an area that keeps all its corners isn't enlarged" {
   loses = area("Loses", in_metres([(1020, 10), (1080, 0), (1100, 70), (1030, 100), (1000, 70)]))
   road = corridor("West", [(-5, -5), (105, -5), (105, 105), (-5, 105), (-5, -5)], 2)
   roads = [road, Corridor { ..road, name: "East", route: shapes.moved_east(road.route, 1000) }]
-  packed = pack(Source { areas: [keeps, loses], corridors: roads }, Limits { max_bytes: 150 })
+  packed = pack(Source { areas: [keeps, loses], corridors: roads }, Aircraft { max_bytes: 150 })
   expect packed.areas[0] == keeps and packed.areas[1].outline.size == 4
 }
 
 test "an empty source makes an empty file" {
-  expect pack(Source { areas: [], corridors: [] }, Limits { max_bytes: 10 }).bytes.size == 10
+  expect pack(Source { areas: [], corridors: [] }, Aircraft { max_bytes: 10 }).bytes.size == 10
 }
 
 test "every area that breaks a rule by itself is named" {
@@ -109,7 +109,7 @@ test "every area that breaks a rule by itself is named" {
     corridors: [ring_road("Ring road")],
   }
 
-  expect pack(source, Limits { max_corners: 3 }) fails Refusal.unfit_areas([
+  expect pack(source, Aircraft { max_corners: 3 }) fails Refusal.unfit_areas([
     Trouble { area: "Ringed", reason: :stuck(4, ["Ring road"]) },
     Trouble { area: "Low", reason: :heights_close(["Ring road"]) },
     Trouble { area: "Close", reason: :outline_closes(["Ring road"]) },
@@ -122,11 +122,11 @@ test "if the bytes run out, the areas that hold them are named" {
     corridors: [ring_road("Ring road")],
   }
 
-  expect corner_counts(source, Limits { max_bytes: 141 }) == [3, 4]
-  expect pack(source, Limits { max_bytes: 140 }) fails Refusal.too_large(141, [
+  expect corner_counts(source, Aircraft { max_bytes: 141 }) == [3, 4]
+  expect pack(source, Aircraft { max_bytes: 140 }) fails Refusal.too_large(141, [
     Trouble { area: "Ringed", reason: :stuck(4, ["Ring road"]) },
   ])
-  expect pack(source, Limits { max_bytes: 132 }) fails Refusal.too_large(133, [
+  expect pack(source, Aircraft { max_bytes: 132 }) fails Refusal.too_large(133, [
     Trouble { area: "Ringed", reason: :no_room(63) },
   ])
 }
@@ -136,7 +136,7 @@ test "an area may grow over a corridor at another height, or in other hours" {
   above = Corridor { ..ring_road("Ring road"), heights: shapes.heights(101, 200) }
   by_night = Corridor { ..ring_road("Ring road"), hours: shapes.hours("18:00-06:00") }
   source = Source { areas: [by_day], corridors: [each(above, by_night)] }
-  expect corner_counts(source, Limits { max_corners: 3 }) == [3]
+  expect corner_counts(source, Aircraft { max_corners: 3 }) == [3]
 }
 
 // `pack` panics if its last check fails, so this shows that the search satisfies it. It also judges
@@ -145,8 +145,8 @@ test "an area may grow over a corridor at another height, or in other hours" {
 test "a random source is packed safely, or refused because of a corridor" (seed: u32) {
   var rng = random.new(seed)
   source = shapes.random_source(edit rng)
-  limits = Limits { max_corners: 3 + rng.below(30), max_bytes: 200 + rng.below(500) }
-  packed = pack(source, limits) catch refusal {
+  aircraft = Aircraft { max_corners: 3 + rng.below(30), max_bytes: 200 + rng.below(500) }
+  packed = pack(source, aircraft) catch refusal {
     troubles = refusal.troubles()
     expect not troubles.is_empty() and troubles.all(trouble => blames_a_corridor(trouble.reason))
     return
@@ -194,14 +194,14 @@ test "a round area fits in a square of corridors, at any angle" {
   circle = area("A", List.filled_by(100, i => polar(1000.0, tau * F64(i) / 100.0)))
   route = List.filled_by(5, i => polar(1600.0, angle + tau * F64(i) / 4.0))
   source = Source { areas: [circle], corridors: [shapes.corridor_along("Square", route, 2)] }
-  expect corner_counts(source, each(Limits { max_corners: 4 }, Limits { max_bytes: 76 })) == [4]
+  expect corner_counts(source, each(Aircraft { max_corners: 4 }, Aircraft { max_bytes: 76 })) == [4]
 }
 
 test "an area as large as the map is packed, but can't grow" {
   far = 1_000_000_000
   source = Source { areas: [area("All", rectangle(-far, -far, far, far))], corridors: [] }
-  expect pack(source, Limits {}).areas == source.areas
-  expect pack(source, Limits { max_corners: 3 }) fails Refusal.unfit_areas([
+  expect pack(source, Aircraft {}).areas == source.areas
+  expect pack(source, Aircraft { max_corners: 3 }) fails Refusal.unfit_areas([
     Trouble { area: "All", reason: :stuck(4, []) },
   ])
 }

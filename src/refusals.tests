@@ -5,7 +5,7 @@ import ./corridors { Corridor }
 import ./geometry { Point, metre }
 import ./packed_file
 import ./packer { Reason, Refusal, Trouble, pack }
-import ./safety { Limits }
+import ./safety { Aircraft }
 import ./shapes { area, corridor, corridor_along, in_metres, in_millimetres, moved_east, rectangle }
 import ./source { Source }
 
@@ -98,9 +98,9 @@ fn least_size(areas: [Area]) -> Int {
 test "the corner limit names just the areas and corridors that are to blame" (plots: Plots) {
   (source, troubles) = lay_out(plots)
   if troubles.is_empty() {
-    expect pack(source, Limits { max_corners: 3 }) succeeds
+    expect pack(source, Aircraft { max_corners: 3 }) succeeds
   } else {
-    expect pack(source, Limits { max_corners: 3 }) fails Refusal.unfit_areas(troubles)
+    expect pack(source, Aircraft { max_corners: 3 }) fails Refusal.unfit_areas(troubles)
   }
 }
 
@@ -110,10 +110,10 @@ test "the byte limit names just what's to blame, and accepts the size that it na
   (source, troubles) = lay_out(plots.filter(plot => plot is not :under_a_road | :beside_a_road))
   least = least_size(source.areas)
   size = least + 8 * troubles.size
-  expect pack(source, Limits { max_bytes: size }).bytes.size == size
+  expect pack(source, Aircraft { max_bytes: size }).bytes.size == size
   if troubles.is_empty() { return }
-  limits = Limits { max_bytes: each(least, size - 1) }
-  expect pack(source, limits) fails Refusal.too_large(size, troubles)
+  aircraft = Aircraft { max_bytes: each(least, size - 1) }
+  expect pack(source, aircraft) fails Refusal.too_large(size, troubles)
 }
 
 type NameSize = Int where 1 <= it <= 255
@@ -122,12 +122,12 @@ type NameSizes = List<NameSize> where 1 <= it.size <= 6
 test "if even triangles don't fit, no fewer areas could go" (sizes: NameSizes, room: u16) {
   areas = List.filled_by(sizes.size, i => area("{i}".repeat(sizes[i]), rectangle(0, 0, 9, 9)))
   max_bytes = 10 + Int(room) % (least_size(areas) - 10)
-  _ = pack(Source { areas, corridors: [] }, Limits { max_bytes }) catch refusal {
+  _ = pack(Source { areas, corridors: [] }, Aircraft { max_bytes }) catch refusal {
     gone = refusal.troubles().map(trouble => trouble.area)
     expect refusal is :too_large(bytes, _) and bytes == least_size(areas)
     expect pack(
       Source { areas: areas.filter(each_area => not gone.has(each_area.name)), corridors: [] },
-      Limits { max_bytes },
+      Aircraft { max_bytes },
     ) succeeds
 
     for choice in 0..1 << areas.size {
@@ -153,7 +153,7 @@ fn closed_by(original: Area, changed: Area, source: Source) -> List<Name> {
 test "a random source's refusal blames only corridors that the area could close" (seed: u32) {
   var rng = random.new(seed)
   source = shapes.random_source(edit rng)
-  troubles = troubles_of(source, Limits { max_corners: 3 })
+  troubles = troubles_of(source, Aircraft { max_corners: 3 })
   for original in source.areas {
     raised = Area { ..original, heights: original.heights.rounded_outward() }
     closed_by_heights = closed_by(original, raised, source)
@@ -174,8 +174,8 @@ test "a random source's refusal blames only corridors that the area could close"
   }
 }
 
-fn troubles_of(source: Source, limits: Limits) -> List<Trouble> {
-  _ = pack(source, limits) catch refusal { return refusal.troubles() }
+fn troubles_of(source: Source, aircraft: Aircraft) -> List<Trouble> {
+  _ = pack(source, aircraft) catch refusal { return refusal.troubles() }
   []
 }
 
@@ -183,12 +183,12 @@ test "a source that needs no change is packed as it is, wherever the corridors r
   var rng = random.new(seed)
   areas = List.filled_by(3, i => area("A{i}", shapes.random_outline(edit rng, 20_000, metre, 30)))
   corridors = List.filled_by(4, i => shapes.random_corridor(edit rng, "C{i}", 50_000))
-  limits = Limits {
+  aircraft = Aircraft {
     max_corners: areas.map(each_area => each_area.outline.size).max() else panic("there are three"),
     max_bytes: packed_file.encode(areas).size,
   }
 
-  expect pack(Source { areas, corridors }, limits).areas == areas
+  expect pack(Source { areas, corridors }, aircraft).areas == areas
 }
 
 // The triangle (0, 0), (300, 0), (0, 150) holds the square, and misses both.
@@ -199,7 +199,7 @@ test "a square between two corridors becomes a triangle" {
   ]
 
   source = Source { areas: [area("A", rectangle(0, 0, 100, 100))], corridors }
-  expect pack(source, each(Limits { max_corners: 3 }, Limits { max_bytes: 68 })) succeeds
+  expect pack(source, each(Aircraft { max_corners: 3 }, Aircraft { max_bytes: 68 })) succeeds
 }
 
 // A known triangle holds the area, and corridors run beside its base and past its apex.
@@ -219,7 +219,7 @@ test "a parallelogram fits between corridors, in at most twice the area that's n
   })
 
   source = Source { areas: [area("A", skewed(outline, along, across, sign))], corridors: roads }
-  found = pack(source, Limits { max_corners: 3 }).areas[0].outline
+  found = pack(source, Aircraft { max_corners: 3 }).areas[0].outline
   base = (length * apex).ceil_div(apex - height)
   known = skewed([(0, 0), (base, 0), (0, apex)], along, across, sign)
   expect geometry.double_area(found) <= 2 * geometry.double_area(known)
@@ -243,7 +243,7 @@ const boxed_record = "3543253646032453332355235123663633413454415043352662345441
 
 fn check_record(source: Source, digit: u8) {
   extra_corners = digit.to_digit(10) else return
-  expect pack(source, Limits { max_bytes: least_size(source.areas) + 8 * extra_corners }) succeeds
+  expect pack(source, Aircraft { max_bytes: least_size(source.areas) + 8 * extra_corners }) succeeds
 }
 
 test "random sources that have fitted still do" {

@@ -5,7 +5,7 @@ import ./checker { Verdict }
 import ./flights { Flight }
 import ./geometry { metre }
 import ./packer { Packed, Reason, Refusal }
-import ./safety { Limits }
+import ./safety { Aircraft }
 import ./source { Source, format_metres }
 
 pub fn restrictions(areas: [Area]) -> Text {
@@ -46,7 +46,7 @@ fn describe_block(flight: Flight, block: Block) -> Text {
   "{block.area} at {format_time(minute)}:{(block.time % 60).zero_pad(2)}, on leg {block.leg + 1}"
 }
 
-pub fn summary(source: Source, limits: Limits, packed: Packed) -> Text {
+pub fn summary(source: Source, aircraft: Aircraft, packed: Packed) -> Text {
   var text = "", total = i128(0)
   for i, original in source.areas {
     outline = packed.areas[i].outline
@@ -63,7 +63,7 @@ pub fn summary(source: Source, limits: Limits, packed: Packed) -> Text {
 
   areas = packed.areas.size.with_noun("area", "areas")
   text
-    + "packed {areas} in {packed.bytes.size} of {limits.max_bytes} bytes, {square_metres(total)} added\n"
+    + "packed {areas} in {packed.bytes.size} of {aircraft.max_bytes} bytes, {square_metres(total)} added\n"
 }
 
 // Rounds up, so that no growth is shown as none.
@@ -72,26 +72,26 @@ fn square_metres(double_area: i128) -> Text {
   "{(double_area + unit - 1) / unit} m²"
 }
 
-pub fn refusal(limits: Limits, why: Refusal) -> Text {
+pub fn refusal(aircraft: Aircraft, why: Refusal) -> Text {
   heading = match why {
     :unfit_areas(_) => "no way was found to pack these areas with every corridor kept open"
     :too_large(bytes, _) =>
-      "the file won't go below {bytes} bytes, and the limit is {limits.max_bytes}"
+      "the file won't go below {bytes} bytes, and the limit is {aircraft.max_bytes}"
   }
 
   var text = "nothing was written: {heading}\n"
   for trouble in why.troubles() {
-    text.add("  {trouble.area}: {explain(trouble.reason, limits)}\n")
+    text.add("  {trouble.area}: {explain(trouble.reason, aircraft)}\n")
   }
 
   text
 }
 
-fn explain(reason: Reason, limits: Limits) -> Text {
+fn explain(reason: Reason, aircraft: Aircraft) -> Text {
   match reason {
-    :heights_close(corridors) if limits.height_margin > 0 => {
-      margin = format_metres(limits.height_margin)
-      "adding the {margin} m height margin and rounding its heights would {harm(corridors)}"
+    :heights_close(corridors) if aircraft.height_margin > 0 => {
+      metres = format_metres(aircraft.height_margin)
+      "adding the {metres} m height margin and rounding its heights would {harm(corridors)}"
     }
     :heights_close(corridors) => "rounding its heights would {harm(corridors)}"
     :outline_closes(corridors) =>

@@ -6,19 +6,19 @@ const house = shapes.area("A", in_metres([(0, 0), (4, 0), (4, 4), (2, 6), (0, 4)
 const roof: List<Triangle> = [Triangle { a: at(4, 4), b: at(2, 6), c: at(0, 4) }]
 
 // Checks a file of these areas, whose source is the square.
-fn accepts(packed: [Area], limits: Limits = Limits {}, all: [Corridor] = []) -> Bool {
-  passes(Source { areas: [square], corridors: all }, limits, packed_file.encode(packed), [roof])
+fn accepts(packed: [Area], aircraft: Aircraft = Aircraft {}, all: [Corridor] = []) -> Bool {
+  passes(Source { areas: [square], corridors: all }, aircraft, packed_file.encode(packed), [roof])
 }
 
 test "a file that just meets the limits and just misses a corridor passes" {
-  expect accepts([house], Limits { max_corners: 5, max_bytes: 84 }, [
+  expect accepts([house], Aircraft { max_corners: 5, max_bytes: 84 }, [
     corridor("C", [(-9, 8), (9, 8)], 3),
   ])
 }
 
 test "a file doesn't pass if it breaks a limit or closes a corridor" {
-  expect not accepts([house], Limits { max_corners: 4 })
-  expect not accepts([house], Limits { max_bytes: 83 })
+  expect not accepts([house], Aircraft { max_corners: 4 })
+  expect not accepts([house], Aircraft { max_bytes: 83 })
   expect not accepts([house], all: [corridor("C", [(-9, 8), (9, 8)], 4)])
 }
 
@@ -51,7 +51,7 @@ test "a file doesn't pass if an outline has only grown, but now touches itself" 
 
   expect growth.is_grown_by(square.outline, roof + horn, horned)
   bytes = packed_file.encode([shapes.area("A", horned)])
-  expect not passes(Source { areas: [square], corridors: [] }, Limits {}, bytes, [roof + horn])
+  expect not passes(Source { areas: [square], corridors: [] }, Aircraft {}, bytes, [roof + horn])
 }
 
 // Such an outline winds -1 times around its inside, so filling that in counts as growth.
@@ -65,23 +65,23 @@ test "a file doesn't pass if its growth cancels a clockwise source out" {
 
   expect growth.is_grown_by(inside_out.outline, added, elsewhere.outline)
   source = Source { areas: [inside_out], corridors: [] }
-  expect not passes(source, Limits {}, packed_file.encode([elsewhere]), [added])
+  expect not passes(source, Aircraft {}, packed_file.encode([elsewhere]), [added])
 }
 
 test "with a height margin, only a file that has all of it, and no more, passes" {
-  limits = Limits { height_margin: 29_500 }
-  expect accepts([Area { ..house, heights: heights(-30, 130) }], limits)
+  aircraft = Aircraft { height_margin: 29_500 }
+  expect accepts([Area { ..house, heights: heights(-30, 130) }], aircraft)
   wrong =
     each(house.heights, heights(-29, 130), heights(-30, 129), heights(-31, 130), heights(-30, 131))
-  expect not accepts([Area { ..house, heights: wrong }], limits)
+  expect not accepts([Area { ..house, heights: wrong }], aircraft)
 }
 
 test "a file doesn't pass if its height margin takes more of a route that the area was on" {
   tall = Area { ..house, heights: heights(-30, 130) }
   road = corridor("C", [(-9, 2), (9, 2)], 1)
-  limits = Limits { height_margin: 30_000 }
-  expect accepts([tall], limits, [road])
-  expect not accepts([tall], limits, [
+  aircraft = Aircraft { height_margin: 30_000 }
+  expect accepts([tall], aircraft, [road])
+  expect not accepts([tall], aircraft, [
     Corridor { ..road, heights: each(heights(100, 200), heights(-1, 50)) },
   ])
 }
@@ -89,7 +89,7 @@ test "a file doesn't pass if its height margin takes more of a route that the ar
 test "a file doesn't pass if its height margin closes a corridor" {
   tall = Area { ..house, heights: heights(-30, 130) }
   road = corridor("C", [(-9, 2), (9, 2)], 1)
-  limits = Limits { height_margin: 30_000 }
-  expect accepts([tall], limits, [Corridor { ..road, heights: heights(131, 200) }])
-  expect not accepts([tall], limits, [Corridor { ..road, heights: heights(130, 200) }])
+  aircraft = Aircraft { height_margin: 30_000 }
+  expect accepts([tall], aircraft, [Corridor { ..road, heights: heights(131, 200) }])
+  expect not accepts([tall], aircraft, [Corridor { ..road, heights: heights(130, 200) }])
 }
