@@ -1,5 +1,7 @@
 import random
-import ./shapes { random_area, random_corridor }
+import ./airspace { share_a_minute }
+import ./corridors { Corridor }
+import ./shapes { clearance_of, random_area, random_corridor }
 
 test "a clearance's quick answers are those of the plain rule" (seed: u32) {
   var rng = random.new(seed)
@@ -11,15 +13,15 @@ test "a clearance's quick answers are those of the plain rule" (seed: u32) {
     width: rng.below(widest + 1),
   })
 
-  clearance = Clearance.of(all, areas)
+  map = Frozen.of(CorridorMap.of(all))
   for area in areas {
     new = Area { ..random_area(edit rng, area.name, reach), hours: area.hours }
     changed = each(new, Area { ..new, heights: area.heights })
-    expect clearance.closed_by(changed.outline, changed)
+    expect Clearance(map, area, changed.heights).closed_by(changed.outline)
       == all.filter(corridor => not corridor.allows(area, changed)).map(corridor => corridor.name)
   }
 
-  expect clearance.intrusions()
+  expect intrusions(areas.map(area => Clearance(map, area, area.heights)))
     == all.flat_map(
       corridor => areas
         .filter(area => corridor.touches(area) and share_a_minute(corridor.hours, area.hours))
@@ -33,7 +35,7 @@ test "a clearance's quick answers are those of the plain rule" (seed: u32) {
 
 test "a clearance allows all of the leeway, and no more" {
   area = shapes.area("A", shapes.rectangle(0, 10, 9, 19))
-  clearance = Clearance.of([shapes.corridor("C", [(-90, 0), (90, 0)], each(20, 500))], [area])
-  expect clearance.closed_by([Point { x: 0, y: 8000 }] + area.outline[1..], area) == []
-  expect clearance.closed_by([Point { x: 0, y: 7999 }] + area.outline[1..], area) == ["C"]
+  clearance = clearance_of(area, [shapes.corridor("C", [(-90, 0), (90, 0)], each(20, 500))])
+  expect clearance.closed_by([Point { x: 0, y: 8000 }] + area.outline[1..]) == []
+  expect clearance.closed_by([Point { x: 0, y: 7999 }] + area.outline[1..]) == ["C"]
 }

@@ -1,6 +1,7 @@
 // Fits a source into the limits, or says which areas keep it from fitting.
 import ./airspace { Area, Name }
 import ./clearance { Clearance, Intrusion }
+import ./corridor_map { CorridorMap }
 import ./packed_file { corner_size, empty_size, overhead }
 import ./rounding
 import ./safety { Aircraft, is_safe_file }
@@ -41,7 +42,7 @@ pub fn pack(source: Source, aircraft: Aircraft) -> Packed {
   claim if fails refusal { names_some(refusal.troubles(), source.areas) }
 
   require_room_for_triangles(source.areas, aircraft)
-  clearance = Clearance.of(source.corridors, source.areas)
+  map = Frozen.of(CorridorMap.of(source.corridors))
 
   var drafts = List<Simplifier>(), troubles = List<Trouble>()
   for i, area in source.areas {
@@ -51,24 +52,27 @@ pub fn pack(source: Source, aircraft: Aircraft) -> Packed {
 
     invariant troubles.is_empty() or names_some(troubles, source.areas)
 
-    drafts.push(fit_corner_limit(area, aircraft, clearance) catch reason {
+    drafts.push(fit_corner_limit(area, aircraft, map) catch reason {
       troubles.push(Trouble { area: area.name, reason })
       continue
     })
   }
 
   if not troubles.is_empty() { fail Refusal.unfit_areas(troubles) }
-  fit_byte_limit(edit drafts, aircraft, clearance)
+  fit_byte_limit(edit drafts, aircraft)
   size = file_size(drafts)
-  if size > aircraft.max_bytes { fail Refusal.too_large(size, stuck_areas(drafts, clearance)) }
+  if size > aircraft.max_bytes { fail Refusal.too_large(size, stuck_areas(drafts)) }
 
   areas = drafts.map(draft => Area { ..draft.area, outline: draft.outline() })
+  intrusions = clearance.intrusions(drafts.map(draft => draft.clearance))
   bytes = packed_file.encode(areas)
+
+  // This is the last use of the drafts, so their memory is free for the check, which needs as much.
   if not safety.passes(source, aircraft, bytes, drafts.map(draft => copy draft.added())) {
     panic("the packed file failed its last check")
   }
 
-  Packed { bytes, areas, intrusions: clearance.intrusions() }
+  Packed { bytes, areas, intrusions }
 }
 
 // If even triangles wouldn't fit, this names the fewest areas that would have to go.
@@ -92,18 +96,22 @@ fn require_room_for_triangles(areas: [Area], aircraft: Aircraft) {
 fn triangle_size(area: Area) -> Int { overhead(area) + 3 * corner_size }
 
 // Gives an area its height margin, rounds it, and simplifies it until it has few enough corners.
-fn fit_corner_limit(original: Area, aircraft: Aircraft, clearance: Clearance) -> Simplifier {
+fn fit_corner_limit(original: Area, aircraft: Aircraft, map: Frozen<CorridorMap>) -> Simplifier {
   claim if succeeds { is_draft_of(result, original) }
 
   heights = original.heights.widened(aircraft.height_margin).rounded_outward()
   area = Area { ..original, heights }
-  closed = clearance.closed_by(area.outline, area)
+  clearance = Clearance(map, original, heights)
+  closed = clearance.closed_by(area.outline)
   if not closed.is_empty() { fail Reason.heights_close(closed) }
 
-  ring = rounding.round_outward(area, clearance) catch e { fail Reason.outline_closes(e.corridors) }
-  var draft = Simplifier(area, ring)
+  ring = rounding.round_outward(area.outline, clearance) catch e {
+    fail Reason.outline_closes(e.corridors)
+  }
+
+  var draft = Simplifier(area, clearance, ring)
   while draft.ring.size > aircraft.max_corners {
-    quote = draft.quote(clearance) else fail why_stuck(draft, clearance)
+    quote = draft.quote() else fail why_stuck(draft)
     draft.accept(quote)
   }
 
@@ -124,7 +132,7 @@ fn is_cheaper(a: Bid, b: Bid) -> Bool { (a.quote.cost, a.draft) < (b.quote.cost,
 
 // Every quote saves one corner's bytes, so this takes the cheapest of any area's each time, until
 // the file fits or there are none left.
-fn fit_byte_limit(edit drafts: List<Simplifier>, aircraft: Aircraft, clearance: Clearance) {
+fn fit_byte_limit(edit drafts: List<Simplifier>, aircraft: Aircraft) {
   claim drafts.size == old drafts.size
   claim every i in 0..drafts.size { drafts[i].area == (old drafts)[i].area }
 
@@ -133,28 +141,26 @@ fn fit_byte_limit(edit drafts: List<Simplifier>, aircraft: Aircraft, clearance: 
 
   var bids = Heap<Bid>()
   for draft in 0..drafts.size {
-    if drafts[draft].quote(clearance) is some(quote) { bids.push(Bid { draft, quote }, is_cheaper) }
+    if drafts[draft].quote() is some(quote) { bids.push(Bid { draft, quote }, is_cheaper) }
   }
 
   while size > aircraft.max_bytes {
     bid = bids.pop(is_cheaper) else return
     drafts[bid.draft].accept(bid.quote)
     size -= corner_size
-    if drafts[bid.draft].quote(clearance) is some(quote) {
+    if drafts[bid.draft].quote() is some(quote) {
       bids.push(Bid { draft: bid.draft, quote }, is_cheaper)
     }
   }
 }
 
-fn stuck_areas(drafts: [Simplifier], clearance: Clearance) -> List<Trouble> {
+fn stuck_areas(drafts: [Simplifier]) -> List<Trouble> {
   claim result.map(trouble => trouble.area)
     == drafts.filter(draft => draft.ring.size > 3).map(draft => draft.area.name)
 
   drafts
     .filter(draft => draft.ring.size > 3)
-    .map(draft => Trouble { area: draft.area.name, reason: why_stuck(draft, clearance) })
+    .map(draft => Trouble { area: draft.area.name, reason: why_stuck(draft) })
 }
 
-fn why_stuck(draft: Simplifier, clearance: Clearance) -> Reason {
-  :stuck(draft.ring.size, draft.corridors_in_the_way(clearance))
-}
+fn why_stuck(draft: Simplifier) -> Reason { :stuck(draft.ring.size, draft.corridors_in_the_way()) }

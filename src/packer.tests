@@ -24,10 +24,10 @@ test "bytes are saved where that adds the least, and only as many as needed" {
 
 // Returns what an area looks like with `most` corners, then with one fewer, and so on for as long
 // as it fits. The byte limit has no part in this.
-fn stages(original: Area, most: Int, clearance: Clearance) -> List<Area> {
+fn stages(original: Area, most: Int, map: Frozen<CorridorMap>) -> List<Area> {
   var all = List<Area>(), max_corners = most
   while max_corners >= 3 {
-    draft = fit_corner_limit(original, Aircraft { max_corners }, clearance) catch _ { break }
+    draft = fit_corner_limit(original, Aircraft { max_corners }, map) catch _ { break }
     all.push(Area { ..draft.area, outline: draft.ring.outline() })
     max_corners = draft.ring.size - 1
   }
@@ -38,8 +38,8 @@ fn stages(original: Area, most: Int, clearance: Clearance) -> List<Area> {
 // Rule 5, done the plain way: measure every area's next stage, and take the one that adds the
 // least.
 fn check_every_byte_limit(source: Source, max_corners: Int) {
-  clearance = Clearance.of(source.corridors, source.areas)
-  var left = source.areas.map(original => stages(original, max_corners, clearance))
+  map = Frozen.of(CorridorMap.of(source.corridors))
+  var left = source.areas.map(original => stages(original, max_corners, map))
   if left.any(each_area => each_area.is_empty()) { return }
 
   loop {

@@ -1,5 +1,5 @@
 // Moves an outline's corners outward to whole metres, without closing a corridor.
-import ./airspace { Area, Name }
+import ./airspace { Name }
 import ./clearance { Clearance }
 import ./geometry { Edge, Point, metre, turn }
 import ./grid { Vector }
@@ -22,20 +22,20 @@ const max_pocket = 2 * 4 * metre * metre
 
 // The cheapest place for one gatepost may leave no room for the other. So before a bay is given up,
 // this starts over and keeps close to the source, though that takes more corners.
-pub fn round_outward(area: Area, clearance: Clearance) -> Ring {
-  round_for(:least_area, area, clearance)
-    else round_for(:least_reach, area, clearance)
+pub fn round_outward(outline: [Point], clearance: Clearance) -> Ring {
+  round_for(:least_area, outline, clearance)
+    else round_for(:least_reach, outline, clearance)
     else panic("only the first aim gives up")
 }
 
 // Returns none if it aims for the least area, and would have to fill more than a pocket. A bay
 // that's behind a slit in the source doesn't count, since starting over wouldn't save it.
-fn round_for(aim: Aim, area: Area, clearance: Clearance) -> Ring? {
-  var ring = Ring.of(area.outline)
+fn round_for(aim: Aim, outline: [Point], clearance: Clearance) -> Ring? {
+  var ring = Ring.of(outline)
   slots = ring.slots()
 
   // A corner that's hemmed in often comes free once the others are done, so it waits for them.
-  for slot in slots { _ = round_corner(edit ring, slot, aim, area, clearance) }
+  for slot in slots { _ = round_corner(edit ring, slot, aim, clearance) }
 
   // This is measured now, since rounding makes a thin wall many times its size.
   double_area = geometry.double_area(ring.outline())
@@ -45,19 +45,19 @@ fn round_for(aim: Aim, area: Area, clearance: Clearance) -> Ring? {
   for slot in slots {
     var facing: Slot? = none, is_ahead = false, is_slit = false, in_doubt = i128(0)
     loop {
-      var obstacles = round_corner(edit ring, slot, aim, area, clearance) else break
+      var obstacles = round_corner(edit ring, slot, aim, clearance) else break
       edge = obstacles.edge else fail WouldClose { corridors: obstacles.corridors.keys() }
       if facing != edge {
         is_ahead = is_bay_ahead(ring, slot, edge, double_area)
-        is_slit = is_slit_between(ring.point(slot), source_of(ring, edge, slots, area.outline))
+        is_slit = is_slit_between(ring.point(slot), source_of(ring, edge, slots, outline))
       }
 
       facing = edge
 
       // If the bay has nothing left to fill, something else hems the corner in, on either side.
       bay_end = if is_ahead { ring.next(edge) } else { edge }
-      in_bay = nearest_fill(ring, slot, bay_end, is_ahead, area, clearance, edit obstacles)
-      change = in_bay else cheaper_fill(ring, slot, area, clearance, edit obstacles) else {
+      in_bay = nearest_fill(ring, slot, bay_end, is_ahead, clearance, edit obstacles)
+      change = in_bay else cheaper_fill(ring, slot, clearance, edit obstacles) else {
         if aim is :least_area { return none }
         fail WouldClose { corridors: obstacles.corridors.keys() }
       }
@@ -86,18 +86,11 @@ fn is_slit_between(corner: Point, facing: [Edge]) -> Bool {
 }
 
 // Returns none if the corner is now whole or gone.
-fn round_corner(
-  edit ring: Ring,
-  slot: Slot,
-  aim: Aim,
-  area: Area,
-  clearance: Clearance,
-) -> Obstacles? {
+fn round_corner(edit ring: Ring, slot: Slot, aim: Aim, clearance: Clearance) -> Obstacles? {
   if not ring.has(slot) or ring.point(slot).is_whole() { return none }
   var obstacles = Obstacles {}
   if aim is :least_reach {
-    if first_allowed(ring, near_changes(ring, slot), area, clearance, edit obstacles)
-        is some(near) {
+    if first_allowed(ring, near_changes(ring, slot), clearance, edit obstacles) is some(near) {
       ring.apply(near)
       return none
     }
@@ -106,8 +99,8 @@ fn round_corner(
     if obstacles.edge is not none { return obstacles }
   }
 
-  change = first_allowed(ring, by_cost(moves(ring, slot)), area, clearance, edit obstacles)
-    else first_allowed(ring, by_cost(splits(ring, slot)), area, clearance, edit obstacles)
+  change = first_allowed(ring, by_cost(moves(ring, slot)), clearance, edit obstacles)
+    else first_allowed(ring, by_cost(splits(ring, slot)), clearance, edit obstacles)
     else return obstacles
   ring.apply(change)
   none
@@ -149,12 +142,11 @@ fn reach_by_way_of(neighbour: Point, edge: Edge) -> F64 {
 fn first_allowed(
   ring: Ring,
   changes: [Change],
-  area: Area,
   clearance: Clearance,
   edit obstacles: Obstacles,
 ) -> Change? {
   for change in changes {
-    closed = clearance.closed_by_adding(change.triangles, area)
+    closed = clearance.closed_by_adding(change.triangles)
     if not closed.is_empty() {
       obstacles.corridors.add_all(closed)
     } else if ring.find_obstacle(change) is some(edge) {
@@ -217,14 +209,11 @@ fn is_bay_ahead(ring: Ring, slot: Slot, edge: Slot, double_area: i128) -> Bool {
 fn cheaper_fill(
   ring: Ring,
   slot: Slot,
-  area: Area,
   clearance: Clearance,
   edit obstacles: Obstacles,
 ) -> Change? {
   [true, false]
-    .filter_map(
-      is_ahead => nearest_fill(ring, slot, slot, is_ahead, area, clearance, edit obstacles)
-    )
+    .filter_map(is_ahead => nearest_fill(ring, slot, slot, is_ahead, clearance, edit obstacles))
     .min_by(change => change.cost)
 }
 
@@ -234,14 +223,13 @@ fn nearest_fill(
   from: Slot,
   last: Slot,
   is_ahead: Bool,
-  area: Area,
   clearance: Clearance,
   edit obstacles: Obstacles,
 ) -> Change? {
   var slot = from
   loop {
     slot = if is_ahead { ring.next(slot) } else { ring.previous(slot) }
-    change = first_allowed(ring, fill(ring, slot), area, clearance, edit obstacles)
+    change = first_allowed(ring, fill(ring, slot), clearance, edit obstacles)
     if change is not none or slot == last { return change }
   }
 }

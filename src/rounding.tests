@@ -5,7 +5,7 @@ import ./growth
 
 fn rounded(take outline: List<Point>, all: [Corridor] = []) -> List<Point> {
   area = shapes.area("A", outline)
-  round_outward(area, Clearance.of(all, [area])).outline()
+  round_outward(area.outline, shapes.clearance_of(area, all)).outline()
 }
 
 fn plot() -> List<Point> {
@@ -64,9 +64,9 @@ test "a corridor that leaves no room for a whole metre is named" {
 test "any outline can be rounded, if no corridor is near" (seed: u32) {
   var rng = random.new(seed)
   area = shapes.random_area(edit rng, "A", each(500, 3_000, 20_000, 1_000_000))
-  clearance = Clearance.of([], [area])
-  closest = round_for(:least_reach, area, clearance) else panic("it never gives up")
-  ring = each(round_outward(area, clearance), closest)
+  clearance = shapes.clearance_of(area, [])
+  closest = round_for(:least_reach, area.outline, clearance) else panic("it never gives up")
+  ring = each(round_outward(area.outline, clearance), closest)
   expect ring.outline().all(corner => corner.is_whole()) and is_simple(ring.outline())
   expect growth.is_grown_by(area.outline, ring.added, ring.outline())
 }

@@ -2,6 +2,8 @@
 import math { tau }
 import random
 import ./airspace { Area, Heights, Hours, Window }
+import ./clearance { Clearance }
+import ./corridor_map { CorridorMap }
 import ./corridors { Corridor }
 import ./flights { Flight, Waypoint }
 import ./geometry { Point, metre }
@@ -78,6 +80,11 @@ pub fn corridor(name: Str, route: [(Int, Int)], width: Int) -> Corridor {
 // Returns a corridor all around the square from 0 to 100, with a metre to spare.
 pub fn ring_road(name: Str) -> Corridor {
   corridor(name, [(-2, -2), (102, -2), (102, 102), (-2, 102), (-2, -2)], 2)
+}
+
+// Returns the clearance of an area whose heights stay as they are.
+pub fn clearance_of(original: Area, all: [Corridor]) -> Clearance {
+  Clearance(Frozen.of(CorridorMap.of(all)), original, original.heights)
 }
 
 // Takes east, north and height in metres, and then seconds.

@@ -17,6 +17,7 @@ const rough_size = 32
 
 pub type Simplifier {
   pub readonly area: Area,  // as it was before its outline became the ring
+  pub readonly clearance: Clearance,
   pub readonly ring: Ring,
   style: Style,
   is_hindered: Bool = false,  // whether a corridor has ever stopped the cheapest reduction
@@ -52,9 +53,15 @@ data Offer { cost: i128, slot: Slot, version: Int }
 
 fn goes_first(a: Offer, b: Offer) -> Bool { (a.cost, a.slot) < (b.cost, b.slot) }
 
-pub fn Simplifier.new(take area: Area, take ring: Ring, style: Style = :closest) -> Simplifier {
+pub fn Simplifier.new(
+  take area: Area,
+  take clearance: Clearance,
+  take ring: Ring,
+  style: Style = :closest,
+) -> Simplifier {
   var simplifier = Simplifier {
     area,
+    clearance,
     style,
     versions: List.filled(ring.slot_count(), 0),
     cursor: ring.slots()[0],
@@ -67,7 +74,7 @@ pub fn Simplifier.new(take area: Area, take ring: Ring, style: Style = :closest)
 }
 
 // Returns the cheapest reduction that keeps the outline simple and closes no corridor.
-pub fn Simplifier.next_change(edit self, clearance: Clearance) -> Change? {
+pub fn Simplifier.next_change(edit self) -> Change? {
   loop {
     offer = copy try @offers.peek()
     if not @ring.has(offer.slot) or offer.version != @versions[offer.slot] {
@@ -75,7 +82,7 @@ pub fn Simplifier.next_change(edit self, clearance: Clearance) -> Change? {
       continue
     }
 
-    change = @cheapest_at(offer.slot, clearance)
+    change = @cheapest_at(offer.slot)
     if change is some(found) and found.cost <= offer.cost { return change }
     @offers.pop(goes_first)
     if change is some(dearer) {
@@ -84,32 +91,24 @@ pub fn Simplifier.next_change(edit self, clearance: Clearance) -> Change? {
   }
 }
 
-fn Simplifier.cheapest_at(edit self, slot: Slot, clearance: Clearance) -> Change? {
+fn Simplifier.cheapest_at(edit self, slot: Slot) -> Change? {
   changes = @reductions_at(slot)
   cheapest = try changes.first()
-  found = @first_open(slot, changes, clearance)
-  if found?.cost == cheapest.cost or clearance.allows_adding(cheapest.triangles, @area) {
-    return found
-  }
+  found = @first_open(slot, changes)
+  if found?.cost == cheapest.cost or @clearance.allows_adding(cheapest.triangles) { return found }
 
   @is_hindered = true
   if not @style.stops_short { return found }
   @waiting.get_or_insert(@ring.previous(@ring.previous(slot)), []).push(slot)
-  shorter =
-    reductions.stopping_short(@ring, slot, triangle => clearance.allows_adding([triangle], @area))
-  short = @first_open(slot, shorter, clearance) else return found
+  shorter = reductions.stopping_short(@ring, slot, triangle => @clearance.allows_adding([triangle]))
+  short = @first_open(slot, shorter) else return found
   if found is some(change) and change.cost <= short.cost { found } else { short }
 }
 
 // Returns the first change that's allowed. The corner waits for any edge that stops an earlier one.
-fn Simplifier.first_open(
-  edit self,
-  slot: Slot,
-  changes: [Change],
-  clearance: Clearance,
-) -> Change? {
+fn Simplifier.first_open(edit self, slot: Slot, changes: [Change]) -> Change? {
   for change in changes {
-    if not clearance.allows_adding(change.triangles, @area) { continue }
+    if not @clearance.allows_adding(change.triangles) { continue }
     edge = @ring.find_obstacle(change) else return change
     @waiting.get_or_insert(edge, []).push(slot)
   }
@@ -123,16 +122,13 @@ fn Simplifier.reductions_at(self, slot: Slot) -> List<Change> {
 
 // This is the last resort when `next_change` finds nothing. It may change the ring, but not its
 // number of corners.
-pub fn Simplifier.force_change(edit self, clearance: Clearance) -> Change? {
-  @get_past_corridors(clearance) else @start_over(clearance)
-}
+pub fn Simplifier.force_change(edit self) -> Change? { @get_past_corridors() else @start_over() }
 
 // Squares the outline up or makes a long triangle of it, whichever adds less.
-fn Simplifier.get_past_corridors(edit self, clearance: Clearance) -> Change? {
-  long =
-    @first_allowed(reductions.long_triangles(@ring), clearance) else return @square_up(clearance)
+fn Simplifier.get_past_corridors(edit self) -> Change? {
+  long = @first_allowed(reductions.long_triangles(@ring)) else return @square_up()
   var squared = copy self
-  change = squared.square_up(clearance) else return long
+  change = squared.square_up() else return long
   if squared.area_after(change) > @area_after(long) { return long }
   @take_over(squared)
   change
@@ -149,12 +145,12 @@ fn Simplifier.take_over(edit self, take other: Simplifier) {
 
 // Goes twice around the outline, squaring it up with the corridors, and stops as soon as that
 // allows a reduction.
-fn Simplifier.square_up(edit self, clearance: Clearance) -> Change? {
+fn Simplifier.square_up(edit self) -> Change? {
   var slot = @cursor
   for _ in 0..2 * @ring.size {
-    if @squaring_up(slot, clearance) is some(change) {
+    if @squaring_up(slot) is some(change) {
       @apply(change)
-      if @next_change(clearance) is some(reduction) { return reduction }
+      if @next_change() is some(reduction) { return reduction }
     }
 
     slot = @ring.next(slot)
@@ -165,12 +161,15 @@ fn Simplifier.square_up(edit self, clearance: Clearance) -> Change? {
 
 // Cheap changes can lead to a dead end. So this simplifies the area afresh, in the next style,
 // and takes that outline if it can lose the corner, and its area then beats any that's given.
-fn Simplifier.start_over(edit self, clearance: Clearance, to_beat: i128? = none) -> Change? {
+fn Simplifier.start_over(edit self, to_beat: i128? = none) -> Change? {
   style = try Style.all.get(Int(@style) + 1)
-  ring = rounding.round_outward(@area, clearance) catch _ { panic("it was rounded before") }
-  var fresh = Simplifier(@area, ring, style)
+  ring = rounding.round_outward(@area.outline, @clearance) catch _ {
+    panic("it was rounded before")
+  }
+
+  var fresh = Simplifier(@area, @clearance, ring, style)
   loop {
-    change = try (fresh.next_change(clearance) else fresh.force_change(clearance))
+    change = try (fresh.next_change() else fresh.force_change())
     if fresh.ring.size == @ring.size {
       if to_beat is some(most) and fresh.area_after(change) >= most { return none }
       @take_over(fresh)
@@ -183,26 +182,26 @@ fn Simplifier.start_over(edit self, clearance: Clearance, to_beat: i128? = none)
 
 // Says what losing one more corner would cost. `outline` and `added` stay as they are unless the
 // quote is accepted, so no area is changed for a corner that it then keeps.
-pub fn Simplifier.quote(edit self, clearance: Clearance) -> Quote? {
+pub fn Simplifier.quote(edit self) -> Quote? {
   require @checkpoint is none
 
   if @ring.size == 3 { return none }
-  best = @cheapest_step(clearance)
+  best = @cheapest_step()
   if best is some(quote) and not @is_wasteful(quote) { return best }
   outline = @ring.outline()
   area_before = geometry.double_area(outline)
   @checkpoint = Checkpoint { outline, added: @ring.added }
   change = match best {
-    some(wasteful) => @start_over(clearance, area_before + wasteful.cost) else return best
-    none => try @force_change(clearance)
+    some(wasteful) => @start_over(area_before + wasteful.cost) else return best
+    none => try @force_change()
   }
 
   Quote { step: :change(change), cost: @area_after(change) - area_before }
 }
 
-fn Simplifier.cheapest_step(edit self, clearance: Clearance) -> Quote? {
-  next = @next_change(clearance).map(change => Quote { step: :change(change), cost: change.cost })
-  wrap = @wrapped(clearance) else return next
+fn Simplifier.cheapest_step(edit self) -> Quote? {
+  next = @next_change().map(change => Quote { step: :change(change), cost: change.cost })
+  wrap = @wrapped() else return next
   cost = geometry.double_area(wrap.outline) - geometry.double_area(@ring.outline())
   if next is some(quote) and quote.cost <= cost { next } else { Quote { step: :wrap(wrap), cost } }
 }
@@ -223,18 +222,22 @@ pub fn Simplifier.accept(edit self, quote: Quote) {
 
 // Once a corridor has been in the way, the corners that are left may be badly placed for losing
 // another. So this goes back to the rough outline, and puts the new sides around that.
-fn Simplifier.wrapped(edit self, clearance: Clearance) -> Wrap? {
+fn Simplifier.wrapped(edit self) -> Wrap? {
   if not @is_hindered or @ring.size - 1 > max_wrapped { return none }
   edit rough = @rough else return none
-  if rough.wrapper is none { rough.wrapper = Wrapper(rough.outline, @area, clearance) }
+  if rough.wrapper is none { rough.wrapper = Wrapper(rough.outline, @clearance) }
   wrapper = try rough.wrapper
-  wrapper.smallest(@ring.size - 1, @area, clearance)
+  wrapper.smallest(@ring.size - 1, @clearance)
 }
 
 fn Simplifier.apply_wrap(edit self, wrap: Wrap) {
   rough = @rough.take() else panic("only the rough outline is wrapped")
   @ring.regrow(rough.added_count, wrap.added, wrap.outline)
-  @take_over(Simplifier { ..Simplifier(@area, @ring, @style), is_hindered: true, rough })
+  @take_over(Simplifier {
+    ..Simplifier(@area, @clearance, @ring, @style),
+    is_hindered: true,
+    rough,
+  })
 }
 
 fn Simplifier.keep_rough_outline(edit self) {
@@ -251,20 +254,20 @@ pub fn Simplifier.added(self) -> [Triangle] {
 }
 
 // Squares a corner up with the nearest corridor that stops a reduction there.
-fn Simplifier.squaring_up(self, slot: Slot, clearance: Clearance) -> Change? {
+fn Simplifier.squaring_up(self, slot: Slot) -> Change? {
   direction = try [@ring.previous(slot), slot]
     .filter_map(first => @reductions_at(first).first())
     .flat_map(change => change.triangles)
-    .flat_map(triangle => clearance.legs_in_the_way(triangle, @area))
+    .flat_map(triangle => @clearance.legs_in_the_way(triangle))
     .map(leg => grid.way_to(leg, @ring.point(slot)))
     .min_by(way => way.length())
 
-  @first_allowed(reductions.squaring_up(@ring, slot, direction), clearance)
+  @first_allowed(reductions.squaring_up(@ring, slot, direction))
 }
 
-fn Simplifier.first_allowed(self, changes: [Change], clearance: Clearance) -> Change? {
+fn Simplifier.first_allowed(self, changes: [Change]) -> Change? {
   changes.first_where(change => {
-    clearance.allows_adding(change.triangles, @area) and @ring.find_obstacle(change) is none
+    @clearance.allows_adding(change.triangles) and @ring.find_obstacle(change) is none
   })
 }
 
@@ -300,11 +303,11 @@ fn Simplifier.renew_offer(edit self, slot: Slot) {
 }
 
 // Returns the corridors that rule out any of the reductions that are left.
-pub fn Simplifier.corridors_in_the_way(self, clearance: Clearance) -> List<Name> {
+pub fn Simplifier.corridors_in_the_way(self) -> List<Name> {
   var names = Set<Name>()
   for slot in @ring.slots() {
     for change in @reductions_at(slot) {
-      names.add_all(clearance.closed_by_adding(change.triangles, @area))
+      names.add_all(@clearance.closed_by_adding(change.triangles))
     }
   }
 

@@ -1,16 +1,16 @@
 import random
 import ./growth
 import ./rounding
-import ./shapes { corridor, in_metres, is_simple, random_area, random_corridor }
+import ./shapes { clearance_of, corridor, in_metres, is_simple, random_area, random_corridor }
 import ./geometry
 
 // Returns what the first of the changes that's allowed adds, judged by the outline that it leaves.
-fn first_cost(changes: [Change], ring: Ring, area: Area, clearance: Clearance) -> i128? {
+fn first_cost(changes: [Change], ring: Ring, clearance: Clearance) -> i128? {
   for change in changes {
     var changed = copy ring
     changed.apply(change)
     outline = changed.outline()
-    if is_simple(outline) and clearance.closed_by(outline, area).is_empty() {
+    if is_simple(outline) and clearance.closed_by(outline).is_empty() {
       return geometry.double_area(outline) - geometry.double_area(ring.outline())
     }
   }
@@ -21,16 +21,15 @@ fn first_cost(changes: [Change], ring: Ring, area: Area, clearance: Clearance) -
 // The plain way: try every reduction of every corner. Returns the least cost, and what it would be
 // if stopping short never cost less than the reduction that was stopped, as by luck in rounding it
 // can. The search only finds those when it comes to that reduction.
-fn least_costs(ring: Ring, area: Area, clearance: Clearance) -> (i128?, i128?) {
+fn least_costs(ring: Ring, clearance: Clearance) -> (i128?, i128?) {
   var costs = List<(i128, i128)>()
   for slot in ring.slots() {
     changes = reductions.starting_at(ring, slot)
     cheapest = changes.first() else continue
-    if first_cost(changes, ring, area, clearance) is some(cost) { costs.push((cost, cost)) }
-    if clearance.allows_adding(cheapest.triangles, area) { continue }
-    shorter =
-      reductions.stopping_short(ring, slot, triangle => clearance.allows_adding([triangle], area))
-    if first_cost(shorter, ring, area, clearance) is some(cost) {
+    if first_cost(changes, ring, clearance) is some(cost) { costs.push((cost, cost)) }
+    if clearance.allows_adding(cheapest.triangles) { continue }
+    shorter = reductions.stopping_short(ring, slot, triangle => clearance.allows_adding([triangle]))
+    if first_cost(shorter, ring, clearance) is some(cost) {
       costs.push((cost, max(cost, cheapest.cost)))
     }
   }
@@ -42,11 +41,12 @@ test "each change is the cheapest that's allowed" (seed: u32) {
   var rng = random.new(seed)
   reach = [20_000, 1_000_000][rng.below(2)]
   area = random_area(edit rng, "A", reach)
-  clearance = Clearance.of(List.filled_by(6, i => random_corridor(edit rng, "C{i}", reach)), [area])
-  var simplifier = Simplifier(area, rounding.round_outward(area, clearance) catch _ { return })
+  clearance = clearance_of(area, List.filled_by(6, i => random_corridor(edit rng, "C{i}", reach)))
+  var simplifier =
+    Simplifier(area, clearance, rounding.round_outward(area.outline, clearance) catch _ { return })
   loop {
-    costs = least_costs(simplifier.ring, area, clearance)
-    next = simplifier.next_change(clearance) else {
+    costs = least_costs(simplifier.ring, clearance)
+    next = simplifier.next_change() else {
       expect costs == (none, none)
       break
     }
@@ -59,11 +59,9 @@ test "each change is the cheapest that's allowed" (seed: u32) {
 test "with no corridor near, any outline becomes a triangle" (seed: u32) {
   var rng = random.new(seed)
   area = random_area(edit rng, "A", each(500, 3_000, 20_000, 100_000_000))
-  clearance = Clearance.of([], [area])
-  var simplifier = Simplifier(area, rounding.round_outward(area, clearance))
-  loop {
-    simplifier.apply(simplifier.next_change(clearance) else break)
-  }
+  clearance = clearance_of(area, [])
+  var simplifier = Simplifier(area, clearance, rounding.round_outward(area.outline, clearance))
+  loop { simplifier.apply(simplifier.next_change() else break) }
 
   expect simplifier.ring.size == 3
   expect growth.is_grown_by(area.outline, simplifier.ring.added, simplifier.ring.outline())
@@ -71,10 +69,11 @@ test "with no corridor near, any outline becomes a triangle" (seed: u32) {
 
 test "a dearer notch is filled if a corridor is in the cheap one" {
   area = shapes.area("A", in_metres([(0, 0), (50, 20), (100, 0), (100, 100), (50, 90), (0, 100)]))
-  open_sky = Clearance.of([], [area])
-  busy = Clearance.of([corridor("C", [(50, 95), (50, 200)], 2)], [area])
-  var free = Simplifier(area, Ring.of(area.outline)), hemmed_in = copy free
-  expect free.next_change(open_sky)?.cost == 500 * shapes.square_metre
-  expect hemmed_in.next_change(busy)?.cost == 1000 * shapes.square_metre
-  expect hemmed_in.corridors_in_the_way(busy) == ["C"]
+  open_sky = clearance_of(area, [])
+  busy = clearance_of(area, [corridor("C", [(50, 95), (50, 200)], 2)])
+  var free = Simplifier(area, open_sky, Ring.of(area.outline))
+  var hemmed_in = Simplifier(area, busy, Ring.of(area.outline))
+  expect free.next_change()?.cost == 500 * shapes.square_metre
+  expect hemmed_in.next_change()?.cost == 1000 * shapes.square_metre
+  expect hemmed_in.corridors_in_the_way() == ["C"]
 }

@@ -1,7 +1,6 @@
 // Finds a small convex outline with just a few corners around another, clear of the corridors. It
 // chooses all the sides at once, where taking off a corner at a time can leave no cheap way on.
 import math { tau }
-import ./airspace { Area }
 import ./clearance { Clearance }
 import ./geometry { Edge, Point, turn }
 import ./grid { Vector }
@@ -26,23 +25,23 @@ pub type Wrapper {
   costs: List<List<F64>>,   // as `corner_costs` gives them
 }
 
-pub fn Wrapper.new(outline: [Point], area: Area, clearance: Clearance) -> Wrapper {
+pub fn Wrapper.new(outline: [Point], clearance: Clearance) -> Wrapper {
   filled = fill_notches(outline)
   hull = filled.outline()
-  sides = sides_around(hull, clearance.legs_near(hull, area))
-  costs = corner_costs(sides, area, clearance)
+  sides = sides_around(hull, clearance.legs_near(hull))
+  costs = corner_costs(sides, clearance)
   Wrapper { hull: geometry.edges(hull), notches: filled.added, sides, costs }
 }
 
 // Returns the smallest outline that the sides make with just this many corners.
-pub fn Wrapper.smallest(self, corners: Int, area: Area, clearance: Clearance) -> Wrap? {
+pub fn Wrapper.smallest(self, corners: Int, clearance: Clearance) -> Wrap? {
   chosen = try cheapest_round(@costs, corners)
   var outline = List<Point>(), added = @notches
   for i, number in chosen {
     side = @sides[number]
     next = @sides[chosen[(i + 1) % corners]]
     corner = try corner_points(side, next)
-      .first_where(point => clearance.allows_adding([cap(side, point, next)], area))
+      .first_where(point => clearance.allows_adding([cap(side, point, next)]))
 
     outline.push(corner)
     for past in 0..(next.touch - side.touch).floor_mod(@hull.size) {
@@ -63,7 +62,7 @@ pub fn Wrapper.smallest(self, corners: Int, area: Area, clearance: Clearance) ->
   // The sides were chosen in floats, so nothing is taken on trust.
   is_sound = added.all(triangle => triangle.double_area() >= 0)
     and outlines.find_clash(outline) is none
-    and clearance.closed_by(outline, area).is_empty()
+    and clearance.closed_by(outline).is_empty()
   if is_sound { Wrap { outline, added } } else { none }
 }
 
@@ -112,7 +111,7 @@ fn heading(side: Side) -> F64 {
 
 // For each side, returns what it costs to go on to the next, to the one after that, and so on for
 // as long as their corner is clear. The costs around an outline add up to twice its area.
-fn corner_costs(sides: [Side], area: Area, clearance: Clearance) -> List<List<F64>> {
+fn corner_costs(sides: [Side], clearance: Clearance) -> List<List<F64>> {
   var costs = List<List<F64>>(), last = 0
   for i, side in sides {
     // A corner was clear for the side before, and is only nearer to the hull for this one.
@@ -120,7 +119,7 @@ fn corner_costs(sides: [Side], area: Area, clearance: Clearance) -> List<List<F6
     loop {
       next = sides[(last + 1) % sides.size]
       point = corner_points(side, next).first() else break
-      if not clearance.allows_adding([cap(side, point, next)], area) { break }
+      if not clearance.allows_adding([cap(side, point, next)]) { break }
       last += 1
     }
 

@@ -1,13 +1,13 @@
 import random
+import ./airspace { Area }
 import ./corridors { Corridor }
 import ./geometry { double_area, metre }
 import ./growth
 import ./shapes { corridor, in_metres, is_simple, rectangle }
 
 fn wrapped(outline: [Point], corners: Int, all: [Corridor] = []) -> Wrap? {
-  area = shapes.area("A", copy outline)
-  clearance = Clearance.of(all, [area])
-  Wrapper(outline, area, clearance).smallest(corners, area, clearance)
+  clearance = shapes.clearance_of(shapes.area("A", copy outline), all)
+  Wrapper(outline, clearance).smallest(corners, clearance)
 }
 
 const notched = in_metres([(0, 0), (50, 10), (100, 0), (100, 100), (0, 100)])
