@@ -133,18 +133,18 @@ fn is_tangled(path: [Edge]) -> Bool {
 }
 
 // Returns an edge that would stay, and that the change would cross or touch.
-pub fn Ring.find_obstacle(self, change: Change) -> Slot? {
+pub fn Ring.find_clash(self, change: Change) -> Slot? {
   replaced = @replaced_edges(change)
   for edge in @new_edges(change) {
-    obstacle =
+    clash =
       @edge_tree.find(edge.bounds(), slot => not replaced.has(slot) and edge.clashes(@edge(slot)))
-    if obstacle is not none { return obstacle }
+    if clash is not none { return clash }
   }
 
   none
 }
 
-// The change has to be one that was made for the ring as it is now, and that has no obstacle.
+// The change has to be one that was made for the ring as it is now, and that has no clash.
 pub fn Ring.apply(edit self, change: Change) {
   var freed = copy @replaced_edges(change)[1..]
   @size += change.points.size - freed.size

@@ -13,8 +13,8 @@ test "a notch can be filled, but a corner can't be cut" {
 
 test "a change can't reach across the outline" {
   hook = Ring.of(in_metres([(0, 0), (9, 0), (9, 2), (2, 2), (2, 4), (9, 4), (9, 6), (0, 6)]))
-  expect hook.find_obstacle(hook.change(2, 1, [at(9, 3)]) else panic("that's outward")) is none
-  expect hook.find_obstacle(hook.change(2, 1, [at(9, 4)]) else panic("that's outward")) is not none
+  expect hook.find_clash(hook.change(2, 1, [at(9, 3)]) else panic("that's outward")) is none
+  expect hook.find_clash(hook.change(2, 1, [at(9, 4)]) else panic("that's outward")) is not none
 }
 
 test "whatever changes are tried, the outline stays simple and grows by their cost" (seed: u32) {
@@ -26,7 +26,7 @@ test "whatever changes are tried, the outline stays simple and grows by their co
     points = List.filled_by(rng.below(count + 1), _ => random_point(edit rng, 9))
     first = ring.slots()[rng.below(ring.size)]
     change = ring.change(first, count, points.map(point => at(point.x, point.y))) else continue
-    if ring.find_obstacle(change) is not none { continue }
+    if ring.find_clash(change) is not none { continue }
 
     area_before = geometry.double_area(ring.outline())
     ring.apply(change)

@@ -4,11 +4,9 @@ import ./clearance { Clearance }
 import ./geometry { Edge, Point, metre, turn }
 import ./grid { Vector }
 import ./ring { Change, Ring, Slot, max_split }
+import ./vetoes { Vetoes, first_allowed_noting }
 
 pub data WouldClose { corridors: List<Name> }
-
-// What stood in the way of a corner's changes. `edge` only counts those that no corridor stopped.
-data Obstacles { corridors: Set<Name> = Set(), edge: Slot? = none }
 
 // Whether each corner goes where that adds the least ground, or where the outline moves the least.
 type Aim = least_area | least_reach
@@ -45,8 +43,8 @@ fn round_for(aim: Aim, outline: [Point], clearance: Clearance) -> Ring? {
   for slot in slots {
     var facing: Slot? = none, is_ahead = false, is_slit = false, in_doubt = i128(0)
     loop {
-      var obstacles = round_corner(edit ring, slot, aim, clearance) else break
-      edge = obstacles.edge else fail WouldClose { corridors: obstacles.corridors.keys() }
+      var vetoes = round_corner(edit ring, slot, aim, clearance) else break
+      edge = vetoes.edges.first() else fail would_close(vetoes, clearance)
       if facing != edge {
         is_ahead = is_bay_ahead(ring, slot, edge, double_area)
         is_slit = is_slit_between(ring.point(slot), source_of(ring, edge, slots, outline))
@@ -56,10 +54,10 @@ fn round_for(aim: Aim, outline: [Point], clearance: Clearance) -> Ring? {
 
       // If the bay has nothing left to fill, something else hems the corner in, on either side.
       bay_end = if is_ahead { ring.next(edge) } else { edge }
-      in_bay = nearest_fill(ring, slot, bay_end, is_ahead, clearance, edit obstacles)
-      change = in_bay else cheaper_fill(ring, slot, clearance, edit obstacles) else {
+      in_bay = nearest_fill(ring, slot, bay_end, is_ahead, clearance, edit vetoes)
+      change = in_bay else cheaper_fill(ring, slot, clearance, edit vetoes) else {
         if aim is :least_area { return none }
-        fail WouldClose { corridors: obstacles.corridors.keys() }
+        fail would_close(vetoes, clearance)
       }
 
       if in_bay is none or not is_slit { in_doubt += change.cost }
@@ -69,6 +67,10 @@ fn round_for(aim: Aim, outline: [Point], clearance: Clearance) -> Ring? {
   }
 
   ring
+}
+
+fn would_close(vetoes: Vetoes, clearance: Clearance) -> WouldClose {
+  WouldClose { corridors: clearance.closed_by_adding(vetoes.closing).keys() }
 }
 
 // Returns the source's edges that one of the ring's stands for. `slots` are those of its corners.
@@ -86,22 +88,22 @@ fn is_slit_between(corner: Point, facing: [Edge]) -> Bool {
 }
 
 // Returns none if the corner is now whole or gone.
-fn round_corner(edit ring: Ring, slot: Slot, aim: Aim, clearance: Clearance) -> Obstacles? {
+fn round_corner(edit ring: Ring, slot: Slot, aim: Aim, clearance: Clearance) -> Vetoes? {
   if not ring.has(slot) or ring.point(slot).is_whole() { return none }
-  var obstacles = Obstacles {}
+  var vetoes = Vetoes {}
   if aim is :least_reach {
-    if first_allowed(ring, near_changes(ring, slot), clearance, edit obstacles) is some(near) {
+    if first_allowed_noting(near_changes(ring, slot), ring, clearance, edit vetoes) is some(near) {
       ring.apply(near)
       return none
     }
 
     // It may go further to get around a corridor, but not to get around the outline.
-    if obstacles.edge is not none { return obstacles }
+    if not vetoes.edges.is_empty() { return vetoes }
   }
 
-  change = first_allowed(ring, by_cost(moves(ring, slot)), clearance, edit obstacles)
-    else first_allowed(ring, by_cost(splits(ring, slot)), clearance, edit obstacles)
-    else return obstacles
+  change = first_allowed_noting(by_cost(moves(ring, slot)), ring, clearance, edit vetoes)
+    else first_allowed_noting(by_cost(splits(ring, slot)), ring, clearance, edit vetoes)
+    else return vetoes
   ring.apply(change)
   none
 }
@@ -137,26 +139,6 @@ fn reach(incoming: Edge, outgoing: Edge, points: [Point]) -> F64 {
 
 fn reach_by_way_of(neighbour: Point, edge: Edge) -> F64 {
   grid.way_to(edge, neighbour).length() + if neighbour.is_whole() { 0.0 } else { max_reach }
-}
-
-fn first_allowed(
-  ring: Ring,
-  changes: [Change],
-  clearance: Clearance,
-  edit obstacles: Obstacles,
-) -> Change? {
-  for change in changes {
-    closed = clearance.closed_by_adding(change.triangles)
-    if not closed.is_empty() {
-      obstacles.corridors.add_all(closed)
-    } else if ring.find_obstacle(change) is some(edge) {
-      obstacles.edge = obstacles.edge else edge
-    } else {
-      return change
-    }
-  }
-
-  none
 }
 
 // Returns the ways to move the corner to one whole point, or to drop it.
@@ -206,14 +188,9 @@ fn is_bay_ahead(ring: Ring, slot: Slot, edge: Slot, double_area: i128) -> Bool {
 }
 
 // An outline that isn't convex has a notch that can be filled, unless corridors are in the way.
-fn cheaper_fill(
-  ring: Ring,
-  slot: Slot,
-  clearance: Clearance,
-  edit obstacles: Obstacles,
-) -> Change? {
+fn cheaper_fill(ring: Ring, slot: Slot, clearance: Clearance, edit vetoes: Vetoes) -> Change? {
   [true, false]
-    .filter_map(is_ahead => nearest_fill(ring, slot, slot, is_ahead, clearance, edit obstacles))
+    .filter_map(is_ahead => nearest_fill(ring, slot, slot, is_ahead, clearance, edit vetoes))
     .min_by(change => change.cost)
 }
 
@@ -224,12 +201,12 @@ fn nearest_fill(
   last: Slot,
   is_ahead: Bool,
   clearance: Clearance,
-  edit obstacles: Obstacles,
+  edit vetoes: Vetoes,
 ) -> Change? {
   var slot = from
   loop {
     slot = if is_ahead { ring.next(slot) } else { ring.previous(slot) }
-    change = first_allowed(ring, fill(ring, slot), clearance, edit obstacles)
+    change = first_allowed_noting(fill(ring, slot), ring, clearance, edit vetoes)
     if change is not none or slot == last { return change }
   }
 }

@@ -7,6 +7,7 @@ import ./growth { Triangle }
 import ./reductions { Filling }
 import ./ring { Change, Ring, Slot }
 import ./rounding
+import ./vetoes { Vetoes, first_allowed, first_allowed_noting }
 import ./wrapping { Wrap, Wrapper }
 
 // Wrapping is for outlines of up to this many corners. With more, reductions do about as well.
@@ -94,26 +95,23 @@ pub fn Simplifier.next_change(edit self) -> Change? {
 fn Simplifier.cheapest_at(edit self, slot: Slot) -> Change? {
   changes = @reductions_at(slot)
   cheapest = try changes.first()
-  found = @first_open(slot, changes)
+  found = @pick(slot, changes)
   if found?.cost == cheapest.cost or @clearance.allows_adding(cheapest.triangles) { return found }
 
   @is_hindered = true
   if not @style.stops_short { return found }
   @waiting.get_or_insert(@ring.previous(@ring.previous(slot)), []).push(slot)
   shorter = reductions.stopping_short(@ring, slot, triangle => @clearance.allows_adding([triangle]))
-  short = @first_open(slot, shorter) else return found
+  short = @pick(slot, shorter) else return found
   if found is some(change) and change.cost <= short.cost { found } else { short }
 }
 
-// Returns the first change that's allowed. The corner waits for any edge that stops an earlier one.
-fn Simplifier.first_open(edit self, slot: Slot, changes: [Change]) -> Change? {
-  for change in changes {
-    if not @clearance.allows_adding(change.triangles) { continue }
-    edge = @ring.find_obstacle(change) else return change
-    @waiting.get_or_insert(edge, []).push(slot)
-  }
-
-  none
+// Picks the first change that's allowed. The corner waits for any edge that stops an earlier one.
+fn Simplifier.pick(edit self, slot: Slot, changes: [Change]) -> Change? {
+  var vetoes = Vetoes {}
+  change = first_allowed_noting(changes, @ring, @clearance, edit vetoes)
+  for edge in vetoes.edges { @waiting.get_or_insert(edge, []).push(slot) }
+  change
 }
 
 fn Simplifier.reductions_at(self, slot: Slot) -> List<Change> {
@@ -126,7 +124,7 @@ pub fn Simplifier.force_change(edit self) -> Change? { @get_past_corridors() els
 
 // Squares the outline up or makes a long triangle of it, whichever adds less.
 fn Simplifier.get_past_corridors(edit self) -> Change? {
-  long = @first_allowed(reductions.long_triangles(@ring)) else return @square_up()
+  long = first_allowed(reductions.long_triangles(@ring), @ring, @clearance) else return @square_up()
   var squared = copy self
   change = squared.square_up() else return long
   if squared.area_after(change) > @area_after(long) { return long }
@@ -262,13 +260,7 @@ fn Simplifier.squaring_up(self, slot: Slot) -> Change? {
     .map(leg => grid.way_to(leg, @ring.point(slot)))
     .min_by(way => way.length())
 
-  @first_allowed(reductions.squaring_up(@ring, slot, direction))
-}
-
-fn Simplifier.first_allowed(self, changes: [Change]) -> Change? {
-  changes.first_where(change => {
-    @clearance.allows_adding(change.triangles) and @ring.find_obstacle(change) is none
-  })
+  first_allowed(reductions.squaring_up(@ring, slot, direction), @ring, @clearance)
 }
 
 // Makes the change that `next_change` or `force_change` has just returned.

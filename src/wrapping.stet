@@ -72,7 +72,7 @@ fn fill_notches(outline: [Point]) -> Ring {
     size = ring.size
     for slot in ring.slots() {
       fill = ring.change(slot, 1, []) else continue
-      if ring.find_obstacle(fill) is none { ring.apply(fill) }
+      if ring.find_clash(fill) is none { ring.apply(fill) }
     }
   }
 
