@@ -119,6 +119,11 @@ pub fn Ring.change(self, first: Slot, count: Int, points: [Point]) -> Change? {
   if is_tangled(@new_edges(change)) { none } else { change }
 }
 
+// Returns the change that drops the corner, if that's a notch, and otherwise no changes.
+pub fn Ring.fillings(self, slot: Slot) -> List<Change> {
+  if @change(slot, 1, []) is some(change) { [change] } else { [] }
+}
+
 fn Ring.new_edges(self, change: Change) -> List<Edge> {
   List.filled_by(change.points.size + 1, i => Edge {
     from: change.points.get(i - 1) else @point(change.start),

@@ -1,5 +1,6 @@
 // Moves an outline's corners outward to whole metres, without closing a corridor.
 import ./airspace { Name }
+import ./bays { Bay, BayFinder }
 import ./clearance { Clearance }
 import ./geometry { Edge, Point, metre, turn }
 import ./grid { Vector }
@@ -7,12 +8,10 @@ import ./ring { Change, Ring, Slot, max_split }
 import ./vetoes { Vetoes, first_allowed_noting }
 
 pub data WouldClose { corridors: List<Name> }
+data MayShutGate {}
 
-// Whether each corner goes where that adds the least ground, or where the outline moves the least.
-type Aim = least_area | least_reach
-
-// A square metre's diagonal, in millimetres. If two gateposts each move no further, a gate of 3 m
-// stays open between them.
+// How far an edge may move, when the aim is the least reach. It's a square metre's diagonal, in
+// millimetres. If two gateposts each move no further, a gate of 3 m stays open between them.
 const max_reach = 1414.3
 
 // This is twice the area of a bay that's too small to be what's left of a yard behind a gate.
@@ -21,91 +20,100 @@ const max_pocket = 2 * 4 * metre * metre
 // The cheapest place for one gatepost may leave no room for the other. So before a bay is given up,
 // this starts over and keeps close to the source, though that takes more corners.
 pub fn round_outward(outline: [Point], clearance: Clearance) -> Ring {
-  round_for(:least_area, outline, clearance)
-    else round_for(:least_reach, outline, clearance)
-    else panic("only the first aim gives up")
+  round_for_least_area(outline, clearance) catch MayShutGate(_) {
+    round_for_least_reach(outline, clearance)
+  }
 }
 
-// Returns none if it aims for the least area, and would have to fill more than a pocket. A bay
-// that's behind a slit in the source doesn't count, since starting over wouldn't save it.
-fn round_for(aim: Aim, outline: [Point], clearance: Clearance) -> Ring? {
-  var ring = Ring.of(outline)
-  slots = ring.slots()
-
-  // A corner that's hemmed in often comes free once the others are done, so it waits for them.
-  for slot in slots { _ = round_corner(edit ring, slot, aim, clearance) }
-
-  // This is measured now, since rounding makes a thin wall many times its size.
-  double_area = geometry.double_area(ring.outline())
-
-  // What's left is at a gap that's too narrow for whole metres, so the bay behind it has to go. A
-  // corner may have such a gap on each side.
-  for slot in slots {
-    var facing: Slot? = none, is_ahead = false, is_slit = false, in_doubt = i128(0)
+// Puts each corner where that adds the least ground. It fails with MayShutGate if a corner needs
+// more than a pocket filled. A bay behind a slit doesn't count, since nothing would save it.
+fn round_for_least_area(outline: [Point], clearance: Clearance) -> Ring {
+  var rounder = Rounder(outline, clearance, cheapest_change)
+  for slot in rounder.corners_left() {
+    var in_doubt = i128(0)
     loop {
-      var vetoes = round_corner(edit ring, slot, aim, clearance) else break
-      edge = vetoes.edges.first() else fail would_close(vetoes, clearance)
-      if facing != edge {
-        is_ahead = is_bay_ahead(ring, slot, edge, double_area)
-        is_slit = is_slit_between(ring.point(slot), source_of(ring, edge, slots, outline))
-      }
-
-      facing = edge
-
-      // If the bay has nothing left to fill, something else hems the corner in, on either side.
-      bay_end = if is_ahead { ring.next(edge) } else { edge }
-      in_bay = nearest_fill(ring, slot, bay_end, is_ahead, clearance, edit vetoes)
-      change = in_bay else cheaper_fill(ring, slot, clearance, edit vetoes) else {
-        if aim is :least_area { return none }
-        fail would_close(vetoes, clearance)
-      }
-
-      if in_bay is none or not is_slit { in_doubt += change.cost }
-      if aim is :least_area and in_doubt > max_pocket { return none }
-      ring.apply(change)
+      var vetoes = rounder.round_corner(slot) else break
+      bay = rounder.bay_to_fill(slot, vetoes)
+      fill = bay.next_fill(rounder.ring, clearance, edit vetoes) else fail MayShutGate {}
+      if not fill.is_behind_slit { in_doubt += fill.change.cost }
+      if in_doubt > max_pocket { fail MayShutGate {} }
+      rounder.ring.apply(fill.change)
     }
   }
 
-  ring
+  rounder.ring
+}
+
+// Puts each corner where the outline moves the least, and fills whatever it then has to.
+fn round_for_least_reach(outline: [Point], clearance: Clearance) -> Ring {
+  var rounder = Rounder(outline, clearance, nearest_change)
+  for slot in rounder.corners_left() {
+    loop {
+      var vetoes = rounder.round_corner(slot) else break
+      bay = rounder.bay_to_fill(slot, vetoes)
+      fill =
+        bay.next_fill(rounder.ring, clearance, edit vetoes) else fail would_close(vetoes, clearance)
+      rounder.ring.apply(fill.change)
+    }
+  }
+
+  rounder.ring
+}
+
+// Picks the change that makes a corner whole, or drops it.
+type Aim = fn(Ring, Slot, Clearance, edit Vetoes) -> Change?
+
+// An outline that's being rounded.
+type Rounder { ring: Ring, clearance: read Clearance, aim: Aim, bays: BayFinder }
+
+// Rounds the corners that have room. One that's hemmed in often comes free once the others are
+// done, so it waits for them.
+fn Rounder.new(outline: [Point], clearance: Clearance, take aim: Aim) -> Rounder {
+  var ring = Ring.of(outline)
+  slots = ring.slots()
+  for slot in slots { _ = round_corner(edit ring, slot, clearance, aim) }
+  bays = BayFinder(outline, slots, ring)
+  Rounder { ring, clearance, aim, bays }
+}
+
+fn Rounder.corners_left(self) -> List<Slot> {
+  @ring.slots().filter(slot => not @ring.point(slot).is_whole())
+}
+
+fn Rounder.round_corner(edit self, slot: Slot) -> Vetoes? {
+  round_corner(edit @ring, slot, @clearance, @aim)
+}
+
+// A corner that still has no room is at a gap that's too narrow for whole metres, so the bay behind
+// it has to go. It may have such a gap on each side. But if no edge is in its way, corridors are.
+fn Rounder.bay_to_fill(edit self, slot: Slot, vetoes: Vetoes) -> Bay {
+  edge = vetoes.edges.first() else fail would_close(vetoes, @clearance)
+  @bays.between(slot, edge, @ring)
 }
 
 fn would_close(vetoes: Vetoes, clearance: Clearance) -> WouldClose {
   WouldClose { corridors: clearance.closed_by_adding(vetoes.closing).keys() }
 }
 
-// Returns the source's edges that one of the ring's stands for. `slots` are those of its corners.
-fn source_of(ring: Ring, edge: Slot, slots: [Slot], outline: [Point]) -> List<Edge> {
-  first = slots.partition_point(slot => slot <= edge) - 1
-  last = slots.partition_point(slot => slot <= ring.next(edge)) - 1
-  List.filled_by(max((last - first).floor_mod(outline.size), 1), i => Edge {
-    from: outline[(first + i) % outline.size],
-    to: outline[(first + i + 1) % outline.size],
-  })
-}
-
-fn is_slit_between(corner: Point, facing: [Edge]) -> Bool {
-  facing.any(edge => grid.way_to(edge, corner).length() < max_reach)
-}
-
-// Returns none if the corner is now whole or gone.
-fn round_corner(edit ring: Ring, slot: Slot, aim: Aim, clearance: Clearance) -> Vetoes? {
+// Returns what's in the corner's way, or none if it's now whole or gone.
+fn round_corner(edit ring: Ring, slot: Slot, clearance: Clearance, aim: Aim) -> Vetoes? {
   if not ring.has(slot) or ring.point(slot).is_whole() { return none }
   var vetoes = Vetoes {}
-  if aim is :least_reach {
-    if first_allowed_noting(near_changes(ring, slot), ring, clearance, edit vetoes) is some(near) {
-      ring.apply(near)
-      return none
-    }
-
-    // It may go further to get around a corridor, but not to get around the outline.
-    if not vetoes.edges.is_empty() { return vetoes }
-  }
-
-  change = first_allowed_noting(by_cost(moves(ring, slot)), ring, clearance, edit vetoes)
-    else first_allowed_noting(by_cost(splits(ring, slot)), ring, clearance, edit vetoes)
-    else return vetoes
-  ring.apply(change)
+  ring.apply(aim(ring, slot, clearance, edit vetoes) else return vetoes)
   none
+}
+
+fn cheapest_change(ring: Ring, slot: Slot, clearance: Clearance, edit vetoes: Vetoes) -> Change? {
+  first_allowed_noting(by_cost(moves(ring, slot)), ring, clearance, edit vetoes)
+    else first_allowed_noting(by_cost(splits(ring, slot)), ring, clearance, edit vetoes)
+}
+
+fn nearest_change(ring: Ring, slot: Slot, clearance: Clearance, edit vetoes: Vetoes) -> Change? {
+  near = first_allowed_noting(near_changes(ring, slot), ring, clearance, edit vetoes)
+  if near is not none { return near }
+
+  // The corner may go further to get around a corridor, but not to get around the outline.
+  if vetoes.edges.is_empty() { cheapest_change(ring, slot, clearance, edit vetoes) } else { none }
 }
 
 fn by_cost(changes: [Change]) -> List<Change> { changes.sorted_by(change => change.cost) }
@@ -151,7 +159,7 @@ fn moves(ring: Ring, slot: Slot) -> List<Change> {
   // get much longer, so it's split instead.
   is_notch = turn(incoming.from, incoming.to, outgoing.to) <= 0
   points = if is_notch { grid.outside_both(incoming, outgoing, place) } else { grid.around(place) }
-  fill(ring, slot) + points.filter_map(point => ring.change(slot, 1, [point]))
+  ring.fillings(slot) + points.filter_map(point => ring.change(slot, 1, [point]))
 }
 
 // Returns the ways to go around the corner, along the sides of its square metre.
@@ -166,47 +174,4 @@ fn splits(ring: Ring, slot: Slot) -> List<Change> {
   }
 
   changes
-}
-
-fn fill(ring: Ring, slot: Slot) -> List<Change> {
-  if ring.change(slot, 1, []) is some(change) { [change] } else { [] }
-}
-
-// Two stretches of the outline join a corner to an edge that faces it. One goes around most of the
-// area, and the other is the bay between them. Only the shorter one has to be measured.
-fn is_bay_ahead(ring: Ring, slot: Slot, edge: Slot, double_area: i128) -> Bool {
-  var ahead: List<Point> = [ring.point(slot)], behind: List<Point> = [ring.point(slot)]
-  var front = slot, back = slot
-  loop {
-    front = ring.next(front)
-    ahead.push(ring.point(front))
-    if front == edge { return geometry.double_area(ahead) < double_area / 2 }
-    back = ring.previous(back)
-    behind.push(ring.point(back))
-    if back == ring.next(edge) { return -geometry.double_area(behind) >= double_area / 2 }
-  }
-}
-
-// An outline that isn't convex has a notch that can be filled, unless corridors are in the way.
-fn cheaper_fill(ring: Ring, slot: Slot, clearance: Clearance, edit vetoes: Vetoes) -> Change? {
-  [true, false]
-    .filter_map(is_ahead => nearest_fill(ring, slot, slot, is_ahead, clearance, edit vetoes))
-    .min_by(change => change.cost)
-}
-
-// Walks along the outline as far as `last`, to the first notch that may be filled.
-fn nearest_fill(
-  ring: Ring,
-  from: Slot,
-  last: Slot,
-  is_ahead: Bool,
-  clearance: Clearance,
-  edit vetoes: Vetoes,
-) -> Change? {
-  var slot = from
-  loop {
-    slot = if is_ahead { ring.next(slot) } else { ring.previous(slot) }
-    change = first_allowed_noting(fill(ring, slot), ring, clearance, edit vetoes)
-    if change is not none or slot == last { return change }
-  }
 }

@@ -65,7 +65,7 @@ test "any outline can be rounded, if no corridor is near" (seed: u32) {
   var rng = random.new(seed)
   area = shapes.random_area(edit rng, "A", each(500, 3_000, 20_000, 1_000_000))
   clearance = shapes.clearance_of(area, [])
-  closest = round_for(:least_reach, area.outline, clearance) else panic("it never gives up")
+  closest = round_for_least_reach(area.outline, clearance)
   ring = each(round_outward(area.outline, clearance), closest)
   expect ring.outline().all(corner => corner.is_whole()) and is_simple(ring.outline())
   expect growth.is_grown_by(area.outline, ring.added, ring.outline())
