@@ -110,7 +110,7 @@ fn fit_corner_limit(original: Area, aircraft: Aircraft, map: Frozen<CorridorMap>
   }
 
   var draft = Simplifier(area, clearance, ring)
-  while draft.ring.size > aircraft.max_corners {
+  while draft.corner_count() > aircraft.max_corners {
     quote = draft.quote() else fail why_stuck(draft)
     draft.accept(quote)
   }
@@ -123,7 +123,7 @@ spec fn is_draft_of(draft: Simplifier, original: Area) -> Bool {
 }
 
 fn file_size(drafts: [Simplifier]) -> Int {
-  empty_size + drafts.sum(draft => overhead(draft.area) + corner_size * draft.ring.size)
+  empty_size + drafts.sum(draft => overhead(draft.area) + corner_size * draft.corner_count())
 }
 
 data Bid { draft: Size, quote: Quote }
@@ -156,11 +156,13 @@ fn fit_byte_limit(edit drafts: List<Simplifier>, aircraft: Aircraft) {
 
 fn stuck_areas(drafts: [Simplifier]) -> List<Trouble> {
   claim result.map(trouble => trouble.area)
-    == drafts.filter(draft => draft.ring.size > 3).map(draft => draft.area.name)
+    == drafts.filter(draft => draft.corner_count() > 3).map(draft => draft.area.name)
 
   drafts
-    .filter(draft => draft.ring.size > 3)
+    .filter(draft => draft.corner_count() > 3)
     .map(draft => Trouble { area: draft.area.name, reason: why_stuck(draft) })
 }
 
-fn why_stuck(draft: Simplifier) -> Reason { :stuck(draft.ring.size, draft.corridors_in_the_way()) }
+fn why_stuck(draft: Simplifier) -> Reason {
+  :stuck(draft.corner_count(), draft.corridors_in_the_way())
+}

@@ -28,8 +28,8 @@ fn stages(original: Area, most: Int, map: Frozen<CorridorMap>) -> List<Area> {
   var all = List<Area>(), max_corners = most
   while max_corners >= 3 {
     draft = fit_corner_limit(original, Aircraft { max_corners }, map) catch _ { break }
-    all.push(Area { ..draft.area, outline: draft.ring.outline() })
-    max_corners = draft.ring.size - 1
+    all.push(Area { ..draft.area, outline: draft.outline() })
+    max_corners = draft.corner_count() - 1
   }
 
   all

@@ -42,17 +42,16 @@ test "each change is the cheapest that's allowed" (seed: u32) {
   reach = [20_000, 1_000_000][rng.below(2)]
   area = random_area(edit rng, "A", reach)
   clearance = clearance_of(area, List.filled_by(6, i => random_corridor(edit rng, "C{i}", reach)))
-  var simplifier =
-    Simplifier(area, clearance, rounding.round_outward(area.outline, clearance) catch _ { return })
+  var reducer = Reducer(rounding.round_outward(area.outline, clearance) catch _ { return })
   loop {
-    costs = least_costs(simplifier.ring, clearance)
-    next = simplifier.next_change() else {
+    costs = least_costs(reducer.ring, clearance)
+    next = reducer.next_change(clearance) else {
       expect costs == (none, none)
       break
     }
 
     expect costs is (some(least), some(most)) and least <= next.cost <= most
-    simplifier.apply(next)
+    reducer.apply(next)
   }
 }
 
@@ -60,20 +59,19 @@ test "with no corridor near, any outline becomes a triangle" (seed: u32) {
   var rng = random.new(seed)
   area = random_area(edit rng, "A", each(500, 3_000, 20_000, 100_000_000))
   clearance = clearance_of(area, [])
-  var simplifier = Simplifier(area, clearance, rounding.round_outward(area.outline, clearance))
-  loop { simplifier.apply(simplifier.next_change() else break) }
+  var reducer = Reducer(rounding.round_outward(area.outline, clearance))
+  loop { reducer.apply(reducer.next_change(clearance) else break) }
 
-  expect simplifier.ring.size == 3
-  expect growth.is_grown_by(area.outline, simplifier.ring.added, simplifier.ring.outline())
+  expect reducer.ring.size == 3
+  expect growth.is_grown_by(area.outline, reducer.ring.added, reducer.ring.outline())
 }
 
 test "a dearer notch is filled if a corridor is in the cheap one" {
   area = shapes.area("A", in_metres([(0, 0), (50, 20), (100, 0), (100, 100), (50, 90), (0, 100)]))
   open_sky = clearance_of(area, [])
   busy = clearance_of(area, [corridor("C", [(50, 95), (50, 200)], 2)])
-  var free = Simplifier(area, open_sky, Ring.of(area.outline))
-  var hemmed_in = Simplifier(area, busy, Ring.of(area.outline))
-  expect free.next_change()?.cost == 500 * shapes.square_metre
-  expect hemmed_in.next_change()?.cost == 1000 * shapes.square_metre
-  expect hemmed_in.corridors_in_the_way() == ["C"]
+  var free = Reducer(Ring.of(area.outline)), hemmed_in = copy free
+  expect free.next_change(open_sky)?.cost == 500 * shapes.square_metre
+  expect hemmed_in.next_change(busy)?.cost == 1000 * shapes.square_metre
+  expect hemmed_in.corridors_in_the_way(busy) == ["C"]
 }
