@@ -32,7 +32,7 @@ pub type BayFinder {
 pub fn BayFinder.new(source: [Point], take slots: List<Slot>, ring: Ring) -> BayFinder {
   from source
 
-  BayFinder { source, slots, double_area: geometry.double_area(ring.outline()) }
+  BayFinder { source, slots, double_area: ring.double_area }
 }
 
 // A bay is only judged once, and stays the same while it's being filled.

@@ -14,6 +14,7 @@ pub type Ring {
   corners: List<Corner?>,
   edge_tree: BoundsTree,
   pub readonly size: Int,
+  pub readonly double_area: i128,
   pub readonly added: List<Triangle> = [],
 }
 
@@ -43,7 +44,12 @@ pub fn Ring.of(outline: [Point]) -> Ring {
     bounds[slots[i]] = edge.bounds()
   }
 
-  Ring { corners, edge_tree: BoundsTree.of(bounds), size: outline.size }
+  Ring {
+    corners,
+    edge_tree: BoundsTree.of(bounds),
+    size: outline.size,
+    double_area: geometry.double_area(outline),
+  }
 }
 
 // Goes back to when the ring had grown by only `kept` triangles, and grows by others from there.
@@ -171,6 +177,7 @@ pub fn Ring.apply(edit self, change: Change) {
   }
 
   @join(last, change.end)
+  @double_area += change.cost
   @added.extend(change.triangles)
 }
 

@@ -32,6 +32,7 @@ test "whatever changes are tried, the outline stays simple and grows by their co
     ring.apply(change)
     expect is_simple(ring.outline()) and ring.size == ring.outline().size
     expect geometry.double_area(ring.outline()) == area_before + change.cost
+    expect ring.double_area == area_before + change.cost
   }
 
   expect growth.is_grown_by(source, ring.added, ring.outline())

@@ -9,13 +9,7 @@ import ./reductions
 import ./ring { Change, Ring, Slot }
 import ./rounding
 import ./vetoes { first_allowed }
-import ./wrapping { Wrap, Wrapper }
-
-// Wrapping is for outlines of up to this many corners. With more, reductions do about as well.
-const max_wrapped = 5
-
-// What's wrapped is the ring as it was at this size, which is quick and loses little.
-const rough_size = 32
+import ./wrapping { Rough, Wrap }
 
 pub type Simplifier {
   pub readonly area: Area,  // as it was before its outline became the ring
@@ -32,9 +26,6 @@ data Checkpoint { outline: List<Point>, added: List<Triangle> }
 // A way to lose the next corner. Its cost includes any squaring up or starting over that it needed.
 pub data Quote { step: Step, cost: i128 }
 pub type Step = change(Change) | wrap(Wrap)
-
-// An earlier outline, and how many of the ring's triangles it had grown by.
-data Rough { outline: List<Point>, added_count: Size, wrapper: Wrapper? = none }
 
 pub fn Simplifier.new(
   take area: Area,
@@ -62,9 +53,7 @@ fn Simplifier.get_past_corridors(edit self) -> Change? {
   change
 }
 
-fn Simplifier.area_after(self, change: Change) -> i128 {
-  geometry.double_area(@reducer.ring.outline()) + change.cost
-}
+fn Simplifier.area_after(self, change: Change) -> i128 { @reducer.ring.double_area + change.cost }
 
 // Carries on from where another search of the same area has got to.
 fn Simplifier.take_over(edit self, take other: Simplifier) {
@@ -131,15 +120,13 @@ fn Simplifier.cheapest_step(edit self) -> Quote? {
   next = @reducer.next_change(@clearance)
     .map(change => Quote { step: :change(change), cost: change.cost })
   wrap = @wrapped() else return next
-  cost = geometry.double_area(wrap.outline) - geometry.double_area(@reducer.ring.outline())
+  cost = geometry.double_area(wrap.outline) - @reducer.ring.double_area
   if next is some(quote) and quote.cost <= cost { next } else { Quote { step: :wrap(wrap), cost } }
 }
 
 // A step that would double the area, with corridors about, is nearly as bad as a dead end.
 fn Simplifier.is_wasteful(self, quote: Quote) -> Bool {
-  @reducer.is_hindered
-    and @rough is some(rough)
-    and quote.cost > geometry.double_area(rough.outline)
+  @reducer.is_hindered and @rough is some(rough) and quote.cost > rough.double_area
 }
 
 pub fn Simplifier.accept(edit self, quote: Quote) {
@@ -154,11 +141,10 @@ pub fn Simplifier.accept(edit self, quote: Quote) {
 // Once a corridor has been in the way, the corners that are left may be badly placed for losing
 // another. So this goes back to the rough outline, and puts the new sides around that.
 fn Simplifier.wrapped(edit self) -> Wrap? {
-  if not @reducer.is_hindered or @reducer.ring.size - 1 > max_wrapped { return none }
+  if not @reducer.is_hindered { return none }
+  corners = @corner_count() - 1
   edit rough = @rough else return none
-  if rough.wrapper is none { rough.wrapper = Wrapper(rough.outline, @clearance) }
-  wrapper = try rough.wrapper
-  wrapper.smallest(@reducer.ring.size - 1, @clearance)
+  rough.wrap(corners, @clearance)
 }
 
 fn Simplifier.apply_wrap(edit self, wrap: Wrap) {
@@ -167,9 +153,7 @@ fn Simplifier.apply_wrap(edit self, wrap: Wrap) {
 }
 
 fn Simplifier.keep_rough_outline(edit self) {
-  if @rough is none and @reducer.ring.size <= rough_size {
-    @rough = Rough { outline: @reducer.ring.outline(), added_count: @reducer.ring.added.size }
-  }
+  if @rough is none { @rough = Rough.of(@reducer.ring) }
 }
 
 pub fn Simplifier.outline(self) -> List<Point> { @checkpoint?.outline else @reducer.ring.outline() }

@@ -11,21 +11,49 @@ import ./ring { Ring }
 // Sides are tried in this many directions, besides the outline's own and the corridors'.
 const compass_points = 32
 
+// Wrapping is for outlines of up to this many corners. With more, reductions do about as well.
+const max_corners = 5
+
+// What's wrapped is the ring as it was at this size, which is quick and loses little.
+const rough_size = 32
+
 // An outline, and the triangles that it adds to the one that it was put around.
 pub data Wrap { outline: List<Point>, added: List<Triangle> }
+
+// An earlier outline of a ring, which is kept to be wrapped.
+pub type Rough {
+  outline: List<Point>,
+  pub readonly double_area: i128,
+  pub readonly added_count: Size,  // how many triangles the ring had grown by
+  wrapper: Wrapper? = none,        // made when it's first needed
+}
+
+// Returns none if the ring still has too many corners.
+pub fn Rough.of(ring: Ring) -> Rough? {
+  if ring.size > rough_size { return none }
+  Rough { outline: ring.outline(), double_area: ring.double_area, added_count: ring.added.size }
+}
+
+// Returns the smallest wrap that's found with just this many corners, if they're few enough.
+pub fn Rough.wrap(edit self, corners: Int, clearance: Clearance) -> Wrap? {
+  if corners > max_corners { return none }
+  if @wrapper is none { @wrapper = Wrapper(@outline, clearance) }
+  wrapper = try @wrapper
+  wrapper.smallest(corners, clearance)
+}
 
 // A line that has all of the hull on its left, and starts at the hull's corner number `touch`.
 data Side { touch: Size, line: Edge }
 
 // The ways to put sides around an outline. They serve for any number of corners.
-pub type Wrapper {
+type Wrapper {
   hull: List<Edge>,
   notches: List<Triangle>,  // what the hull adds to the outline
   sides: List<Side>,        // in counterclockwise order
   costs: List<List<F64>>,   // as `corner_costs` gives them
 }
 
-pub fn Wrapper.new(outline: [Point], clearance: Clearance) -> Wrapper {
+fn Wrapper.new(outline: [Point], clearance: Clearance) -> Wrapper {
   filled = fill_notches(outline)
   hull = filled.outline()
   sides = sides_around(hull, clearance.legs_near(hull))
@@ -34,7 +62,7 @@ pub fn Wrapper.new(outline: [Point], clearance: Clearance) -> Wrapper {
 }
 
 // Returns the smallest outline that the sides make with just this many corners.
-pub fn Wrapper.smallest(self, corners: Int, clearance: Clearance) -> Wrap? {
+fn Wrapper.smallest(self, corners: Int, clearance: Clearance) -> Wrap? {
   chosen = try cheapest_round(@costs, corners)
   var outline = List<Point>(), added = @notches
   for i, number in chosen {
