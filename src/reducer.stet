@@ -7,6 +7,9 @@ import ./reductions { Filling }
 import ./ring { Change, Ring, Slot }
 import ./vetoes { Vetoes, first_allowed_noting }
 
+// With fewer slots than this for each corner, compacting a ring costs more than it saves.
+const max_slots_per_corner = 64
+
 pub type Reducer {
   pub readonly ring: Ring,
   pub readonly style: Style,
@@ -123,6 +126,15 @@ pub fn Reducer.apply(edit self, change: Change) {
 pub fn Reducer.regrow(edit self, kept: Size, triangles: [Triangle], outline: [Point]) {
   @ring.regrow(kept, triangles, outline)
   @offer_every_corner()
+}
+
+// Renumbers the slots if most are empty, so that a reducer is cheap to copy however large it began.
+// That changes no answer, since the corners keep their order, and the queue only saves time.
+pub fn Reducer.compact(edit self) {
+  if @ring.slot_count() <= max_slots_per_corner * @ring.size { return }
+  cursor = @ring.slots().find(@cursor) else panic("the cursor is at a corner")
+  @regrow(@ring.added.size, [], @ring.outline())
+  @cursor = cursor
 }
 
 // Returns the corridors that rule out any of the reductions that are left.

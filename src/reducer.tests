@@ -1,3 +1,4 @@
+import math { tau }
 import random
 import ./growth
 import ./rounding
@@ -74,4 +75,28 @@ test "a dearer notch is filled if a corridor is in the cheap one" {
   expect free.next_change(open_sky)?.cost == 500 * shapes.square_metre
   expect hemmed_in.next_change(busy)?.cost == 1000 * shapes.square_metre
   expect hemmed_in.corridors_in_the_way(busy) == ["C"]
+}
+
+test "compacting changes no answer" (seed: u32) {
+  var rng = random.new(seed)
+  outline = List.filled_by(300, i => {
+    shapes.polar(1000.0 - 300.0 * rng.float(), tau * F64(i) / 300.0)
+  })
+
+  area = shapes.area("A", outline)
+  all = List.filled_by(6, i => random_corridor(edit rng, "C{i}", 2_000_000))
+  clearance = clearance_of(area, all)
+  var loose = Reducer(rounding.round_outward(outline, clearance) catch _ { return })
+  var compacted = copy loose
+  while loose.next_change(clearance) is some(change) {
+    loose.apply(change)
+    compacted.apply(compacted.next_change(clearance) else panic("it has the same change"))
+    compacted.compact()
+    expect compacted.ring.outline() == loose.ring.outline()
+    expect compacted.ring.point(compacted.cursor) == loose.ring.point(loose.cursor)
+    expect compacted.is_hindered == loose.is_hindered
+  }
+
+  expect compacted.next_change(clearance) is none and compacted.ring.added == loose.ring.added
+  expect compacted.ring.slot_count() <= max_slots_per_corner * compacted.ring.size
 }

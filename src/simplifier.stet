@@ -1,127 +1,118 @@
-// Takes corners off one area, always by the allowed reduction that adds the least ground.
+// Takes corners off one area, one at a time. `quote` finds a way to lose the next, and `accept`
+// takes it. The ways are tried in this order:
+//
+// 1. A reduction (reducer.stet) or a wrap (wrapping.stet), whichever adds less. If that's wasteful,
+//    starting over is tried too.
+// 2. Squaring up (squaring.stet) or a long triangle, whichever adds less.
+// 3. Starting over, in a style that leaves more room.
 import ./airspace { Area, Name }
 import ./clearance { Clearance }
 import ./geometry { Point }
-import ./grid
 import ./growth { Triangle }
 import ./reducer { Reducer, Style }
 import ./reductions
-import ./ring { Change, Ring, Slot }
+import ./ring { Change, Ring }
 import ./rounding
+import ./squaring
 import ./vetoes { first_allowed }
 import ./wrapping { Rough, Wrap }
 
 pub type Simplifier {
-  pub readonly area: Area,  // as it was before its outline became the ring
+  pub readonly area: Area,  // with the source's outline
   pub readonly clearance: Clearance,
   reducer: Reducer,
-  rough: Rough? = none,
-  checkpoint: Checkpoint? = none,  // set while the ring has been changed for a quote
+  rough: Rough?,
+  dead_end: Reducer? = none,  // as far as squaring up got, if it failed to free the next corner
 }
   claim every method { @area == old @area }
 
-// The ring as it was, and the triangles that it had grown by.
-data Checkpoint { outline: List<Point>, added: List<Triangle> }
+// A way to lose the next corner. Its cost is twice all the area that it adds.
+pub type Quote { step: Step, pub readonly cost: i128 }
 
-// A way to lose the next corner. Its cost includes any squaring up or starting over that it needed.
-pub data Quote { step: Step, cost: i128 }
-pub type Step = change(Change) | wrap(Wrap)
+// Squaring up and starting over each work on a reducer of their own, which then takes over.
+type Step = reduce(Change) | wrap(Wrap) | square_up(Reducer, Change) | start_over(Reducer, Rough?)
 
+// The ring is the area's outline, rounded.
 pub fn Simplifier.new(
   take area: Area,
   take clearance: Clearance,
   take ring: Ring,
   style: Style = :closest,
 ) -> Simplifier {
-  var simplifier = Simplifier { area, clearance, reducer: Reducer(ring, style) }
-  simplifier.keep_rough_outline()
-  simplifier
+  Simplifier { area, clearance, rough: Rough.of(ring), reducer: Reducer(ring, style) }
 }
 
-// This is the last resort when `next_change` finds nothing. It may change the ring, but not its
-// number of corners.
-fn Simplifier.force_change(edit self) -> Change? { @get_past_corridors() else @start_over() }
+pub fn Simplifier.corner_count(self) -> Int { @reducer.ring.size }
+pub fn Simplifier.outline(self) -> List<Point> { @reducer.ring.outline() }
 
-// Squares the outline up or makes a long triangle of it, whichever adds less.
-fn Simplifier.get_past_corridors(edit self) -> Change? {
-  long = first_allowed(reductions.long_triangles(@reducer.ring), @reducer.ring, @clearance)
-    else return @square_up()
-  var squared = copy self
-  change = squared.square_up() else return long
-  if squared.area_after(change) > @area_after(long) { return long }
-  @take_over(squared)
-  change
-}
+// Returns the triangles that the area has grown by.
+pub fn Simplifier.added(self) -> [Triangle] { @reducer.ring.added }
 
-fn Simplifier.area_after(self, change: Change) -> i128 { @reducer.ring.double_area + change.cost }
-
-// Carries on from where another search of the same area has got to.
-fn Simplifier.take_over(edit self, take other: Simplifier) {
-  self = Simplifier { ..other, area: @area, checkpoint: @checkpoint }
-}
-
-// Goes twice around the outline, squaring it up with the corridors, and stops as soon as that
-// allows a reduction.
-fn Simplifier.square_up(edit self) -> Change? {
-  var slot = @reducer.cursor
-  for _ in 0..2 * @reducer.ring.size {
-    if @squaring_up(slot) is some(change) {
-      @apply(change)
-      if @reducer.next_change(@clearance) is some(reduction) { return reduction }
-    }
-
-    slot = @reducer.ring.next(slot)
-  }
-
-  none
-}
-
-// Cheap changes can lead to a dead end. So this simplifies the area afresh, in the next style,
-// and takes that outline if it can lose the corner, and its area then beats any that's given.
-fn Simplifier.start_over(edit self, to_beat: i128? = none) -> Change? {
-  style = try Style.all.get(Int(@reducer.style) + 1)
-  ring = rounding.round_outward(@area.outline, @clearance) catch _ {
-    panic("it was rounded before")
-  }
-
-  var fresh = Simplifier(@area, @clearance, ring, style)
-  loop {
-    change = try (fresh.reducer.next_change(@clearance) else fresh.force_change())
-    if fresh.reducer.ring.size == @reducer.ring.size {
-      if to_beat is some(most) and fresh.area_after(change) >= most { return none }
-      @take_over(fresh)
-      return change
-    }
-
-    fresh.apply(change)
-  }
-}
-
-// Says what losing one more corner would cost. `outline` and `added` stay as they are unless the
-// quote is accepted, so no area is changed for a corner that it then keeps.
+// This leaves the ring alone, so no area is enlarged for a corner that it then keeps.
 pub fn Simplifier.quote(edit self) -> Quote? {
-  require @checkpoint is none
+  claim @reducer.ring == old @reducer.ring
 
-  if @reducer.ring.size == 3 { return none }
-  best = @cheapest_step()
-  if best is some(quote) and not @is_wasteful(quote) { return best }
-  outline = @reducer.ring.outline()
-  area_before = geometry.double_area(outline)
-  @checkpoint = Checkpoint { outline, added: @reducer.ring.added }
-  change = match best {
-    some(wasteful) => @start_over(area_before + wasteful.cost) else return best
-    none => try @force_change()
-  }
-
-  Quote { step: :change(change), cost: @area_after(change) - area_before }
+  if @corner_count() == 3 { return none }
+  best = cheaper(@reduction(), @wrap()) else return @way_out()
+  if @is_wasteful(best) { cheaper(best, @fresh_start()) } else { best }
 }
 
-fn Simplifier.cheapest_step(edit self) -> Quote? {
-  next = @reducer.next_change(@clearance)
-    .map(change => Quote { step: :change(change), cost: change.cost })
-  wrap = @wrapped() else return next
-  cost = geometry.double_area(wrap.outline) - @reducer.ring.double_area
-  if next is some(quote) and quote.cost <= cost { next } else { Quote { step: :wrap(wrap), cost } }
+// The quote has to be the latest one.
+pub fn Simplifier.accept(edit self, take quote: Quote) {
+  match take quote.step {
+    :reduce(change) => @reducer.apply(change)
+    :wrap(wrap) => {
+      rough = @rough else panic("only the rough outline is wrapped")
+      @reducer.regrow(rough.added_count, wrap.added, wrap.outline)
+    }
+    :square_up(squared, change) => {
+      @reducer = squared
+      @reducer.apply(change)
+    }
+    :start_over(fresh, rough) => {
+      @reducer = fresh
+      @rough = rough
+    }
+  }
+
+  @dead_end = none
+  @reducer.compact()
+  if @rough is none { @rough = Rough.of(@reducer.ring) }
+}
+
+// Says why there was no quote. These corridors stop a reduction even after squaring up.
+pub fn Simplifier.corridors_in_the_way(self) -> List<Name> {
+  dead_end = @dead_end else panic("only a dead end leaves an area with no quote")
+  dead_end.corridors_in_the_way(@clearance)
+}
+
+// The first wins a tie.
+fn cheaper(take first: Quote?, take second: Quote?) -> Quote? {
+  if first is some(a) and second is some(b) and b.cost < a.cost {
+    second
+  } else {
+    first else second
+  }
+}
+
+fn Simplifier.quote_for(self, take step: Step, double_area_after: i128) -> Quote {
+  Quote { step, cost: double_area_after - @reducer.ring.double_area }
+}
+
+fn Simplifier.reduction(edit self) -> Quote? {
+  change = try @reducer.next_change(@clearance)
+  Quote { cost: change.cost, step: :reduce(change) }
+}
+
+// Once a corridor has been in the way, the corners that are left may be badly placed for losing
+// another. So this goes back to the rough outline, and puts the new sides around that.
+fn Simplifier.wrap(edit self) -> Quote? {
+  if not @reducer.is_hindered { return none }
+  corners = @corner_count() - 1
+  edit rough = @rough else return none
+  wrap = try rough.wrap(corners, @clearance)
+  double_area = geometry.double_area(wrap.outline)
+  @quote_for(:wrap(wrap), double_area)
 }
 
 // A step that would double the area, with corridors about, is nearly as bad as a dead end.
@@ -129,59 +120,40 @@ fn Simplifier.is_wasteful(self, quote: Quote) -> Bool {
   @reducer.is_hindered and @rough is some(rough) and quote.cost > rough.double_area
 }
 
-pub fn Simplifier.accept(edit self, quote: Quote) {
-  match quote.step {
-    :change(change) => @apply(change)
-    :wrap(wrap) => @apply_wrap(wrap)
+// This is for a dead end, where no reduction is allowed.
+fn Simplifier.way_out(edit self) -> Quote? {
+  cheaper(@squared_up(), @long_triangle()) else @fresh_start()
+}
+
+fn Simplifier.squared_up(edit self) -> Quote? {
+  var squared = copy @reducer
+  change = squaring.square_up(edit squared, @clearance) else {
+    @dead_end = squared
+    return none
   }
 
-  @checkpoint = none
+  double_area = squared.ring.double_area + change.cost
+  @quote_for(:square_up(squared, change), double_area)
 }
 
-// Once a corridor has been in the way, the corners that are left may be badly placed for losing
-// another. So this goes back to the rough outline, and puts the new sides around that.
-fn Simplifier.wrapped(edit self) -> Wrap? {
-  if not @reducer.is_hindered { return none }
-  corners = @corner_count() - 1
-  edit rough = @rough else return none
-  rough.wrap(corners, @clearance)
+fn Simplifier.long_triangle(self) -> Quote? {
+  change = try first_allowed(reductions.long_triangles(@reducer.ring), @reducer.ring, @clearance)
+  Quote { cost: change.cost, step: :reduce(change) }
 }
 
-fn Simplifier.apply_wrap(edit self, wrap: Wrap) {
-  rough = @rough else panic("only the rough outline is wrapped")
-  @reducer.regrow(rough.added_count, wrap.added, wrap.outline)
-}
+// Cheap changes can lead to a dead end. So this simplifies the area afresh, in the next style and
+// with no wraps, until it has a corner fewer than it has now.
+fn Simplifier.fresh_start(self) -> Quote? {
+  style = try Style.all.get(Int(@reducer.style) + 1)
+  ring = rounding.round_outward(@area.outline, @clearance) catch _ {
+    panic("it was rounded before")
+  }
 
-fn Simplifier.keep_rough_outline(edit self) {
-  if @rough is none { @rough = Rough.of(@reducer.ring) }
-}
+  var fresh = Simplifier(@area, @clearance, ring, style)
+  while fresh.corner_count() >= @corner_count() {
+    fresh.accept(try (fresh.reduction() else fresh.way_out()))
+  }
 
-pub fn Simplifier.outline(self) -> List<Point> { @checkpoint?.outline else @reducer.ring.outline() }
-
-// Returns the triangles that the area has grown by.
-pub fn Simplifier.added(self) -> [Triangle] {
-  if @checkpoint is some(checkpoint) { checkpoint.added } else { @reducer.ring.added }
-}
-
-// Squares a corner up with the nearest corridor that stops a reduction there.
-fn Simplifier.squaring_up(self, slot: Slot) -> Change? {
-  direction = try [@reducer.ring.previous(slot), slot]
-    .filter_map(first => @reducer.reductions_at(first).first())
-    .flat_map(change => change.triangles)
-    .flat_map(triangle => @clearance.legs_in_the_way(triangle))
-    .map(leg => grid.way_to(leg, @reducer.ring.point(slot)))
-    .min_by(way => way.length())
-
-  first_allowed(reductions.squaring_up(@reducer.ring, slot, direction), @reducer.ring, @clearance)
-}
-
-fn Simplifier.apply(edit self, change: Change) {
-  @reducer.apply(change)
-  @keep_rough_outline()
-}
-
-pub fn Simplifier.corner_count(self) -> Int { @reducer.ring.size }
-
-pub fn Simplifier.corridors_in_the_way(self) -> List<Name> {
-  @reducer.corridors_in_the_way(@clearance)
+  double_area = fresh.reducer.ring.double_area
+  @quote_for(:start_over(take fresh.reducer, take fresh.rough), double_area)
 }
