@@ -12,7 +12,7 @@ pub data Packed { bytes: List<u8>, areas: List<Area>, intrusions: List<Intrusion
 
 pub type Refusal =
   | unfit_areas(List<Trouble>)            // these break a rule by themselves
-  | too_large(bytes: Int, List<Trouble>)  // this is as small as the file would get
+  | too_large(bytes: Int, List<Trouble>)  // this is as small as the file was made
 
 pub data Trouble { area: Name, reason: Reason }
 
