@@ -12,7 +12,7 @@ Comments in the tests cite these by number.
    - One that only reaches into it never ends up on its route, or more than 2 m nearer to the route.
    - The height margin never takes a height of the route that the area would otherwise leave free.
 3. The file never has more corners or bytes than the aircraft allows.
-4. If rules 1 to 3 can't all be kept, nothing is written, and the areas that are the trouble are named.
+4. If rules 1 to 3 can't all be kept, nothing is written, and the troublesome areas are named.
 5. Simplifying stops as soon as the limits are met, and a corner that costs less area to remove goes
    before one that costs more, beside a corridor too.
 6. Rounding never shuts a gate of 3 m or more.
@@ -24,8 +24,6 @@ Comments in the tests cite these by number.
 11. A flight that leaves at the suggested departure is clear, and no shorter delay would do.
 
 ## Other rules
-- An area may grow over a corridor at heights that it doesn't have in the file. If the height margin
-  or rounding its heights would make it touch a corridor that it was clear of, the source is refused.
 - `--height-margin` is read as other metres are, so `1e3` and `1.0000` are accepted.
 - An area that touches a corridor is on the route if it's there on the map, even if all that they
   share is the corridor's floor.
@@ -53,8 +51,6 @@ Comments in the tests cite these by number.
 - A source with an unknown field, or with no `corridors` list, is refused. Repeated corners are dropped.
 - An outline in degrees that has more than three decimal places, or under three corners, is refused
   for that, with no mention of degrees.
-- `pack` replaces an existing file, but never the source.
 - If `--out` is standard output, the summary goes to standard error.
-- A query answers from the packed file, so it reports the enlarged areas, in the source's order.
 - A waypoint's seconds may be written as `80.0`. Any mistake in a waypoint names its flight.
 - `check` writes its counts without commas, as in `checked 1000 flights`.

@@ -1,37 +1,74 @@
 # airpack
-Fits restricted areas into a delivery drone's small memory. It rounds and simplifies their outlines
-only outward, by the changes that add the least area, and keeps approved corridors open. If it can't,
-it writes nothing and names the areas in the way. It also checks a day's flights against the file.
+airpack is a command that fits restricted areas into the small memory of a delivery drone. You give it
+the areas that the drone must avoid and the corridors that it's approved to fly, and it writes the
+aircraft's file. To fit, it rounds and simplifies each outline, but only ever outward, and it keeps
+the corridors open. If it can't do both, it writes nothing and names the areas that are in the way.
+It can also say what the file restricts at a given place, and check a day's flights against it.
 
-Build it with `stet build`, which writes tmp/main.
+Every file is checked before it's written, and it's proved that one which passes loses no restriction,
+closes no corridor that was open, and is within the aircraft's limits. That the areas grow only a
+little is tested, but not proved. [How sure it is](#how-sure-it-is) has the details.
+
+## Packing a file
+Build the program with `stet build`, which writes it to tmp/main. It reads a source such as
+[examples/district.json](examples/district.json), which has two areas and one corridor:
+
+    {
+      "areas": [
+        {
+          "name": "Military camp",
+          "outline": [
+            [0, 0], [400.5, 35.25], [800, 0], [860, 310.75], [800, 700],
+            [400, 420], [0, 700], [-45.5, 350]
+          ],
+          "floor": 1400,
+          "ceiling": 2100
+        },
+        {
+          "name": "Market",
+          "outline": [[1000.4, 100], [1180, 100], [1220, 160], [1180, 220.6], [1000.4, 220.6]],
+          "floor": 1400,
+          "ceiling": 1849.5,
+          "hours": ["06:00-13:00", "17:00-21:00"]
+        }
+      ],
+      "corridors": [
+        {
+          "name": "Clinic approach",
+          "route": [[400, 520], [400, 1500], [2000, 4000]],
+          "width": 60,
+          "floor": 1700,
+          "ceiling": 1900
+        }
+      ]
+    }
+
+This command packs that source into at most 180 bytes, and says how much each area grew:
 
     $ tmp/main pack examples/district.json --out tmp/air.bin --max-bytes 180
     Military camp: 8 to 6 corners, 30725 m² added
     Market: 5 to 4 corners, 2549 m² added
     packed 2 areas in 179 of 180 bytes, 33274 m² added
 
-    $ tmp/main query tmp/air.bin 1100 150 1800 07:30
-    Market: 1400 to 1850 m, 06:00-13:00 17:00-21:00
-
-    $ tmp/main check tmp/air.bin examples/flights.json
-    Plasma: clear
-    Blood 1: blocked
-      Market at 12:30:27, on leg 2
-      next clear departure: 13:00
-    checked 2 flights: 1 blocked
+`--max-bytes` limits the whole file, and is 65,535 at most and by default. `--max-corners` limits each
+area, and is 255 at most and by default. `pack` replaces an existing file, but never the source.
+[FORMAT.md](FORMAT.md) describes the file. If the areas don't fit, `pack` says why:
 
     $ tmp/main pack examples/district.json --out tmp/air.bin --max-corners 3
     airpack: nothing was written: no way was found to pack these areas with every corridor kept open
       Military camp: no way was found to go below 4 corners that wouldn't close corridor "Clinic approach"
 
-`--max-corners` is for each area (255 at most, and by default), and `--max-bytes` is for the whole
-file (65,535). `query` takes east, north, height and time. [FORMAT.md](FORMAT.md) describes the file.
+`query` takes a file, a position east and north, a height and a time. It lists the file's enlarged
+areas that restrict that place then, in the source's order:
+
+    $ tmp/main query tmp/air.bin 1100 150 1800 07:30
+    Market: 1400 to 1850 m, 06:00-13:00 17:00-21:00
 
 The exit code is 0 for success, even if a query finds no restrictions, 1 if the areas don't fit or a
 flight is blocked, 2 for bad input, and 3 if the file or the output can't be written.
 
 ## The source
-It's JSON with two lists, `areas` and `corridors`, as in [examples/district.json](examples/district.json).
+A source is a JSON object with two lists, `areas` and `corridors`, whose entries have these fields.
 
 | Field | In | Meaning |
 |-|-|-|
@@ -55,19 +92,25 @@ where heights count, and so does touching an edge, a floor or a ceiling:
 | 2. touches the corridor, but not its route, which is the centre line | never touches the route, and is at most 2 m nearer to it on the map, to the millimetre |
 | 3. touches the corridor and its route | may grow anywhere over that corridor |
 
-That goes for rounding as well as for simplifying. A change that's ruled out is passed over for the
-next cheapest. The summary has a line for each pair of kind 2 or 3, in the source's order of
-corridors and then of areas, and the exit code is still 0:
+That goes for rounding as well as for simplifying. An area may grow over a corridor at heights that
+it doesn't have in the file, but the source is refused if rounding its heights would make it touch a
+corridor that it was clear of. A change to an outline that's ruled out is passed over for the next
+cheapest. The summary has a line for each pair of kind 2 or 3, in the source's order of corridors and
+then of areas, and the exit code is still 0:
 
     warning: area "Quarry" already reaches into corridor "South"
     warning: area "Market" is already on the route of corridor "South"
+
+A corridor with a warning may not be fit to fly. An area that's on the route may grow across it, at
+the heights that it has. One that reaches in beside the route may take all of the corridor's heights
+there, with a height margin.
 
 ## Allowing for the altimeter
 `pack --height-margin METRES` lowers each area's floor and raises its ceiling by that much, in the
 file. It's from 0 to 1,000,000,000, with at most three decimal places, and 0 if it's left out.
 
-    $ tmp/main pack examples/district.json --out tmp/air.bin --height-margin 30 > /dev/null
-    $ tmp/main query tmp/air.bin 1100 150 1880 07:30
+    $ tmp/main pack examples/district.json --out tmp/tall.bin --height-margin 30 > /dev/null
+    $ tmp/main query tmp/tall.bin 1100 150 1880 07:30
     Market: 1370 to 1880 m, 06:00-13:00 17:00-21:00
 
 - The margin is applied first, and the heights are then rounded outward to whole metres, once. A floor
@@ -84,6 +127,14 @@ file. It's from 0 to 1,000,000,000, with at most three decimal places, and 0 if 
 ## Checking flights
 `check FILE FLIGHTS` says which flights the packed file's enlarged areas block, and when each of those
 could leave. It writes no file, and prints no answer if the file is damaged or any flight is bad.
+
+    $ tmp/main check tmp/air.bin examples/flights.json
+    Plasma: clear
+    Blood 1: blocked
+      Market at 12:30:27, on leg 2
+      next clear departure: 13:00
+    checked 2 flights: 1 blocked
+
 FLIGHTS is JSON with one list, `flights`, as in [examples/flights.json](examples/flights.json).
 Names and metres follow the source's rules.
 
@@ -125,73 +176,45 @@ corner, the floor, the ceiling and exactly the margin. A near miss, however near
 - The format holds 255 corners for each area, and 65,535 bytes.
 
 ## How sure it is
-**Checked on every run.** Before it writes, `pack` reads its own bytes back and checks them against
-the source. If that ever failed, it would panic. It's proved that the only file written is `--out`,
-and that it has passed that check, for all of `SOURCE` and with the limits and height margin that you
-gave. And it's proved that passing means:
-- Whatever an area restricts in the source, on its outline or inside it, at any height and minute, it
-  restricts in the file. It makes no difference which way the source's outline runs.
-- In those minutes it also restricts all that's within the height margin straight above or below, as
-  far as ±1,000,000,000 m.
-- An area that doesn't touch a corridor in the source doesn't in the file, if they're ever active
-  together. To touch it is to restrict some position within half its width of its route, at any of its
-  heights. So a corridor that no active area touches in some minute is still open then.
-- An area that touches a corridor but not its route stays off the route, if they're ever active
-  together. It comes at most 2 m nearer to the route on the map, to the millimetre.
-- An area that's on a corridor's route restricts none of the corridor's heights but those that it
-  would with no height margin, if they're ever active together.
-- Each area keeps its hours, and its floor and ceiling go less than a metre beyond the height margin.
-- The file is within both limits, and each outline in it runs counterclockwise and never crosses or
-  touches itself.
+In short, it's proved that a packed file is safe, and that `query` and `check` find the right answers
+in it. How little the areas grow is only tested, and so is all reading and printing of text.
 
-Passing doesn't mean that an area grew little, or that a corridor with a warning can still be flown.
-An area that reaches into a corridor beside its route may take all of that corridor's heights there
-with the height margin. One that's on the route may grow across it, at the heights that it has.
+**What's proved about `pack`.** On every run, it reads its own bytes back and checks them against the
+source, and would panic if that failed. It's proved that it writes only `--out`, and only a file that
+has passed this check for the whole source, with your limits and height margin. In such a file:
+- Each area restricts all that it did in the source, and all that's within the height margin straight
+  above or below, as far as ±1,000,000,000 m. It keeps its hours, and its floor and ceiling go less
+  than a metre beyond the height margin.
+- Each area keeps to the table in [Areas and corridors](#areas-and-corridors), so a corridor that no
+  active area touches in some minute is still open then. An area that's on a route takes no more of
+  the corridor's heights than it would with no height margin, if they're ever active together.
+- Both limits are met, and each outline runs counterclockwise and never crosses or touches itself.
 
-**Proved.**
-- `query` only answers from a file of at most 65,535 bytes, whose checksum matches, and whose outlines
-  run counterclockwise and never cross or touch themselves. It then finds just the areas in it that
-  restrict the position, height and time that you gave.
-- `check` only answers from such a file too, and writes none. It judges every flight that you gave
-  against every area in the file.
-- A flight is found clear exactly when no area blocks it at any instant. The areas that are found to
-  block it are just those that do, each with the first second and leg in which it does.
+It's also proved that when a source doesn't fit, at least one of its areas is blamed.
+
+**What's proved about `query` and `check`.** They only answer from a file of at most 65,535 bytes,
+whose checksum matches, and whose outlines run counterclockwise and never cross or touch themselves.
+- `query` finds just the areas that restrict the position, height and time that you gave.
+- `check` writes no file, and judges every flight against every area. It finds just the areas that
+  block a flight, each with the first second and leg in which it does.
 - A flight that leaves at the suggested departure is clear, and no shorter delay would do. If none is
   suggested, no delay would.
-- When `pack` finds that a source doesn't fit, it blames at least one of the source's areas.
 
-**Where the proofs stop.** They begin once the JSON and the options have been read, and end before an
-answer is put into words. So they cover what `query` and `check` find, but not what they print, or the
-exit code. They go by how this program reads the file, and the aircraft has its own reader. They don't
-say that a run succeeds, or that it never panics.
+The proofs cover every fraction of a millimetre and of a second, by the definitions in
+[src/plane.stet](src/plane.stet) and [src/flights.stet](src/flights.stet). They begin once the JSON
+and the options have been read, and end before an answer is put into words. They go by this program's
+reader of the file, and not the aircraft's. They don't say that a run succeeds, or never panics.
 
-The proofs cover every fraction of a millimetre and of a second. [src/plane.stet](src/plane.stet)
-defines what's within an outline or a corridor, with none of the program's geometry, and
-[src/flights.stet](src/flights.stet) defines when a flight is blocked. src/proofs/ has the lemmas.
-
-**Only tested.**
-- Reading JSON, options and times, printing answers, summaries and messages, and the exit codes.
-- That the layout is FORMAT.md's, by hand and by a separate reader in Python. That a good file is
-  accepted, and that damage breaks its checksum.
-- How much ground rounding adds, and that it keeps a gate of 3 m open. Gates of several shapes are
-  drawn at any angle.
-- That an area in degrees is refused.
-- That each change is the cheapest on offer in any area, and that no more are made than the limits
-  need. Random sources are compared with a plain model, at every size of file. That model chooses
-  from the program's own changes, so another tries every point of a coarse grid in place of two
-  corners. Beside corridors, growth is compared with shapes that plainly fit, and with what's found
-  when more is forbidden.
-- That a height margin is refused only when it has to be.
-- Which areas and corridors a refusal names, and that a source which should fit does. The tests have
-  sources with known culprits, and a record of how small some 200 random ones have been made.
-- Which areas and corridors get a warning, and in what order. That an area is free to grow where the
-  three kinds allow it.
-- That a height margin of 0, or none, gives the file and the summary that `pack` gave before it had
-  the option.
-- How `check` words a verdict, including its times of day, the order of its lines and that no area
-  gets two. Which flights it refuses. A separate model in Python checks its whole answer, on small
-  worlds full of ties and on a sample of flights against full files.
-- That the source is never overwritten, and that a crash leaves the old file or the new one.
+**What's only tested.** These are tested on worked examples, and many also on random input against
+plain models:
+- JSON, options and times are read rightly, and bad ones are refused, as is an area in degrees.
+- Answers, summaries, warnings and refusals have the right words, names, order and exit codes.
+- The file has FORMAT.md's layout, a good one is accepted, and damage breaks its checksum.
+- Rounding adds little ground, and keeps a gate of 3 m open.
+- Each change is the cheapest on offer, and no more are made than the limits need.
+- A source that should fit does, an area is free to grow where the table allows it, and a height
+  margin is refused only when it has to be. With a height margin of 0, heights are only rounded.
+- The source is never overwritten, and a crash leaves the old file or the new one.
 
 ## Speed
 A source with a million corners takes 10 to 20 seconds, and up to 1.7 GB of memory, if its edges and
@@ -204,3 +227,9 @@ to be rounded again, for a gate, up to three times as long as it would.
 `check` uses every core. On four, a thousand flights of 50 waypoints take about a tenth of a second
 against a full file of scattered areas, and up to 2 seconds if all the areas overlap and every leg
 crosses or skirts them. The slowest that was tried took 6: spiky stars that span the whole map.
+
+## Working on it
+`stet test` runs the tests, and `sh .ci/run` runs the proofs and every test in full.
+[NOTES.md](NOTES.md) has the rules that must always hold. In src/, packer.stet leads `pack` through
+rounding.stet, simplifier.stet and the last check in safety.stet. checker.stet leads `check`, and
+proofs/ has the lemmas.
