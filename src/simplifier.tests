@@ -20,5 +20,6 @@ test "a quote changes nothing until it's accepted, and then adds just what it sa
     expect growth.is_grown_by(area.outline, simplifier.added(), after)
   }
 
-  expect simplifier.corner_count() == 3 or simplifier.corridors_in_the_way() == ["C0"]
+  // C0 runs around this area. A long spike may reach its neighbours' corridors too.
+  expect simplifier.corner_count() == 3 or simplifier.corridors_in_the_way().has("C0")
 }
